@@ -1,0 +1,33 @@
+# Notes
+
+## Open questions
+The brief leaves these open. Each says what the app does today.
+
+- **May an editor change a reporter's words?** Yes, until the turn is approved.
+- **May an editor take a turn and approve it too?** Yes, since a small desk may have only one editor.
+- **Can an approval be taken back?** No. A mistake that reaches the public gets a dated correction under its paragraph.
+- **Does a different comma, capital or paragraph break count as a disagreement?** Yes, since each can change the sense or the numbering.
+- **Is there more than one chamber?** No. A date has one sitting, so a date and a paragraph number make a citation.
+
+## Rules that always hold
+
+### Who may see and do what
+- **The public** needs no account. They read what has been released, and learn nothing of any other text.
+- **A reporter** is invited by an editor. They see the rota, their own turns and every filed turn. They can change only their own turns, and only until those are approved.
+- **An editor** opens and closes sittings, plans the rota, reads and corrects any turn that isn't approved, sends turns back, settles joins, approves turns and publishes corrections. Nobody else does.
+- **An admin** is an editor who also gives out roles.
+
+### The record
+- Words in an agreed overlap appear exactly once.
+- No word outside an overlap is dropped, repeated or moved.
+- The record never runs past a turn that's missing or not approved, or past a disputed join.
+- A released paragraph keeps its number and its words for good. Each day's numbers run from 1 with no gaps.
+- An approved turn never changes, and nor does a join that's in the record.
+- Nobody approves, settles or overwrites words that have changed since they saw them.
+
+## Other rules that people will notice
+- A join is agreed, and needs no editor, when one turn ends with exactly the five or more words that the next begins with. If repeated words let the two line up in another way too, it's disputed.
+- Overlaps are looked for within 300 words of a join. An editor can mark a longer one by hand.
+- A settlement can reword only the last 100 words of the earlier turn, and none that the join before it has used. In both limits a paragraph break counts as a word.
+- So the record holds those words back, with the paragraph that they begin in, until the next turn is stitched on or the sitting is closed.
+- A settlement stands while the overlap and the twelve words on each side of it stay as they were. Otherwise the join is disputed again.
