@@ -1,0 +1,57 @@
+// Where reporters and editors start.
+import locale
+import widgets/dialog
+import ../../src/account
+import ../../src/desk
+import ../../src/sittings
+import ./layout { DeskLayout, Field }
+
+view DeskScreen() at "/desk" in DeskLayout {
+  live me = await Server.account.profile()
+  live listed = await Server.desk.sittings()
+  var is_opening = false
+
+  <title>"Desk"</title>
+  <header>
+    <h1>"The desk"</h1>
+    if @me.is_editor {
+      <button class="primary" on.click={@is_opening = true}>"Open a sitting"</button>
+    }
+  </header>
+  <section>
+    <h2>"Sittings"</h2>
+    if @listed.is_empty() { <p class="empty">"No sitting has been opened yet."</p> }
+    <ul class="list sittings">
+      for sitting in @listed {
+        <li>
+          <div>
+            <a href="/desk/{sitting.day}">{locale.date(sitting.day, :full)}</a>
+            <small>{sitting.title}</small>
+          </div>
+        </li>
+      }
+    </ul>
+  </section>
+  if @is_opening { <NewSitting on.close={@is_opening = false}/> }
+}
+
+view NewSitting(on.close) {
+  var today = locale.local_date(Clock.now())
+
+  <dialog.Dialog aria-label="New sitting" on.close={on.close()}>
+    <h2>"New sitting"</h2>
+    <form
+      on.submit={
+        await Server.sittings.open(form)
+        on.close()
+      }
+    >
+      <label>"Date" <input name="day" type="date" value={@today} required/></label>
+      <Field label="Title" name="title" placeholder="House of Assembly" required autofocus/>
+      <footer>
+        <button class="primary">"Open"</button>
+        <button type="button" on.click={on.close()}>"Cancel"</button>
+      </footer>
+    </form>
+  </dialog.Dialog>
+}
