@@ -16,7 +16,7 @@ const slip_penalty = 1
 const least_score = 3 * match_points
 
 // One way to line the turns up, which begins at word `start` of the earlier turn's window.
-data Alignment { score: Int, start: Int }
+data Alignment { score: Int, start: Size }
 
 // Returns an empty overlap if the turns have too little in common.
 pub fn likeliest(earlier: [Word], later: [Word]) -> Overlap {
@@ -26,6 +26,8 @@ pub fn likeliest(earlier: [Word], later: [Word]) -> Overlap {
   opening = later[..min(later.size, window)].map(spelling)
   var best = Overlap {}, best_score = least_score
   for used, alignment in align(ending, opening) {
+    invariant best.ending <= ending.size and best.opening <= opening.size
+
     if alignment.score < best_score { continue }
     best = Overlap { ending: ending.size - alignment.start, opening: used }
     best_score = alignment.score
@@ -38,6 +40,8 @@ pub fn likeliest(earlier: [Word], later: [Word]) -> Overlap {
 // `opening`. This is Needleman and Wunsch's method, with no charge for skipping the start of
 // `ending`.
 fn align(ending: [Text], opening: [Text]) -> List<Alignment> {
+  claim result.size == opening.size + 1
+
   var row = List.filled_by(opening.size + 1, n => Alignment { score: -n * slip_penalty, start: 0 })
   for i, ours in ending {
     var diagonal = row[0]

@@ -1,0 +1,124 @@
+// Decides whether two neighboring turns can be joined, and where to cut them.
+import ./overlaps
+import ./overlaps { Overlap }
+import ./words { Word }
+
+// Fewer words than this could match by chance.
+const least_agreed_words = 5
+
+// If the turns also line up on this many words somewhere else, a speaker may have repeated them.
+const least_rival_words = 3
+
+// How much an editor is shown on each side of an overlap.
+const context_words = 12
+
+// `wording` takes the place of the earlier turn's last `replaced` words and the later turn's first
+// `skipped` words.
+pub data Cut { replaced: Size = 0, wording: List<Word> = [], skipped: Size = 0 }
+
+// Each turn's version of an overlap, with the words that lead into it and out of it.
+pub data Excerpt { before: List<Word>, ending: List<Word>, opening: List<Word>, after: List<Word> }
+
+// An editor's wording for an overlap, and what they were shown when they chose it.
+pub data Settlement { excerpt: Excerpt, wording: List<Word> }
+
+pub type Dispute = differs | no_overlap | too_short | repeats | outdated
+pub type Join = agreed(Cut) | settled(Cut) | disputed(Dispute)
+
+pub fn Join.cut(self) -> Cut? {
+  claim (result is none) == (self is :disputed(_))
+
+  match self {
+    :agreed(cut) | :settled(cut) => cut
+    :disputed(_) => none
+  }
+}
+
+// Returns none if either turn is too short for the overlap.
+pub fn excerpt_of(earlier: [Word], later: [Word], overlap: Overlap) -> Excerpt? {
+  if overlap.ending > earlier.size or overlap.opening > later.size { return none }
+  start = earlier.size - overlap.ending
+  Excerpt {
+    before: earlier[max(0, start - context_words)..start],
+    ending: earlier[start..],
+    opening: later[..overlap.opening],
+    after: later[overlap.opening..min(later.size, overlap.opening + context_words)],
+  }
+}
+
+pub fn Settlement.overlap(self) -> Overlap {
+  Overlap { ending: @excerpt.ending.size, opening: @excerpt.opening.size }
+}
+
+// What two turns read as, once they've been cut and joined.
+pub spec fn joined(earlier: [Word], cut: Cut, later: [Word]) -> [Word] {
+  earlier[..earlier.size - cut.replaced] + cut.wording + later[cut.skipped..]
+}
+
+// A settlement that no longer fits is never passed over, since the editor may have made it to
+// overrule a false match.
+pub fn judge(earlier: [Word], later: [Word], settlement: Settlement?) -> Join {
+  claim if result.cut() is some(cut) { cut.replaced <= earlier.size and cut.skipped <= later.size }
+
+  // An agreed overlap is in both turns and appears once, between the rest of each.
+  claim if result is :agreed(cut) {
+    shared = later[..cut.skipped]
+    shared.count(word => word != "\n") >= 5
+      and earlier.ends_with(shared)
+      and joined(earlier, cut, later)
+        == earlier[..earlier.size - shared.size] + shared + later[shared.size..]
+  }
+
+  // An editor's wording replaces the two passages that they were shown, and nothing else.
+  claim if result is :settled(cut) {
+    settlement is some(Settlement { excerpt: Excerpt { ending, opening, .. }, wording })
+      and earlier.ends_with(ending)
+      and later.starts_with(opening)
+      and joined(earlier, cut, later)
+        == earlier[..earlier.size - ending.size] + wording + later[opening.size..]
+  }
+
+  settled = settlement else return compare(earlier, later)
+  if excerpt_of(earlier, later, settled.overlap()) != settled.excerpt {
+    return :disputed(:outdated)
+  }
+
+  :settled(settled.cut())
+}
+
+fn compare(earlier: [Word], later: [Word]) -> Join {
+  overlap = overlaps.likeliest(earlier, later)
+  shared = later[..overlap.opening]
+  if shared.is_empty() { return :disputed(:no_overlap) }
+  if earlier[earlier.size - overlap.ending..] != shared { return :disputed(:differs) }
+  if shared.count(words.is_spoken) < least_agreed_words { return :disputed(:too_short) }
+  if lines_up_otherwise(earlier, later, shared.size) { return :disputed(:repeats) }
+  :agreed(Cut { skipped: shared.size })
+}
+
+fn lines_up_otherwise(earlier: [Word], later: [Word], found: Size) -> Bool {
+  for size in least_rival_words..=later.size {
+    if size != found and earlier.ends_with(later[..size]) { return true }
+  }
+
+  false
+}
+
+// The cut starts where the wording first departs from the earlier turn, whose words before that may
+// be public already.
+pub fn Settlement.cut(self) -> Cut {
+  kept = common_start(@excerpt.ending, @wording)
+  Cut {
+    replaced: @excerpt.ending.size - kept,
+    wording: @wording[kept..],
+    skipped: @excerpt.opening.size,
+  }
+}
+
+fn common_start(a: [Word], b: [Word]) -> Size {
+  claim result <= min(a.size, b.size) and a[..result] == b[..result]
+
+  var size = 0
+  while size < min(a.size, b.size) and a[size] == b[size] { size += 1 }
+  size
+}

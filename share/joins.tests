@@ -1,0 +1,55 @@
+fn judged(earlier: Str, later: Str, settlement: Settlement? = none) -> Join {
+  judge(words.of_turn(earlier), words.of_turn(later), settlement)
+}
+
+fn settle(earlier: Str, later: Str, size: Size, wording: Str) -> Settlement {
+  overlap = Overlap { ending: size, opening: size }
+  excerpt = excerpt_of(words.of_turn(earlier), words.of_turn(later), overlap) else never
+  Settlement { excerpt, wording: words.split(wording) }
+}
+
+test "five words that are exactly the same agree, and four don't" {
+  expect judged("so a b c d e", "a b c d e then") == :agreed(Cut { skipped: 5 })
+  expect judged("so a b\nc d e", "a b\n\nc d e then") == :agreed(Cut { skipped: 6 })
+  expect judged("so a b c d", "a b c d then") == :disputed(:too_short)
+  expect judged("so a b\nc d", "a b\nc d then") == :disputed(:too_short)
+}
+
+test "a word, a capital, a comma or a paragraph break is a disagreement" {
+  later = each("a b x d e f g", "a b C d e f g", "a b c, d e f g", "a b c\nd e f g", "a b d e f g")
+  expect judged("so a b c d e f g", "{later} then") == :disputed(:differs)
+}
+
+test "turns that don't overlap are disputed, since something may be missing between them" {
+  expect judged("The Ayes have it.", "I beg to move.") == :disputed(:no_overlap)
+}
+
+test "words that a speaker repeats aren't taken for the overlap" {
+  cry = "Order! Order! Order! Order! Order!"
+  expect judged("The Speaker: {cry}", "{cry} Sit down.") == :disputed(:repeats)
+
+  // Both turns match exactly on the title, but the real overlap is longer, and has a mistake in it.
+  title = "the hon. Member for Eastmere"
+  expect judged(
+    "So {title} owes fifteen pounds to {title}",
+    "{title} owes fifty pounds to {title} North.",
+  ) == :disputed(:differs)
+}
+
+test "a settlement cuts from its first changed word" {
+  (earlier, later) = ("so it cost fifteen million pounds", "it cost fifty million pounds then")
+  settlement = settle(earlier, later, 5, "it cost fifty million pounds")
+  expect judged(earlier, later, settlement)
+    == :settled(Cut { replaced: 3, wording: ["fifty", "million", "pounds"], skipped: 5 })
+}
+
+test "a settlement outlasts a change that's over twelve words away, but not a nearer one" {
+  eleven = "1 2 3 4 5 6 7 8 9 10 11"
+  (earlier, later) = ("far near {eleven} a b c d e", "a b x d e {eleven} near far")
+  settlement = settle(earlier, later, 5, "a b c d e")
+  expect judged(earlier.replace("far", "new"), later.replace("far", "new"), settlement)
+    is :settled(_)
+  expect judged(earlier.replace("near", "new"), later, settlement) == :disputed(:outdated)
+  expect judged(earlier, later.replace(each("near", "x"), "c"), settlement) == :disputed(:outdated)
+  expect judged("Order.", later, settlement) == :disputed(:outdated)
+}
