@@ -9,7 +9,9 @@ import ./people { invited }
 // use what's only for editors.
 test "each route keeps users apart" with scenarios {
   set_time_limit(5m)
-  access_test.run(play, set_up_users, [:shared("/_calls/reset/*")])
+  access_test.run(play, set_up_users, [
+    :shared("/_calls/reset/*"), :shared("/_calls/desk/sittings"), :shared("/_calls/desk/board"),
+  ])
 }
 
 // This plays a scene twice, changing only a secret, and fails if any route then sends an outsider
@@ -42,7 +44,7 @@ fn set_up_users(name: Str) -> Customer {
   Customer {
     people: [reporter],
     staff: [copy admin, copy editor],
-    staff_only: ["/_calls/people/*", "/_calls/sittings/*"],
+    staff_only: ["/_calls/people/*", "/_calls/rota/*", "/_calls/sittings/*"],
     refused: [(signed_out, "/_calls/account/profile"), (editor, only_for_admins)],
     leavers: [(leaver, admin.new_call(Server.people.set_disabled(leaver_id, true)))],
   }

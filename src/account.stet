@@ -13,7 +13,7 @@ pub data Profile { name: Text, is_editor: Bool, is_admin: Bool }
 export query profile(user: User, db: State) -> Profile {
   Profile {
     name: name_of(db, user.id),
-    is_editor: user.role >= Role.editor.rank(),
+    is_editor: state.is_editor(user),
     is_admin: user.role >= Role.admin.rank(),
   }
 }

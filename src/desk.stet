@@ -1,7 +1,10 @@
 // The lists that reporters and editors work from.
-import time { Date }
+import time { Date, TimeOfDay }
 import server/backend { User }
-import ./state { State }
+import ../share/stages { Stage }
+import ../share/words
+import ./account
+import ./state { State, Turn }
 
 pub data ListedSitting { key day: Date, title: Text }
 
@@ -10,4 +13,37 @@ export query sittings(_: User, db: State) -> List<ListedSitting> {
   db.sittings.all()
     .reversed()
     .map(row => ListedSitting { day: row.key(), title: row.value().title })
+}
+
+pub data ListedTurn {
+  key number: Int,
+  starts: TimeOfDay,
+  reporter: Text,
+  stage: Stage,
+  word_count: Int,
+  may_read: Bool,
+}
+
+pub data Board { title: Text, turns: List<ListedTurn> }
+
+export query board(user: User, db: State, day: Date) -> Board {
+  sitting = db.sitting(day)
+  turns = db.rota(user, day).map(((number, turn)) => ListedTurn {
+    number,
+    starts: turn.starts,
+    reporter: account.name_of(db, turn.reporter_id),
+    stage: stage_of(turn),
+    word_count: words.count(turn.text),
+    may_read: state.turn_refusal(user, turn, :read) is none,
+  })
+
+  Board { title: sitting.title, turns }
+}
+
+pub fn stage_of(turn: Turn) -> Stage {
+  match turn.status {
+    :draft => :awaited
+    :filed => :filed
+    :approved => :approved
+  }
 }

@@ -6,6 +6,7 @@ import ./account_mail
 import ./desk
 import ./people
 import ./reset
+import ./rota
 import ./sittings
 import ./state { database }
 
@@ -21,6 +22,7 @@ pub fn add(edit router: backend.Router) {
   desk.add_routes(edit router)
   people.add_routes(edit router)
   reset.add_routes(edit router)
+  rota.add_routes(edit router)
   sittings.add_routes(edit router)
   backend.add_sign_out(edit router, database)
   router.background(() => account_mail.send_links(database))

@@ -1,10 +1,14 @@
-// What the server saves, and the rules that it follows. Rows are held in memory, and each change is
-// synced to a log on disk before the reply is sent.
-import time { Date }
+// What the server saves. rules.stet says how it may change, and access.stet who may see it.
+part access
+part rules
+
+import calls
+import time { Date, TimeOfDay }
+import server/backend { User }
 import server/members
 import server/saved_state
 import server/store
-import ../share/entries { Title }
+import ../share/entries { Title, Transcript }
 import ./roles { Role }
 
 // A form shows the message that follows each `where`.
@@ -13,10 +17,24 @@ pub type UserName = Text
 
 pub data Sitting { title: Title }
 
+pub type Status = draft | filed | approved
+
+pub data Turn {
+  reporter_id: Text,
+  starts: TimeOfDay,
+  text: Transcript = "",
+  status: Status = :draft,
+}
+
+// A sitting's date, and a number that counts from 1 within it.
+pub type Place = (Date, Int)
+
+// The tables with unreleased text are private, so a query has to ask access.stet for their rows.
 pub type State {
   // By user id. Show these to others, and not email addresses.
   pub names: store.Table<Text, UserName> = store.Table(),
   pub sittings: store.Table<Date, Sitting> = store.Table(),
+  turns: store.Table<Place, Turn> = store.Table(),
 }
 
 pub State is store.Tables
@@ -33,23 +51,10 @@ pub const store_options: saved_state.Options = saved_state.Options {
   },
 }
 
-pub State is saved_state.Stored {
-  keeps_members = true
-  keeps_jobs = true
-  staff_role = Role.editor.rank()  // The lowest rank for an export that takes `Staff`.
+pub fn State.turn_count(self, day: Date) -> Int { @turns.count_under(day) }
+pub fn State.put_turn(edit self, place: Place, take turn: Turn) { @turns.put(place, turn) }
+pub fn State.remove_turn(edit self, place: Place) { @turns.remove(place) }
 
-  // This runs after every change, whichever mutation made it. If a rule is broken, nothing is
-  // saved.
-  fn rules(before: State, after: State, edit tx: saved_state.Tx) {
-    // A new table won't compile until it's listed here.
-    State { names, sittings } = after
-    is_editor = tx.role >= Role.editor.rank()
-
-    only_own_name = names.all_changes(before.names, (id, _, _) => id == tx.user_id)
-    tx.guard_rule("only an editor can set someone else's name", is_editor or only_own_name)
-
-    no_editing = sittings.all_changes(before.sittings, (_, _, _) => false)
-    kept_editing = tx.keeps_rule("only an editor runs a sitting", is_editor or no_editing)
-    proved require kept_editing
-  }
+pub fn State.add_turn(edit self, day: Date, take turn: Turn) {
+  @turns.insert((day, @turn_count(day) + 1), turn)
 }

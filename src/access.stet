@@ -1,0 +1,57 @@
+// Who may see and do what. Each function that gives out unreleased text takes a `User`, which a
+// visitor doesn't have. What's only for editors takes `Staff` where it's exported.
+part of state
+
+pub fn is_editor(user: User) -> Bool { user.role >= Role.editor.rank() }
+
+pub fn State.sitting(self, day: Date) -> Sitting {
+  @sittings.get(day) else fail calls.not_found("There's no sitting on that day.")
+}
+
+pub type TurnAction = read | write | approve
+
+type Relation = editor | its_reporter | colleague
+
+// Returns why `user` may not do this, or none if they may. The queries ask too, so the page offers
+// only what the server would allow.
+pub fn turn_refusal(user: User, turn: Turn, action: TurnAction) -> Str? {
+  spec is_theirs = is_editor(user) or turn.reporter_id == user.id
+  claim if action is :read { (result is none) == (is_theirs or turn.status != :draft) }
+  claim if action is :write { (result is none) == (is_theirs and turn.status != :approved) }
+
+  turn_rules(action, relation(user, turn), turn.status)
+}
+
+fn relation(user: User, turn: Turn) -> Relation {
+  if is_editor(user) { return :editor }
+  if turn.reporter_id == user.id { :its_reporter } else { :colleague }
+}
+
+// The first row that matches wins.
+table turn_rules(action: TurnAction, who: Relation, status: Status) -> Str? {
+  :read    | :colleague | :draft    => "Its reporter hasn't filed that turn yet."
+  :read    | _          | _         => none
+  :write   | :colleague | _         => "That turn is another reporter's."
+  :write   | _          | :approved => "That turn has been approved, so it can't be changed."
+  :write   | _          | _         => none
+  :approve | :editor    | :draft    => "That turn hasn't been filed."
+  :approve | :editor    | :filed    => none
+  :approve | :editor    | :approved => "That turn has already been approved."
+  :approve | _          | _         => "Only an editor can approve a turn."
+}
+
+// Returns the turn if `user` may do `action` to it. Otherwise the page shows why they may not.
+pub fn State.turn(self, user: User, place: Place, action: TurnAction) -> Turn {
+  turn = @turns.get(place) else fail calls.not_found("That turn isn't on the rota.")
+  if turn_refusal(user, turn, action) is some(reason) { fail calls.forbidden(reason) }
+  turn
+}
+
+// A day's turns with their numbers. Those that `user` may not read have no text.
+pub fn State.rota(self, user: User, day: Date) -> List<(Int, Turn)> {
+  @turns.all().under(day).map(row => {
+    var turn = row.value()
+    if turn_refusal(user, turn, :read) is not none { turn.text = "" }
+    (row.key().1, turn)
+  })
+}

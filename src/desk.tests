@@ -1,0 +1,31 @@
+import server/scenarios { TestClient }
+import ./people { invited }
+import ./rota { Timing }
+import ./sittings
+
+pub const day = Date.of(2027, 3, 1) else never
+
+pub type Team {
+  pub editor: TestClient,
+  pub ann: TestClient,
+  pub bo: TestClient,
+  pub ann_id: Text,
+  pub bo_id: Text,
+}
+
+// Opens a sitting whose five-minute turns start at 14:30. Ann has the odd ones, and Bo the even.
+pub fn team_with_turns(count: Int) -> Team {
+  ((ann, ann_id), (bo, bo_id)) = (invited("ann"), invited("bo"))
+  (editor, _) = invited("ed", :editor)
+  editor.send(Server.sittings.open(day, "House of Assembly"))
+  editor.send(Server.rota.extend(day, 1, [ann_id, bo_id], from_half_past_two(count)))
+  Team { editor, ann, bo, ann_id, bo_id }
+}
+
+pub fn from_half_past_two(count: Int) -> Timing {
+  Timing { starts: time.TimeOfDay.of(14, 30, 0) else never, minutes: 5, count }
+}
+
+pub fn listed_turns(team: Team) -> List<ListedTurn> {
+  team.editor.send(Server.desk.board(day)).turns
+}

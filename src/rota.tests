@@ -1,0 +1,54 @@
+import calls { Edit }
+import server/scenarios
+import ./desk { day, from_half_past_two, listed_turns, team_with_turns }
+import ./main { play }
+import ./people
+
+with scenarios
+
+test "reporters take turns in rotation, and an editor can hand one over" {
+  play(() => {
+    team = team_with_turns(3)
+    expect listed_turns(team).map(turn => "{turn.number} {turn.reporter} {turn.starts.minute}")
+      == ["1 ann 30", "2 bo 35", "3 ann 40"]
+    _ = team.editor.send(Server.rota.reassign(day, 3, Edit.of(team.ann_id, team.bo_id)))
+    expect listed_turns(team).map(turn => turn.reporter) == ["ann", "bo", "bo"]
+  })
+}
+
+test "a rota that has changed isn't extended or shortened from a screen that's behind" {
+  play(() => {
+    team = team_with_turns(3)
+    extend = Server.rota.extend(day, 4, [team.bo_id], from_half_past_two(2))
+    team.editor.send(extend)
+    expect team.editor.send(extend) fails e and e.message == rota_has_changed
+    expect team.editor.send(Server.rota.shorten(day, 2, 3)) fails e
+      and e.message == rota_has_changed
+    team.editor.send(Server.rota.shorten(day, 3, 5))
+    expect listed_turns(team).map(turn => turn.number) == [1, 2]
+  })
+}
+
+test "a turn can't go to nobody, or to someone who has left" {
+  play(() => {
+    team = team_with_turns(1)
+    team.editor.send(Server.people.set_disabled(team.bo_id, true))
+    expect team.editor.send(Server.rota.reporters()).map(it => it.name) == ["Admin", "ann", "ed"]
+    expect team.editor.send(Server.rota.extend(day, 2, [], from_half_past_two(1))) fails e
+      and e.message == "Choose at least one reporter."
+    expect team.editor.send(Server.rota.extend(day, 2, ["nobody"], from_half_past_two(1))) fails e
+      and e.message == "That reporter is no longer on the desk."
+    expect team.editor.send(Server.rota.reassign(day, 1, Edit.of(team.ann_id, team.bo_id))) fails e
+      and e.message == "That reporter is no longer on the desk."
+  })
+}
+
+test "a reporter can't change the rota" {
+  play(() => {
+    team = team_with_turns(1)
+    expect team.bo.send(Server.rota.reassign(day, 1, Edit.of(team.ann_id, team.bo_id))) fails e
+      and e.kind is :forbidden
+    expect team.ann.send(Server.rota.shorten(day, 1, 1)) fails e
+      and e.message == "You don't have permission to do that."
+  })
+}
