@@ -10,6 +10,9 @@
 }
 
 .short-form { max-width: 28rem }
+.tight { --gap: 0.375rem }
+.timing { --column-width: 7rem; --gap: 0.75rem }
+.turns { max-height: 75vh }
 
 .sign-in { width: 100%; max-width: 24rem; margin-inline: auto }
 .signed-out { visibility: hidden }

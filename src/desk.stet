@@ -1,4 +1,5 @@
 // The lists that reporters and editors work from.
+import fields
 import time { Date, TimeOfDay }
 import server/backend { User }
 import ../share/stages { Stage }
@@ -23,6 +24,8 @@ pub data ListedTurn {
   word_count: Int,
   may_read: Bool,
 }
+
+pub ListedTurn is fields.Fields
 
 pub data Board { title: Text, turns: List<ListedTurn> }
 

@@ -1,4 +1,5 @@
 import calls { Edit }
+import test_tabs { css }
 import server/scenarios
 import ./desk { day, from_half_past_two, listed_turns, team_with_turns }
 import ./main { play }
@@ -50,5 +51,27 @@ test "a reporter can't change the rota" {
       and e.kind is :forbidden
     expect team.ann.send(Server.rota.shorten(day, 1, 1)) fails e
       and e.message == "You don't have permission to do that."
+  })
+}
+
+test "an editor adds turns that carry on from the last, and removes the unused" with test_tabs {
+  play(() => {
+    tab = team_with_turns(2).editor.open_tab("/desk/{day}")
+    tab.click("Add turns")
+    for name in ["bo", "ed"] {
+      tab.type("Reporters", name)
+      tab.click(css("[role=option]", text: name))
+    }
+
+    tab.type("Minutes each", "10")
+    tab.type("How many", "3")
+    tab.click("Add")
+    expect tab.texts(css("tbody tr > :nth-child(2)"))
+      == ["2:30 PM", "2:35 PM", "2:40 PM", "2:50 PM", "3:00 PM"]
+    expect tab.texts(css("tbody tr > :nth-child(3)")) == ["ann", "bo", "bo", "ed", "bo"]
+
+    tab.click("Remove 5 unused turns")
+    tab.click("Remove")
+    expect tab.is_visible("No turns have been planned yet.")
   })
 }

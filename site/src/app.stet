@@ -3,6 +3,7 @@ import calls { CallError }
 import site
 import ./layout { PublicLayout }
 import ./account_screen
+import ./board_screen
 import ./desk_screen
 import ./people_screen
 import ./reset_screens

@@ -1,6 +1,9 @@
 // Where reporters and editors start.
 import locale
+import router
+import time { Date }
 import widgets/dialog
+import ../../share/entries { Title }
 import ../../src/account
 import ../../src/desk
 import ../../src/sittings
@@ -38,14 +41,17 @@ view DeskScreen() at "/desk" in DeskLayout {
 view NewSitting(on.close) {
   var today = locale.local_date(Clock.now())
 
+  action open(day: Date, title: Title) {
+    skip if running
+
+    await Server.sittings.open(day, title)
+    router.push("/desk/{day}")
+  }
+
   <dialog.Dialog aria-label="New sitting" on.close={on.close()}>
     <h2>"New sitting"</h2>
-    <form
-      on.submit={
-        await Server.sittings.open(form)
-        on.close()
-      }
-    >
+    // allow(unchecked-edit): today is only a suggestion, and nothing saved is replaced.
+    <form on.submit={open(form)}>
       <label>"Date" <input name="day" type="date" value={@today} required/></label>
       <Field label="Title" name="title" placeholder="House of Assembly" required autofocus/>
       <footer>

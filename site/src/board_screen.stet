@@ -1,0 +1,31 @@
+// One sitting as the desk sees it, with every turn and how far it has got.
+import locale
+import time { Date }
+import ../../src/account
+import ../../src/desk
+import ./layout { DeskLayout }
+import ./rota_forms { AddTurns, RemoveUnused }
+import ./turn_table { TurnTable }
+
+view BoardScreen(day: Date) at "/desk/{day}" in DeskLayout {
+  live me = await Server.account.profile()
+  live board = await Server.desk.board(day)
+  var is_adding = false
+
+  <title>"Desk, {locale.date(day)}"</title>
+  <header>
+    <hgroup><h1>{locale.date(day, :full)}</h1><p>{@board.title}</p></hgroup>
+    if @me.is_editor {
+      <button class.primary={@board.turns.is_empty()} on.click={@is_adding = true}>
+        "Add turns"
+      </button>
+    }
+  </header>
+  <TurnTable day={day} turns={@board.turns}/>
+  if @me.is_editor {
+    <div class="row"><RemoveUnused day={day} turns={@board.turns}/></div>
+  }
+  if @is_adding {
+    <AddTurns day={day} turns={@board.turns} on.close={@is_adding = false}/>
+  }
+}

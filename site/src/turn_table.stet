@@ -1,0 +1,38 @@
+// A sitting's turns, to search and filter.
+import locale
+import time { Date }
+import extra/data_table { column }
+import ../../share/stages { Stage }
+import ../../src/desk { ListedTurn }
+
+pub view TurnTable(day: Date, turns: List<ListedTurn>) {
+  live stages =
+    Stage.all.map(stage => data_table.FilterOption { value: stage.name, label: stage.label })
+  live columns = [
+    column("number", "Turn"),
+    column("starts", "Starts", sortable: false),
+    column("reporter", "Reporter", filter: true),
+    column("stage", "Stage", options: @stages),
+    column("word_count", "Words", searchable: false),
+  ]
+  live table = data_table.table(turns, turn => "{turn.number}", @columns, is_paged: false)
+
+  <data_table.DataTable
+    table={@table}
+    label="Turns"
+    empty="No turns have been planned yet."
+    class="turns"
+  >
+    view cell(turn, field) {
+      match field {
+        "number" => "Turn {turn.number}"
+        "starts" => "{locale.time(turn.starts)}"
+        "stage" => <StageBadge stage={turn.stage}/>
+        "word_count" if turn.word_count == 0 => "–"
+        else => "{@table.cell_text(turn, field)}"
+      }
+    }
+  </data_table.DataTable>
+}
+
+pub view StageBadge(stage: Stage) { <span class="badge {stage.tone}">{stage.label}</span> }
