@@ -55,3 +55,8 @@ pub fn State.rota(self, user: User, day: Date) -> List<(Int, Turn)> {
     (row.key().1, turn)
   })
 }
+
+// The user's own turns that haven't been approved, on any day.
+pub fn State.turns_in_hand(self, user: User) -> List<(Place, Turn)> {
+  @turns.all_with_key(it => it.in_hand, user.id).to_list()
+}

@@ -1,9 +1,14 @@
+import calls { Edit }
 import server/access_test { Customer }
-import server/scenarios { anonymous }
+import server/scenarios { TestClient, anonymous }
 import server/two_worlds
 import ./account { signed_in }
+import ./desk { from_half_past_two }
 import ./main { play }
 import ./people { invited }
+import ./sittings
+import ./rota
+import ./turns
 
 // This finds each export by itself. It fails if a reporter can see or change what's another's, or
 // use what's only for editors.
@@ -37,10 +42,12 @@ const only_for_admins = """
 
 // This is called for each of two reporters, on one server.
 fn set_up_users(name: Str) -> Customer {
-  (reporter, signed_out, admin) = (invited(name).0, invited("old-{name}").0, signed_in("admin"))
+  ((reporter, reporter_id), (signed_out, _)) = (invited(name), invited("old-{name}"))
+  admin = signed_in("admin")
   expect signed_out.post("/_calls/sign_out", "").status() == 204
   (editor, _) = invited("editor-{name}", :editor)
   (leaver, leaver_id) = invited("left-{name}", :editor)
+  give_a_draft(editor, reporter, reporter_id, name)
   Customer {
     people: [reporter],
     staff: [copy admin, copy editor],
@@ -48,4 +55,12 @@ fn set_up_users(name: Str) -> Customer {
     refused: [(signed_out, "/_calls/account/profile"), (editor, only_for_admins)],
     leavers: [(leaver, admin.new_call(Server.people.set_disabled(leaver_id, true)))],
   }
+}
+
+fn give_a_draft(editor: TestClient, reporter: TestClient, reporter_id: Str, name: Str) {
+  own_day = Date.of(2027, 4, 1 + (access_test.names.find(name) else never)) else never
+  editor.send(Server.sittings.open(own_day, "House of Assembly"))
+  editor.send(Server.rota.extend(own_day, 1, [reporter_id], from_half_past_two(1)))
+  _ = reporter.send(Server.turns.write(own_day, 1, Edit.of("", "A draft by {name}"), :save))
+  _ = reporter.send(Server.turns.get(own_day, 1))
 }

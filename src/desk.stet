@@ -16,6 +16,17 @@ export query sittings(_: User, db: State) -> List<ListedSitting> {
     .map(row => ListedSitting { day: row.key(), title: row.value().title })
 }
 
+pub data OwnTurn { day: Date, number: Int, starts: TimeOfDay, stage: Stage }
+
+export query my_turns(user: User, db: State) -> List<OwnTurn> {
+  db.turns_in_hand(user).map((((day, number), turn)) => OwnTurn {
+    day,
+    number,
+    starts: turn.starts,
+    stage: stage_of(turn),
+  })
+}
+
 pub data ListedTurn {
   key number: Int,
   starts: TimeOfDay,

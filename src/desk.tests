@@ -1,7 +1,9 @@
+import calls { Edit }
 import server/scenarios { TestClient }
 import ./people { invited }
 import ./rota { Timing }
 import ./sittings
+import ./turns { Step }
 
 pub const day = Date.of(2027, 3, 1) else never
 
@@ -28,4 +30,11 @@ pub fn from_half_past_two(count: Int) -> Timing {
 
 pub fn listed_turns(team: Team) -> List<ListedTurn> {
   team.editor.send(Server.desk.board(day)).turns
+}
+
+// Has the turn's own reporter replace its text.
+pub fn type_turn(team: Team, number: Int, text: Str, step: Step = :file) {
+  reporter = if number % 2 == 1 { team.ann } else { team.bo }
+  saved = reporter.send(Server.turns.get(day, number)).text
+  _ = reporter.send(Server.turns.write(day, number, Edit.of(saved, text), step))
 }

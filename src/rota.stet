@@ -3,6 +3,7 @@ import calls
 import time { Date, TimeOfDay }
 import server/backend { Staff, Tx, User }
 import ../share/entries { Minutes, TurnCount }
+import ../share/words
 import ./account
 import ./state { database, State, Turn }
 
@@ -63,7 +64,7 @@ export mutation shorten(staff: Staff, edit db: State, day: Date, first: Int, las
   if last != db.turn_count(day) { fail calls.invalid(rota_has_changed) }
   for number in first..=last {
     turn = db.turn(User.of_staff(staff), (day, number), :write)
-    if not turn.text.is_blank() {
+    if words.count(turn.text) > 0 {
       fail calls.invalid("Turn {number} has text in it, so it can't be removed.")
     }
 

@@ -1,7 +1,7 @@
 import calls { Edit }
 import test_tabs { css }
 import server/scenarios
-import ./desk { day, from_half_past_two, listed_turns, team_with_turns }
+import ./desk { day, from_half_past_two, listed_turns, team_with_turns, type_turn }
 import ./main { play }
 import ./people
 
@@ -27,6 +27,16 @@ test "a rota that has changed isn't extended or shortened from a screen that's b
       and e.message == rota_has_changed
     team.editor.send(Server.rota.shorten(day, 3, 5))
     expect listed_turns(team).map(turn => turn.number) == [1, 2]
+  })
+}
+
+test "a turn that has text isn't removed" {
+  play(() => {
+    team = team_with_turns(3)
+    type_turn(team, 3, "Order.", step: :save)
+    expect team.editor.send(Server.rota.shorten(day, 2, 3)) fails e
+      and e.message == "Turn 3 has text in it, so it can't be removed."
+    expect listed_turns(team).size == 3
   })
 }
 

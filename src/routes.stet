@@ -9,6 +9,7 @@ import ./reset
 import ./rota
 import ./sittings
 import ./state { database }
+import ./turns
 
 pub fn config() -> http.Config {
   http.Config {
@@ -24,6 +25,7 @@ pub fn add(edit router: backend.Router) {
   reset.add_routes(edit router)
   rota.add_routes(edit router)
   sittings.add_routes(edit router)
+  turns.add_routes(edit router)
   backend.add_sign_out(edit router, database)
   router.background(() => account_mail.send_links(database))
 }

@@ -29,12 +29,21 @@ pub data Turn {
 // A sitting's date, and a number that counts from 1 within it.
 pub type Place = (Date, Int)
 
+// `in_hand` has each turn that isn't approved yet, by its reporter's id.
+pub data TurnIndexes { in_hand: store.Index<Text> }
+
+pub TurnIndexes is store.Indexes<Place, Turn> {
+  fn add_keys(edit self, _place: Place, turn: Turn) {
+    if turn.status != :approved { @in_hand.add(turn.reporter_id) }
+  }
+}
+
 // The tables with unreleased text are private, so a query has to ask access.stet for their rows.
 pub type State {
   // By user id. Show these to others, and not email addresses.
   pub names: store.Table<Text, UserName> = store.Table(),
   pub sittings: store.Table<Date, Sitting> = store.Table(),
-  turns: store.Table<Place, Turn> = store.Table(),
+  turns: store.Table<Place, Turn, store.InMemory, TurnIndexes> = store.Table(),
 }
 
 pub State is store.Tables

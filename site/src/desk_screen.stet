@@ -5,13 +5,15 @@ import time { Date }
 import widgets/dialog
 import ../../share/entries { Title }
 import ../../src/account
-import ../../src/desk
+import ../../src/desk { OwnTurn }
 import ../../src/sittings
 import ./layout { DeskLayout, Field }
+import ./turn_table { StageBadge }
 
 view DeskScreen() at "/desk" in DeskLayout {
   live me = await Server.account.profile()
   live listed = await Server.desk.sittings()
+  live my_turns = await Server.desk.my_turns()
   var is_opening = false
 
   <title>"Desk"</title>
@@ -21,6 +23,7 @@ view DeskScreen() at "/desk" in DeskLayout {
       <button class="primary" on.click={@is_opening = true}>"Open a sitting"</button>
     }
   </header>
+  if not @me.is_editor or not @my_turns.is_empty() { <MyTurns turns={@my_turns}/> }
   <section>
     <h2>"Sittings"</h2>
     if @listed.is_empty() { <p class="empty">"No sitting has been opened yet."</p> }
@@ -36,6 +39,24 @@ view DeskScreen() at "/desk" in DeskLayout {
     </ul>
   </section>
   if @is_opening { <NewSitting on.close={@is_opening = false}/> }
+}
+
+view MyTurns(turns: List<OwnTurn>) {
+  <section>
+    <h2>"Your turns"</h2>
+    if turns.is_empty() { <p class="empty">"You have no turns to type."</p> }
+    <ul class="my-turns">
+      for turn in turns key "{turn.day}/{turn.number}" {
+        <li class="card">
+          <a href="/desk/{turn.day}/turns/{turn.number}">"Turn {turn.number}"</a>
+          <StageBadge stage={turn.stage}/>
+          <small class="muted">
+            "{locale.date(turn.day, :month_and_day)}, {locale.time(turn.starts)}"
+          </small>
+        </li>
+      }
+    </ul>
+  </section>
 }
 
 view NewSitting(on.close) {

@@ -1,7 +1,10 @@
 // What the screens share.
 import avatar { Avatar }
+import drafts
 import icons { Icon }
+import locale
 import router
+import time { Date }
 import widgets/dialog
 import ../../src/account
 import ./sign_in { SignInAgain }
@@ -56,11 +59,18 @@ pub view DeskLayout(children: view()) in Layout {
       <button class="ghost small" on.click={Server.sign_out("/")}>"Sign out"</button>
     </div>
   </header>
-  <main class="flow">children()</main>
+  <main class="flow">
+    children()
+    <drafts.UnsavedDrafts/>
+  </main>
 }
 
 view Brand() {
   <a class="brand" href="/"><Icon name={icons.landmark}/>"The Official Record"</a>
+}
+
+pub view BackToSitting(day: Date) {
+  <a class="back" href="/desk/{day}"><Icon name={icons.arrow_left}/>{locale.date(day, :full)}</a>
 }
 
 // An input and its label. If what's typed is refused, Stet puts the reason after the label, inside

@@ -1,10 +1,12 @@
 // An editor's controls for the rota.
+import editing { Draft }
 import time { Date, TimeOfDay }
 import widgets/combobox { MultiSelect, Option }
 import widgets/dialog
 import ../../share/entries { Minutes }
 import ../../src/desk { ListedTurn }
 import ../../src/rota
+import ../../src/turns { ShownTurn }
 import ./layout { Field }
 
 const usual_minutes = 5
@@ -81,4 +83,27 @@ pub view RemoveUnused(day: Date, turns: List<ListedTurn>) {
   if @used < turns.size {
     <button class="ghost" on.click={await remove(@used + 1, turns.size)}>{@label}</button>
   }
+}
+
+pub view Reassign(turn: ShownTurn) {
+  live reporters = Server.rota.reporters()
+  var draft = Draft.of(turn.reporter_id)
+
+  <form
+    class="tight"
+    edits={edit @draft}
+    key={turn.number}
+    on.submit={await Server.rota.reassign(turn.day, turn.number, form)}
+  >
+    <label>
+      "Reporter"
+      <select value={edit @draft}>
+        <option value={turn.reporter_id}>{turn.reporter}</option>
+        for other in (@reporters else []) if other.id != turn.reporter_id {
+          <option value={other.id}>{other.name}</option>
+        }
+      </select>
+    </label>
+    if @draft.text() != turn.reporter_id { <button>"Hand over"</button> }
+  </form>
 }

@@ -25,6 +25,9 @@ pub view TurnTable(day: Date, turns: List<ListedTurn>) {
   >
     view cell(turn, field) {
       match field {
+        "number" if turn.may_read => <a href="/desk/{day}/turns/{turn.number}">
+          "Turn {turn.number}"
+        </a>
         "number" => "Turn {turn.number}"
         "starts" => "{locale.time(turn.starts)}"
         "stage" => <StageBadge stage={turn.stage}/>

@@ -1,0 +1,51 @@
+// One turn, to type or to read.
+import locale
+import time { Date }
+import ../../src/account
+import ../../src/turns
+import ./layout { BackToSitting, DeskLayout }
+import ./rota_forms { Reassign }
+import ./turn_editor { TurnEditor }
+import ./turn_table { StageBadge }
+
+view TurnScreen(day: Date, number: Int) at "/desk/{day}/turns/{number}" in DeskLayout {
+  live me = await Server.account.profile()
+  live turn = await Server.turns.get(day, number)
+
+  <title>"Turn {number}"</title>
+  <BackToSitting day={day}/>
+  <header>
+    <hgroup>
+      <h1>"Turn {number} " <StageBadge stage={@turn.stage}/></h1>
+      <p>"{@turn.reporter}, from {locale.time(@turn.starts)}"</p>
+    </hgroup>
+  </header>
+  <div class="with-sidebar">
+    <div class="stack">
+      if @turn.may_write {
+        <TurnEditor turn={@turn}/>
+      } else {
+        <div class="card transcript">{@turn.text}</div>
+      }
+    </div>
+    <aside class="stack">
+      if @turn.may_write and @me.is_editor { <Reassign turn={@turn}/> }
+      if @turn.may_write { <HouseStyle/> }
+    </aside>
+  </div>
+}
+
+view HouseStyle() {
+  <div class="house-style">
+    <h2>"How to type a turn"</h2>
+    <ul>
+      <li>
+        "Start a sentence or two early and run on a little, so that you overlap your neighbors."
+      </li>
+      <li>"Each line is a paragraph."</li>
+      <li>"Begin a speech with its speaker, as in " <code>"Ms Okafor:"</code></li>
+      <li>"Begin a heading with " <code>"#"</code> " and a space."</li>
+      <li>"Put what happens in brackets, as in " <code>"[Interruption.]"</code></li>
+    </ul>
+  </div>
+}

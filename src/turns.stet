@@ -1,0 +1,60 @@
+// Typing a turn and filing it.
+import calls { Edit }
+import time { Date, TimeOfDay }
+import server/backend { User }
+import ../share/entries { Transcript }
+import ../share/stages { Stage }
+import ../share/words
+import ./account
+import ./desk
+import ./state { State }
+
+pub data ShownTurn {
+  day: Date,
+  number: Int,
+  starts: TimeOfDay,
+  reporter_id: Text,
+  reporter: Text,
+  stage: Stage,
+  text: Transcript,
+  may_write: Bool,
+  may_file: Bool,
+}
+
+export query get(user: User, db: State, day: Date, number: Int) -> ShownTurn {
+  turn = db.turn(user, (day, number), :read)
+  may_write = state.turn_refusal(user, turn, :write) is none
+  ShownTurn {
+    day,
+    number,
+    starts: turn.starts,
+    reporter_id: turn.reporter_id,
+    reporter: account.name_of(db, turn.reporter_id),
+    stage: desk.stage_of(turn),
+    text: turn.text,
+    may_write,
+    may_file: may_write and turn.status is :draft,
+  }
+}
+
+// Saving leaves a draft as a draft, and a filed turn as filed.
+pub type Step = save | file
+
+export mutation write(
+  user: User,
+  edit db: State,
+  day: Date,
+  number: Int,
+  text: Edit<Transcript>,
+  step: Step = :save,
+) -> Transcript {
+  var turn = db.turn(user, (day, number), :write)
+  turn.text = text.over(turn.text)
+  if step is :file { turn.status = :filed }
+  if turn.status is :filed and words.count(turn.text) == 0 {
+    fail calls.invalid("A filed turn can't be empty. If nothing was said, note that in [brackets].")
+  }
+
+  db.put_turn((day, number), turn)
+  turn.text
+}
