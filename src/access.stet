@@ -8,7 +8,7 @@ pub fn State.sitting(self, day: Date) -> Sitting {
   @sittings.get(day) else fail calls.not_found("There's no sitting on that day.")
 }
 
-pub type TurnAction = read | write | approve
+pub type TurnAction = read | write | review
 
 type Relation = editor | its_reporter | colleague
 
@@ -29,15 +29,15 @@ fn relation(user: User, turn: Turn) -> Relation {
 
 // The first row that matches wins.
 table turn_rules(action: TurnAction, who: Relation, status: Status) -> Str? {
-  :read    | :colleague | :draft    => "Its reporter hasn't filed that turn yet."
-  :read    | _          | _         => none
-  :write   | :colleague | _         => "That turn is another reporter's."
-  :write   | _          | :approved => "That turn has been approved, so it can't be changed."
-  :write   | _          | _         => none
-  :approve | :editor    | :draft    => "That turn hasn't been filed."
-  :approve | :editor    | :filed    => none
-  :approve | :editor    | :approved => "That turn has already been approved."
-  :approve | _          | _         => "Only an editor can approve a turn."
+  :read   | :colleague | :draft    => "Its reporter hasn't filed that turn yet."
+  :read   | _          | _         => none
+  :write  | :colleague | _         => "That turn is another reporter's."
+  :write  | _          | :approved => "That turn has been approved, so it can't be changed."
+  :write  | _          | _         => none
+  :review | :editor    | :draft    => "That turn hasn't been filed."
+  :review | :editor    | :filed    => none
+  :review | :editor    | :approved => "That turn has already been approved."
+  :review | _          | _         => "Only an editor can review a turn."
 }
 
 // Returns the turn if `user` may do `action` to it. Otherwise the page shows why they may not.

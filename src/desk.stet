@@ -56,7 +56,7 @@ export query board(user: User, db: State, day: Date) -> Board {
 
 pub fn stage_of(turn: Turn) -> Stage {
   match turn.status {
-    :draft => :awaited
+    :draft => if turn.note is none { :awaited } else { :sent_back }
     :filed => :filed
     :approved => :approved
   }

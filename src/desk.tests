@@ -1,6 +1,7 @@
-import calls { Edit }
+import calls { Edit, Seen }
 import server/scenarios { TestClient }
 import ./people { invited }
+import ./review
 import ./rota { Timing }
 import ./sittings
 import ./turns { Step }
@@ -37,4 +38,9 @@ pub fn type_turn(team: Team, number: Int, text: Str, step: Step = :file) {
   reporter = if number % 2 == 1 { team.ann } else { team.bo }
   saved = reporter.send(Server.turns.get(day, number)).text
   _ = reporter.send(Server.turns.write(day, number, Edit.of(saved, text), step))
+}
+
+pub fn approve_turn(team: Team, number: Int) {
+  text = team.editor.send(Server.turns.get(day, number)).text
+  team.editor.send(Server.review.approve(day, number, Seen.of(text)))
 }

@@ -6,6 +6,7 @@ import ./account_mail
 import ./desk
 import ./people
 import ./reset
+import ./review
 import ./rota
 import ./sittings
 import ./state { database }
@@ -23,6 +24,7 @@ pub fn add(edit router: backend.Router) {
   desk.add_routes(edit router)
   people.add_routes(edit router)
   reset.add_routes(edit router)
+  review.add_routes(edit router)
   rota.add_routes(edit router)
   sittings.add_routes(edit router)
   turns.add_routes(edit router)

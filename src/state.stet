@@ -8,7 +8,7 @@ import server/backend { User }
 import server/members
 import server/saved_state
 import server/store
-import ../share/entries { Title, Transcript }
+import ../share/entries { Note, Title, Transcript }
 import ./roles { Role }
 
 // A form shows the message that follows each `where`.
@@ -24,6 +24,7 @@ pub data Turn {
   starts: TimeOfDay,
   text: Transcript = "",
   status: Status = :draft,
+  note: Note? = none,  // Why an editor last sent it back.
 }
 
 // A sitting's date, and a number that counts from 1 within it.

@@ -17,8 +17,10 @@ pub data ShownTurn {
   reporter: Text,
   stage: Stage,
   text: Transcript,
+  note: Text?,
   may_write: Bool,
   may_file: Bool,
+  may_review: Bool,
 }
 
 export query get(user: User, db: State, day: Date, number: Int) -> ShownTurn {
@@ -32,8 +34,10 @@ export query get(user: User, db: State, day: Date, number: Int) -> ShownTurn {
     reporter: account.name_of(db, turn.reporter_id),
     stage: desk.stage_of(turn),
     text: turn.text,
+    note: turn.note,
     may_write,
     may_file: may_write and turn.status is :draft,
+    may_review: state.turn_refusal(user, turn, :review) is none,
   }
 }
 

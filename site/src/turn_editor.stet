@@ -14,6 +14,7 @@ pub view TurnEditor(turn: ShownTurn) {
   live commands = [Command { id: Step.save, label: "Save", keys: save_keys }]
 
   <form
+    id="turn-form"
     edits={edit @draft}
     key={turn.number}
     on.submit={await Server.turns.write(turn.day, turn.number, form)}

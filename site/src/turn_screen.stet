@@ -1,9 +1,11 @@
 // One turn, to type or to read.
+import form_state
 import locale
 import time { Date }
 import ../../src/account
 import ../../src/turns
 import ./layout { BackToSitting, DeskLayout }
+import ./review_buttons { ReviewButtons }
 import ./rota_forms { Reassign }
 import ./turn_editor { TurnEditor }
 import ./turn_table { StageBadge }
@@ -19,9 +21,15 @@ view TurnScreen(day: Date, number: Int) at "/desk/{day}/turns/{number}" in DeskL
       <h1>"Turn {number} " <StageBadge stage={@turn.stage}/></h1>
       <p>"{@turn.reporter}, from {locale.time(@turn.starts)}"</p>
     </hgroup>
+    if @turn.may_review {
+      <ReviewButtons turn={@turn} has_unsaved_changes={form_state.is_dirty("turn-form")}/>
+    }
   </header>
   <div class="with-sidebar">
     <div class="stack">
+      if @turn.note is some(note) {
+        <p class="alert warning"><span><strong>"The editor asked: "</strong>{note}</span></p>
+      }
       if @turn.may_write {
         <TurnEditor turn={@turn}/>
       } else {
