@@ -22,7 +22,7 @@ pub data Excerpt { before: List<Word>, ending: List<Word>, opening: List<Word>, 
 // An editor's wording for an overlap, and what they were shown when they chose it.
 pub data Settlement { excerpt: Excerpt, wording: List<Word> }
 
-pub type Dispute = differs | no_overlap | too_short | repeats | outdated
+pub type Dispute = differs | no_overlap | too_short | repeats | outdated | out_of_reach
 pub type Join = agreed(Cut) | settled(Cut) | disputed(Dispute)
 
 pub fn Join.cut(self) -> Cut? {

@@ -37,6 +37,8 @@ pub fn LooseEnd.tie_off(edit self) -> List<List<Word>> {
   rest
 }
 
+pub fn LooseEnd.paragraph_count(self) -> Int { paragraphs(@held).size }
+
 fn paragraphs(text: [Word]) -> List<List<Word>> {
   claim words_in(result) == text.filter(is_spoken)
   claim every paragraph in result { not paragraph.is_empty() }

@@ -1,6 +1,7 @@
 import calls { Edit, Seen }
-import server/scenarios { TestClient }
+import server/scenarios { TestClient, anonymous }
 import ./people { invited }
+import ./record
 import ./review
 import ./rota { Timing }
 import ./sittings
@@ -43,4 +44,14 @@ pub fn type_turn(team: Team, number: Int, text: Str, step: Step = :file) {
 pub fn approve_turn(team: Team, number: Int) {
   text = team.editor.send(Server.turns.get(day, number)).text
   team.editor.send(Server.review.approve(day, number, Seen.of(text)))
+}
+
+// The paragraphs that the public can read.
+pub fn released() -> List<Text> {
+  shown = anonymous().send(Server.record.get(day)) catch e {
+    if e.kind is :not_found { return [] }
+    fail e
+  }
+
+  shown.paragraphs.map(paragraph => paragraph.text)
 }

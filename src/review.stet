@@ -16,6 +16,7 @@ export mutation approve(
   turn = db.turn(User.of_staff(staff), (day, number), :review)
   seen.check_unchanged(turn.text)
   db.put_turn((day, number), Turn { ..turn, status: :approved, note: none })
+  db.release(day)
 }
 
 export mutation send_back(

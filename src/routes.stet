@@ -5,6 +5,7 @@ import ./account
 import ./account_mail
 import ./desk
 import ./people
+import ./record
 import ./reset
 import ./review
 import ./rota
@@ -23,6 +24,7 @@ pub fn add(edit router: backend.Router) {
   account.add_routes(edit router)
   desk.add_routes(edit router)
   people.add_routes(edit router)
+  record.add_routes(edit router)
   reset.add_routes(edit router)
   review.add_routes(edit router)
   rota.add_routes(edit router)

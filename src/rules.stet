@@ -9,14 +9,16 @@ pub State is saved_state.Stored {
 
   fn rules(before: State, after: State, edit tx: saved_state.Tx) {
     // A new table won't compile until it's listed here.
-    State { names, sittings, turns } = after
+    State { names, sittings, paragraphs, turns, settlements, stitches, unreleased: _ } = after
     by_editor = tx.role >= Role.editor.rank()
 
     only_own_name = names.all_changes(before.names, (id, _, _) => id == tx.user_id)
     tx.guard_rule("only an editor can set someone else's name", by_editor or only_own_name)
 
     no_editing = sittings.all_changes(before.sittings, (_, _, _) => false)
-    kept_editing = tx.keeps_rule("only an editor runs a sitting", by_editor or no_editing)
+      and settlements.all_changes(before.settlements, (_, _, _) => false)
+    kept_editing =
+      tx.keeps_rule("only an editor runs a sitting or settles a join", by_editor or no_editing)
     proved require kept_editing
 
     only_typing =
@@ -27,6 +29,31 @@ pub State is saved_state.Stored {
     none_approved = turns.all_old_rows(before.turns, turn => turn.status != :approved)
     kept_approved = tx.keeps_rule("an approved turn never changes", none_approved)
     proved require kept_approved
+
+    in_order = stitches.all_changes(
+      before.stitches,
+      (place, _, cut) => cut is some(made) and after.may_stitch(place, made),
+    )
+    kept_order = tx.keeps_rule("the record never runs past a missing or disputed turn", in_order)
+    proved require kept_order
+
+    only_grows = paragraphs.all_old_rows(before.paragraphs, _ => false)
+      and stitches.all_old_rows(before.stitches, _ => false)
+      and settlements.all_changes(
+        before.settlements,
+        (place, _, _) => not before.stitches.has(place),
+      )
+    kept_record = tx.keeps_rule("what's in the record never changes", only_grows)
+    proved require kept_record
+
+    no_gaps = paragraphs.all_changes(
+      before.paragraphs,
+      ((day, number), _, _) => number == 1 or paragraphs.has((day, number - 1)),
+    )
+    tx.guard_rule("paragraphs are numbered from 1 with no gaps", no_gaps)
+
+    all_words = days_extended(before, after).all(day => has_every_word(before, after, day))
+    tx.guard_rule("the record has the stitched turns' words, and no others", all_words)
   }
 }
 
@@ -36,4 +63,41 @@ fn is_own_typing(reporter_id: Str, was: Turn?, now: Turn?) -> Bool {
     and new_turn.reporter_id == reporter_id
     and new_turn.starts == old_turn.starts
     and new_turn.status != :approved
+}
+
+fn State.may_stitch(self, place: Place, cut: Cut) -> Bool {
+  (day, number) = place
+  if @turns.get(place)?.status != :approved { return false }
+  if number == 1 { return cut == Cut {} }
+  @stitches.has((day, number - 1)) and @judge(day, number)?.cut() == cut
+}
+
+fn days_extended(before: State, after: State) -> List<Date> {
+  var days = List<Date>()
+  _ = after.paragraphs.all_changes(before.paragraphs, (place, _, _) => include(edit days, place.0))
+  _ = after.stitches.all_changes(before.stitches, (place, _, _) => include(edit days, place.0))
+  _ = after.unreleased.all_changes(before.unreleased, (day, _, _) => include(edit days, day))
+  days
+}
+
+// This returns true so that `all_changes` goes on to the next row.
+fn include(edit days: List<Date>, day: Date) -> Bool {
+  if not days.has(day) { days.push(day) }
+  true
+}
+
+// Makes the new cuts again, without LooseEnd's help, and compares the words with what was saved.
+fn has_every_word(before: State, after: State, day: Date) -> Bool {
+  var expected = before.loose_end(day).held
+  for row in after.stitches.all().under(day).after((day, before.stitched_count(day))) {
+    cut = row.value()
+    turn = after.filed_words(row.key()) else return false
+    expected.truncate(expected.size - cut.replaced)
+    expected.extend(cut.wording + turn[cut.skipped..])
+  }
+
+  added = after.paragraphs.all().under(day).after((day, before.paragraphs.count_under(day)))
+  saved =
+    added.values().flat_map(paragraph => words.split(paragraph.text)) + after.loose_end(day).held
+  saved.filter(words.is_spoken) == expected.filter(words.is_spoken)
 }

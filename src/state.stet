@@ -1,5 +1,6 @@
 // What the server saves. rules.stet says how it may change, and access.stet who may see it.
 part access
+part release
 part rules
 
 import calls
@@ -9,6 +10,9 @@ import server/members
 import server/saved_state
 import server/store
 import ../share/entries { Note, Title, Transcript }
+import ../share/joins { Cut, Join, Settlement }
+import ../share/loose_ends { LooseEnd }
+import ../share/words { Word }
 import ./roles { Role }
 
 // A form shows the message that follows each `where`.
@@ -27,6 +31,12 @@ pub data Turn {
   note: Note? = none,  // Why an editor last sent it back.
 }
 
+// `spoken_at` is the start of the turn in which it began.
+pub data Paragraph { text: Text, spoken_at: TimeOfDay }
+
+// A day's loose end, with the `spoken_at` of each paragraph in it.
+pub data Unreleased { end: LooseEnd = LooseEnd {}, times: List<TimeOfDay> = [] }
+
 // A sitting's date, and a number that counts from 1 within it.
 pub type Place = (Date, Int)
 
@@ -44,7 +54,15 @@ pub type State {
   // By user id. Show these to others, and not email addresses.
   pub names: store.Table<Text, UserName> = store.Table(),
   pub sittings: store.Table<Date, Sitting> = store.Table(),
+  pub paragraphs: store.Table<Place, Paragraph> = store.Table(),
   turns: store.Table<Place, Turn, store.InMemory, TurnIndexes> = store.Table(),
+
+  // A join goes by the number of its later turn.
+  settlements: store.Table<Place, Settlement> = store.Table(),
+
+  // How each turn that's in the record was joined to the text before it.
+  stitches: store.Table<Place, Cut> = store.Table(),
+  unreleased: store.Table<Date, Unreleased> = store.Table(),
 }
 
 pub State is store.Tables

@@ -15,14 +15,23 @@ fn sample_state() -> State {
   sample
 }
 
+// This settles the join between any two of the sample's turns.
+const end_to_end = Settlement {
+  excerpt: joins.Excerpt { before: ["Order."], ending: [], opening: [], after: ["Order."] },
+  wording: ["\n"],
+}
+
 // Ed is the only editor.
-fn is_allowed(user_id: Str, make_edit: fn(edit State)) -> Bool {
+fn broken_rule(before: State, user_id: Str, make_edit: fn(edit State)) -> Text? {
   role = if user_id == "ed" { Role.editor } else { Role.reporter }
-  before = sample_state()
   var after = copy before, tx = saved_state.fake_tx(user_id, Moment.epoch(), role.rank())
   make_edit(edit after)
   saved_state.run_rules(before, after, edit tx)
-  tx.broken_rule is none
+  tx.broken_rule.map(rule => "{rule}")
+}
+
+fn is_allowed(user_id: Str, make_edit: fn(edit State)) -> Bool {
+  broken_rule(sample_state(), user_id, make_edit) is none
 }
 
 test "only an editor can set someone else's name" {
@@ -30,7 +39,9 @@ test "only an editor can set someone else's name" {
   expect not is_allowed("bo", db => db.names.put("ann", "Ann"))
 }
 
-test "only an editor runs a sitting" {
+test "only an editor runs a sitting or settles a join" {
+  expect is_allowed("ed", db => db.settlements.put((day, 2), end_to_end))
+  expect not is_allowed("ann", db => db.settlements.put((day, 2), end_to_end))
   expect is_allowed("ed", db => db.sittings.put(day, Sitting { title: "Assembly" }))
   expect not is_allowed("ann", db => db.sittings.put(day, Sitting { title: "Assembly" }))
 }
@@ -50,4 +61,47 @@ test "an approved turn never changes" {
   expect not is_allowed(person, db => db.put_turn((day, 1), turn("ann", :approved, "Aye.")))
   expect not is_allowed(person, db => db.put_turn((day, 1), turn("ann", :filed)))
   expect not is_allowed(person, db => db.remove_turn((day, 1)))
+}
+
+// Each turn is one paragraph, and every join is settled. Nothing has been stitched yet.
+fn settled_state(statuses: [Status]) -> State {
+  var sample = State {}
+  for i, status in statuses {
+    sample.add_turn(day, turn("ann", status))
+    if i > 0 { sample.settlements.put((day, i + 1), end_to_end) }
+  }
+
+  sample
+}
+
+test "the record never runs past a missing or disputed turn" {
+  rule = "the record never runs past a missing or disputed turn"
+  var before = settled_state([:approved, :filed, :approved])
+  before.release(day)
+  cut = end_to_end.cut()
+  expect broken_rule(before, "ed", db => db.stitch(day, each(2, 3), cut)) == rule
+
+  before.put_turn((day, 2), turn("ann", :approved))
+  expect broken_rule(before, "ed", db => db.stitch(day, 2, cut)) is none
+  expect broken_rule(before, "ed", db => db.stitch(day, 2, Cut { skipped: 1 })) == rule
+
+  before.settlements.remove((day, 2))
+  expect broken_rule(before, "ed", db => db.stitch(day, 2, cut)) == rule
+}
+
+test "what's in the record never changes, and it gains only the next words" {
+  var before = settled_state([:approved, :approved])
+  before.release(day)
+  forged = Paragraph { text: "No.", spoken_at: TimeOfDay.from_ms_since_midnight(0) }
+
+  fixed = "what's in the record never changes"
+  expect broken_rule(before, "ed", db => db.paragraphs.put((day, 1), forged)) == fixed
+  expect broken_rule(before, "ed", db => db.paragraphs.remove((day, 1))) == fixed
+  expect broken_rule(before, "ed", db => db.settlements.remove((day, 2))) == fixed
+  expect broken_rule(before, "ed", db => db.paragraphs.put((day, 3), forged))
+    == "paragraphs are numbered from 1 with no gaps"
+
+  complete = "the record has the stitched turns' words, and no others"
+  expect broken_rule(before, "ed", db => db.paragraphs.put((day, 2), forged)) == complete
+  expect broken_rule(before, "ed", db => db.unreleased.remove(day)) == complete
 }

@@ -1,0 +1,20 @@
+// What the public reads. Nothing here takes a `User`, so nothing here can get at unreleased text.
+import calls
+import time { Date, TimeOfDay }
+import ./state { State }
+
+pub data Paragraph { key number: Int, text: Text, spoken_at: TimeOfDay }
+pub data Record { title: Text, paragraphs: List<Paragraph> }
+
+export query get(db: State, day: Date) -> Record by anyone {
+  paragraphs = db.paragraphs.all().under(day).map(row => {
+    saved = row.value()
+    Paragraph { number: row.key().1, text: saved.text, spoken_at: saved.spoken_at }
+  })
+
+  if paragraphs.is_empty() {
+    fail calls.not_found("Nothing has been released for that day yet.")
+  }
+
+  Record { title: db.sitting(day).title, paragraphs }
+}

@@ -1,0 +1,65 @@
+// Stitches approved turns into the record, in order, for as far as their joins are settled.
+part of state
+
+// Call this after any change that may let the record go further.
+pub fn State.release(edit self, day: Date) {
+  var number = @stitched_count(day) + 1
+  while @next_cut(day, number) is some(cut) {
+    @stitch(day, number, cut)
+    number += 1
+  }
+}
+
+pub fn State.stitched_count(self, day: Date) -> Int { @stitches.count_under(day) }
+
+// Returns none if the record has to stop before this turn.
+fn State.next_cut(self, day: Date, number: Int) -> Cut? {
+  if @turns.get((day, number))?.status != :approved { return none }
+  if number == 1 { return Cut {} }
+  (try @join_before(day, number)).cut()
+}
+
+// Returns none until this turn and the one before it have both been filed.
+fn State.join_before(self, day: Date, number: Int) -> Join? {
+  join = try @judge(day, number)
+
+  // In a very short turn, the join before this one may have used the words that this would replace.
+  is_next = number == @stitched_count(day) + 1
+  if is_next and join.cut() is some(cut) and cut.replaced > @loose_end(day).rewordable {
+    return :disputed(:out_of_reach)
+  }
+
+  join
+}
+
+fn State.judge(self, day: Date, number: Int) -> Join? {
+  (earlier, later) = (try @filed_words((day, number - 1)), try @filed_words((day, number)))
+  joins.judge(earlier, later, @settlements.get((day, number)))
+}
+
+fn State.filed_words(self, place: Place) -> List<Word>? {
+  turn = try @turns.get(place)
+  if turn.status is :draft { none } else { words.of_turn(turn.text) }
+}
+
+fn State.loose_end(self, day: Date) -> LooseEnd { @unreleased.get(day)?.end else LooseEnd {} }
+
+fn State.stitch(edit self, day: Date, number: Int, cut: Cut) {
+  turn = @turns.get((day, number)) else panic("only a turn on the rota has a cut")
+  var rest = @unreleased.get(day) else Unreleased {}
+  released = rest.end.stitch(cut, words.of_turn(turn.text))
+  times = List.filled_by(
+    released.size + rest.end.paragraph_count(),
+    i => rest.times.get(i) else turn.starts,
+  )
+  @add_paragraphs(day, released, times)
+  @unreleased.put(day, Unreleased { end: rest.end, times: times[released.size..] })
+  @stitches.insert((day, number), cut)
+}
+
+fn State.add_paragraphs(edit self, day: Date, passages: [List<Word>], times: [TimeOfDay]) {
+  for i, passage in passages {
+    paragraph = Paragraph { text: passage.join(" "), spoken_at: times[i] }
+    @paragraphs.insert((day, @paragraphs.count_under(day) + 1), paragraph)
+  }
+}
