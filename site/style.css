@@ -9,6 +9,10 @@
   --radius: 6px;
 }
 
+.masthead { padding-block: 1rem 1.5rem; border-bottom: 3px double var(--border); text-align: center }
+.masthead h1 { margin-block: 0.25rem 0.5rem; font-size: clamp(1.75rem, 5vw, 2.5rem) }
+.eyebrow { font: 600 0.75rem var(--font-sans); letter-spacing: 0.12em; text-transform: uppercase; color: var(--primary-text) }
+
 .short-form { max-width: 28rem }
 .tight { --gap: 0.375rem }
 .timing { --column-width: 7rem; --gap: 0.75rem }

@@ -3,6 +3,18 @@ import calls
 import time { Date, TimeOfDay }
 import ./state { State }
 
+pub data ListedRecord { key day: Date, title: Text, paragraph_count: Int }
+
+// Gives the latest first. A sitting isn't public until it has a paragraph.
+export query list(db: State) -> List<ListedRecord> by anyone {
+  sittings = db.sittings.all().reversed().map(row => {
+    (day, sitting) = (row.key(), row.value())
+    ListedRecord { day, title: sitting.title, paragraph_count: db.paragraphs.count_under(day) }
+  })
+
+  sittings.filter(sitting => sitting.paragraph_count > 0)
+}
+
 pub data Paragraph { key number: Int, text: Text, spoken_at: TimeOfDay }
 pub data Record { title: Text, paragraphs: List<Paragraph> }
 

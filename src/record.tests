@@ -1,5 +1,6 @@
-import server/scenarios { anonymous, kill, start }
-import ./desk { approve_turn, day, released, team_with_turns, type_turn }
+import test_tabs { css, open_tab }
+import server/scenarios { anonymous, becomes_true, kill, start }
+import ./desk { Team, approve_turn, day, released, team_with_turns, type_turn }
 import ./main { play }
 
 with scenarios
@@ -30,25 +31,64 @@ test "the record stops at a turn that's missing or not approved, and then catche
 
 test "the record stops at a disputed join, though both turns are approved" {
   play(() => {
-    team = team_with_turns(3)
-    for i, text in agreeing_turns { type_turn(team, i + 1, text) }
+    team = team_that_approved(2)
     type_turn(team, 3, agreeing_turns[2].replace("pay", "pray"))
-    for number in 1..=3 { approve_turn(team, number) }
+    approve_turn(team, 3)
     expect released() == ["# Ferries", "The Speaker: Order."]
   })
 }
 
 test "numbers and times carry on after a restart" {
   play(() => {
-    team = team_with_turns(3)
-    for i, text in agreeing_turns { type_turn(team, i + 1, text) }
+    team = team_that_approved(2)
     type_turn(team, 3, "{agreeing_turns[2]}\n{"Hear! ".repeat(100)}")
-    for number in 1..=2 { approve_turn(team, number) }
     kill()
     start([])
     approve_turn(team, 3)
     paragraphs = anonymous().send(Server.record.get(day)).paragraphs
     expect paragraphs.map(it => (it.number, Int(it.spoken_at.minute)))
       == [(1, 30), (2, 30), (3, 30), (4, 35), (5, 40), (6, 40)]
+  })
+}
+
+// Files all three turns, and approves the first `count` of them.
+pub fn team_that_approved(count: Int) -> Team {
+  team = team_with_turns(3)
+  for i, text in agreeing_turns { type_turn(team, i + 1, text) }
+  for number in 1..=count { approve_turn(team, number) }
+  team
+}
+
+test "a visitor finds the record once it has a paragraph, and watches it grow" with test_tabs {
+  play(() => {
+    (team, tab) = (team_that_approved(1), open_tab("/"))
+    expect tab.has_text(css("main"), "Nothing has been published yet.")
+    approve_turn(team, 2)
+    tab.reload()
+    expect tab.is_visible("House of Assembly · 2 paragraphs")
+    tab.click("Monday, March 1, 2027")
+    expect tab.texts(css(".words")) == ["Ferries", "The Speaker: Order."]
+
+    approve_turn(team, 3)
+    expect becomes_true(2s, () => tab.texts(css(".margin-number")) == ["1", "2", "3"])
+    expect tab.texts(css("#p3 .words")) == ["Ms Okafor: I beg to move that fares be cut."]
+    expect tab.texts(css("article time")) == ["2:30 PM"]
+    expect tab.texts(css(".contents a > *")) == ["Ferries", "¶1"]
+  })
+}
+
+test "a search keeps each paragraph's own number, which gives its citation" with test_tabs {
+  play(() => {
+    _ = team_that_approved(3)
+    tab = open_tab("/record/{day}")
+    tab.type("Search this day", "BE")
+    expect tab.is_visible("“BE” is in 1 paragraph.") and tab.texts(css("mark")) == ["be", "be"]
+    expect tab.texts(css(".words")) == ["Ms Okafor: I beg to move that fares be cut."]
+
+    tab.click("Paragraph 3")
+    expect tab.texts(css(".margin-number")) == ["1", "2", "3"]
+    tab.click("Copy citation")
+    expect tab.copied()
+      == "House of Assembly, Official Record, March 1, 2027, para. 3. https://page.test/record/2027-03-01#p3"
   })
 }

@@ -5,7 +5,9 @@ import ./layout { PublicLayout }
 import ./account_screen
 import ./board_screen
 import ./desk_screen
+import ./home_screen
 import ./people_screen
+import ./record_screen
 import ./reset_screens
 import ./sign_in { SignInForm }
 import ./turn_screen

@@ -1,0 +1,69 @@
+// A paragraph of the record. Its number is a link to it, and following that offers a citation.
+import browser
+import icons { Icon }
+import locale
+import router
+import text_search
+import time { Date }
+import widgets/toasts
+import ../../share/house_style
+import ../../src/record { Paragraph }
+
+pub view NumberedParagraph(
+  day: Date,
+  title: Text,
+  paragraph: Paragraph,
+  sought: Text,
+  shows_time: Bool,
+) {
+  live number = paragraph.number
+  live is_cited = router.fragment() == "p{@number}"
+
+  <div id="p{@number}" class="paragraph" class.cited={@is_cited}>
+    <a class="margin-number" href="/record/{day}#p{@number}" aria-label="Paragraph {@number}">
+      "{@number}"
+    </a>
+    <div class="words">
+      match house_style.style(paragraph.text) {
+        :heading(text) => <h2><Marked text={text} sought={sought}/></h2>
+        :event(text) => <p><em><Marked text={text} sought={sought}/></em></p>
+        :continuation(text) => <p><Marked text={text} sought={sought}/></p>
+        :speech(speaker, said) => <p>
+          <strong><Marked text="{speaker}: " sought={sought}/></strong>
+          <Marked text={said} sought={sought}/>
+        </p>
+      }
+    </div>
+    if shows_time { <time>{locale.time(paragraph.spoken_at)}</time> }
+    if @is_cited {
+      <Citation text="{title}, Official Record, {locale.date(day, :long)}, para. {@number}"/>
+    }
+  </div>
+}
+
+view Citation(text: Text) {
+  fn copy_with_link() {
+    if await Clipboard.write("{text}. {window.origin}{router.url}") {
+      toasts.show("The citation and its link have been copied.", kind: :success)
+    } else {
+      toasts.show("This browser didn't allow the copy. Select the citation instead.", kind: :error)
+    }
+  }
+
+  <div class="citation row">
+    <cite>{text}</cite>
+    <button class="small" on.click={await copy_with_link()}>
+      <Icon name={icons.quote}/>"Copy citation"
+    </button>
+  </div>
+}
+
+view Marked(text: Text, sought: Text) {
+  live spans = text_search.find_all(text, sought)
+
+  for i, span in @spans key i {
+    {text[if i == 0 { 0 } else { @spans[i - 1].end }..span.start]}
+    <mark>{text[span.start..span.end]}</mark>
+  }
+  {text[(@spans.last()?.end else 0)..]}
+}
