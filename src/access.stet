@@ -60,3 +60,12 @@ pub fn State.rota(self, user: User, day: Date) -> List<(Int, Turn)> {
 pub fn State.turns_in_hand(self, user: User) -> List<(Place, Turn)> {
   @turns.all_with_key(it => it.in_hand, user.id).to_list()
 }
+
+// Returns none until both of its turns have been filed, and then the whole desk may see it.
+pub fn State.join(self, _user: User, place: Place) -> Join? {
+  cut = @stitches.get(place) else return @join_before(place.0, place.1)
+  if place.1 == 1 { return none }
+  if @settlements.has(place) { :settled(cut) } else { :agreed(cut) }
+}
+
+pub fn State.settlement(self, _user: User, place: Place) -> Settlement? { @settlements.get(place) }

@@ -11,6 +11,7 @@ pub fn State.release(edit self, day: Date) {
 }
 
 pub fn State.stitched_count(self, day: Date) -> Int { @stitches.count_under(day) }
+pub fn State.is_stitched(self, place: Place) -> Bool { @stitches.has(place) }
 
 // Returns none if the record has to stop before this turn.
 fn State.next_cut(self, day: Date, number: Int) -> Cut? {
@@ -22,18 +23,20 @@ fn State.next_cut(self, day: Date, number: Int) -> Cut? {
 // Returns none until this turn and the one before it have both been filed.
 fn State.join_before(self, day: Date, number: Int) -> Join? {
   join = try @judge(day, number)
+  is_too_deep = join.cut() is some(cut) and cut.replaced > @rewordable_before((day, number))
+  if is_too_deep { :disputed(:out_of_reach) } else { join }
+}
 
-  // In a very short turn, the join before this one may have used the words that this would replace.
-  is_next = number == @stitched_count(day) + 1
-  if is_next and join.cut() is some(cut) and cut.replaced > @loose_end(day).rewordable {
-    return :disputed(:out_of_reach)
-  }
-
-  join
+// How many of the earlier turn's words a join may replace. That can fall once a very short turn has
+// been stitched, since the join before it has then used some of them.
+pub fn State.rewordable_before(self, place: Place) -> Int {
+  (day, number) = place
+  if number == @stitched_count(day) + 1 { @loose_end(day).rewordable } else { loose_ends.reach }
 }
 
 fn State.judge(self, day: Date, number: Int) -> Join? {
-  (earlier, later) = (try @filed_words((day, number - 1)), try @filed_words((day, number)))
+  later = try @filed_words((day, number))
+  earlier = try @filed_words((day, number - 1))
   joins.judge(earlier, later, @settlements.get((day, number)))
 }
 

@@ -9,6 +9,7 @@ import ./record
 import ./reset
 import ./review
 import ./rota
+import ./settling
 import ./sittings
 import ./state { database }
 import ./turns
@@ -28,6 +29,7 @@ pub fn add(edit router: backend.Router) {
   reset.add_routes(edit router)
   review.add_routes(edit router)
   rota.add_routes(edit router)
+  settling.add_routes(edit router)
   sittings.add_routes(edit router)
   turns.add_routes(edit router)
   backend.add_sign_out(edit router, database)

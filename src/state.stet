@@ -86,3 +86,7 @@ pub fn State.remove_turn(edit self, place: Place) { @turns.remove(place) }
 pub fn State.add_turn(edit self, day: Date, take turn: Turn) {
   @turns.insert((day, @turn_count(day) + 1), turn)
 }
+
+pub fn State.put_settlement(edit self, place: Place, take settlement: Settlement) {
+  @settlements.put(place, settlement)
+}

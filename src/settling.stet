@@ -1,0 +1,77 @@
+// The join between two turns, and an editor's settlement of it.
+import calls { Seen }
+import time { Date }
+import server/backend { Staff, User }
+import ../share/entries { Transcript }
+import ../share/joins { Dispute, Settlement }
+import ../share/overlaps { Overlap }
+import ../share/stages { JoinStage }
+import ../share/words
+import ./account
+import ./state { State }
+
+// A line ending in `wording` starts a new paragraph.
+pub data Ruling { overlap: Overlap, wording: Transcript }
+
+// All that an editor's decision rests on. `ruling` is the one that stands, if any.
+pub data Versions { earlier: Text, later: Text, ruling: Ruling? }
+
+pub data ShownJoin {
+  versions: Versions,
+  earlier_reporter: Text,
+  later_reporter: Text,
+  stage: JoinStage,
+  dispute: Dispute?,
+  overlap: Overlap,
+  may_settle: Bool,
+}
+
+// `number` is that of the later turn.
+export query get(user: User, db: State, day: Date, number: Int) -> ShownJoin {
+  verdict = db.join(user, (day, number)) else fail calls.not_found(not_filed)
+  (earlier, later) = (db.turn(user, (day, number - 1), :read), db.turn(user, (day, number), :read))
+  standing = if verdict is :settled(_) { db.settlement(user, (day, number)) } else { none }
+  ruling = standing.map(it => Ruling { overlap: it.overlap(), wording: words.to_text(it.wording) })
+  ShownJoin {
+    versions: Versions { earlier: earlier.text, later: later.text, ruling },
+    earlier_reporter: account.name_of(db, earlier.reporter_id),
+    later_reporter: account.name_of(db, later.reporter_id),
+    stage: stages.of_join(verdict),
+    dispute: if verdict is :disputed(why) { why } else { none },
+    overlap: ruling?.overlap
+      else overlaps.likeliest(words.of_turn(earlier.text), words.of_turn(later.text)),
+    may_settle: state.is_editor(user) and not db.is_stitched((day, number)),
+  }
+}
+
+const not_filed = "A join can't be made until both of its turns have been filed."
+
+export mutation settle(
+  staff: Staff,
+  edit db: State,
+  day: Date,
+  number: Int,
+  seen: Seen<Versions>,
+  ruling: Ruling,
+) {
+  user = User.of_staff(staff)
+  if db.is_stitched((day, number)) { fail calls.forbidden("That join is already in the record.") }
+  versions = get(user, db, day, number).versions
+  seen.check_unchanged(versions)
+
+  excerpt = joins.excerpt_of(
+    words.of_turn(versions.earlier),
+    words.of_turn(versions.later),
+    ruling.overlap,
+  ) else fail calls.invalid("An overlap can't be longer than its turn.")
+  settlement = Settlement { excerpt, wording: words.split(ruling.wording) }
+  rewordable = db.rewordable_before((day, number))
+  if settlement.cut().replaced > rewordable {
+    fail calls.invalid(
+      "This join can reword only the last {rewordable.with_noun("word", "words")} of turn {number - 1}. Keep its reading up to there."
+    )
+  }
+
+  db.put_settlement((day, number), settlement)
+  db.release(day)
+}
