@@ -1,4 +1,5 @@
-import server/scenarios
+import test_tabs { css }
+import server/scenarios { wait }
 import ./desk { Team, approve_turn, day, released, team_with_turns, type_turn }
 import ./main { play }
 
@@ -104,5 +105,82 @@ test "two joins can't both replace the same words of a short turn" {
     expect team.editor.send(Server.settling.get(day, 3)).dispute == :out_of_reach
     settle_join(team, 3, 4, "c d e f")
     expect released() == ["So a b c d e f g"]
+  })
+}
+
+// ## Through the page
+
+test "an editor sees both versions, and takes a reading from each" with test_tabs {
+  play(() => {
+    team = team_in_dispute()
+    for number in 1..=2 { approve_turn(team, number) }
+    tab = team.editor.open_tab("/desk/{day}/joins/2")
+    expect tab.texts(css(".earlier .passage"))
+      == ["… Order. ¶ Mr Lind: So far the 1pier has cost us 2fifteen million pounds"]
+    expect tab.texts(css(".later .reading")) == ["1peer", "2fifty"]
+    expect tab.texts(css(".version .muted")) == ["ann", "bo"]
+
+    tab.click("Difference 2: fifty")
+    expect tab.is_disabled("Settle join")
+      and tab.is_visible("Choose a reading above for 1 difference.")
+    tab.click("Difference 1: pier")
+    expect tab.has_text(css(".preview"), "So far {right_wording} in all. ¶ Hear!")
+    tab.set_network(each(:ok, :lost_reply(1)))
+    tab.click("Settle join")
+    wait(45s)
+    expect tab.is_visible("Settled") and not tab.is_visible("Settle it differently")
+    expect released() == ["Order.", "Mr Lind: So far {right_wording} in all."]
+  })
+}
+
+test "where turns don't overlap, an editor breaks, runs on, or supplies what's missing"
+    with test_tabs {
+  play(() => {
+    team = team_with_turns(2)
+    type_turn(team, 1, "The Ayes")
+    type_turn(team, 2, "have it.\n{cheering}")
+    for number in 1..=2 { approve_turn(team, number) }
+    tab = team.editor.open_tab("/desk/{day}/joins/2")
+    expected = each("The Ayes|have it.", "The Ayes have it.", "The Ayes clearly have it.")
+    if expected == "The Ayes have it." { tab.click("Turn 2 starts a new paragraph") }
+    if expected.contains("clearly") {
+      tab.click("Reword by hand")
+      tab.type("Wording of the overlap", "clearly")
+    }
+
+    tab.click("Settle join")
+    expect released().join("|") == expected
+  })
+}
+
+test "an editor overrules an agreed overlap that was really said twice" with test_tabs {
+  play(() => {
+    team = team_with_turns(2)
+    type_turn(team, 1, "No. We will not pay it.")
+    type_turn(team, 2, "We will not pay it. Never.\n{cheering}")
+    tab = team.editor.open_tab("/desk/{day}/joins/2")
+    expect tab.is_visible("Agreed")
+      and tab.has_text(css(".preview"), "No. We will not pay it. Never.")
+    tab.click("Settle it differently")
+    for number in 1..=2 { tab.type("Words of turn {number} in the overlap", "0") }
+    tab.press("tab")
+    tab.click("Settle join")
+    for number in 1..=2 { approve_turn(team, number) }
+    expect released() == ["No. We will not pay it.", "We will not pay it. Never."]
+  })
+}
+
+test "an editor's choices are dropped when a reporter changes the words, and a reporter has none"
+    with test_tabs {
+  play(() => {
+    team = team_in_dispute()
+    tab = team.editor.open_tab("/desk/{day}/joins/2")
+    tab.click("Take all from turn 2")
+    type_turn(team, 2, "has cost us sixty million pounds in all.")
+    wait(2s)
+    expect tab.is_visible("Difference 1: sixty") and tab.is_disabled("Settle join")
+
+    anns = team.ann.open_tab("/desk/{day}/joins/2")
+    expect anns.is_disabled("Difference 1: sixty") and not anns.is_visible("Settle join")
   })
 }

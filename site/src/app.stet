@@ -6,6 +6,7 @@ import ./account_screen
 import ./board_screen
 import ./desk_screen
 import ./home_screen
+import ./join_screen
 import ./people_screen
 import ./record_screen
 import ./reset_screens

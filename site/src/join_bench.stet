@@ -1,0 +1,128 @@
+// Both versions of an overlap side by side, and under them the passage as the record will have it.
+import calls
+import ../../share/differences { Side }
+import ../../share/entries { Transcript }
+import ../../share/joins
+import ../../share/overlaps { Overlap }
+import ../../share/words { Word }
+import ../../src/settling { Ruling, ShownJoin }
+import ./join_passages { Preview, Version }
+
+pub view JoinBench(join: ShownJoin, number: Int, on.settle: Ruling) {
+  var overlap = join.overlap
+  var choices = Map<Int, Side>()
+  var by_hand: Text? = none
+  var starts_paragraph = true
+  var is_overruling = false
+
+  live earlier = words.of_turn(join.versions.earlier)
+  live later = words.of_turn(join.versions.later)
+  live excerpt = joins.excerpt_of(@earlier, @later, @overlap)
+  live stretches = @excerpt.map(it => differences.compare(it.ending, it.opening)) else []
+  live undecided = @stretches.count(it => it.chosen(@choices) is none)
+  live is_deciding = join.may_settle and (join.stage is :disputed or @is_overruling)
+  live wording = current_wording()
+
+  fn current_wording() -> List<Word>? {
+    if not @is_deciding and join.versions.ruling is some(ruling) {
+      return words.split(ruling.wording)
+    }
+
+    if @by_hand is some(typed) { return words.split(typed) }
+    if @stretches.is_empty() and @starts_paragraph { return [words.paragraph_break] }
+    differences.wording(@stretches, @choices)
+  }
+
+  fn start_over(resized: Overlap) { (@overlap, @choices, @by_hand) = (resized, Map(), none) }
+
+  fn reword() {
+    @by_hand =
+      words.to_text(@wording else @stretches.flat_map(it => it.chosen(@choices) else it.earlier))
+  }
+
+  fn settle() {
+    text = Transcript.of(words.to_text(@wording else return))
+      else fail calls.invalid("That wording is too long.")
+    await on.settle(Ruling { overlap: @overlap, wording: text })
+    @is_overruling = false
+  }
+
+  shown = @excerpt else return
+
+  <div class="versions">
+    <Version
+      side={:earlier}
+      turn={number - 1}
+      reporter={join.earlier_reporter}
+      context={shown.before}
+      stretches={@stretches}
+      choices={edit @choices}
+      turn_size={@earlier.size}
+      is_open={@is_deciding and @by_hand is none}
+      on.resize={start_over(Overlap { ..@overlap, ending: value })}
+    />
+    <Version
+      side={:later}
+      turn={number}
+      reporter={join.later_reporter}
+      context={shown.after}
+      stretches={@stretches}
+      choices={edit @choices}
+      turn_size={@later.size}
+      is_open={@is_deciding and @by_hand is none}
+      on.resize={start_over(Overlap { ..@overlap, opening: value })}
+    />
+  </div>
+  <div class="card stack outcome">
+    <h2 class="eyebrow">"In the record"</h2>
+    <Preview excerpt={shown} wording={@wording} stretches={@stretches} choices={@choices}/>
+    if @is_deciding {
+      if @by_hand is some(typed) {
+        <label>
+          "Wording of the overlap"
+          <textarea
+            class="transcript"
+            value={typed}
+            on.input={@by_hand = value}
+            autofocus
+          ></textarea>
+        </label>
+      } else if @stretches.is_empty() {
+        <label>
+          <input type="checkbox" checked={edit @starts_paragraph}/>
+          "Turn {number} starts a new paragraph"
+        </label>
+      }
+      <div class="row">
+        <button class="primary" disabled={@wording is none} on.click={await settle()}>
+          "Settle join"
+        </button>
+        if @by_hand is none {
+          <button on.click={reword()}>"Reword by hand"</button>
+        } else {
+          <button on.click={@by_hand = none}>"Discard my wording"</button>
+        }
+        if @is_overruling {
+          <button
+            class="ghost"
+            on.click={
+              start_over(join.overlap)
+              @is_overruling = false
+            }
+          >
+            "Cancel"
+          </button>
+        }
+        if @wording is none {
+          <p class="muted" role="status">
+            "Choose a reading above for {@undecided.with_noun("difference", "differences")}."
+          </p>
+        }
+      </div>
+    } else if join.may_settle {
+      <div class="row">
+        <button on.click={@is_overruling = true}>"Settle it differently"</button>
+      </div>
+    }
+  </div>
+}

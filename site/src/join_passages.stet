@@ -1,0 +1,108 @@
+// The three passages on a join's screen.
+import ../../share/differences { Side, Stretch }
+import ../../share/joins { Excerpt }
+import ../../share/words { Word }
+
+// One turn's version of the overlap. While it `is_open`, an editor can choose its readings and say
+// how much of the turn the overlap covers.
+pub view Version(
+  side: Side,
+  turn: Int,
+  reporter: Text,
+  context: List<Word>,
+  stretches: List<Stretch>,
+  edit choices: Map<Int, Side>,
+  turn_size: Size,
+  is_open: Bool,
+  on.resize: Size,
+) {
+  live numbers = stretches.filter_map(stretch => stretch.difference)
+  live size = stretches.flat_map(stretch => stretch.reading(side)).size
+
+  <div class="card version {side.name}">
+    <div class="row">
+      <h2 class="eyebrow">
+        if side is :earlier { "End of turn {turn}" } else { "Start of turn {turn}" }
+      </h2>
+      <span class="muted">{reporter}</span>
+      if is_open and not @numbers.is_empty() {
+        <button class="small end" on.click={@choices = Map.of(@numbers, it => (it, side))}>
+          "Take all from turn {turn}"
+        </button>
+      }
+    </div>
+    <p class="passage">
+      if side is :earlier { <span class="context">"… {printed(context)} "</span> }
+      for i, stretch in stretches key i {
+        if stretch.difference is some(number) {
+          <Reading
+            number={number}
+            passage={stretch.reading(side)}
+            is_chosen={@choices.get(number).map(chosen => chosen == side)}
+            disabled={not is_open}
+            on.click={@choices[number] = side}
+          />
+        } else {
+          {printed(stretch.earlier)}
+        }
+        " "
+      }
+      if side is :later { <span class="context">"{printed(context)} …"</span> }
+    </p>
+    if is_open {
+      <label class="extent">
+        "Words of turn {turn} in the overlap"
+        <input
+          type="number"
+          min="0"
+          max={turn_size}
+          value={@size}
+          on.change={on.resize(min(value, turn_size))}
+        />
+      </label>
+    }
+  </div>
+}
+
+// `is_chosen` is none until either reading has been.
+view Reading(number: Int, passage: List<Word>, is_chosen: Bool?, ...button) {
+  live text = if passage.is_empty() { "(nothing)" } else { printed(passage) }
+
+  <button
+    class="plain reading"
+    class.rejected={is_chosen == false}
+    aria-pressed={is_chosen == true}
+    aria-label="Difference {number}: {@text}"
+    ...
+  >
+    <sup>"{number}"</sup>
+    {@text}
+  </button>
+}
+
+// Until there's a whole `wording`, this has a blank for each difference that's undecided.
+pub view Preview(
+  excerpt: Excerpt,
+  wording: List<Word>?,
+  stretches: List<Stretch>,
+  choices: Map<Int, Side>,
+) {
+  <p class="passage preview">
+    <span class="context">"… {printed(excerpt.before)} "</span>
+    if wording is some(whole) {
+      "{printed(whole)} "
+    } else {
+      for i, stretch in stretches key i {
+        if stretch.chosen(choices) is some(chosen) {
+          {printed(chosen)}
+        } else {
+          <span class="blank">"{stretch.difference else 0}"</span>
+        }
+        " "
+      }
+    }
+    <span class="context">"{printed(excerpt.after)} …"</span>
+  </p>
+}
+
+fn printed(passage: [Word]) -> Text { passage.join(" ").replace(words.paragraph_break, "¶") }

@@ -1,0 +1,45 @@
+// The join between two turns. Its number is that of the later one.
+import calls
+import time { Date }
+import ../../share/joins { Dispute }
+import ../../share/stages { JoinStage }
+import ../../src/settling
+import ./join_bench { JoinBench }
+import ./layout { BackToSitting, DeskLayout }
+
+view JoinScreen(day: Date, number: Int) at "/desk/{day}/joins/{number}" in DeskLayout {
+  live join = await Server.settling.get(day, number)
+  live versions = @join.versions
+  live decision = calls.deciding_on(@versions)
+
+  <title>"Join of turns {number - 1} and {number}"</title>
+  <BackToSitting day={day}/>
+  <header>
+    <hgroup>
+      <h1>
+        "Join of turns {number - 1} and {number} "
+        <span class="badge {@join.stage.tone}">{@join.stage.label}</span>
+      </h1>
+      <p>{explanation(@join.stage, @join.dispute)}</p>
+    </hgroup>
+  </header>
+
+  // The key drops an editor's choices if the words that they were choosing between change.
+  <JoinBench
+    key="{@join.stage.name} {@versions.earlier} {@versions.later} {@versions.ruling?.wording else ""}"
+    join={@join}
+    number={number}
+    on.settle={await Server.settling.settle(day, number, @decision.seen, value)}
+  />
+}
+
+table explanation(stage: JoinStage, dispute: Dispute?) -> Str {
+  _       | some(:differs)      => "The two reporters heard this passage differently."
+  _       | some(:no_overlap)   => "These turns don't seem to overlap, so words may be missing."
+  _       | some(:too_short)    => "These turns share so few words that it may be chance."
+  _       | some(:repeats)      => "Words are repeated here, so the turns line up in more than one way."
+  _       | some(:outdated)     => "The text has changed since this join was settled."
+  _       | some(:out_of_reach) => "Its settlement changed words that the join before it has used."
+  :agreed | none                => "Both reporters typed the same words, which the record has once."
+  _       | none                => "An editor has chosen the wording."
+}
