@@ -2,18 +2,20 @@
 import fields
 import time { Date, TimeOfDay }
 import server/backend { User }
+import ../share/entries { Title }
 import ../share/stages { Stage }
 import ../share/words
 import ./account
 import ./state { State, Turn }
 
-pub data ListedSitting { key day: Date, title: Text }
+pub data ListedSitting { key day: Date, title: Text, is_closed: Bool }
 
 // Gives the latest first.
 export query sittings(_: User, db: State) -> List<ListedSitting> {
-  db.sittings.all()
-    .reversed()
-    .map(row => ListedSitting { day: row.key(), title: row.value().title })
+  db.sittings.all().reversed().map(row => {
+    sitting = row.value()
+    ListedSitting { day: row.key(), title: sitting.title, is_closed: sitting.is_closed }
+  })
 }
 
 pub data OwnTurn { day: Date, number: Int, starts: TimeOfDay, stage: Stage }
@@ -38,7 +40,7 @@ pub data ListedTurn {
 
 pub ListedTurn is fields.Fields
 
-pub data Board { title: Text, turns: List<ListedTurn> }
+pub data Board { title: Title, is_closed: Bool, turns: List<ListedTurn> }
 
 export query board(user: User, db: State, day: Date) -> Board {
   sitting = db.sitting(day)
@@ -51,7 +53,7 @@ export query board(user: User, db: State, day: Date) -> Board {
     may_read: state.turn_refusal(user, turn, :read) is none,
   })
 
-  Board { title: sitting.title, turns }
+  Board { title: sitting.title, is_closed: sitting.is_closed, turns }
 }
 
 pub fn stage_of(turn: Turn) -> Stage {

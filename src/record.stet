@@ -3,20 +3,25 @@ import calls
 import time { Date, TimeOfDay }
 import ./state { State }
 
-pub data ListedRecord { key day: Date, title: Text, paragraph_count: Int }
+pub data ListedRecord { key day: Date, title: Text, is_closed: Bool, paragraph_count: Int }
 
 // Gives the latest first. A sitting isn't public until it has a paragraph.
 export query list(db: State) -> List<ListedRecord> by anyone {
   sittings = db.sittings.all().reversed().map(row => {
     (day, sitting) = (row.key(), row.value())
-    ListedRecord { day, title: sitting.title, paragraph_count: db.paragraphs.count_under(day) }
+    ListedRecord {
+      day,
+      title: sitting.title,
+      is_closed: sitting.is_closed,
+      paragraph_count: db.paragraphs.count_under(day),
+    }
   })
 
   sittings.filter(sitting => sitting.paragraph_count > 0)
 }
 
 pub data Paragraph { key number: Int, text: Text, spoken_at: TimeOfDay }
-pub data Record { title: Text, paragraphs: List<Paragraph> }
+pub data Record { title: Text, is_closed: Bool, paragraphs: List<Paragraph> }
 
 export query get(db: State, day: Date) -> Record by anyone {
   paragraphs = db.paragraphs.all().under(day).map(row => {
@@ -28,5 +33,6 @@ export query get(db: State, day: Date) -> Record by anyone {
     fail calls.not_found("Nothing has been released for that day yet.")
   }
 
-  Record { title: db.sitting(day).title, paragraphs }
+  sitting = db.sitting(day)
+  Record { title: sitting.title, is_closed: sitting.is_closed, paragraphs }
 }

@@ -60,6 +60,13 @@ fn State.stitch(edit self, day: Date, number: Int, cut: Cut) {
   @stitches.insert((day, number), cut)
 }
 
+// Releases what was being held for a next turn.
+pub fn State.release_rest(edit self, day: Date) {
+  var rest = @unreleased.get(day) else return
+  @add_paragraphs(day, rest.end.tie_off(), rest.times)
+  @unreleased.remove(day)
+}
+
 fn State.add_paragraphs(edit self, day: Date, passages: [List<Word>], times: [TimeOfDay]) {
   for i, passage in passages {
     paragraph = Paragraph { text: passage.join(" "), spoken_at: times[i] }

@@ -31,7 +31,7 @@ export mutation extend(
   reporter_ids: List<Text>,
   timing: Timing,
 ) {
-  _ = db.sitting(day)
+  if db.sitting(day).is_closed { fail calls.invalid("This sitting has been closed.") }
   if first != db.turn_count(day) + 1 { fail calls.invalid(rota_has_changed) }
   if reporter_ids.is_empty() { fail calls.invalid("Choose at least one reporter.") }
   for id in reporter_ids { check_can_report(tx, id) }

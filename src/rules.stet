@@ -46,6 +46,12 @@ pub State is saved_state.Stored {
     kept_record = tx.keeps_rule("what's in the record never changes", only_grows)
     proved require kept_record
 
+    closed_when_done = sittings.all_changes(
+      before.sittings,
+      (day, _, _) => after.is_open_or_done(day),
+    ) and turns.all_changes(before.turns, (place, _, _) => after.is_open_or_done(place.0))
+    tx.guard_rule("a closed sitting's record is complete", closed_when_done)
+
     no_gaps = paragraphs.all_changes(
       before.paragraphs,
       ((day, number), _, _) => number == 1 or paragraphs.has((day, number - 1)),
@@ -70,6 +76,11 @@ fn State.may_stitch(self, place: Place, cut: Cut) -> Bool {
   if @turns.get(place)?.status != :approved { return false }
   if number == 1 { return cut == Cut {} }
   @stitches.has((day, number - 1)) and @judge(day, number)?.cut() == cut
+}
+
+fn State.is_open_or_done(self, day: Date) -> Bool {
+  @sittings.get(day)?.is_closed != true
+    or (@stitched_count(day) == @turn_count(day) and not @unreleased.has(day))
 }
 
 fn days_extended(before: State, after: State) -> List<Date> {

@@ -19,7 +19,7 @@ import ./roles { Role }
 pub type UserName = Text
   where not it.is_blank() and it.char_count() <= 100, "Enter a name of up to 100 characters."
 
-pub data Sitting { title: Title }
+pub data Sitting { title: Title, is_closed: Bool = false }
 
 pub type Status = draft | filed | approved
 

@@ -105,3 +105,15 @@ test "what's in the record never changes, and it gains only the next words" {
   expect broken_rule(before, "ed", db => db.paragraphs.put((day, 2), forged)) == complete
   expect broken_rule(before, "ed", db => db.unreleased.remove(day)) == complete
 }
+
+test "a closed sitting's record is complete" {
+  rule = "a closed sitting's record is complete"
+  closed = Sitting { title: "Senate", is_closed: true }
+  var before = settled_state([:approved])
+  before.release(day)
+  expect broken_rule(before, "ed", db => db.sittings.put(day, closed)) == rule
+
+  before.release_rest(day)
+  before.sittings.put(day, closed)
+  expect broken_rule(before, "ed", db => db.add_turn(day, turn("ann", :draft))) == rule
+}

@@ -3,8 +3,10 @@ import locale
 import time { Date }
 import ../../src/account
 import ../../src/desk
+import ../../src/sittings
 import ./layout { DeskLayout }
 import ./rota_forms { AddTurns, RemoveUnused }
+import ./sitting_buttons { CloseButton, RetitleButton }
 import ./turn_table { TurnTable }
 
 view BoardScreen(day: Date) at "/desk/{day}" in DeskLayout {
@@ -16,9 +18,15 @@ view BoardScreen(day: Date) at "/desk/{day}" in DeskLayout {
   <header>
     <hgroup><h1>{locale.date(day, :full)}</h1><p>{@board.title}</p></hgroup>
     if @me.is_editor {
-      <button class.primary={@board.turns.is_empty()} on.click={@is_adding = true}>
-        "Add turns"
-      </button>
+      <RetitleButton day={day} title={@board.title}/>
+      if @board.is_closed {
+        <button on.click={await Server.sittings.reopen(day)}>"Reopen"</button>
+      } else {
+        <button class.primary={@board.turns.is_empty()} on.click={@is_adding = true}>
+          "Add turns"
+        </button>
+        <CloseButton day={day}/>
+      }
     }
   </header>
   <TurnTable day={day} turns={@board.turns}/>

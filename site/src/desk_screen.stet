@@ -7,7 +7,7 @@ import ../../share/entries { Title }
 import ../../src/account
 import ../../src/desk { OwnTurn }
 import ../../src/sittings
-import ./layout { DeskLayout, Field }
+import ./layout { DeskLayout, Field, SittingStatus }
 import ./turn_table { StageBadge }
 
 view DeskScreen() at "/desk" in DeskLayout {
@@ -34,6 +34,7 @@ view DeskScreen() at "/desk" in DeskLayout {
             <a href="/desk/{sitting.day}">{locale.date(sitting.day, :full)}</a>
             <small>{sitting.title}</small>
           </div>
+          <SittingStatus is_closed={sitting.is_closed}/>
         </li>
       }
     </ul>

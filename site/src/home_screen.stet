@@ -1,7 +1,7 @@
 // The public's front page, which lists the days that have a record.
 import locale
 import ../../src/record { ListedRecord }
-import ./layout { PublicLayout }
+import ./layout { PublicLayout, SittingStatus }
 
 view HomeScreen() at "/" in PublicLayout {
   live records = await Server.record.list()
@@ -23,6 +23,7 @@ view HomeScreen() at "/" in PublicLayout {
 view RecordCard(listed: ListedRecord) {
   <a class="card" href="/record/{listed.day}" aria-label={locale.date(listed.day, :full)}>
     <h2>{locale.date(listed.day, :full)}</h2>
+    <SittingStatus is_closed={listed.is_closed}/>
     <p class="muted">
       "{listed.title} · {listed.paragraph_count.with_noun("paragraph", "paragraphs")}"
     </p>

@@ -5,7 +5,7 @@ import text_search
 import time { Date }
 import ../../share/house_style
 import ../../src/record { Paragraph }
-import ./layout { PublicLayout }
+import ./layout { PublicLayout, SittingStatus }
 import ./paragraph { NumberedParagraph }
 
 view RecordScreen(day: Date, edit search: Text = "") at "/record/{day}" in PublicLayout {
@@ -17,6 +17,7 @@ view RecordScreen(day: Date, edit search: Text = "") at "/record/{day}" in Publi
   <hgroup class="masthead">
     <p class="eyebrow">{@published.title}</p>
     <h1>{locale.date(day, :full)}</h1>
+    <p><SittingStatus is_closed={@published.is_closed}/></p>
   </hgroup>
   <div class="reading">
     <aside class="stack">
@@ -46,7 +47,13 @@ view RecordScreen(day: Date, edit search: Text = "") at "/record/{day}" in Publi
           shows_time={i == 0 or @shown[i - 1].spoken_at != paragraph.spoken_at}
         />
       }
-      <p class="ending">"The record continues as the text is settled."</p>
+      <p class="ending">
+        if @published.is_closed {
+          "The record of this sitting is complete."
+        } else {
+          "The record continues as the text is settled."
+        }
+      </p>
     </article>
   </div>
 }
