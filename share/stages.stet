@@ -4,8 +4,9 @@ import ./joins { Join }
 pub table Stage | label: Str  | tone: Literal {
   awaited       | "Awaited"   | ""
   sent_back     | "Sent back" | "warning"
-  filed         | "Filed"     | "hue-1"
+  filed         | "Filed"     | "filed"
   approved      | "Approved"  | "success"
+  stitched      | "Stitched"  | "primary"
 }
 
 pub table JoinStage | label: Str | tone: Literal {

@@ -6,6 +6,7 @@
 :root {
   --font-serif: "Iowan Old Style", Charter, "Bitstream Charter", Georgia, serif;
   --font-heading: var(--font-serif);
+  --filed: light-dark(#2457a6, #8db4f2);
   --radius: 6px;
 }
 
@@ -13,6 +14,7 @@
 .masthead h1 { margin-block: 0.25rem 0.5rem; font-size: clamp(1.75rem, 5vw, 2.5rem) }
 .eyebrow { font: 600 0.75rem var(--font-sans); letter-spacing: 0.12em; text-transform: uppercase; color: var(--primary-text) }
 
+.badge.filed { background: color-mix(in srgb, var(--filed) 12%, transparent); color: var(--filed) }
 .short-form { max-width: 28rem }
 .tight { --gap: 0.375rem }
 .timing { --column-width: 7rem; --gap: 0.75rem }

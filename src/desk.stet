@@ -3,10 +3,10 @@ import fields
 import time { Date, TimeOfDay }
 import server/backend { User }
 import ../share/entries { Title }
-import ../share/stages { Stage }
+import ../share/stages { JoinStage, Stage }
 import ../share/words
 import ./account
-import ./state { State, Turn }
+import ./state { Place, State, Turn }
 
 pub data ListedSitting { key day: Date, title: Text, is_closed: Bool }
 
@@ -25,7 +25,7 @@ export query my_turns(user: User, db: State) -> List<OwnTurn> {
     day,
     number,
     starts: turn.starts,
-    stage: stage_of(turn),
+    stage: stage_of(db, (day, number), turn),
   })
 }
 
@@ -34,13 +34,14 @@ pub data ListedTurn {
   starts: TimeOfDay,
   reporter: Text,
   stage: Stage,
+  join: JoinStage,  // This is its join with the turn before.
   word_count: Int,
   may_read: Bool,
 }
 
 pub ListedTurn is fields.Fields
 
-pub data Board { title: Title, is_closed: Bool, turns: List<ListedTurn> }
+pub data Board { title: Title, is_closed: Bool, paragraph_count: Int, turns: List<ListedTurn> }
 
 export query board(user: User, db: State, day: Date) -> Board {
   sitting = db.sitting(day)
@@ -48,18 +49,24 @@ export query board(user: User, db: State, day: Date) -> Board {
     number,
     starts: turn.starts,
     reporter: account.name_of(db, turn.reporter_id),
-    stage: stage_of(turn),
+    stage: stage_of(db, (day, number), turn),
+    join: stages.of_join(db.join(user, (day, number))),
     word_count: words.count(turn.text),
     may_read: state.turn_refusal(user, turn, :read) is none,
   })
 
-  Board { title: sitting.title, is_closed: sitting.is_closed, turns }
+  Board {
+    title: sitting.title,
+    is_closed: sitting.is_closed,
+    paragraph_count: db.paragraphs.count_under(day),
+    turns,
+  }
 }
 
-pub fn stage_of(turn: Turn) -> Stage {
+pub fn stage_of(db: State, place: Place, turn: Turn) -> Stage {
   match turn.status {
     :draft => if turn.note is none { :awaited } else { :sent_back }
     :filed => :filed
-    :approved => :approved
+    :approved => if db.is_stitched(place) { :stitched } else { :approved }
   }
 }

@@ -1,7 +1,9 @@
 import calls { Edit, Seen }
-import server/scenarios { TestClient, anonymous }
+import test_tabs { css }
+import server/scenarios { TestClient, anonymous, wait }
+import ./main { play }
 import ./people { invited }
-import ./record
+import ./record { agreeing_turns }
 import ./review
 import ./rota { Timing }
 import ./sittings
@@ -54,4 +56,50 @@ pub fn released() -> List<Text> {
   }
 
   shown.paragraphs.map(paragraph => paragraph.text)
+}
+
+test "the board shows each turn and join, and counts what's left to do" with scenarios, test_tabs {
+  play(() => {
+    team = team_with_turns(7)
+    for i, text in agreeing_turns { type_turn(team, i + 1, text) }
+    for number in 4..=5 { type_turn(team, number, "Speech number {number}.") }
+    type_turn(team, 6, "Half done", step: :save)
+    for number in [1, 2, 5] { approve_turn(team, number) }
+    type_turn(team, 7, "Order.")
+
+    tab = team.editor.open_tab("/desk/{day}")
+    expect tab.texts(css(".stats dd")) == ["2 of 7", "2", "3", "2"]
+    expect tab.texts(css("tbody tr > :nth-child(4)"))
+      == ["Stitched", "Stitched", "Filed", "Filed", "Approved", "Awaited", "Filed"]
+    expect tab.texts(css("tbody tr > :nth-child(5)"))
+      == ["–", "Agreed", "Agreed", "Disputed", "Disputed", "Waiting", "Waiting"]
+    expect tab.texts(css("tbody tr > :nth-child(6)")) == ["12", "16", "11", "3", "3", "2", "1"]
+    expect tab.texts(css(".seam .stitched")) == ["1", "2"]
+      and tab.texts(css(".seam .filed")) == ["3", "4", "7"]
+    expect tab.texts(css(".seam .disputed + .patch")) == ["4", "5"]
+
+    approve_turn(team, 3)
+    type_turn(team, 6, "Done.")
+    wait(2s)
+    expect tab.texts(css(".stats dd")) == ["3 of 7", "3", "3", "4"]
+    tab.click("Join of turns 4 and 5: Disputed")
+    expect tab.address() == "/desk/{day}/joins/5"
+  })
+}
+
+test "the board says what the record is waiting for" with scenarios, test_tabs {
+  play(() => {
+    team = team_with_turns(2)
+    tab = team.editor.open_tab("/desk/{day}")
+    expect tab.is_visible("The record is waiting for ann to file turn 1.")
+    for number in 1..=2 { type_turn(team, number, "Order.") }
+    wait(2s)
+    expect tab.is_visible("The record is waiting for an editor to approve turn 1.")
+    approve_turn(team, 1)
+    wait(2s)
+    expect tab.is_visible("The record stops at the disputed join of turns 1 and 2.")
+    expect tab.texts(css(".stats dd")) == ["1 of 2", "0", "1", "1"]
+    tab.click("Settle the join")
+    expect tab.address() == "/desk/{day}/joins/2"
+  })
 }

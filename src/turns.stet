@@ -3,7 +3,7 @@ import calls { Edit }
 import time { Date, TimeOfDay }
 import server/backend { User }
 import ../share/entries { Transcript }
-import ../share/stages { Stage }
+import ../share/stages { JoinStage, Stage }
 import ../share/words
 import ./account
 import ./desk
@@ -16,6 +16,9 @@ pub data ShownTurn {
   reporter_id: Text,
   reporter: Text,
   stage: Stage,
+  join_before: JoinStage,
+  join_after: JoinStage,
+  is_last: Bool,
   text: Transcript,
   note: Text?,
   may_write: Bool,
@@ -32,7 +35,10 @@ export query get(user: User, db: State, day: Date, number: Int) -> ShownTurn {
     starts: turn.starts,
     reporter_id: turn.reporter_id,
     reporter: account.name_of(db, turn.reporter_id),
-    stage: desk.stage_of(turn),
+    stage: desk.stage_of(db, (day, number), turn),
+    join_before: stages.of_join(db.join(user, (day, number))),
+    join_after: stages.of_join(db.join(user, (day, number + 1))),
+    is_last: number == db.turn_count(day),
     text: turn.text,
     note: turn.note,
     may_write,

@@ -5,8 +5,9 @@ import ../../src/account
 import ../../src/desk
 import ../../src/sittings
 import ./layout { DeskLayout }
+import ./progress { Figures, HoldUp, Seam }
 import ./rota_forms { AddTurns, RemoveUnused }
-import ./sitting_buttons { CloseButton, RetitleButton }
+import ./sitting_buttons { RetitleButton }
 import ./turn_table { TurnTable }
 
 view BoardScreen(day: Date) at "/desk/{day}" in DeskLayout {
@@ -17,6 +18,9 @@ view BoardScreen(day: Date) at "/desk/{day}" in DeskLayout {
   <title>"Desk, {locale.date(day)}"</title>
   <header>
     <hgroup><h1>{locale.date(day, :full)}</h1><p>{@board.title}</p></hgroup>
+    if @board.paragraph_count > 0 {
+      <a class="button ghost" href="/record/{day}">"Read the record"</a>
+    }
     if @me.is_editor {
       <RetitleButton day={day} title={@board.title}/>
       if @board.is_closed {
@@ -25,10 +29,16 @@ view BoardScreen(day: Date) at "/desk/{day}" in DeskLayout {
         <button class.primary={@board.turns.is_empty()} on.click={@is_adding = true}>
           "Add turns"
         </button>
-        <CloseButton day={day}/>
       }
     }
   </header>
+  if not @board.turns.is_empty() {
+    if not @board.is_closed {
+      <HoldUp day={day} turns={@board.turns} is_editor={@me.is_editor}/>
+    }
+    <Seam day={day} turns={@board.turns}/>
+    <Figures board={@board}/>
+  }
   <TurnTable day={day} turns={@board.turns}/>
   if @me.is_editor {
     <div class="row"><RemoveUnused day={day} turns={@board.turns}/></div>

@@ -7,8 +7,8 @@ import ../../share/entries { Title }
 import ../../src/account
 import ../../src/desk { OwnTurn }
 import ../../src/sittings
-import ./layout { DeskLayout, Field, SittingStatus }
-import ./turn_table { StageBadge }
+import ./badges { SittingStatus, StageBadge }
+import ./layout { DeskLayout, Field }
 
 view DeskScreen() at "/desk" in DeskLayout {
   live me = await Server.account.profile()

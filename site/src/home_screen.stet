@@ -1,7 +1,8 @@
 // The public's front page, which lists the days that have a record.
 import locale
 import ../../src/record { ListedRecord }
-import ./layout { PublicLayout, SittingStatus }
+import ./badges { SittingStatus }
+import ./layout { PublicLayout }
 
 view HomeScreen() at "/" in PublicLayout {
   live records = await Server.record.list()

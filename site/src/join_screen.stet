@@ -22,6 +22,9 @@ view JoinScreen(day: Date, number: Int) at "/desk/{day}/joins/{number}" in DeskL
       </h1>
       <p>{explanation(@join.stage, @join.dispute)}</p>
     </hgroup>
+    for turn in [number - 1, number] {
+      <a class="button" href="/desk/{day}/turns/{turn}">"Open turn {turn}"</a>
+    }
   </header>
 
   // The key drops an editor's choices if the words that they were choosing between change.

@@ -75,14 +75,6 @@ pub view BackToSitting(day: Date) {
   <a class="back" href="/desk/{day}"><Icon name={icons.arrow_left}/>{locale.date(day, :full)}</a>
 }
 
-pub view SittingStatus(is_closed: Bool) {
-  if is_closed {
-    <span class="status">"Complete"</span>
-  } else {
-    <span class="status success">"In progress"</span>
-  }
-}
-
 // An input and its label. If what's typed is refused, Stet puts the reason after the label, inside
 // the div.
 pub view Field(label: Str, ...input) {<div><label>{label} <input .../></label></div>}

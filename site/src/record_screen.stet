@@ -5,7 +5,8 @@ import text_search
 import time { Date }
 import ../../share/house_style
 import ../../src/record { Paragraph }
-import ./layout { PublicLayout, SittingStatus }
+import ./badges { SittingStatus }
+import ./layout { PublicLayout }
 import ./paragraph { NumberedParagraph }
 
 view RecordScreen(day: Date, edit search: Text = "") at "/record/{day}" in PublicLayout {

@@ -3,12 +3,12 @@ import form_state
 import locale
 import time { Date }
 import ../../src/account
-import ../../src/turns
+import ../../src/turns { ShownTurn }
+import ./badges { JoinBadge, StageBadge }
 import ./layout { BackToSitting, DeskLayout }
 import ./review_buttons { ReviewButtons }
 import ./rota_forms { Reassign }
 import ./turn_editor { TurnEditor }
-import ./turn_table { StageBadge }
 
 view TurnScreen(day: Date, number: Int) at "/desk/{day}/turns/{number}" in DeskLayout {
   live me = await Server.account.profile()
@@ -37,10 +37,28 @@ view TurnScreen(day: Date, number: Int) at "/desk/{day}/turns/{number}" in DeskL
       }
     </div>
     <aside class="stack">
+      <Joins turn={@turn}/>
       if @turn.may_write and @me.is_editor { <Reassign turn={@turn}/> }
       if @turn.may_write { <HouseStyle/> }
     </aside>
   </div>
+}
+
+view Joins(turn: ShownTurn) {
+  <ul class="list joins">
+    if turn.number > 1 {
+      <li>
+        <div>"Join with turn {turn.number - 1}"</div>
+        <JoinBadge day={turn.day} number={turn.number} stage={turn.join_before}/>
+      </li>
+    }
+    if not turn.is_last {
+      <li>
+        <div>"Join with turn {turn.number + 1}"</div>
+        <JoinBadge day={turn.day} number={turn.number + 1} stage={turn.join_after}/>
+      </li>
+    }
+  </ul>
 }
 
 view HouseStyle() {

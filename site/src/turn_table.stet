@@ -4,6 +4,7 @@ import time { Date }
 import extra/data_table { column }
 import ../../share/stages { Stage }
 import ../../src/desk { ListedTurn }
+import ./badges { JoinBadge, StageBadge }
 
 pub view TurnTable(day: Date, turns: List<ListedTurn>) {
   live stages =
@@ -13,6 +14,7 @@ pub view TurnTable(day: Date, turns: List<ListedTurn>) {
     column("starts", "Starts", sortable: false),
     column("reporter", "Reporter", filter: true),
     column("stage", "Stage", options: @stages),
+    column("join", "Join before"),
     column("word_count", "Words", searchable: false),
   ]
   live table = data_table.table(turns, turn => "{turn.number}", @columns, is_paged: false)
@@ -31,11 +33,11 @@ pub view TurnTable(day: Date, turns: List<ListedTurn>) {
         "number" => "Turn {turn.number}"
         "starts" => "{locale.time(turn.starts)}"
         "stage" => <StageBadge stage={turn.stage}/>
+        "join" if turn.number == 1 => "–"
+        "join" => <JoinBadge day={day} number={turn.number} stage={turn.join}/>
         "word_count" if turn.word_count == 0 => "–"
         else => "{@table.cell_text(turn, field)}"
       }
     }
   </data_table.DataTable>
 }
-
-pub view StageBadge(stage: Stage) { <span class="badge {stage.tone}">{stage.label}</span> }
