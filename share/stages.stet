@@ -6,7 +6,7 @@ pub table Stage | label: Str  | tone: Literal {
   sent_back     | "Sent back" | "warning"
   filed         | "Filed"     | "filed"
   approved      | "Approved"  | "success"
-  stitched      | "Stitched"  | "primary"
+  stitched      | "Stitched"  | "stitched"
 }
 
 pub table JoinStage | label: Str | tone: Literal {

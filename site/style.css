@@ -15,10 +15,13 @@
 .eyebrow { font: 600 0.75rem var(--font-sans); letter-spacing: 0.12em; text-transform: uppercase; color: var(--primary-text) }
 
 .badge.filed { background: color-mix(in srgb, var(--filed) 12%, transparent); color: var(--filed) }
+.badge.stitched { background: var(--primary); color: var(--primary-foreground) }
 .short-form { max-width: 28rem }
 .tight { --gap: 0.375rem }
 .timing { --column-width: 7rem; --gap: 0.75rem }
 .turns { max-height: 75vh }
+.turns tr > :first-child { text-align: start }
+.turns th:first-child button { flex-direction: row }
 .back { display: inline-flex; align-items: center; gap: 0.375rem; width: fit-content; text-decoration: none }
 .back + header { margin-top: -0.75rem }
 h1 .badge { vertical-align: middle; font-family: var(--font-sans); letter-spacing: normal }
@@ -38,7 +41,7 @@ h1 .badge { vertical-align: middle; font-family: var(--font-sans); letter-spacin
 textarea.transcript { min-height: 22rem; max-height: none }
 .house-style ul { display: grid; gap: 0.5rem; margin-top: 0.5rem; padding-inline-start: 1rem; color: var(--muted-foreground) }
 .action-bar { position: sticky; bottom: 0; display: flex; flex-flow: row wrap; align-items: center; gap: 0.5rem; padding-block: 0.75rem; background: var(--background) }
-.action-bar .tally { margin-inline-end: auto }
+.action-bar .tally { margin-block: 0; margin-inline-end: auto }
 
 .sign-in { width: 100%; max-width: 24rem; margin-inline: auto }
 .signed-out { visibility: hidden }

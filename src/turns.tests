@@ -73,9 +73,13 @@ test "a turn that's handed over takes its text along, and is closed to its first
   play(() => {
     team = team_with_turns(1)
     type_turn(team, 1, "Order.", step: :save)
+    anns = team.ann.open_tab("/desk/{day}/turns/1")
+    anns.type("Transcript", "Order, I say.")
     tab = team.editor.open_tab("/desk/{day}/turns/1")
     tab.type("Reporter", "bo")
     tab.click("Hand over")
+    wait(2s)
+    expect not anns.is_visible("Save") and anns.screen().contains("Order, I say.")
 
     finishing = Server.turns.write(day, 1, Edit.of("Order.", "Order, order."), :file)
     expect team.ann.send(finishing) fails e and e.message == "That turn is another reporter's."

@@ -1,5 +1,6 @@
 // The page. Each screen is a view with an address, in one of the files that's imported here.
 import calls { CallError }
+import drafts
 import site
 import ./layout { PublicLayout }
 import ./account_screen
@@ -25,5 +26,8 @@ view ErrorPage(error: CallError) at else in PublicLayout {
   } else {
     <h1>{error.message}</h1>
     <a href="/">"Go to the record"</a>
+
+    // A reporter lands here if their turn is handed over while they're typing it.
+    <drafts.UnsavedDrafts/>
   }
 }

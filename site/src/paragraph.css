@@ -1,4 +1,4 @@
-.paragraph { display: grid; grid-template-columns: 2.75rem minmax(0, 1fr) 4rem; column-gap: 1rem; align-items: baseline; padding: 0.4rem 0.5rem; border-radius: var(--radius); scroll-margin-top: 8rem }
+.paragraph { display: grid; grid-template-columns: 2.75rem minmax(0, 1fr) 4rem; column-gap: 1rem; align-items: baseline; margin: 0; padding: 0.4rem 0.5rem; border-radius: var(--radius); scroll-margin-top: 8rem }
 .cited { background: color-mix(in srgb, var(--primary) 9%, transparent) }
 
 .margin-number, time { font-size: 0.75rem; font-variant-numeric: tabular-nums; text-align: end; color: var(--muted-foreground); text-decoration: none }
@@ -9,6 +9,7 @@ h2 { margin-top: 1rem; font-size: 1.5rem; color: var(--primary-text) }
 em { color: var(--muted-foreground) }
 
 .citation { grid-column: 2 / -1; margin-block: 0.5rem 0.25rem }
+.citation :global(button.small) { background: var(--card) }
 
 @media (max-width: 40rem) {
   .paragraph { grid-template-columns: 1.75rem minmax(0, 1fr); column-gap: 0.625rem; padding-inline: 0 0.25rem }

@@ -1,5 +1,6 @@
 .hold-up { justify-content: space-between; padding: 1rem 1.25rem; border-color: color-mix(in srgb, var(--primary) 35%, transparent); background: color-mix(in srgb, var(--primary) 6%, var(--card)) }
 .hold-up p { flex: 1 1 16rem; font: 1.125rem/1.4 var(--font-serif) }
+.hold-up small { display: block; font: 0.8125rem/1.6 var(--font-sans); color: var(--muted-foreground) }
 
 .seam { display: flex; flex-wrap: wrap; row-gap: 0.75rem; padding: 0; list-style: none }
 .seam li { display: flex; margin: 0 }
@@ -20,3 +21,5 @@ a.patch:hover, a.stitch:hover { filter: brightness(1.15) }
 .legend span { display: flex; align-items: center; gap: 0.375rem }
 .legend .patch { width: 0.875rem; height: 0.875rem }
 .legend .stitch { width: 1rem }
+
+.stats { margin-block: 1.5rem 2rem }

@@ -40,7 +40,14 @@ pub view HoldUp(day: Date, turns: List<ListedTurn>, is_editor: Bool) {
           <a class="button primary" href="/desk/{day}/turns/{turn.number}">"Review the turn"</a>
         }
       }
-      some(turn) => <p>"The record is waiting for {turn.reporter} to file turn {turn.number}."</p>
+      some(turn) => <p>
+        <span>"The record is waiting for {turn.reporter} to file turn {turn.number}."</span>
+        if turn.number > 1 {
+          <small>
+            "The end of turn {turn.number - 1} is held back, since their join may change it."
+          </small>
+        }
+      </p>
     }
   </div>
 }

@@ -7,6 +7,7 @@ aside button { align-self: start; justify-self: start }
 .contents a:hover { color: var(--primary-text) }
 .contents small { color: var(--muted-foreground) }
 
+.found, .ending { max-width: none }
 .found { margin-bottom: 1rem; text-align: center; color: var(--muted-foreground) }
 .ending { margin-block: 2rem 4rem; padding-top: 1rem; border-top: 2px dashed var(--border); text-align: center; font: italic 1rem var(--font-serif); color: var(--muted-foreground) }
 

@@ -30,7 +30,13 @@ pub view AddTurns(day: Date, turns: List<ListedTurn>, on.close) {
     >
       <div class="stack tight">
         <label for="rotation">"Reporters"</label>
-        <MultiSelect id="rotation" chosen={@chosen} options={@options} on.change={@chosen = value}/>
+        <MultiSelect
+          id="rotation"
+          placeholder="Type a name"
+          chosen={@chosen}
+          options={@options}
+          on.change={@chosen = value}
+        />
         <small class="muted">"They take turns in this order."</small>
       </div>
       <div class="columns timing">
