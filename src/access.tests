@@ -54,8 +54,8 @@ fn set_up_users(name: Str) -> Customer {
     people: [reporter],
     staff: [copy admin, copy editor],
     staff_only: [
-      "/_calls/people/*", "/_calls/review/*", "/_calls/rota/*", "/_calls/settling/settle",
-      "/_calls/sittings/*",
+      "/_calls/corrections/publish", "/_calls/people/*", "/_calls/review/*", "/_calls/rota/*",
+      "/_calls/settling/settle", "/_calls/sittings/*",
     ],
     refused: [(signed_out, "/_calls/account/profile"), (editor, only_for_admins)],
     leavers: [(leaver, admin.new_call(Server.people.set_disabled(leaver_id, true)))],

@@ -20,17 +20,30 @@ export query list(db: State) -> List<ListedRecord> by anyone {
   sittings.filter(sitting => sitting.paragraph_count > 0)
 }
 
-pub data Paragraph { key number: Int, text: Text, spoken_at: TimeOfDay }
+pub data Correction { note: Text, published: Moment }
+
+pub data Paragraph {
+  key number: Int,
+  text: Text,
+  spoken_at: TimeOfDay,
+  corrections: List<Correction> = [],
+}
+
 pub data Record { title: Text, is_closed: Bool, paragraphs: List<Paragraph> }
 
 export query get(db: State, day: Date) -> Record by anyone {
-  paragraphs = db.paragraphs.all().under(day).map(row => {
+  var paragraphs = db.paragraphs.all().under(day).map(row => {
     saved = row.value()
     Paragraph { number: row.key().1, text: saved.text, spoken_at: saved.spoken_at }
   })
 
   if paragraphs.is_empty() {
     fail calls.not_found("Nothing has been released for that day yet.")
+  }
+
+  for saved in db.corrections.all().under(day).values() {
+    correction = Correction { note: saved.note, published: saved.published }
+    paragraphs[saved.paragraph - 1].corrections.push(correction)
   }
 
   sitting = db.sitting(day)

@@ -9,7 +9,17 @@ pub State is saved_state.Stored {
 
   fn rules(before: State, after: State, edit tx: saved_state.Tx) {
     // A new table won't compile until it's listed here.
-    State { names, sittings, paragraphs, turns, settlements, stitches, unreleased: _ } = after
+    State {
+      names,
+      sittings,
+      paragraphs,
+      corrections,
+      turns,
+      settlements,
+      stitches,
+      unreleased: _,
+    } = after
+
     by_editor = tx.role >= Role.editor.rank()
 
     only_own_name = names.all_changes(before.names, (id, _, _) => id == tx.user_id)
@@ -17,8 +27,9 @@ pub State is saved_state.Stored {
 
     no_editing = sittings.all_changes(before.sittings, (_, _, _) => false)
       and settlements.all_changes(before.settlements, (_, _, _) => false)
+      and corrections.all_changes(before.corrections, (_, _, _) => false)
     kept_editing =
-      tx.keeps_rule("only an editor runs a sitting or settles a join", by_editor or no_editing)
+      tx.keeps_rule("only an editor runs a sitting, settles or corrects", by_editor or no_editing)
     proved require kept_editing
 
     only_typing =
@@ -38,6 +49,7 @@ pub State is saved_state.Stored {
     proved require kept_order
 
     only_grows = paragraphs.all_old_rows(before.paragraphs, _ => false)
+      and corrections.all_old_rows(before.corrections, _ => false)
       and stitches.all_old_rows(before.stitches, _ => false)
       and settlements.all_changes(
         before.settlements,

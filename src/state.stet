@@ -34,6 +34,8 @@ pub data Turn {
 // `spoken_at` is the start of the turn in which it began.
 pub data Paragraph { text: Text, spoken_at: TimeOfDay }
 
+pub data Correction { paragraph: Int, note: Note, published: Moment }
+
 // A day's loose end, with the `spoken_at` of each paragraph in it.
 pub data Unreleased { end: LooseEnd = LooseEnd {}, times: List<TimeOfDay> = [] }
 
@@ -55,6 +57,7 @@ pub type State {
   pub names: store.Table<Text, UserName> = store.Table(),
   pub sittings: store.Table<Date, Sitting> = store.Table(),
   pub paragraphs: store.Table<Place, Paragraph> = store.Table(),
+  pub corrections: store.Table<(Date, Text), Correction> = store.Table(),
   turns: store.Table<Place, Turn, store.InMemory, TurnIndexes> = store.Table(),
 
   // A join goes by the number of its later turn.

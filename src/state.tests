@@ -39,7 +39,7 @@ test "only an editor can set someone else's name" {
   expect not is_allowed("bo", db => db.names.put("ann", "Ann"))
 }
 
-test "only an editor runs a sitting or settles a join" {
+test "only an editor runs a sitting, settles or corrects" {
   expect is_allowed("ed", db => db.settlements.put((day, 2), end_to_end))
   expect not is_allowed("ann", db => db.settlements.put((day, 2), end_to_end))
   expect is_allowed("ed", db => db.sittings.put(day, Sitting { title: "Assembly" }))
@@ -116,4 +116,15 @@ test "a closed sitting's record is complete" {
   before.release_rest(day)
   before.sittings.put(day, closed)
   expect broken_rule(before, "ed", db => db.add_turn(day, turn("ann", :draft))) == rule
+}
+
+test "only an editor publishes a correction, and nobody withdraws one" {
+  correction = Correction { paragraph: 1, note: "Aye.", published: Moment.epoch() }
+  expect is_allowed("ed", db => db.corrections.put((day, "1"), correction))
+  expect not is_allowed("ann", db => db.corrections.put((day, "1"), correction))
+
+  var before = State {}
+  before.corrections.put((day, "1"), correction)
+  expect broken_rule(before, "ed", db => db.corrections.remove((day, "1")))
+    == "what's in the record never changes"
 }

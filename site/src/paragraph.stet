@@ -8,6 +8,7 @@ import time { Date }
 import widgets/toasts
 import ../../share/house_style
 import ../../src/record { Paragraph }
+import ./correction_form { CorrectButton }
 
 pub view NumberedParagraph(
   day: Date,
@@ -35,8 +36,17 @@ pub view NumberedParagraph(
       }
     </div>
     if shows_time { <time>{locale.time(paragraph.spoken_at)}</time> }
+    for i, correction in paragraph.corrections key i {
+      <p class="correction">
+        <strong>"Correction, {locale.moment_date(correction.published)}: "</strong>
+        {correction.note}
+      </p>
+    }
     if @is_cited {
-      <Citation text="{title}, Official Record, {locale.date(day, :long)}, para. {@number}"/>
+      <div class="citation row">
+        <Citation text="{title}, Official Record, {locale.date(day, :long)}, para. {@number}"/>
+        <CorrectButton day={day} number={@number}/>
+      </div>
     }
   </div>
 }
@@ -50,12 +60,10 @@ view Citation(text: Text) {
     }
   }
 
-  <div class="citation row">
-    <cite>{text}</cite>
-    <button class="small" on.click={await copy_with_link()}>
-      <Icon name={icons.quote}/>"Copy citation"
-    </button>
-  </div>
+  <cite>{text}</cite>
+  <button class="small" on.click={await copy_with_link()}>
+    <Icon name={icons.quote}/>"Copy citation"
+  </button>
 }
 
 view Marked(text: Text, sought: Text) {
