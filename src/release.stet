@@ -3,10 +3,40 @@ part of state
 
 // Call this after any change that may let the record go further.
 pub fn State.release(edit self, day: Date) {
-  var number = @stitched_count(day) + 1
-  while @next_cut(day, number) is some(cut) {
+  claim @next_cut(day, @stitched_count(day) + 1) is none
+  claim @only_extends(old self)
+
+  loop {
+    invariant @only_extends(old self)
+
+    number = @stitched_count(day) + 1
+    cut = @next_cut(day, number) else return
     @stitch(day, number, cut)
-    number += 1
+  }
+}
+
+spec fn State.only_extends(self, was: State) -> Bool {
+  identical(self, State {
+    ..was,
+    paragraphs: @paragraphs,
+    stitches: @stitches,
+    unreleased: @unreleased,
+  })
+    and keeps_rows(@paragraphs, was.paragraphs)
+    and keeps_rows(@stitches, was.stitches)
+    and every place: Place {
+      if @stitches.row(place) is some(cut) and was.stitches.row(place) is none {
+        @may_stitch(place, cut)
+      }
+    }
+}
+
+spec fn keeps_rows<V: Copy + Owned>(
+  now: store.Table<Place, V>,
+  was: store.Table<Place, V>,
+) -> Bool {
+  every place: Place {
+    if was.row(place) is not none { identical(now.row(place), was.row(place)) }
   }
 }
 
@@ -17,6 +47,7 @@ pub fn State.is_stitched(self, place: Place) -> Bool { @stitches.has(place) }
 fn State.next_cut(self, day: Date, number: Int) -> Cut? {
   if @turns.get((day, number))?.status != :approved { return none }
   if number == 1 { return Cut {} }
+  if not @is_stitched((day, number - 1)) { return none }
   (try @join_before(day, number)).cut()
 }
 
@@ -68,7 +99,12 @@ pub fn State.release_rest(edit self, day: Date) {
 }
 
 fn State.add_paragraphs(edit self, day: Date, passages: [List<Word>], times: [TimeOfDay]) {
+  claim identical(self, State { ..old self, paragraphs: @paragraphs })
+  claim keeps_rows(@paragraphs, old @paragraphs)
+
   for i, passage in passages {
+    invariant keeps_rows(@paragraphs, old @paragraphs)
+
     paragraph = Paragraph { text: passage.join(" "), spoken_at: times[i] }
     @paragraphs.insert((day, @paragraphs.count_under(day) + 1), paragraph)
   }

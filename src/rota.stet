@@ -37,6 +37,8 @@ export mutation extend(
   for id in reporter_ids { check_can_report(tx, id) }
 
   for i in 0..timing.count {
+    invariant db.keeps_approved_turns(old db)
+
     starts = timing.starts.plus(1m * (i * timing.minutes))
     db.add_turn(day, Turn { reporter_id: reporter_ids[i % reporter_ids.size], starts })
   }
@@ -63,6 +65,8 @@ export mutation reassign(
 export mutation shorten(staff: Staff, edit db: State, day: Date, first: Int, last: Int) {
   if last != db.turn_count(day) { fail calls.invalid(rota_has_changed) }
   for number in first..=last {
+    invariant db.keeps_approved_turns(old db)
+
     turn = db.turn(User.of_staff(staff), (day, number), :write)
     if words.count(turn.text) > 0 {
       fail calls.invalid("Turn {number} has text in it, so it can't be removed.")

@@ -83,6 +83,15 @@ fn is_own_typing(reporter_id: Str, was: Turn?, now: Turn?) -> Bool {
     and new_turn.status != :approved
 }
 
+// A loop that edits turns needs this as its invariant.
+pub spec fn State.keeps_approved_turns(self, was: State) -> Bool {
+  every place: Place {
+    if was.turns.row(place)?.status == :approved {
+      identical(@turns.row(place), was.turns.row(place))
+    }
+  }
+}
+
 fn State.may_stitch(self, place: Place, cut: Cut) -> Bool {
   (day, number) = place
   if @turns.get(place)?.status != :approved { return false }
