@@ -3,10 +3,12 @@ import server/access_test { Customer }
 import server/scenarios { TestClient, anonymous }
 import server/two_worlds
 import ./account { signed_in }
-import ./desk { from_half_past_two }
+import ./desk { approve_turn, day, from_half_past_two, team_with_turns, type_turn }
 import ./main { play }
 import ./people { invited }
+import ./settling
 import ./sittings
+import ./record { agreeing_turns, team_that_approved }
 import ./rota
 import ./turns
 
@@ -33,6 +35,41 @@ test "only editors can tell what a reporter's email address is" with scenarios {
       () => admin.post_call(Server.people.invite("Ann", "ann@example.com", :reporter)),
       () => admin.post_call(Server.people.invite("Ann", "amy@example.com", :reporter)),
     )
+  })
+}
+
+test "the public can't tell what's in a turn that's held up by a dispute" with scenarios {
+  set_time_limit(5m)
+  two_worlds.run(play, worlds => {
+    team = team_that_approved(2)
+    _ = worlds.secretly_either(
+      owner: team.ann,
+      outsiders: [anonymous()],
+      () => team.ann.post_call(
+        Server.turns.write(day, 3, Edit.of(agreeing_turns[2], "I resign."), :file)
+      ),
+      () => team.ann.post_call(
+        Server.turns.write(day, 3, Edit.of(agreeing_turns[2], "No.\nI stay."), :file)
+      ),
+    )
+    approve_turn(team, 3)
+    _ = anonymous().send(Server.record.get(day))
+  })
+}
+
+test "a reporter can't tell what's in another's draft" with scenarios {
+  set_time_limit(5m)
+  two_worlds.run(play, worlds => {
+    team = team_with_turns(2)
+    type_turn(team, 2, "I beg to move that we adjourn.")
+    drafting = Server.turns.write(day, 1, Edit.of("", "I beg to move that"), :save)
+    _ = worlds.secretly(
+      owner: team.ann,
+      outsiders: [team.bo, anonymous()],
+      () => team.ann.post_call(drafting),
+    )
+    _ = team.bo.send(Server.desk.board(day))
+    _ = team.bo.post_call(Server.settling.get(day, 2))
   })
 }
 

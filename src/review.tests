@@ -1,8 +1,10 @@
 import calls { Edit }
+import tasks
 import test_tabs { css }
 import server/scenarios { wait }
-import ./desk { approve_turn, day, listed_turns, team_with_turns, type_turn }
+import ./desk { approve_turn, day, listed_turns, released, team_with_turns, type_turn }
 import ./main { play }
+import ./record { agreeing_turns, team_that_approved }
 import ./turns
 
 with scenarios
@@ -84,5 +86,58 @@ test "a reporter can't approve a turn" with test_tabs {
     expect not team.ann.open_tab("/desk/{day}/turns/1").is_visible("Approve turn")
     expect team.ann.send(Server.review.approve(day, 1, Seen.of("Order."))) fails e
       and e.kind is :forbidden
+  })
+}
+
+// ## At the same time
+
+test "of a reporter's change and an approval that race, exactly one wins" {
+  play(() => {
+    team = team_with_turns(1)
+    type_turn(team, 1, "Aye.")
+    simulate(only: [], () => {
+      replies = tasks.map_index(2, i => if i == 0 {
+        team.ann.post_call(Server.turns.write(day, 1, Edit.of("Aye.", "No."), :save))
+      } else {
+        team.editor.post_call(Server.review.approve(day, 1, Seen.of("Aye.")))
+      })
+
+      turn = team.ann.send(Server.turns.get(day, 1))
+      expect replies.count(reply => reply.status() == 200) == 1
+      expect (turn.text, turn.stage)
+        == if replies[0].status() == 200 { ("No.", :filed) } else { ("Aye.", :stitched) }
+    })
+  })
+}
+
+const first_three: List<Text> = [
+  "# Ferries",
+  "The Speaker: Order.",
+  "Ms Okafor: I beg to move that fares be cut.",
+]
+
+test "turns that are all approved twice at once are stitched once, in order" {
+  play(() => {
+    team = team_that_approved(0)
+    simulate(only: [], () => {
+      replies = tasks.map_index(6, i => {
+        team.editor.post_call(
+          Server.review.approve(day, 3 - i % 3, Seen.of(agreeing_turns[2 - i % 3]))
+        )
+      })
+
+      expect replies.count(reply => reply.status() == 200) == 3 and released() == first_three
+    })
+  })
+}
+
+test "an approval releases its paragraphs once, even if the server crashes or its disk fails" {
+  set_time_limit(120s)
+  play(() => {
+    same_call = team_that_approved(2).editor.with_header("idempotency-key", "third")
+    approval = Server.review.approve(day, 3, Seen.of(agreeing_turns[2]))
+    _ = simulate(() => same_call.post_call(approval))
+    same_call.send(approval)
+    expect released() == first_three
   })
 }

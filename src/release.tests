@@ -1,0 +1,77 @@
+// A debate is cut into overlapping turns, and the record has to come back as that same debate.
+import ../share/overlaps
+
+type OverlapSize = Int where 12 <= it <= 30
+type OwnSize = Int where 0 <= it <= 150
+type Spacing = Int where 4 <= it <= 200
+
+// One turn has `own` words to itself, and then shares `shared` with the next. If it `mishears`, it
+// gets one of those wrong. Turns are approved in the order of their `delay`.
+data Stint { own: OwnSize, shared: OverlapSize, mishears: Bool, delay: u8 }
+
+const sitting_day = Date.of(2027, 3, 2) else never
+
+test "the record is always the start of the debate, and ends as all of it" (
+  first: Stint,
+  others: List<Stint>,
+  spacing: Spacing,
+) {
+  set_time_limit(120s)
+  stints = [first] + others[..min(others.size, 5)]
+  debate = List.filled_by(stints.sum(it => it.own + it.shared), n => if n % spacing == 1 {
+    "\n"
+  } else {
+    "w{n}"
+  })
+
+  said: List<Text> =
+    debate.join(" ").lines().map(line => Text(line.trim())).filter(line => not line.is_empty())
+  var db = reported(debate, stints)
+
+  for i in List.filled_by(stints.size, i => i).sorted_by(i => stints[i].delay) {
+    _ = db.turns.update((sitting_day, i + 1), it => { it.status = :approved })
+    db.release(sitting_day)
+    approved = db.turns.all().values().find_where(it => it.status != :approved) else stints.size
+    undisputed = (stints.find_where(it => it.mishears) else stints.size) + 1
+    expect db.stitched_count(sitting_day) == min(approved, undisputed)
+    expect said.starts_with(record_of(db))
+  }
+
+  for number in 2..=stints.size {
+    if stints[number - 2].mishears { take_later_reading(edit db, number) }
+    expect said.starts_with(record_of(db))
+  }
+
+  db.release_rest(sitting_day)
+  expect record_of(db) == said
+}
+
+fn reported(debate: [Word], stints: [Stint]) -> State {
+  var db = State {}, start = 0, end = 0
+  for i, stint in stints {
+    end += stint.own + stint.shared
+    var heard: List<Word> = copy debate[start..end]
+    if stint.mishears and i < stints.size - 1 { heard[heard.size - 6] = "misheard" }
+    starts = TimeOfDay.from_ms_since_midnight(0)
+    db.add_turn(sitting_day, Turn {
+      reporter_id: "ann",
+      starts,
+      text: heard.join(" "),
+      status: :filed,
+    })
+
+    start = end - stint.shared
+  }
+
+  db
+}
+
+fn take_later_reading(edit db: State, number: Int) {
+  earlier = db.filed_words((sitting_day, number - 1)) else never
+  later = db.filed_words((sitting_day, number)) else never
+  excerpt = joins.excerpt_of(earlier, later, overlaps.likeliest(earlier, later)) else never
+  db.put_settlement((sitting_day, number), Settlement { excerpt, wording: excerpt.opening })
+  db.release(sitting_day)
+}
+
+fn record_of(db: State) -> List<Text> { db.paragraphs.all().values().map(it => it.text) }
