@@ -1,0 +1,73 @@
+#!/usr/bin/env node
+// Puts a twelve-hour sitting, and then the largest turns allowed, through the built server. The turns
+// are approved last to first, so the final approval has to stitch the whole day at once.
+import assert from "node:assert/strict";
+import { spawn } from "node:child_process";
+import { setTimeout as sleep } from "node:timers/promises";
+
+const { PROGRAM, URL } = process.env;
+const admin = { email: "admin@example.com", password: "a-password" };
+const overlap = 30;
+let cookie = "";
+
+async function call(name, args = {}) {
+  const reply = await fetch(`${URL}/_calls/${name}`, {
+    method: "POST",
+    headers: {
+      "content-type": "application/json",
+      "idempotency-key": crypto.randomUUID(),
+      origin: URL,
+      cookie,
+    },
+    body: JSON.stringify(args),
+  });
+  const body = await reply.text();
+  assert(reply.ok, `${name}: ${reply.status} ${body}`);
+  cookie ||= reply.headers.getSetCookie().map((line) => line.split(";")[0]).join("; ");
+  return body && JSON.parse(body);
+}
+
+async function waitForServer() {
+  for (let tries = 0; tries < 300; tries++) {
+    if (await fetch(`${URL}/healthz`).then((reply) => reply.ok, () => false)) return;
+    await sleep(100);
+  }
+  assert.fail("the server didn't start");
+}
+
+async function checkSitting(day, count, wordsEach, wordAt) {
+  const debate = Array.from(
+    { length: count * wordsEach },
+    (_, n) => wordAt(n) + (n % 70 === 69 ? "\n" : " "),
+  );
+  const [reporter] = await call("rota/reporters");
+  const timing = { starts: "14:30", minutes: 5, count };
+  await call("sittings/open", { day, title: "House of Assembly" });
+  await call("rota/extend", { day, first: 1, reporter_ids: [reporter.id], timing });
+
+  for (let number = count; number >= 1; number--) {
+    const text = debate.slice((number - 1) * wordsEach, number * wordsEach + overlap).join("");
+    await call("turns/write", { day, number, text: { was: "", now: text }, step: "file" });
+    await call("review/approve", { day, number, seen: text });
+  }
+
+  await call("sittings/close", { day });
+  const { paragraphs } = await call("record/get", { day });
+  assert.deepEqual(
+    paragraphs.map(({ number, text }) => [number, text]),
+    debate.join("").trim().split("\n").map((text, i) => [i + 1, text]),
+  );
+}
+
+const env = { ...process.env, ADMIN_EMAIL: admin.email, ADMIN_PASSWORD: admin.password };
+const server = spawn(PROGRAM, { env, stdio: "ignore", timeout: 120_000 });
+try {
+  await waitForServer();
+  await call("account/sign_in", admin);
+  await checkSitting("2027-03-01", 144, 800, (n) => `word${n}`);
+
+  // Each of these turns has 10,000 words of one four-byte letter, which is 20,000 characters.
+  await checkSitting("2027-03-02", 4, 10_000 - overlap, (n) => String.fromCodePoint(0x20000 + n));
+} finally {
+  server.kill();
+}
