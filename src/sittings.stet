@@ -35,3 +35,12 @@ export mutation close(_: Staff, edit db: State, day: Date) {
 export mutation reopen(_: Staff, edit db: State, day: Date) {
   db.sittings.put(day, Sitting { ..db.sitting(day), is_closed: false })
 }
+
+// For a sitting that was opened on the wrong day.
+export mutation discard(_: Staff, edit db: State, day: Date) {
+  if db.turn_count(day) > 0 {
+    fail calls.invalid("A sitting that has turns can't be discarded.")
+  }
+
+  db.sittings.remove(day)
+}

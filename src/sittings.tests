@@ -1,7 +1,7 @@
 import test_tabs { css, open_tab }
 import server/scenarios
 import ./account { signed_in }
-import ./desk { approve_turn, day, from_half_past_two, released, type_turn }
+import ./desk { approve_turn, day, from_half_past_two, released, team_with_turns, type_turn }
 import ./main { play }
 import ./record { team_that_approved }
 import ./rota
@@ -70,5 +70,17 @@ test "a closed sitting takes no turns until it's reopened, and then only grows" 
     approve_turn(team, 4)
     team.editor.send(Server.sittings.close(day))
     expect released() == at_first_close + ["[House adjourned.]"]
+  })
+}
+
+test "a sitting can be discarded only once it has no turns" with scenarios, test_tabs {
+  play(() => {
+    team = team_with_turns(1)
+    expect team.editor.send(Server.sittings.discard(day)) fails e
+      and e.message == "A sitting that has turns can't be discarded."
+    team.editor.send(Server.rota.shorten(day, 1, 1))
+    tab = team.editor.open_tab("/desk/{day}")
+    tab.click("Discard this sitting")
+    expect tab.is_visible("No sitting has been opened yet.")
   })
 }

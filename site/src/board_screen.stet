@@ -7,7 +7,7 @@ import ../../src/sittings
 import ./layout { DeskLayout }
 import ./progress { Figures, HoldUp, Seam }
 import ./rota_forms { AddTurns, RemoveUnused }
-import ./sitting_buttons { RetitleButton }
+import ./sitting_buttons { DiscardButton, RetitleButton }
 import ./turn_table { TurnTable }
 
 view BoardScreen(day: Date) at "/desk/{day}" in DeskLayout {
@@ -41,7 +41,10 @@ view BoardScreen(day: Date) at "/desk/{day}" in DeskLayout {
   }
   <TurnTable day={day} turns={@board.turns}/>
   if @me.is_editor {
-    <div class="row"><RemoveUnused day={day} turns={@board.turns}/></div>
+    <div class="row">
+      <RemoveUnused day={day} turns={@board.turns}/>
+      if @board.turns.is_empty() { <DiscardButton day={day}/> }
+    </div>
   }
   if @is_adding {
     <AddTurns day={day} turns={@board.turns} on.close={@is_adding = false}/>

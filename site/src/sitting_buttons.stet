@@ -1,5 +1,6 @@
 // An editor's controls for a whole sitting.
 import editing { Draft }
+import router
 import time { Date }
 import widgets/dialog
 import ../../share/entries { Title }
@@ -14,6 +15,15 @@ pub view CloseButton(day: Date) {
   }
 
   <button class="primary" on.click={await close()}>"Close the sitting"</button>
+}
+
+pub view DiscardButton(day: Date) {
+  fn discard() {
+    await Server.sittings.discard(day)
+    router.replace("/desk")
+  }
+
+  <button class="ghost" on.click={await discard()}>"Discard this sitting"</button>
 }
 
 pub view RetitleButton(day: Date, title: Title) {
