@@ -12,6 +12,7 @@
 
 .masthead { padding-block: 1rem 1.5rem; border-bottom: 3px double var(--border); text-align: center }
 .masthead h1 { margin-block: 0.25rem 0.5rem; font-size: clamp(1.75rem, 5vw, 2.5rem) }
+.masthead p, p.alert { max-width: none }
 .eyebrow { font: 600 0.75rem var(--font-sans); letter-spacing: 0.12em; text-transform: uppercase; color: var(--primary-text) }
 
 .badge.filed { background: color-mix(in srgb, var(--filed) 12%, transparent); color: var(--filed) }

@@ -6,7 +6,8 @@ import ./state { database, State }
 
 pub type UserName = state.UserName
 
-pub fn name_of(db: State, user_id: Str) -> Text { db.names.get(user_id) else "" }
+// A withdrawn invitation takes its name with it, and may leave turns behind.
+pub fn name_of(db: State, user_id: Str) -> Text { db.names.get(user_id) else "A former reporter" }
 
 pub data Profile { name: Text, is_editor: Bool, is_admin: Bool }
 

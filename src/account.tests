@@ -1,5 +1,5 @@
 // Scenes get their users from `signed_in`, and from `invited` in people.tests.
-import test_tabs { BrowserTab, open_tab }
+import test_tabs { BrowserTab, css, open_tab }
 import server/scenarios {
   Checkpoint, TestClient, anonymous, as_user, becomes_true, checkpoint, last_as_reply,
 }
@@ -30,9 +30,12 @@ pub fn sign_in_by_form(tab: BrowserTab, name: Str, password: Str) {
 test "signing in takes the right password, which its owner can change" with scenarios, test_tabs {
   play(() => {
     (_, tab) = (invited("ann"), open_tab("/desk"))
+    expect tab.count(css(".brand")) == 1
     sign_in_by_form(tab, "ann", "a-wrong-one")
     expect tab.is_visible("Those details don't match an account.")
     sign_in_by_form(tab, "ann", "a-password")
+    tab.visit("/desk/2020-01-01")
+    expect tab.is_visible("There's no sitting on that day.") and tab.count(css(".brand")) == 1
     tab.visit("/account")
     tab.type("Current password", "a-password")
     tab.type("New password", "another-password")

@@ -70,6 +70,7 @@ test "an editor adds turns that carry on from the last, and removes the unused" 
     tab.click("Add turns")
     for name in ["bo", "ed"] {
       tab.type("Reporters", name)
+      expect tab.texts(css("[role=option]")) == [name]
       tab.click(css("[role=option]", text: name))
     }
 

@@ -2,7 +2,7 @@
 import calls { CallError }
 import drafts
 import site
-import ./layout { PublicLayout }
+import ./layout { PublicFrame, PublicLayout }
 import ./account_screen
 import ./board_screen
 import ./desk_screen
@@ -22,7 +22,8 @@ const config = site.Config {}
 view ErrorPage(error: CallError) at else in PublicLayout {
   // If a session has just ended, the layout is already offering a sign-in.
   if error.kind is :signed_out and not Server.session_ended {
-    <SignInForm/>
+    // The desk's layout has been refused too, so nothing else draws a header.
+    <PublicFrame><SignInForm/></PublicFrame>
   } else {
     <h1>{error.message}</h1>
     <a href="/">"Go to the record"</a>

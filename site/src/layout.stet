@@ -27,7 +27,9 @@ pub view Layout(children: view()) {
 }
 
 // Goes around the screens that need no account.
-pub view PublicLayout(children: view()) in Layout {
+pub view PublicLayout(children: view()) in Layout { <PublicFrame>children()</PublicFrame> }
+
+pub view PublicFrame(children: view()) {
   <header>
     <Brand/>
     <a class="button ghost small end" href="/desk">"Transcript desk"</a>

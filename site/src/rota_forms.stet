@@ -1,5 +1,6 @@
 // An editor's controls for the rota.
 import editing { Draft }
+import text_search
 import time { Date, TimeOfDay }
 import widgets/combobox { MultiSelect, Option }
 import widgets/dialog
@@ -13,7 +14,9 @@ const usual_minutes = 5
 
 pub view AddTurns(day: Date, turns: List<ListedTurn>, on.close) {
   live reporters = Server.rota.reporters()
-  live options = @reporters.map(all => all.map(it => Option { value: it.id, label: it.name }))
+  live matching = @reporters.map(all => all.filter(it => text_search.contains(it.name, @typed)))
+  live options = @matching.map(all => all.map(it => Option { value: it.id, label: it.name }))
+  var typed = ""
   var chosen = List<Option>()
 
   // This doesn't follow `turns`, so the server can tell if another editor has added some meanwhile.
@@ -35,6 +38,7 @@ pub view AddTurns(day: Date, turns: List<ListedTurn>, on.close) {
           placeholder="Type a name"
           chosen={@chosen}
           options={@options}
+          on.search={@typed = value}
           on.change={@chosen = value}
         />
         <small class="muted">"They take turns in this order."</small>
