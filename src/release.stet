@@ -15,31 +15,6 @@ pub fn State.release(edit self, day: Date) {
   }
 }
 
-spec fn State.only_extends(self, was: State) -> Bool {
-  identical(self, State {
-    ..was,
-    paragraphs: @paragraphs,
-    stitches: @stitches,
-    unreleased: @unreleased,
-  })
-    and keeps_rows(@paragraphs, was.paragraphs)
-    and keeps_rows(@stitches, was.stitches)
-    and every place: Place {
-      if @stitches.row(place) is some(cut) and was.stitches.row(place) is none {
-        @may_stitch(place, cut)
-      }
-    }
-}
-
-spec fn keeps_rows<V: Copy + Owned>(
-  now: store.Table<Place, V>,
-  was: store.Table<Place, V>,
-) -> Bool {
-  every place: Place {
-    if was.row(place) is not none { identical(now.row(place), was.row(place)) }
-  }
-}
-
 pub fn State.stitched_count(self, day: Date) -> Int { @stitches.count_under(day) }
 pub fn State.is_stitched(self, place: Place) -> Bool { @stitches.has(place) }
 
@@ -107,5 +82,31 @@ fn State.add_paragraphs(edit self, day: Date, passages: [List<Word>], times: [Ti
 
     paragraph = Paragraph { text: passage.join(" "), spoken_at: times[i] }
     @paragraphs.insert((day, @paragraphs.count_under(day) + 1), paragraph)
+  }
+}
+
+// This is all that the proofs in rules.stet need to know about a release.
+spec fn State.only_extends(self, was: State) -> Bool {
+  identical(self, State {
+    ..was,
+    paragraphs: @paragraphs,
+    stitches: @stitches,
+    unreleased: @unreleased,
+  })
+    and keeps_rows(@paragraphs, was.paragraphs)
+    and keeps_rows(@stitches, was.stitches)
+    and every place: Place {
+      if @stitches.row(place) is some(cut) and was.stitches.row(place) is none {
+        @may_stitch(place, cut)
+      }
+    }
+}
+
+spec fn keeps_rows<V: Copy + Owned>(
+  now: store.Table<Place, V>,
+  was: store.Table<Place, V>,
+) -> Bool {
+  every place: Place {
+    if was.row(place) is not none { identical(now.row(place), was.row(place)) }
   }
 }

@@ -8,79 +8,52 @@ pub State is saved_state.Stored {
   staff_role = Role.editor.rank()  // The lowest rank for an export that takes `Staff`.
 
   fn rules(before: State, after: State, edit tx: saved_state.Tx) {
-    // A new table won't compile until it's listed here.
-    State {
-      names,
-      sittings,
-      paragraphs,
-      corrections,
-      turns,
-      settlements,
-      stitches,
-      unreleased: _,
-    } = after
-
     by_editor = tx.role >= Role.editor.rank()
 
-    only_own_name = names.all_changes(before.names, (id, _, _) => id == tx.user_id)
-    tx.guard_rule("only an editor can set someone else's name", by_editor or only_own_name)
+    own_name = after.names.all_changes(before.names, (id, _, _) => id == tx.user_id)
+    tx.guard_rule("only an editor can set someone else's name", by_editor or own_name)
 
-    no_editing = sittings.all_changes(before.sittings, (_, _, _) => false)
-      and settlements.all_changes(before.settlements, (_, _, _) => false)
-      and corrections.all_changes(before.corrections, (_, _, _) => false)
-    kept_editing =
-      tx.keeps_rule("only an editor runs a sitting, settles or corrects", by_editor or no_editing)
+    may_edit = by_editor or leaves_editors_work(before, after)
+    kept_editing = tx.keeps_rule("only an editor runs a sitting, settles or corrects", may_edit)
     proved require kept_editing
 
-    only_typing =
-      turns.all_changes(before.turns, (_, was, now) => is_own_typing(tx.user_id, was, now))
-    kept_typing = tx.keeps_rule("a reporter changes only their own turns", by_editor or only_typing)
+    may_type = by_editor or is_own_typing(before, after, tx.user_id)
+    kept_typing = tx.keeps_rule("a reporter changes only their own turns", may_type)
     proved require kept_typing
 
-    none_approved = turns.all_old_rows(before.turns, turn => turn.status != :approved)
+    none_approved = after.turns.all_old_rows(before.turns, turn => turn.status != :approved)
     kept_approved = tx.keeps_rule("an approved turn never changes", none_approved)
     proved require kept_approved
 
-    in_order = stitches.all_changes(
-      before.stitches,
-      (place, _, cut) => cut is some(made) and after.may_stitch(place, made),
-    )
+    in_order = stitches_in_order(before, after)
     kept_order = tx.keeps_rule("the record never runs past a missing or disputed turn", in_order)
     proved require kept_order
 
-    only_grows = paragraphs.all_old_rows(before.paragraphs, _ => false)
-      and corrections.all_old_rows(before.corrections, _ => false)
-      and stitches.all_old_rows(before.stitches, _ => false)
-      and settlements.all_changes(
-        before.settlements,
-        (place, _, _) => not before.stitches.has(place),
-      )
-    kept_record = tx.keeps_rule("what's in the record never changes", only_grows)
+    kept_record = tx.keeps_rule("what's in the record never changes", only_grows(before, after))
     proved require kept_record
 
-    closed_when_done = sittings.all_changes(
-      before.sittings,
-      (day, _, _) => after.is_open_or_done(day),
-    ) and turns.all_changes(before.turns, (place, _, _) => after.is_open_or_done(place.0))
-    tx.guard_rule("a closed sitting's record is complete", closed_when_done)
-
-    no_gaps = paragraphs.all_changes(
-      before.paragraphs,
-      ((day, number), _, _) => number == 1 or paragraphs.has((day, number - 1)),
-    )
-    tx.guard_rule("paragraphs are numbered from 1 with no gaps", no_gaps)
+    tx.guard_rule("a closed sitting's record is complete", closes_when_done(before, after))
+    tx.guard_rule("paragraphs are numbered from 1 with no gaps", leaves_no_gaps(before, after))
 
     all_words = days_extended(before, after).all(day => has_every_word(before, after, day))
     tx.guard_rule("the record has the stitched turns' words, and no others", all_words)
   }
 }
 
-fn is_own_typing(reporter_id: Str, was: Turn?, now: Turn?) -> Bool {
-  (some(old_turn), some(new_turn)) = (was, now) else return false
-  old_turn.reporter_id == reporter_id
-    and new_turn.reporter_id == reporter_id
-    and new_turn.starts == old_turn.starts
-    and new_turn.status != :approved
+fn leaves_editors_work(before: State, after: State) -> Bool {
+  after.sittings.all_changes(before.sittings, (_, _, _) => false)
+    and after.settlements.all_changes(before.settlements, (_, _, _) => false)
+    and after.corrections.all_changes(before.corrections, (_, _, _) => false)
+}
+
+fn is_own_typing(before: State, after: State, reporter_id: Str) -> Bool {
+  after.turns.all_changes(before.turns, (_, old_turn, new_turn) => {
+    (some(was), some(now)) = (old_turn, new_turn) else return false
+    was.reporter_id == reporter_id
+      and now.reporter_id == reporter_id
+      and now.starts == was.starts
+      and now.status != :approved
+  })
 }
 
 // A loop that edits turns needs this as its invariant.
@@ -92,6 +65,12 @@ pub spec fn State.keeps_approved_turns(self, was: State) -> Bool {
   }
 }
 
+fn stitches_in_order(before: State, after: State) -> Bool {
+  after.stitches.all_changes(before.stitches, (place, _, cut) => {
+    cut is some(made) and after.may_stitch(place, made)
+  })
+}
+
 fn State.may_stitch(self, place: Place, cut: Cut) -> Bool {
   (day, number) = place
   if @turns.get(place)?.status != :approved { return false }
@@ -99,9 +78,27 @@ fn State.may_stitch(self, place: Place, cut: Cut) -> Bool {
   @stitches.has((day, number - 1)) and @judge(day, number)?.cut() == cut
 }
 
+fn only_grows(before: State, after: State) -> Bool {
+  after.paragraphs.all_old_rows(before.paragraphs, _ => false)
+    and after.corrections.all_old_rows(before.corrections, _ => false)
+    and after.stitches.all_old_rows(before.stitches, _ => false)
+    and after.settlements.all_changes(before.settlements, (at, _, _) => not before.stitches.has(at))
+}
+
+fn closes_when_done(before: State, after: State) -> Bool {
+  after.sittings.all_changes(before.sittings, (day, _, _) => after.is_open_or_done(day))
+    and after.turns.all_changes(before.turns, (place, _, _) => after.is_open_or_done(place.0))
+}
+
 fn State.is_open_or_done(self, day: Date) -> Bool {
   @sittings.get(day)?.is_closed != true
     or (@stitched_count(day) == @turn_count(day) and not @unreleased.has(day))
+}
+
+fn leaves_no_gaps(before: State, after: State) -> Bool {
+  after.paragraphs.all_changes(before.paragraphs, ((day, number), _, _) => {
+    number == 1 or after.paragraphs.has((day, number - 1))
+  })
 }
 
 fn days_extended(before: State, after: State) -> List<Date> {
