@@ -63,7 +63,8 @@ pub fn judge(earlier: [Word], later: [Word], settlement: Settlement?) -> Join {
   // An agreed overlap is in both turns and appears once, between the rest of each.
   claim if result is :agreed(cut) {
     shared = later[..cut.skipped]
-    shared.count(word => word != "\n") >= 5
+    settlement is none
+      and shared.count(word => word != "\n") >= 5
       and earlier.ends_with(shared)
       and joined(earlier, cut, later)
         == earlier[..earlier.size - shared.size] + shared + later[shared.size..]

@@ -21,6 +21,9 @@ pub fn LooseEnd.stitch(edit self, cut: Cut, turn: [Word]) -> List<List<Word>> {
   // What the next join may replace is the end of this turn, as its reporter typed it.
   claim turn.ends_with(@held[@held.size - @rewordable..])
 
+  // Nothing is held but the last 100 words, and the paragraph that they begin in.
+  claim @rewordable <= 100 and every at in 1..@held.size - @rewordable { is_spoken(@held[at]) }
+
   text = @held[..@held.size - cut.replaced] + cut.wording + turn[cut.skipped..]
   rewordable = min(reach, turn.size - cut.skipped)
   boundary = text[..text.size - rewordable].find_last_where(word => not is_spoken(word)) else 0
