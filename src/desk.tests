@@ -59,6 +59,7 @@ pub fn released() -> List<Text> {
 }
 
 test "the board shows each turn and join, and counts what's left to do" with scenarios, test_tabs {
+  set_time_limit(120s)  // The board's table needs Chromium.
   play(() => {
     team = team_with_turns(7)
     for i, text in agreeing_turns { type_turn(team, i + 1, text) }
@@ -88,6 +89,7 @@ test "the board shows each turn and join, and counts what's left to do" with sce
 }
 
 test "the board says what the record is waiting for" with scenarios, test_tabs {
+  set_time_limit(120s)  // The board's table needs Chromium.
   play(() => {
     team = team_with_turns(2)
     tab = team.editor.open_tab("/desk/{day}")

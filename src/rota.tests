@@ -65,6 +65,7 @@ test "a reporter can't change the rota" {
 }
 
 test "an editor adds turns that carry on from the last, and removes the unused" with test_tabs {
+  set_time_limit(120s)  // The board's table needs Chromium.
   play(() => {
     tab = team_with_turns(2).editor.open_tab("/desk/{day}")
     tab.click("Add turns")

@@ -7,6 +7,7 @@ import ./record { team_that_approved }
 import ./rota
 
 test "an editor opens one sitting a day, and the latest is listed first" with scenarios, test_tabs {
+  set_time_limit(120s)  // The board's table needs Chromium.
   play(() => {
     tab = signed_in("admin").open_tab("/desk")
     for date in ["2027-03-01", "2027-03-02", "2027-03-01"] {
@@ -24,6 +25,7 @@ test "an editor opens one sitting a day, and the latest is listed first" with sc
 }
 
 test "closing a sitting releases the rest, under its latest title" with scenarios, test_tabs {
+  set_time_limit(120s)  // The board's table needs Chromium.
   play(() => {
     tab = team_that_approved(3).editor.open_tab("/desk/{day}")
     reader = open_tab("/record/{day}", browser: "library")
@@ -74,6 +76,7 @@ test "a closed sitting takes no turns until it's reopened, and then only grows" 
 }
 
 test "a sitting can be discarded only once it has no turns" with scenarios, test_tabs {
+  set_time_limit(120s)  // The board's table needs Chromium.
   play(() => {
     team = team_with_turns(1)
     expect team.editor.send(Server.sittings.discard(day)) fails e
