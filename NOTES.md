@@ -31,3 +31,9 @@ The brief leaves these open. Each says what the app does today.
 - A settlement can reword only the last 100 words of the earlier turn, and none that the join before it has used. In both limits a paragraph break counts as a word.
 - So the record holds those words back, with the paragraph that they begin in, until the next turn is stitched on or the sitting is closed.
 - A settlement stands while the overlap and the twelve words on each side of it stay as they were. Otherwise the join is disputed again.
+- An editor can overrule an agreed join until it's in the record. Turns that don't overlap are disputed.
+- Each line of a turn is a paragraph. Headings and bracketed events are numbered too. The time beside a paragraph is the start of the turn in which it began.
+- A turn has up to 20,000 characters, and can't be filed empty. A filed turn stays filed when it's changed, and one that's sent back has to be filed again.
+- A turn that's handed to another reporter takes its text along. Only empty turns at the end of the rota can be removed, and only a sitting with no turns can be discarded.
+- A sitting can be opened for any date, and the public sees it once it has a paragraph. Its title can be changed at any time.
+- A sitting can be closed once every turn is stitched. It can be reopened for more turns, which start a new paragraph.
