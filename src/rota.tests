@@ -87,3 +87,15 @@ test "an editor adds turns that carry on from the last, and removes the unused" 
     expect tab.is_visible("No turns have been planned yet.")
   })
 }
+
+test "only the empty turns after the last typed one count as unused" with test_tabs {
+  set_time_limit(120s)  // The board's table needs Chromium.
+  play(() => {
+    team = team_with_turns(5)
+    for number in [1, 3] { type_turn(team, number, "Order.", step: :save) }
+    tab = team.editor.open_tab("/desk/{day}")
+    tab.click("Remove 2 unused turns")
+    tab.click("Remove")
+    expect tab.texts(css(".seam .patch")) == ["1", "2", "3"]
+  })
+}

@@ -129,6 +129,7 @@ test "an editor sees both versions, and takes a reading from each" with test_tab
     tab.click("Settle join")
     wait(45s)
     expect tab.is_visible("Settled") and not tab.is_visible("Settle it differently")
+    expect tab.has_text(css(".preview"), "So far {right_wording} in all.")
     expect released() == ["Order.", "Mr Lind: So far {right_wording} in all."]
   })
 }
@@ -176,11 +177,24 @@ test "an editor's choices are dropped when a reporter changes the words, and a r
     team = team_in_dispute()
     tab = team.editor.open_tab("/desk/{day}/joins/2")
     tab.click("Take all from turn 2")
+    expect tab.has_text(css(".preview"), "So far the peer has cost us fifty million pounds in all.")
     type_turn(team, 2, "has cost us sixty million pounds in all.")
     wait(2s)
     expect tab.is_visible("Difference 1: sixty") and tab.is_disabled("Settle join")
 
     anns = team.ann.open_tab("/desk/{day}/joins/2")
     expect anns.is_disabled("Difference 1: sixty") and not anns.is_visible("Settle join")
+  })
+}
+
+test "a turn's screen shows each of its joins, and leads to it" with test_tabs {
+  play(() => {
+    tab = team_in_dispute().bo.open_tab("/desk/{day}/turns/2")
+    expect tab.is_visible("bo, from 2:35 PM")
+    expect tab.texts(css(".joins li > *"))
+      == ["Join with turn 1", "Disputed", "Join with turn 3", "Waiting"]
+    tab.click("Disputed")
+    tab.click("Open turn 1")
+    expect tab.texts(css(".joins li > *")) == ["Join with turn 2", "Disputed"]
   })
 }
