@@ -21,7 +21,7 @@ Editors can invite reporters and disable them. Admins give roles, and can demote
 - A reporter can change only their own turns, and can't approve, add, remove or hand over any.
 - An approved turn never changes.
 - Only an editor or an admin changes a sitting, settles a join or publishes a correction.
-- A turn is stitched only if it's approved, the turn before it is stitched, and their join is agreed or settled.
+- A turn is stitched only if it's approved, the turn before it is stitched, and their join is agreed or settled. Fetching the two texts that the join is judged on is only tested.
 - A released paragraph keeps its number and its words. Corrections, and the joins that are in the record, never change either.
 
 **Proved of the functions that join the words** (share/joins.stet and share/loose_ends.stet):
