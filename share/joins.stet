@@ -55,6 +55,14 @@ pub spec fn joined(earlier: [Word], cut: Cut, later: [Word]) -> [Word] {
   earlier[..earlier.size - cut.replaced] + cut.wording + later[cut.skipped..]
 }
 
+// A turn as the record will have it, once `settlement` has reworded its start. The next join is
+// judged on this, since both overlaps of a short turn may have the same words.
+pub fn as_settled(turn: [Word], settlement: Settlement?) -> List<Word> {
+  settled = settlement else return turn
+  rest = turn.strip_prefix(settled.excerpt.opening) else return turn
+  settled.wording + rest
+}
+
 // A settlement that no longer fits is never passed over, since the editor may have made it to
 // overrule a false match.
 pub fn judge(earlier: [Word], later: [Word], settlement: Settlement?) -> Join {

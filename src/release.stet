@@ -42,8 +42,12 @@ pub fn State.rewordable_before(self, place: Place) -> Int {
 
 fn State.judge(self, day: Date, number: Int) -> Join? {
   later = try @filed_words((day, number))
-  earlier = try @filed_words((day, number - 1))
+  earlier = try @settled_words((day, number - 1))
   joins.judge(earlier, later, @settlements.get((day, number)))
+}
+
+fn State.settled_words(self, place: Place) -> List<Word>? {
+  joins.as_settled(try @filed_words(place), @settlements.get(place))
 }
 
 fn State.filed_words(self, place: Place) -> List<Word>? {

@@ -6,20 +6,22 @@ import ../share/entries { Transcript }
 import ../share/joins { Dispute, Settlement }
 import ../share/overlaps { Overlap }
 import ../share/stages { JoinStage }
-import ../share/words
+import ../share/words { Word }
 import ./account
 import ./state { State }
 
 // A line ending in `wording` starts a new paragraph.
 pub data Ruling { overlap: Overlap, wording: Transcript }
 
-// All that an editor's decision rests on. `ruling` is the one that stands, if any.
-pub data Versions { earlier: Text, later: Text, ruling: Ruling? }
+// All that an editor's decision rests on. `earlier` has any wording that was settled at the join
+// before, and `ruling` is the one that stands at this join, if any.
+pub data Versions { earlier: List<Word>, later: List<Word>, ruling: Ruling? }
 
 pub data ShownJoin {
   versions: Versions,
   earlier_reporter: Text,
   later_reporter: Text,
+  is_reworded: Bool,  // The join before has changed the earlier turn's side of this overlap.
   stage: JoinStage,
   dispute: Dispute?,
   overlap: Overlap,
@@ -32,14 +34,22 @@ export query get(user: User, db: State, day: Date, number: Int) -> ShownJoin {
   (earlier, later) = (db.turn(user, (day, number - 1), :read), db.turn(user, (day, number), :read))
   standing = if verdict is :settled(_) { db.settlement(user, (day, number)) } else { none }
   ruling = standing.map(it => Ruling { overlap: it.overlap(), wording: words.to_text(it.wording) })
+  typed = words.of_turn(earlier.text)
+  versions = Versions {
+    earlier: joins.as_settled(typed, db.settlement(user, (day, number - 1))),
+    later: words.of_turn(later.text),
+    ruling,
+  }
+
+  overlap = ruling?.overlap else overlaps.likeliest(versions.earlier, versions.later)
   ShownJoin {
-    versions: Versions { earlier: earlier.text, later: later.text, ruling },
+    versions,
     earlier_reporter: account.name_of(db, earlier.reporter_id),
     later_reporter: account.name_of(db, later.reporter_id),
+    is_reworded: not typed.ends_with(versions.earlier.last_items(overlap.ending)),
     stage: stages.of_join(verdict),
     dispute: if verdict is :disputed(why) { why } else { none },
-    overlap: ruling?.overlap
-      else overlaps.likeliest(words.of_turn(earlier.text), words.of_turn(later.text)),
+    overlap,
     may_settle: state.is_editor(user) and not db.is_stitched((day, number)),
   }
 }
@@ -59,11 +69,8 @@ export mutation settle(
   versions = get(user, db, day, number).versions
   seen.check_unchanged(versions)
 
-  excerpt = joins.excerpt_of(
-    words.of_turn(versions.earlier),
-    words.of_turn(versions.later),
-    ruling.overlap,
-  ) else fail calls.invalid("An overlap can't be longer than its turn.")
+  excerpt = joins.excerpt_of(versions.earlier, versions.later, ruling.overlap)
+    else fail calls.invalid("An overlap can't be longer than its turn.")
   settlement = Settlement { excerpt, wording: words.split(ruling.wording) }
   rewordable = db.rewordable_before((day, number))
   if settlement.cut().replaced > rewordable {

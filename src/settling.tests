@@ -2,6 +2,7 @@ import test_tabs { css }
 import server/scenarios { wait }
 import ./desk { Team, approve_turn, day, released, team_with_turns, type_turn }
 import ./main { play }
+import ./sittings
 
 with scenarios
 
@@ -108,7 +109,70 @@ test "two joins can't both replace the same words of a short turn" {
   })
 }
 
+// Turn 2 is so short that both of its overlaps have its `x`, which is settled as `e`.
+fn team_with_a_shared_word(last_turn: Str) -> Team {
+  team = team_with_turns(3)
+  for i, text in ["a b c d e f g h", "c d x f g h i", last_turn] { type_turn(team, i + 1, text) }
+  settle_join(team, 2, 6, "c d e f g h")
+  for number in 1..=3 { approve_turn(team, number) }
+  team
+}
+
+test "a join isn't agreed on a word that the join before it has replaced" {
+  play(() => {
+    team = team_with_a_shared_word("d x f g h i j")
+    expect team.editor.send(Server.settling.get(day, 3)).dispute == :differs
+    expect team.editor.send(Server.sittings.close(day)) fails _
+
+    // Nor can an editor be told that the record will have that word.
+    expect settle_join(team, 3, 6, "d x f g h i") fails e
+      and e.message.contains("only the last 1 word of turn 2")
+    settle_join(team, 3, 6, "d e f g h i")
+    team.editor.send(Server.sittings.close(day))
+    expect released() == ["a b c d e f g h i j"]
+  })
+}
+
+test "a join is agreed on a word that the join before it has put right" {
+  play(() => {
+    team = team_with_a_shared_word("d e f g h i j")
+    expect team.editor.send(Server.settling.get(day, 3)).stage is :agreed
+    team.editor.send(Server.sittings.close(day))
+    expect released() == ["a b c d e f g h i j"]
+  })
+}
+
+test "a settlement is disputed again if the join before it then rewords its overlap" {
+  play(() => {
+    team = team_with_turns(3)
+    for i, text in ["a b c d e f g h", "c d x f g h i", "d x f g h y j"] {
+      type_turn(team, i + 1, text)
+    }
+
+    late = Server.settling.settle(day, 3, versions_at(team, 3), ruling_on(6, "d x f g h i"))
+    is_in_time = each(true, false)
+    if is_in_time { team.editor.send(late) }
+    settle_join(team, 2, 6, "c d e f g h")
+    expect team.editor.send(late) fails e and e.code == "changed_elsewhere"
+    for number in 1..=3 { approve_turn(team, number) }
+    expect team.editor.send(Server.settling.get(day, 3)).dispute
+      == if is_in_time { :outdated } else { :differs }
+  })
+}
+
 // ## Through the page
+
+test "an editor sees the earlier turn as the join before it was settled" with test_tabs {
+  play(() => {
+    tab = team_with_a_shared_word("d x f g h i j").editor.open_tab("/desk/{day}/joins/3")
+    expect tab.texts(css(".reading")) == ["1e", "1x"]
+    expect tab.texts(css(".version .muted")) == ["bo, as reworded at the join before", "ann"]
+    tab.click("Take all from turn 2")
+    expect tab.texts(css(".preview")) == ["… c d e f g h i j …"]
+    tab.click("Settle join")
+    expect tab.is_visible("Settled")
+  })
+}
 
 test "an editor sees both versions, and takes a reading from each" with test_tabs {
   play(() => {

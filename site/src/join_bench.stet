@@ -15,13 +15,14 @@ pub view JoinBench(join: ShownJoin, number: Int, on.settle: Ruling) {
   var starts_paragraph = true
   var is_overruling = false
 
-  live earlier = words.of_turn(join.versions.earlier)
-  live later = words.of_turn(join.versions.later)
+  live earlier = join.versions.earlier
+  live later = join.versions.later
   live excerpt = joins.excerpt_of(@earlier, @later, @overlap)
   live stretches = @excerpt.map(it => differences.compare(it.ending, it.opening)) else []
   live undecided = @stretches.count(it => it.chosen(@choices) is none)
   live is_deciding = join.may_settle and (join.stage is :disputed or @is_overruling)
   live wording = current_wording()
+  live rewording_note = if join.is_reworded { ", as reworded at the join before" } else { "" }
 
   fn current_wording() -> List<Word>? {
     if not @is_deciding and join.versions.ruling is some(ruling) {
@@ -53,7 +54,7 @@ pub view JoinBench(join: ShownJoin, number: Int, on.settle: Ruling) {
     <Version
       side={:earlier}
       turn={number - 1}
-      reporter={join.earlier_reporter}
+      reporter="{join.earlier_reporter}{@rewording_note}"
       context={shown.before}
       stretches={@stretches}
       choices={edit @choices}

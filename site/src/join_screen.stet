@@ -29,7 +29,7 @@ view JoinScreen(day: Date, number: Int) at "/desk/{day}/joins/{number}" in DeskL
 
   // The key drops an editor's choices if the words that they were choosing between change.
   <JoinBench
-    key="{@join.stage.name} {@versions.earlier} {@versions.later} {@versions.ruling?.wording else ""}"
+    key="{@join.stage.name} {@versions.earlier.join(" ")} {@versions.later.join(" ")} {@versions.ruling?.wording else ""}"
     join={@join}
     number={number}
     on.settle={await Server.settling.settle(day, number, @decision.seen, value)}
