@@ -42,6 +42,11 @@ pub fn LooseEnd.tie_off(edit self) -> List<List<Word>> {
 
 pub fn LooseEnd.paragraph_count(self) -> Int { paragraphs(@held).size }
 
+// How many of the held paragraphs will begin before the next turn's own words do.
+pub fn LooseEnd.paragraphs_left_by(self, cut: Cut) -> Size {
+  paragraphs(@held[..@held.size - cut.replaced] + cut.wording).size
+}
+
 fn paragraphs(text: [Word]) -> List<List<Word>> {
   claim words_in(result) == text.filter(is_spoken)
   claim every paragraph in result { not paragraph.is_empty() }

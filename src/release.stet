@@ -60,6 +60,7 @@ fn State.loose_end(self, day: Date) -> LooseEnd { @unreleased.get(day)?.end else
 fn State.stitch(edit self, day: Date, number: Int, cut: Cut) {
   turn = @turns.get((day, number)) else panic("only a turn on the rota has a cut")
   var rest = @unreleased.get(day) else Unreleased {}
+  rest.times.truncate(rest.end.paragraphs_left_by(cut))
   released = rest.end.stitch(cut, words.of_turn(turn.text))
   times = List.filled_by(
     released.size + rest.end.paragraph_count(),
