@@ -35,6 +35,6 @@ The brief leaves these open. Each says what the app does today.
 - An editor can overrule an agreed join until it's in the record. Turns that don't overlap are disputed.
 - Each line of a turn is a paragraph. Headings and bracketed events are numbered too. The time beside a paragraph is the start of the turn in which it began.
 - A turn has up to 20,000 characters, and can't be filed empty. A filed turn stays filed when it's changed, and one that's sent back has to be filed again.
-- A turn that's handed to another reporter takes its text along. Only empty turns at the end of the rota can be removed, and only a sitting with no turns can be discarded.
+- A turn that's handed to another reporter takes its text along. Only empty turns at the end of the rota can be removed, along with any settlement of their joins, and only a sitting with no turns can be discarded.
 - A sitting can be opened for any date, and the public sees it once it has a paragraph. Its title can be changed at any time.
 - A sitting can be closed once every turn is stitched. It can be reopened for more turns, which start a new paragraph.

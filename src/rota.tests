@@ -1,9 +1,11 @@
-import calls { Edit }
+import calls { Edit, Seen }
 import test_tabs { css }
 import server/scenarios
 import ./desk { day, from_half_past_two, listed_turns, team_with_turns, type_turn }
 import ./main { play }
 import ./people
+import ./review
+import ./settling { settle_join }
 
 with scenarios
 
@@ -37,6 +39,22 @@ test "a turn that has text isn't removed" {
     expect team.editor.send(Server.rota.shorten(day, 2, 3)) fails e
       and e.message == "Turn 3 has text in it, so it can't be removed."
     expect listed_turns(team).size == 3
+  })
+}
+
+test "a turn that takes a removed turn's number doesn't inherit its settlement" {
+  play(() => {
+    team = team_with_turns(2)
+    type_turn(team, 1, "So a b c d e")
+    type_turn(team, 2, "a b x d e f")
+    settle_join(team, 2, 5, "a b x d e")
+    team.editor.send(Server.review.send_back(day, 2, Seen.of("a b x d e f"), "Wrong day."))
+    type_turn(team, 2, "", step: :save)
+    team.editor.send(Server.rota.shorten(day, 2, 2))
+
+    team.editor.send(Server.rota.extend(day, 2, [team.bo_id], from_half_past_two(1)))
+    type_turn(team, 2, "a b c d e g")
+    expect listed_turns(team)[1].join is :agreed
   })
 }
 

@@ -84,7 +84,13 @@ pub const store_options: saved_state.Options = saved_state.Options {
 
 pub fn State.turn_count(self, day: Date) -> Int { @turns.count_under(day) }
 pub fn State.put_turn(edit self, place: Place, take turn: Turn) { @turns.put(place, turn) }
-pub fn State.remove_turn(edit self, place: Place) { @turns.remove(place) }
+
+pub fn State.remove_turn(edit self, place: Place) {
+  require not @is_stitched(place)
+
+  @turns.remove(place)
+  @settlements.remove(place)
+}
 
 pub fn State.add_turn(edit self, day: Date, take turn: Turn) {
   @turns.insert((day, @turn_count(day) + 1), turn)
