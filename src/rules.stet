@@ -35,8 +35,15 @@ pub State is saved_state.Stored {
     tx.guard_rule("a closed sitting's record is complete", closes_when_done(before, after))
     tx.guard_rule("paragraphs are numbered from 1 with no gaps", leaves_no_gaps(before, after))
 
-    all_words = days_extended(before, after).all(day => has_every_word(before, after, day))
+    replays = days_extended(before, after).map(day => replay(before, after, day))
+    all_words = replays.all(it => it.has_every_word())
     tx.guard_rule("the record has the stitched turns' words, and no others", all_words)
+    all_breaks = replays.all(it => it.has_every_break())
+    tx.guard_rule("paragraphs break just where the stitched turns do", all_breaks)
+    all_overlaps = replays.all(it => it.are_overlaps_there)
+    tx.guard_rule("a turn is joined on words that the record ends with", all_overlaps)
+    all_held = replays.all(it => it.holds_back())
+    tx.guard_rule("a turn's end is held until the next join or the close", all_held)
   }
 }
 
@@ -113,20 +120,4 @@ fn days_extended(before: State, after: State) -> List<Date> {
 fn include(edit days: List<Date>, day: Date) -> Bool {
   if not days.has(day) { days.push(day) }
   true
-}
-
-// Makes the new cuts again, without LooseEnd's help, and compares the words with what was saved.
-fn has_every_word(before: State, after: State, day: Date) -> Bool {
-  var expected = before.loose_end(day).held
-  for row in after.stitches.all().under(day).after((day, before.stitched_count(day))) {
-    cut = row.value()
-    turn = after.filed_words(row.key()) else return false
-    expected.truncate(expected.size - cut.replaced)
-    expected.extend(cut.wording + turn[cut.skipped..])
-  }
-
-  added = after.paragraphs.all().under(day).after((day, before.paragraphs.count_under(day)))
-  saved =
-    added.values().flat_map(paragraph => words.split(paragraph.text)) + after.loose_end(day).held
-  saved.filter(words.is_spoken) == expected.filter(words.is_spoken)
 }

@@ -1,6 +1,7 @@
 // What the server saves. rules.stet says how it may change, and access.stet who may see it.
 part access
 part release
+part replay
 part rules
 
 import calls

@@ -106,6 +106,79 @@ test "what's in the record never changes, and it gains only the next words" {
   expect broken_rule(before, "ed", db => db.unreleased.remove(day)) == complete
 }
 
+// One turn has been approved, and nothing has been stitched yet.
+fn state_with_turn(text: Transcript) -> State {
+  var sample = State {}
+  sample.add_turn(day, turn("ann", :approved, text))
+  sample
+}
+
+// Stitches that turn by hand, so that it can be done wrongly.
+fn stitch_as(edit db: State, released: [Str], held: Str) {
+  db.stitches.insert((day, 1), Cut {})
+  for i, text in released {
+    db.paragraphs.insert((day, i + 1), Paragraph {
+      text,
+      spoken_at: TimeOfDay.from_ms_since_midnight(0),
+    })
+  }
+
+  db.unreleased.put(day, Unreleased { end: LooseEnd { held: words.split(held) } })
+}
+
+const cheering = "Hear! ".repeat(100)
+
+test "paragraphs break just where the stitched turns do" {
+  before = state_with_turn("a b\nc\nd\ne {cheering}")
+  expect broken_rule(before, "ed", db => stitch_as(edit db, ["a b", "c"], "\nd\ne {cheering}"))
+    is none
+
+  (released, held) = each(
+    ("a|b|c", "\nd\ne"),
+    ("a b c", "\nd\ne"),
+    ("a|b c", "\nd\ne"),
+    ("a b||c", "\nd\ne"),
+    ("a b\nc", "\nd\ne"),
+    ("a", "b\nc\nd\ne"),
+    ("a b|c", "\nd e"),
+    ("a b|c", "\nd\ne\n"),
+  )
+  expect broken_rule(
+    before,
+    "ed",
+    db => stitch_as(edit db, released.split('|').list(), "{held} {cheering}"),
+  ) == "paragraphs break just where the stitched turns do"
+}
+
+test "a turn's end is held until the next join or the close" {
+  rule = "a turn's end is held until the next join or the close"
+  rest = "Hear! ".repeat(98)
+  var before = state_with_turn("a\nb\n{rest}")
+  expect broken_rule(before, "ed", db => stitch_as(edit db, ["a"], "\nb\n{rest}")) is none
+  expect broken_rule(before, "ed", db => stitch_as(edit db, ["a", "b"], "\n{rest}")) == rule
+
+  before.release(day)
+  expect broken_rule(before, "ed", db => db.release_rest(day)) == rule
+}
+
+// Turn 2 agrees with turn 1, but the record is made to differ from that, in what's held or in what
+// has been released.
+test "a turn is joined on words that the record ends with" {
+  (released, held, is_there) = each(
+    ("So a", "\nb c d e", true),
+    ("So a b c d e", "", true),
+    ("So a", "\nb c x e", false),
+    ("So x", "\nb c d e", false),
+    ("So a b c d e f", "", false),
+    ("b", "\nc d e", false),
+  )
+  var before = state_with_turn("So a b c d e")
+  stitch_as(edit before, [released], held)
+  before.add_turn(day, turn("ann", :approved, "a b c d e f"))
+  expect broken_rule(before, "ed", db => db.release(day))
+    == if is_there { none } else { "a turn is joined on words that the record ends with" }
+}
+
 test "a closed sitting's record is complete" {
   rule = "a closed sitting's record is complete"
   closed = Sitting { title: "Senate", is_closed: true }
