@@ -14,7 +14,7 @@ pub State is saved_state.Stored {
     tx.guard_rule("only an editor can set someone else's name", by_editor or own_name)
 
     may_edit = by_editor or leaves_editors_work(before, after)
-    kept_editing = tx.keeps_rule("only an editor runs a sitting, settles or corrects", may_edit)
+    kept_editing = tx.keeps_rule("only an editor runs a sitting or adds to its record", may_edit)
     proved require kept_editing
 
     may_type = by_editor or is_own_typing(before, after, tx.user_id)
@@ -51,6 +51,9 @@ fn leaves_editors_work(before: State, after: State) -> Bool {
   after.sittings.all_changes(before.sittings, (_, _, _) => false)
     and after.settlements.all_changes(before.settlements, (_, _, _) => false)
     and after.corrections.all_changes(before.corrections, (_, _, _) => false)
+    and after.stitches.all_changes(before.stitches, (_, _, _) => false)
+    and after.paragraphs.all_changes(before.paragraphs, (_, _, _) => false)
+    and after.unreleased.all_changes(before.unreleased, (_, _, _) => false)
 }
 
 fn is_own_typing(before: State, after: State, reporter_id: Str) -> Bool {
@@ -59,7 +62,9 @@ fn is_own_typing(before: State, after: State, reporter_id: Str) -> Bool {
     was.reporter_id == reporter_id
       and now.reporter_id == reporter_id
       and now.starts == was.starts
+      and now.note == was.note
       and now.status != :approved
+      and (now.status is :filed or was.status is :draft)
   })
 }
 

@@ -39,7 +39,8 @@ test "only an editor can set someone else's name" {
   expect not is_allowed("bo", db => db.names.put("ann", "Ann"))
 }
 
-test "only an editor runs a sitting, settles or corrects" {
+test "only an editor runs a sitting or adds to its record" {
+  expect is_allowed("ed", db => db.release(day)) and not is_allowed("ann", db => db.release(day))
   expect is_allowed("ed", db => db.settlements.put((day, 2), end_to_end))
   expect not is_allowed("ann", db => db.settlements.put((day, 2), end_to_end))
   expect is_allowed("ed", db => db.sittings.put(day, Sitting { title: "Assembly" }))
@@ -53,6 +54,12 @@ test "a reporter can change only the text of their own turn, and file it" {
   expect not is_allowed("ann", db => db.put_turn((day, 2), turn("ann", :approved)))
   expect not is_allowed("ann", db => db.add_turn(day, turn("ann", :draft)))
   expect not is_allowed("ann", db => db.remove_turn((day, 3)))
+}
+
+test "only an editor sends a turn back, or writes the note that goes with it" {
+  changed = each(turn("ann", :draft), Turn { ..turn("ann", :filed), note: "Again." })
+  expect is_allowed("ed", db => db.put_turn((day, 2), changed))
+  expect not is_allowed("ann", db => db.put_turn((day, 2), changed))
 }
 
 test "an approved turn never changes" {
