@@ -58,6 +58,14 @@ fn State.filed_words(self, place: Place) -> List<Word>? {
 fn State.loose_end(self, day: Date) -> LooseEnd { @unreleased.get(day)?.end else LooseEnd {} }
 
 fn State.stitch(edit self, day: Date, number: Int, cut: Cut) {
+  // The day's next numbers go to the paragraphs of the joined text, up to the part that's held.
+  claim @turns.row((day, number)) is some(stitched) and {
+    whole = joins.joined((old self).loose_end(day).held, cut, words.of_turn(stitched.text))
+    held = @loose_end(day).held
+    whole.ends_with(held)
+      and @adds_paragraphs(old self, day, loose_ends.paragraphs_in(whole[..whole.size - held.size]))
+  }
+
   turn = @turns.get((day, number)) else panic("only a turn on the rota has a cut")
   var rest = @unreleased.get(day) else Unreleased {}
   rest.times.truncate(rest.end.paragraphs_left_by(cut))
@@ -73,6 +81,8 @@ fn State.stitch(edit self, day: Date, number: Int, cut: Cut) {
 
 // Releases what was being held for a next turn.
 pub fn State.release_rest(edit self, day: Date) {
+  claim @adds_paragraphs(old self, day, loose_ends.paragraphs_in((old self).loose_end(day).held))
+
   var rest = @unreleased.get(day) else return
   @add_paragraphs(day, rest.end.tie_off(), rest.times)
   @unreleased.remove(day)
@@ -81,12 +91,24 @@ pub fn State.release_rest(edit self, day: Date) {
 fn State.add_paragraphs(edit self, day: Date, passages: [List<Word>], times: [TimeOfDay]) {
   claim identical(self, State { ..old self, paragraphs: @paragraphs })
   claim keeps_rows(@paragraphs, old @paragraphs)
+  claim @adds_paragraphs(old self, day, passages)
 
   for i, passage in passages {
     invariant keeps_rows(@paragraphs, old @paragraphs)
+    invariant @adds_paragraphs(old self, day, passages[..i])
 
     paragraph = Paragraph { text: passage.join(" "), spoken_at: times[i] }
     @paragraphs.insert((day, @paragraphs.count_under(day) + 1), paragraph)
+  }
+}
+
+// The day has gained these paragraphs and no others, numbered on from its last.
+spec fn State.adds_paragraphs(self, was: State, day: Date, passages: [List<Word>]) -> Bool {
+  last = was.paragraphs.count_in(:under(day))
+  @paragraphs.count_in(:under(day)) == last + passages.size and every number: Int {
+    if last < number <= last + passages.size {
+      @paragraphs.row((day, number))?.text == passages[number - last - 1].join(" ")
+    }
   }
 }
 
