@@ -78,6 +78,11 @@ pub fn judge(earlier: [Word], later: [Word], settlement: Settlement?) -> Join {
         == earlier[..earlier.size - shared.size] + shared + later[shared.size..]
   }
 
+  // Words aren't lost or doubled on a guess, where a speaker has repeated three or more.
+  claim if result is :agreed(cut) {
+    every size in 3..=later.size { size == cut.skipped or not earlier.ends_with(later[..size]) }
+  }
+
   // An editor's wording replaces the two passages that they were shown, and nothing else.
   claim if result is :settled(cut) {
     settlement is some(Settlement { excerpt: Excerpt { ending, opening, .. }, wording })

@@ -63,8 +63,8 @@ pub fn State.turns_in_hand(self, user: User) -> List<(Place, Turn)> {
 
 // Returns none until both of its turns have been filed, and then the whole desk may see it.
 pub fn State.join(self, _user: User, place: Place) -> Join? {
-  cut = @stitches.get(place) else return @join_before(place.0, place.1)
   if place.1 == 1 { return none }
+  cut = @stitches.get(place) else return @join_before(place.0, place.1)
   if @settlements.has(place) { :settled(cut) } else { :agreed(cut) }
 }
 

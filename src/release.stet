@@ -37,7 +37,13 @@ fn State.join_before(self, day: Date, number: Int) -> Join? {
 // been stitched, since the join before it has then used some of them.
 pub fn State.rewordable_before(self, place: Place) -> Int {
   (day, number) = place
-  if number == @stitched_count(day) + 1 { @loose_end(day).rewordable } else { loose_ends.reach }
+  if number != @stitched_count(day) + 1 { return loose_ends.reach }
+  min(@loose_end(day).rewordable, @own_words((day, number - 1)))
+}
+
+// How many of a stitched turn's words follow its overlap with the turn before.
+fn State.own_words(self, place: Place) -> Int {
+  (@filed_words(place)?.size else 0) - (@stitches.get(place)?.skipped else 0)
 }
 
 fn State.judge(self, day: Date, number: Int) -> Join? {

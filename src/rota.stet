@@ -65,7 +65,7 @@ export mutation reassign(
 export mutation shorten(staff: Staff, edit db: State, day: Date, first: Int, last: Int) {
   if last != db.turn_count(day) { fail calls.invalid(rota_has_changed) }
   for number in first..=last {
-    invariant db.keeps_approved_turns(old db)
+    invariant db.keeps_approved_turns(old db) and db.settles_nothing(old db)
 
     turn = db.turn(User.of_staff(staff), (day, number), :write)
     if words.count(turn.text) > 0 {

@@ -32,6 +32,15 @@ pub State is saved_state.Stored {
     kept_record = tx.keeps_rule("what's in the record never changes", only_grows(before, after))
     proved require kept_record
 
+    fits = settles_filed_words(before, after)
+    kept_fit = tx.keeps_rule("a join is settled on the words that its turns have", fits)
+    proved require kept_fit
+
+    // This says the last four rules again, for the proofs in whole_day.stet.
+    if not tx.skips_proof {
+      proved require after.stitches_on_from(before)
+    }
+
     tx.guard_rule("a closed sitting's record is complete", closes_when_done(before, after))
     tx.guard_rule("paragraphs are numbered from 1 with no gaps", leaves_no_gaps(before, after))
 
@@ -87,7 +96,9 @@ fn State.may_stitch(self, place: Place, cut: Cut) -> Bool {
   (day, number) = place
   if @turns.get(place)?.status != :approved { return false }
   if number == 1 { return cut == Cut {} }
-  @stitches.has((day, number - 1)) and @judge(day, number)?.cut() == cut
+  @stitches.has((day, number - 1))
+    and @judge(day, number)?.cut() == cut
+    and cut.replaced <= @own_words((day, number - 1))
 }
 
 fn only_grows(before: State, after: State) -> Bool {
@@ -95,6 +106,20 @@ fn only_grows(before: State, after: State) -> Bool {
     and after.corrections.all_old_rows(before.corrections, _ => false)
     and after.stitches.all_old_rows(before.stitches, _ => false)
     and after.settlements.all_changes(before.settlements, (at, _, _) => not before.stitches.has(at))
+}
+
+fn settles_filed_words(before: State, after: State) -> Bool {
+  after.settlements.all_changes(before.settlements, ((day, number), _, settlement) => {
+    settlement is none or (number != 1 and after.judge(day, number) is some(:settled(_)))
+  })
+}
+
+// A loop that removes turns needs this as its invariant.
+pub spec fn State.settles_nothing(self, was: State) -> Bool {
+  every place: Place {
+    @settlements.row(place) is none
+      or identical(@settlements.row(place), was.settlements.row(place))
+  }
 }
 
 fn closes_when_done(before: State, after: State) -> Bool {

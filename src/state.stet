@@ -1,8 +1,10 @@
 // What the server saves. rules.stet says how it may change, and access.stet who may see it.
 part access
+part proofs/stitches
 part release
 part replay
 part rules
+part whole_day
 
 import calls
 import time { Date, TimeOfDay }

@@ -1,5 +1,6 @@
 // These tests break each rule on purpose. The mutations never do, so nothing else would notice if
 // one were weakened.
+import ../share/overlaps
 
 const day = Date.of(2027, 3, 1) else never
 
@@ -94,6 +95,37 @@ test "the record never runs past a missing or disputed turn" {
 
   before.settlements.remove((day, 2))
   expect broken_rule(before, "ed", db => db.stitch(day, 2, cut)) == rule
+}
+
+test "a join is settled on the words that its turns have" {
+  rule = "a join is settled on the words that its turns have"
+  expect broken_rule(
+    sample_state(),
+    "ed",
+    db => db.settlements.put((day, each(1, 3, 4)), end_to_end),
+  ) == rule
+
+  var before = sample_state()
+  before.put_turn((day, 2), turn("ann", :filed, "Aye."))
+  expect broken_rule(before, "ed", db => db.settlements.put((day, 2), end_to_end)) == rule
+}
+
+test "a join doesn't reword what the join before it has used" {
+  var before = state_with_turn("So a b c d e")
+  before.add_turn(day, turn("ann", :approved, "a b c d e f"))
+  before.release(day)
+  before.add_turn(day, turn("ann", :approved, "x"))
+  before.unreleased.put(day, Unreleased {
+    end: LooseEnd { ..before.loose_end(day), rewordable: 7 },
+  })
+
+  (replaced, broken) =
+    each((1, none), (2, some("the record never runs past a missing or disputed turn")))
+  overlap = overlaps.Overlap { ending: replaced, opening: 1 }
+  excerpt = joins.excerpt_of(words.split("a b c d e f"), ["x"], overlap) else never
+  settlement = Settlement { excerpt, wording: ["x"] }
+  before.settlements.put((day, 3), settlement)
+  expect broken_rule(before, "ed", db => db.stitch(day, 3, settlement.cut())) == broken
 }
 
 test "what's in the record never changes, and it gains only the next words" {
