@@ -49,10 +49,10 @@ pub fn State.turn(self, user: User, place: Place, action: TurnAction) -> Turn {
 
 // A day's turns with their numbers. Those that `user` may not read have no text.
 pub fn State.rota(self, user: User, day: Date) -> List<(Int, Turn)> {
-  @turns.all().under(day).map(row => {
-    var turn = row.value()
+  List.filled_by(@turn_count(day), i => i + 1).map(number => {
+    var turn = @turns.get((day, number)) else panic("the rota has no gaps")
     if turn_refusal(user, turn, :read) is not none { turn.text = "" }
-    (row.key().1, turn)
+    (number, turn)
   })
 }
 

@@ -3,10 +3,12 @@ import server/access_test { Customer }
 import server/scenarios { TestClient, anonymous }
 import server/two_worlds
 import ./account { signed_in }
-import ./desk { approve_turn, day, from_half_past_two, team_with_turns, type_turn }
+import ./desk {
+  approve_turn, day, from_half_past_two, listed_turns, released, team_with_turns, type_turn,
+}
 import ./main { play }
 import ./people { invited }
-import ./settling
+import ./settling { ruling_on, versions_at }
 import ./sittings
 import ./record { agreeing_turns, team_that_approved }
 import ./rota
@@ -54,6 +56,46 @@ test "the public can't tell what's in a turn that's held up by a dispute" with s
     )
     approve_turn(team, 3)
     _ = anonymous().send(Server.record.get(day))
+  })
+}
+
+// Both endings are of a stitched turn, and differ in their words, their length and their breaks.
+test "the public can't tell what's held back of a turn that's stitched" with scenarios {
+  set_time_limit(5m)
+  opening = each("", "Order.\n")  // With no paragraph released, the whole sitting is a secret.
+  two_worlds.run(play, worlds => {
+    team = team_with_turns(2)
+    resigning = "{opening}{"Hear! ".repeat(100)}I resign."
+    staying = "{opening}{"Shame! ".repeat(120)}\nNo.\nI stay."
+    _ = worlds.secretly_either(
+      owner: team.ann,
+      outsiders: [anonymous()],
+      () => team.ann.post_call(Server.turns.write(day, 1, Edit.of("", resigning), :file)),
+      () => team.ann.post_call(Server.turns.write(day, 1, Edit.of("", staying), :file)),
+    )
+    approve_turn(team, 1)
+    expect listed_turns(team)[0].stage is :stitched
+      and released() == opening.lines().map(line => Text(line))
+  })
+}
+
+test "the public can't tell how a join that's held back was settled" with scenarios {
+  set_time_limit(5m)
+  two_worlds.run(play, worlds => {
+    team = team_with_turns(2)
+    type_turn(team, 1, "Order.\nIt cost us fifteen million pounds")
+    type_turn(team, 2, "It cost us fifty million pounds in all.")
+    for number in 1..=2 { approve_turn(team, number) }
+    seen = versions_at(team, 2)
+    _ = worlds.secretly_either(
+      owner: team.editor,
+      outsiders: [anonymous()],
+      () => team.editor.post_call(Server.settling.settle(day, 2, seen, ruling_on(6, "Fifteen?"))),
+      () => team.editor.post_call(
+        Server.settling.settle(day, 2, seen, ruling_on(6, "It was fifty."))
+      ),
+    )
+    expect listed_turns(team)[1].stage is :stitched and released() == ["Order."]
   })
 }
 

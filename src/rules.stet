@@ -43,6 +43,7 @@ pub State is saved_state.Stored {
 
     tx.guard_rule("a closed sitting's record is complete", closes_when_done(before, after))
     tx.guard_rule("paragraphs are numbered from 1 with no gaps", leaves_no_gaps(before, after))
+    tx.guard_rule("turns are numbered from 1 with no gaps", keeps_rota_whole(before, after))
 
     replays = days_extended(before, after).map(day => replay(before, after, day))
     all_words = replays.all(it => it.has_every_word())
@@ -135,6 +136,13 @@ fn State.is_open_or_done(self, day: Date) -> Bool {
 fn leaves_no_gaps(before: State, after: State) -> Bool {
   after.paragraphs.all_changes(before.paragraphs, ((day, number), _, _) => {
     number == 1 or after.paragraphs.has((day, number - 1))
+  })
+}
+
+fn keeps_rota_whole(before: State, after: State) -> Bool {
+  after.turns.all_changes(before.turns, ((day, number), _, turn) => {
+    if turn is none { return not after.turns.has((day, number + 1)) }
+    number == 1 or after.turns.has((day, number - 1))
   })
 }
 

@@ -71,6 +71,13 @@ test "an approved turn never changes" {
   expect not is_allowed(person, db => db.remove_turn((day, 1)))
 }
 
+test "turns are numbered from 1 with no gaps" {
+  expect is_allowed("ed", db => db.remove_turn((day, 3)))
+  expect is_allowed("ed", db => db.put_turn((day, 4), turn("ann", :draft)))
+  expect not is_allowed("ed", db => db.remove_turn((day, 2)))
+  expect not is_allowed("ed", db => db.put_turn((day, each(0, 5)), turn("ann", :draft)))
+}
+
 // Each turn is one paragraph, and every join is settled. Nothing has been stitched yet.
 fn settled_state(statuses: [Status]) -> State {
   var sample = State {}

@@ -1,0 +1,88 @@
+// Proves that replies don't depend on text that their caller may not read. Nothing calls this code.
+// Each function asks the same thing of two states, and compares the replies or the refusals.
+import time { Date }
+import server/backend { User }
+import ../share/entries { Transcript }
+import ./desk
+import ./record
+import ./roles { Role }
+import ./settling
+import ./state { Place, State, Turn }
+import ./turns
+
+type Outcome<T, E> = replied(T) | refused(E)
+
+fn outcome<T, E>(ask: fn() -> T fails E) -> Outcome<T, E> {
+  :replied(ask() catch refusal { return :refused(refusal) })
+}
+
+// `other` may have anything at all in its other tables, including any that are added later.
+pub fn public_sees_only_the_record(db: State, take other: State, day: Date) -> ProofOnly<Bool>
+    fails nothing {
+  claim result
+
+  // allow(lost-edit): `other` is only asked the same questions.
+  other.sittings = copy db.sittings
+  other.paragraphs = copy db.paragraphs
+  other.corrections = copy db.corrections
+  lists = (outcome(() => record.list(db)), outcome(() => record.list(other)))
+  records = (outcome(() => record.get(db, day)), outcome(() => record.get(other, day)))
+  proof_only(identical(lists.0, lists.1) and identical(records.0, records.1))
+}
+
+// Two states that differ only in the text of one draft.
+pub data Drafts { place: Place, turn: Turn, other_text: Transcript }
+
+fn Drafts.is_hidden_from(self, user: User) -> Bool {
+  @turn.status is :draft and @turn.reporter_id != user.id and user.role < Role.editor.rank()
+}
+
+fn Drafts.states(self, db: State) -> (State, State) {
+  var one = copy db, other = copy db
+  one.put_turn(@place, @turn)
+  other.put_turn(@place, Turn { ..@turn, text: @other_text })
+  (one, other)
+}
+
+pub fn turn_hides_drafts(
+  db: State,
+  drafts: Drafts,
+  user: User,
+  day: Date,
+  number: Int,
+) -> ProofOnly<Bool> fails nothing {
+  claim result
+
+  if not drafts.is_hidden_from(user) { return proof_only(true) }
+  (one, other) = drafts.states(db)
+  first = outcome(() => turns.get(user, one, day, number))
+  second = outcome(() => turns.get(user, other, day, number))
+  proof_only(identical(first, second))
+}
+
+pub fn join_hides_drafts(
+  db: State,
+  drafts: Drafts,
+  user: User,
+  day: Date,
+  number: Int,
+) -> ProofOnly<Bool> fails nothing {
+  claim result
+
+  if not drafts.is_hidden_from(user) { return proof_only(true) }
+  (one, other) = drafts.states(db)
+  first = outcome(() => settling.get(user, one, day, number))
+  second = outcome(() => settling.get(user, other, day, number))
+  proof_only(identical(first, second))
+}
+
+pub fn board_hides_drafts(db: State, drafts: Drafts, user: User, day: Date) -> ProofOnly<Bool>
+    fails nothing {
+  claim result
+
+  if not drafts.is_hidden_from(user) { return proof_only(true) }
+  (one, other) = drafts.states(db)
+  first = outcome(() => desk.board(user, one, day))
+  second = outcome(() => desk.board(user, other, day))
+  proof_only(identical(first, second))
+}
