@@ -1,4 +1,5 @@
 // A debate is cut into overlapping turns, and the record has to come back as that same debate.
+import ../share/differences { Side }
 import ../share/overlaps
 
 type OverlapSize = Int where 12 <= it <= 30
@@ -71,6 +72,88 @@ fn take_later_reading(edit db: State, number: Int) {
   later = db.filed_words((sitting_day, number)) else never
   excerpt = joins.excerpt_of(earlier, later, overlaps.likeliest(earlier, later)) else never
   db.put_settlement((sitting_day, number), Settlement { excerpt, wording: excerpt.opening })
+  db.release(sitting_day)
+}
+
+// ## Short turns, and words that repeat
+
+type Few = Int where 0 <= it <= 9
+
+// One turn goes back over the last `shared + 3` words, or all of the turn before, and adds `own`
+// more. So several overlaps often have the same word. `slip` says which of the shared words is
+// misheard, and whether by the earlier reporter or by this one.
+data Snatch { shared: Few, own: Few, slip: (Few, Side)? }
+
+test "short turns come back as the debate, whichever reporter slips" (
+  snatches: List<Snatch>,
+  spacing: Spacing,
+) {
+  expect_debate_back(snatches, n => if n % spacing == 2 { "w{n}\n" } else { "w{n} " })
+}
+
+// With a slip as well, repeated words could agree on the wrong overlap, which only an editor can
+// see.
+test "words that a speaker repeats are neither lost nor doubled" (
+  snatches: List<Snatch>,
+  chant: List<Bool>,
+) {
+  expect_debate_back(
+    snatches.map(it => Snatch { ..it, slip: none }),
+    n => if chant.get(n % (chant.size + 1)) == true { "Order! " } else { "Hear! " },
+  )
+}
+
+// Every turn is approved at the start. The editor knows what was said, and settles only where the
+// record stops.
+fn expect_debate_back(snatches: [Snatch], word_at: fn(Int) -> Text) {
+  var debate = List.filled_by(8, word_at), heard = [copy debate].list()
+  var shared_words = List<List<Word>>()
+  for snatch in snatches.first_items(8) {
+    edit earlier = heard[heard.size - 1]
+    size = min(snatch.shared + 3, earlier.size)
+    shared_words.push(words.of_turn(debate.last_items(size).join("")))
+    for _ in 0..snatch.own { debate.push(word_at(debate.size)) }
+    var later = debate.last_items(size + snatch.own).list()
+    match snatch.slip {
+      some((at, :earlier)) => mishear(edit earlier[earlier.size - 1 - at % size], heard.size - 1)
+      some((at, :later)) => mishear(edit later[at % size], heard.size)
+      none => {}
+    }
+
+    heard.push(later)
+  }
+
+  var db = State {}
+  for turn in heard {
+    starts = TimeOfDay.from_ms_since_midnight(0)
+    db.add_turn(sitting_day, Turn {
+      reporter_id: "ann",
+      starts,
+      text: turn.join(""),
+      status: :approved,
+    })
+  }
+
+  said: List<Text> = debate.join("").lines().map(line => Text(line.trim()))
+  db.release(sitting_day)
+  for i, wording in shared_words {
+    if not db.is_stitched((sitting_day, i + 2)) { settle_as(edit db, i + 2, wording) }
+    expect db.is_stitched((sitting_day, i + 2)) and said.starts_with(record_of(db))
+  }
+
+  db.release_rest(sitting_day)
+  expect record_of(db) == said
+}
+
+// No two reporters make the same slip, since the desk couldn't notice that.
+fn mishear(edit word: Text, reporter: Int) { word = "slip{reporter}{word}" }
+
+fn settle_as(edit db: State, number: Int, wording: [Word]) {
+  earlier = db.settled_words((sitting_day, number - 1)) else never
+  later = db.filed_words((sitting_day, number)) else never
+  overlap = overlaps.Overlap { ending: wording.size, opening: wording.size }
+  excerpt = joins.excerpt_of(earlier, later, overlap) else never
+  db.put_settlement((sitting_day, number), Settlement { excerpt, wording })
   db.release(sitting_day)
 }
 
