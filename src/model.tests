@@ -83,7 +83,8 @@ pub fn Model.is_in_reach(self, number: Int, ruled: Ruled) -> Bool {
 // The size of the overlap, if there's just one way to line the turns up and it has five words.
 pub fn Model.exact_overlap(self, number: Int) -> Int? {
   (earlier, later) = @sides(number)
-  sizes = List.filled_by(later.size + 1, n => n).filter(n => n >= 3 and earlier.ends_with(later[..n]))
+  sizes =
+    List.filled_by(later.size + 1, n => n).filter(n => n >= 3 and earlier.ends_with(later[..n]))
   [size] = sizes else return none
   if later[..size].count(word => word != "\n") >= 5 { size } else { none }
 }
@@ -101,10 +102,18 @@ pub fn Model.join(self, number: Int, is_doubted: Bool) -> JoinStage {
   if not @has_join(number) { return :waiting }
   if @turn(number).ruled is some(ruled) {
     stands = ruled == @ruling(number, ruled.ending.size, ruled.opening.size, ruled.wording)
-    return if number <= @stitched or (stands and @is_in_reach(number, ruled)) { :settled } else { :disputed }
+    return if number <= @stitched or (stands and @is_in_reach(number, ruled)) {
+      :settled
+    } else {
+      :disputed
+    }
   }
 
-  if @exact_overlap(number) is none or (is_doubted and @may_be_doubted(number)) { :disputed } else { :agreed }
+  if @exact_overlap(number) is none or (is_doubted and @may_be_doubted(number)) {
+    :disputed
+  } else {
+    :agreed
+  }
 }
 
 // Stitches all that it can. `doubted` has the joins that the server calls disputed.
@@ -151,7 +160,11 @@ pub fn Model.released(self) -> List<ModelParagraph> {
   for at, said in @text[..@text.size - @rewordable] {
     if said.word != "\n" { current.push(said) }
     if (said.word == "\n" or @closes.has(at + 1)) and not current.is_empty() {
-      finished.push(ModelParagraph { text: current.map(it => it.word).join(" "), turns: current[0].turns })
+      finished.push(ModelParagraph {
+        text: current.map(it => it.word).join(" "),
+        turns: current[0].turns,
+      })
+
       current.clear()
     }
   }

@@ -13,6 +13,9 @@ export mutation approve(
   number: Int,
   seen: Seen<Transcript>,
 ) {
+  claim if succeeds { (old db).text_of((day, number)) == seen.value }
+  claim if succeeds { db.text_of((day, number)) == seen.value }
+
   turn = db.turn(User.of_staff(staff), (day, number), :review)
   seen.check_unchanged(turn.text)
   db.put_turn((day, number), Turn { ..turn, status: :approved, note: none })
@@ -27,6 +30,8 @@ export mutation send_back(
   seen: Seen<Transcript>,
   note: Note,
 ) {
+  claim if succeeds { (old db).text_of((day, number)) == seen.value }
+
   turn = db.turn(User.of_staff(staff), (day, number), :review)
   seen.check_unchanged(turn.text)
   db.put_turn((day, number), Turn { ..turn, status: :draft, note })

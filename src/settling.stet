@@ -64,6 +64,10 @@ export mutation settle(
   seen: Seen<Versions>,
   ruling: Ruling,
 ) {
+  claim if succeeds {
+    get(User.of_staff(staff), old db, day, number).versions == seen.value
+  }
+
   user = User.of_staff(staff)
   if db.is_stitched((day, number)) { fail calls.forbidden("That join is already in the record.") }
   versions = get(user, db, day, number).versions

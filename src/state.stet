@@ -85,6 +85,9 @@ pub const store_options: saved_state.Options = saved_state.Options {
   },
 }
 
+// For claims in other modules, which can't read the table.
+pub spec fn State.text_of(self, place: Place) -> Transcript? { @turns.row(place)?.text }
+
 pub fn State.turn_count(self, day: Date) -> Int { @turns.count_under(day) }
 pub fn State.put_turn(edit self, place: Place, take turn: Turn) { @turns.put(place, turn) }
 

@@ -58,6 +58,13 @@ export mutation write(
   text: Edit<Transcript>,
   step: Step = :save,
 ) -> Transcript {
+  // `over` fails if the saved text isn't what the writer started from.
+  claim if succeeds {
+    (old db).text_of((day, number)) is some(saved) and text.over(saved) == result
+  }
+
+  claim if succeeds { db.text_of((day, number)) == result }
+
   var turn = db.turn(user, (day, number), :write)
   turn.text = text.over(turn.text)
   if step is :file { turn.status = :filed }
