@@ -35,6 +35,13 @@ async function waitForServer() {
   assert.fail("the server didn't start");
 }
 
+// A settlement sends both turns back, so it's the largest request that the page makes.
+async function settleAsAgreed(day, number) {
+  const { versions, overlap } = await call("settling/get", { day, number });
+  const wording = versions.later.slice(0, overlap.opening).join(" ");
+  await call("settling/settle", { day, number, seen: versions, ruling: { overlap, wording } });
+}
+
 async function checkSitting(day, count, wordsEach, wordAt) {
   const debate = Array.from(
     { length: count * wordsEach },
@@ -48,6 +55,7 @@ async function checkSitting(day, count, wordsEach, wordAt) {
   for (let number = count; number >= 1; number--) {
     const text = debate.slice((number - 1) * wordsEach, number * wordsEach + overlap).join("");
     await call("turns/write", { day, number, text: { was: "", now: text }, step: "file" });
+    if (number % 2 === 1 && number < count) await settleAsAgreed(day, number + 1);
     await call("review/approve", { day, number, seen: text });
   }
 
