@@ -57,6 +57,12 @@ fn State.settled_words(self, place: Place) -> List<Word>? {
 }
 
 fn State.filed_words(self, place: Place) -> List<Word>? {
+  // The rules and the proofs read turns through this too, so they wouldn't notice a slip in it.
+  claim match @turns.row(place) {
+    some(Turn { status: :filed | :approved, text, .. }) => result == words.of_turn(text)
+    else => result is none
+  }
+
   turn = try @turns.get(place)
   if turn.status is :draft { none } else { words.of_turn(turn.text) }
 }
@@ -64,6 +70,8 @@ fn State.filed_words(self, place: Place) -> List<Word>? {
 fn State.loose_end(self, day: Date) -> LooseEnd { @unreleased.get(day)?.end else LooseEnd {} }
 
 fn State.stitch(edit self, day: Date, number: Int, cut: Cut) {
+  claim @stitches.row((day, number)) == cut
+
   // The day's next numbers go to the paragraphs of the joined text, up to the part that's held.
   claim @turns.row((day, number)) is some(stitched) and {
     whole = joins.joined((old self).loose_end(day).held, cut, words.of_turn(stitched.text))
@@ -88,6 +96,7 @@ fn State.stitch(edit self, day: Date, number: Int, cut: Cut) {
 // Releases what was being held for a next turn.
 pub fn State.release_rest(edit self, day: Date) {
   claim @adds_paragraphs(old self, day, loose_ends.paragraphs_in((old self).loose_end(day).held))
+  claim @unreleased.row(day) is none
 
   var rest = @unreleased.get(day) else return
   @add_paragraphs(day, rest.end.tie_off(), rest.times)
