@@ -7,6 +7,7 @@ The brief leaves these open. Each says what the app does today.
 - **May an editor take a turn and approve it too?** Yes, since a small desk may have only one editor.
 - **Can an approval be taken back?** No. A mistake that reaches the public gets a dated correction under its paragraph.
 - **Does a different comma, capital or paragraph break count as a disagreement?** Yes, since each can change the sense or the numbering.
+- **If both overlaps of a short turn have the same word, which join decides it?** The first. The second is judged against that wording and can't change it, so settle them in order.
 - **Is there more than one chamber?** No. A date has one sitting, so a date and a paragraph number make a citation.
 
 ## Rules that always hold
@@ -26,14 +27,14 @@ The brief leaves these open. Each says what the app does today.
 - Nobody approves, settles or overwrites words that have changed since they saw them.
 
 ## Other rules that people will notice
-- A join is agreed, and needs no editor, when one turn ends with exactly the five or more words that the next begins with. If repeated words let the two line up in another way too, it's disputed.
-- A join is judged and shown with the earlier turn as the record will have it, so with any wording that was settled at its start. That matters where a turn is so short that its two overlaps share words.
+- A join is agreed, and needs no editor, when one turn ends with exactly the five or more words that the next begins with. If repeated words let the two line up in another way too, on three or more words, it's disputed.
+- A join is judged and shown with the earlier turn as the record will have it, so with any wording that was settled at its start.
 - Overlaps are looked for within 300 words of a join. An editor can mark a longer one by hand.
 - A settlement can reword only the last 100 words of the earlier turn, and none that the join before it has used. In both limits a paragraph break counts as a word.
 - So the record holds those words back, with the paragraph that they begin in, until the next turn is stitched on or the sitting is closed.
-- A settlement stands while the overlap and the twelve words on each side of it stay as they were. Otherwise the join is disputed again.
+- A settlement stands while the overlap and the twelve words on each side of it stay as they were, whether a reporter or the join before would change them. Otherwise the join is disputed again.
 - An editor can overrule an agreed join until it's in the record. Turns that don't overlap are disputed.
-- Each line of a turn is a paragraph. Headings and bracketed events are numbered too. The time beside a paragraph is the start of the turn in which it began.
+- Each line of a turn is a paragraph. Headings and bracketed events are numbered too. The time beside a paragraph is the start of the turn in which it began. If it begins in an editor's wording, that may be either turn of the join.
 - A turn has up to 20,000 characters, and can't be filed empty. A filed turn stays filed when it's changed, and one that's sent back has to be filed again.
 - A turn that's handed to another reporter takes its text along. Only empty turns at the end of the rota can be removed, along with any settlement of their joins, and only a sitting with no turns can be discarded.
 - A sitting can be opened for any date, and the public sees it once it has a paragraph. Its title can be changed at any time.

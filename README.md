@@ -17,23 +17,44 @@ Editors can invite reporters and disable them. Admins give roles, and can demote
 
 ## What's proved, and what's tested
 
-**Proved for every mutation** (src/rules.stet), taking the store's word for how tables work:
-- A reporter can change only their own turns, and can't approve, add, remove or hand over any.
+The proofs take the store's word for how tables work, and cover calls that return. A turn's words are whatever share/words.stet splits it into, which is only tested.
+
+**Proved for every mutation** (src/rules.stet):
+- A reporter can change only their own turns, and can't approve, send back, add, remove or hand over any.
 - An approved turn never changes.
-- Only an editor or an admin changes a sitting, settles a join or publishes a correction.
-- A turn is stitched only if it's approved, the turn before it is stitched, and their join is agreed or settled. Fetching the two texts that the join is judged on is only tested.
+- Only an editor or an admin changes a sitting, settles a join, adds to the record or publishes a correction.
+- A turn is stitched only if it's approved, the turn before it is stitched, and their join is agreed or settled.
 - A released paragraph keeps its number and its words. Corrections, and the joins that are in the record, never change either.
 
-**Proved of the functions that join the words** (share/joins.stet and share/loose_ends.stet):
-- Two turns are agreed only if one ends with exactly the five or more words that the next begins with. Those appear once, and the rest of both turns is kept. That turns which should agree are found to is only tested.
-- A settlement replaces the two passages that it was made for, and nothing else.
-- Stitching releases or holds each word of the joined text, once and in order. It holds no more than the last 100 words and the paragraph that they begin in.
+**Proved of a whole day's text,** which is its stitched turns, cut and joined (src/whole_day.stet):
+- An agreed overlap is five or more words that end the text so far and begin the next turn. They appear once, and the rest of that turn follows them.
+- An editor's wording replaces the two passages that it was made for, and nothing else.
+- No later join changes either, or anything before it, however short the turns are.
 
-**Checked on every save,** which is refused otherwise: the record has the stitched turns' words and no others, its numbers have no gaps, and a closed sitting's record is complete.
+That holds of data that this version has saved from the start. It says nothing of joins that an earlier version stitched. That the saved paragraphs add up to this text is proved of each stitch and close, and checked on every save, but not proved of the day as a whole.
+
+**Proved of one join, stitch or close** (share/joins.stet, share/loose_ends.stet and src/release.stet):
+- Turns aren't agreed if they also line up exactly on another three or more words. That turns which should agree are found to is only tested.
+- Stitching releases or holds each word of the joined text, once and in order. It holds the turn's last 100 words, or all that follow its overlap, and the paragraph that they begin in, and no more.
+- The released paragraphs break just where the joined text does, however it goes on, and are saved under the day's next numbers. A close releases the rest in the same way.
+
+**Proved of the calls that exist today:**
+- Approving, sending back, settling and saving a turn succeed only if the words are still those that the caller says they saw.
+- The public's list and record, and their refusals, depend only on sittings, released paragraphs and corrections. So no draft, unreleased turn, settlement or held-back word changes them (src/secrecy.stet).
+- The text of another's draft makes no difference to the turn, join or board that a reporter is sent, or to a refusal of one.
+
+Those last two say nothing of timing, of other queries or of a mutation's reply.
+
+**Checked on every save,** which is refused otherwise (src/rules.stet and src/replay.stet):
+- The record has the stitched turns' words and paragraph breaks, and no others, apart from a break where a sitting was closed.
+- Each turn is joined on words that the saved record really ends with, and its own end is held back until the next join or the close.
+- Paragraphs and turns are numbered with no gaps, and a closed sitting's record is complete.
+- Only an editor or an admin sets someone else's name.
 
 **Only tested:**
-- Splitting text into words, finding an overlap, noticing repeated words, and where paragraphs break. Generated debates are cut into turns and have to come back whole, and so does a twelve-hour sitting on the built server.
-- That the public learns nothing of unreleased text, nor a reporter of another's draft. Those tables are private to one module, and src/access.stet gives their rows only to someone who's signed in.
+- That a valid call is accepted, that the record goes as far as it can, that the public is sent the saved paragraphs, and the times beside them. The server is compared with a plain model while people type, send back, hand over, settle, close and reopen at random (src/sitting_day.tests).
+- Finding an overlap. Generated debates, with short turns, slips and repeated words, have to come back whole, and so does a twelve-hour sitting on the built server.
+- That no other route gives away unreleased text, a draft or an email address, and that a sitting with no paragraphs is hidden (src/access.tests).
 - Screens that are out of date, races, lost replies, crashes and restarts.
 - All that the page shows.
 
@@ -41,7 +62,8 @@ Editors can invite reporters and disable them. Admins give roles, and can demote
 
 ## Finding your way
 - share/ has the work on text, which both sides use. Read words, overlaps, joins and loose_ends, in that order.
-- src/ is the server. state.stet has the data, and its parts are rules, access and release. The other files export what the page calls.
+- src/ is the server. state.stet has the data, and its parts are rules, replay, access, release and whole_day. secrecy.stet has only proofs, and most other files export what the page calls.
+- share/proofs/ and src/proofs/ have the steps of the longer proofs.
 - site/ is the page, which starts in site/src/app.stet.
 
 The page uses Stet's look, data table, MultiSelect, dialogs, toasts, shortcuts and icons. It leaves out extra/diff_view, which shows one text as a revision of another, since here both versions have equal standing and each difference has to be a button. It leaves out extra/panes, since the two versions are short, and should be equally wide. Every sitting is kept in the server's memory.
