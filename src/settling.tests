@@ -235,6 +235,25 @@ test "an editor overrules an agreed overlap that was really said twice" with tes
   })
 }
 
+fn roll_call(first: Int, last: Int) -> List<Text> {
+  List.filled_by(last - first + 1, i => "Mr Member{first + i}: Aye.")
+}
+
+test "a roll call keeps every vote, though its lines all look alike" with test_tabs {
+  play(() => {
+    team = team_with_turns(2)
+    type_turn(team, 1, roll_call(1, 60).join("\n"))
+    type_turn(team, 2, roll_call(56, 120).join("\n"))
+    tab = team.editor.open_tab("/desk/{day}/joins/2")
+    expect tab.count(css(".reading")) == 0
+    expect tab.is_visible("Words are repeated here, so the turns line up in more than one way.")
+    tab.click("Settle join")
+    for number in 1..=2 { approve_turn(team, number) }
+    team.editor.send(Server.sittings.close(day))
+    expect released() == roll_call(1, 120)
+  })
+}
+
 test "an editor's choices are dropped when a reporter changes the words, and a reporter has none"
     with test_tabs {
   play(() => {
