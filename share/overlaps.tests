@@ -35,3 +35,35 @@ test "an overlap is found between long turns" {
   expect likeliest(speech[..1_000 + size], speech[1_000..])
     == Overlap { ending: size, opening: size }
 }
+
+// ## Lists, whose lines differ by only a name or a number
+
+type Few = Int where 0 <= it <= 8
+type Many = Int where 0 <= it <= 80
+
+// Each line has its own name, between words that every line has.
+data Roll { before_name: Few, after_name: Few, has_breaks: Bool }
+
+fn Roll.lines(self, first: Int, count: Int) -> List<Word> {
+  List.filled_by(count, i => first + i).flat_map(line => {
+    List.filled_by(@before_name, n => "before{n}")
+      + ["name{line}"]
+      + List.filled_by(@after_name, n => "after{n}")
+      + List.filled(if @has_breaks { 1 } else { 0 }, words.paragraph_break)
+  })
+}
+
+test "the overlap of a list is the lines that both turns have, even with a word misheard" (
+  roll: Roll,
+  lines_before: Many,
+  more_shared: Few,
+  lines_after: Many,
+  slip: u8?,
+) {
+  lines_shared = 4 + more_shared
+  shared = roll.lines(lines_before, lines_shared)
+  earlier = roll.lines(0, lines_before + lines_shared)
+  var later = roll.lines(lines_before, lines_shared + lines_after)
+  if slip is some(at) and shared.size > 4 { later[Int(at) % shared.size] = "misheard" }
+  expect likeliest(earlier, later) == Overlap { ending: shared.size, opening: shared.size }
+}
