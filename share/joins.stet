@@ -101,13 +101,20 @@ pub fn judge(earlier: [Word], later: [Word], settlement: Settlement?) -> Join {
 }
 
 fn compare(earlier: [Word], later: [Word]) -> Join {
+  size = overlaps.longest_exact(earlier, later)
+  is_certain = later[..size].count(words.is_spoken) >= least_agreed_words
+    and not lines_up_otherwise(earlier, later, size)
+    and not overlaps.may_be_longer(earlier, later, size)
+  if is_certain { :agreed(Cut { skipped: size }) } else { :disputed(doubt_about(earlier, later)) }
+}
+
+// Says what's wrong with the overlap that an editor will be shown.
+fn doubt_about(earlier: [Word], later: [Word]) -> Dispute {
   overlap = overlaps.likeliest(earlier, later)
   shared = later[..overlap.opening]
-  if shared.is_empty() { return :disputed(:no_overlap) }
-  if earlier[earlier.size - overlap.ending..] != shared { return :disputed(:differs) }
-  if shared.count(words.is_spoken) < least_agreed_words { return :disputed(:too_short) }
-  if lines_up_otherwise(earlier, later, shared.size) { return :disputed(:repeats) }
-  :agreed(Cut { skipped: shared.size })
+  if shared.is_empty() { return :no_overlap }
+  if earlier[earlier.size - overlap.ending..] != shared { return :differs }
+  if shared.count(words.is_spoken) < least_agreed_words { :too_short } else { :repeats }
 }
 
 fn lines_up_otherwise(earlier: [Word], later: [Word], found: Size) -> Bool {

@@ -34,6 +34,10 @@ test "words that a speaker repeats aren't taken for the overlap" {
     "So {title} owes fifteen pounds to {title}",
     "{title} owes fifty pounds to {title} North.",
   ) == :disputed(:differs)
+
+  // Here nothing but the mistakes tell the two ways apart.
+  expect judged("So {title} fifteen {title}", "{title} fifty {title} North.") == :disputed(:differs)
+  expect judged("So {title} at two {title}", "{title} and to {title} North.") == :disputed(:repeats)
 }
 
 test "a settlement cuts from its first changed word" {

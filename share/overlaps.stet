@@ -13,42 +13,105 @@ const match_points = 2
 const slip_penalty = 1
 
 // Two words in common, such as "of the", are only chance.
-const least_score = 3 * match_points
+const least_words = 3
+
+// A word of the later turn, and what an alignment earns by matching it.
+data Clue { spelling: Text, points: Int }
 
 // One way to line the turns up, which begins at word `start` of the earlier turn's window.
-data Alignment { score: Int, start: Size }
+data Alignment { score: Int, start: Size, slips: Int = 0 }
+
+data NearMatch { overlap: Overlap = Overlap {}, slips: Int = 0 }
 
 // Returns an empty overlap if the turns have too little in common.
 pub fn likeliest(earlier: [Word], later: [Word]) -> Overlap {
   claim result.ending <= earlier.size and result.opening <= later.size
 
+  var near = closest(earlier, later, repeat_points: match_points)
+
+  // Any two stretches of a roll call line up on "Mr" and "Aye", with a slip for each name, and the
+  // longer the better. Counting each word only once leaves it to the names.
+  if near.slips > 1 { near = closest(earlier, later, repeat_points: 0) }
+
+  size = longest_exact(earlier, later)
+  if size > min(near.overlap.ending, near.overlap.opening) {
+    return Overlap { ending: size, opening: size }
+  }
+
+  near.overlap
+}
+
+// Whether the turns line up better on more than `size` words, with repeated words counted in full.
+pub fn may_be_longer(earlier: [Word], later: [Word], size: Size) -> Bool {
+  near = closest(earlier, later, repeat_points: match_points).overlap
+  max(near.ending, near.opening) > size
+}
+
+// The most words that end one turn and begin the next, or 0 if they could be chance.
+pub fn longest_exact(earlier: [Word], later: [Word]) -> Size {
+  claim result <= later.size and earlier.ends_with(later[..result])
+
+  for size in reverse least_words..=min(window, later.size) {
+    if earlier.ends_with(later[..size]) { return size }
+  }
+
+  0
+}
+
+// `repeat_points` is what a match earns if the later turn has had that word before.
+fn closest(earlier: [Word], later: [Word], repeat_points: Int) -> NearMatch {
+  claim result.overlap.ending <= earlier.size and result.overlap.opening <= later.size
+
   ending = earlier[max(0, earlier.size - window)..].map(spelling)
-  opening = later[..min(later.size, window)].map(spelling)
-  var best = Overlap {}, best_score = least_score
+  opening = clues(later[..min(later.size, window)], repeat_points)
+  var best = NearMatch {}, best_score = least_words * match_points
   for used, alignment in align(ending, opening) {
-    invariant best.ending <= ending.size and best.opening <= opening.size
+    invariant best.overlap.ending <= ending.size and best.overlap.opening <= opening.size
 
     if alignment.score < best_score { continue }
-    best = Overlap { ending: ending.size - alignment.start, opening: used }
+    overlap = Overlap { ending: ending.size - alignment.start, opening: used }
+    best = NearMatch { overlap, slips: alignment.slips }
     best_score = alignment.score
   }
 
   best
 }
 
+fn clues(opening: [Word], repeat_points: Int) -> List<Clue> {
+  claim result.size == opening.size
+
+  var seen = Set<Text>()
+  opening.map(word => {
+    spelled = spelling(word)
+    points = if seen.has(spelled) { repeat_points } else { match_points }
+    seen.add(spelled)
+    Clue { spelling: spelled, points }
+  })
+}
+
 // Item n of the result is the best way to line up some end of `ending` with the first n words of
 // `opening`. This is Needleman and Wunsch's method, with no charge for skipping the start of
 // `ending`.
-fn align(ending: [Text], opening: [Text]) -> List<Alignment> {
+fn align(ending: [Text], opening: [Clue]) -> List<Alignment> {
   claim result.size == opening.size + 1
 
-  var row = List.filled_by(opening.size + 1, n => Alignment { score: -n * slip_penalty, start: 0 })
+  var row = List.filled_by(opening.size + 1, n => Alignment {
+    score: -n * slip_penalty,
+    start: 0,
+    slips: n,
+  })
+
   for i, ours in ending {
     var diagonal = row[0]
     row[0] = Alignment { score: 0, start: i + 1 }
     for j, theirs in opening {
-      paired = diagonal.plus(if ours == theirs { match_points } else { -slip_penalty })
-      skipped = better(row[j], row[j + 1]).plus(-slip_penalty)
+      paired = if ours == theirs.spelling {
+        diagonal.plus(theirs.points)
+      } else {
+        diagonal.slipped()
+      }
+
+      skipped = better(row[j], row[j + 1]).slipped()
       diagonal = row[j + 1]
       row[j + 1] = better(paired, skipped)
     }
@@ -58,6 +121,10 @@ fn align(ending: [Text], opening: [Text]) -> List<Alignment> {
 }
 
 fn Alignment.plus(self, points: Int) -> Alignment { Alignment { ..self, score: @score + points } }
+
+fn Alignment.slipped(self) -> Alignment {
+  Alignment { ..self, score: @score - slip_penalty, slips: @slips + 1 }
+}
 
 // A tie goes to the longer, so that a misheard first word is shown beside the word that it's for.
 fn better(a: Alignment, b: Alignment) -> Alignment {

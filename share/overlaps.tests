@@ -24,6 +24,18 @@ test "a misheard first or last word is paired with its counterpart" {
   expect sizes("we know fares went up last spring", "fares went up last string again") == (5, 5)
 }
 
+test "a chant lines up, though it has a slip and hardly any different words" {
+  expect sizes(
+    "Members: Hear, hear! Hear, here! Hear, hear!",
+    "Hear, hear! Hear, hear! Hear, hear! So",
+  ) == (6, 6)
+}
+
+test "two stretches of a roll call that don't meet have no overlap" {
+  (first, second) = ("Mr A: Aye.\nMr B: Aye.\nMr C: Aye.", "Mr E: Aye.\nMr F: Aye.\nMr G: Aye.")
+  expect sizes(first, second) == (0, 0)
+}
+
 test "turns with little or nothing in common have no overlap" {
   expect sizes("it is a matter of the", "of the harbour dues") == (0, 0)
   expect sizes(each("", "Order."), each("", "The Ayes have it.")) == (0, 0)

@@ -41,7 +41,11 @@ export query get(user: User, db: State, day: Date, number: Int) -> ShownJoin {
     ruling,
   }
 
-  overlap = ruling?.overlap else overlaps.likeliest(versions.earlier, versions.later)
+  overlap = match verdict {
+    :agreed(cut) => Overlap { ending: cut.skipped, opening: cut.skipped }
+    else => ruling?.overlap else overlaps.likeliest(versions.earlier, versions.later)
+  }
+
   ShownJoin {
     versions,
     earlier_reporter: account.name_of(db, earlier.reporter_id),
