@@ -3,7 +3,7 @@ import server/scenarios { anonymous, becomes_true, kill, start }
 import ../share/overlaps { Overlap }
 import ./desk { Team, approve_turn, day, released, team_with_turns, type_turn }
 import ./main { play }
-import ./settling { Ruling, versions_at }
+import ./settling { Ruling, settle_join, versions_at }
 import ./sittings
 
 with scenarios
@@ -38,6 +38,21 @@ test "the record stops at a disputed join, though both turns are approved" {
     type_turn(team, 3, agreeing_turns[2].replace("pay", "pray"))
     approve_turn(team, 3)
     expect released() == ["# Ferries", "The Speaker: Order."]
+  })
+}
+
+test "a word that's disputed early in a long overlap isn't released, and can be put right" {
+  play(() => {
+    team = team_with_turns(2)
+    minute = List.filled_by(150, n => "w{n}").join(" ")
+    type_turn(team, 1, "Order.\nMr Lind: It cost fifteen million.\n{minute}")
+    type_turn(team, 2, "Mr Lind: It cost fifty million.\n{minute}\nI give way.")
+    for number in 1..=2 { approve_turn(team, number) }
+    expect not released().any(paragraph => paragraph.contains("fifteen"))
+
+    settle_join(team, 2, 157, "Mr Lind: It cost fifty million.\n{minute}")
+    team.editor.send(Server.sittings.close(day))
+    expect released() == ["Order.", "Mr Lind: It cost fifty million.", minute, "I give way."]
   })
 }
 
