@@ -1,6 +1,7 @@
 // Finds where two turns probably cover the same speech, though their reporters heard it
 // differently. This only proposes. joins.stet decides whether they agree.
 import unicode
+import ./loose_ends
 import ./words { Word }
 
 // The last `ending` words of the earlier turn and the first `opening` words of the later one.
@@ -26,6 +27,10 @@ data NearMatch { overlap: Overlap = Overlap {}, slips: Int = 0 }
 // Returns an empty overlap if the turns have too little in common.
 pub fn likeliest(earlier: [Word], later: [Word]) -> Overlap {
   claim result.ending <= earlier.size and result.opening <= later.size
+
+  // If the two versions differ, the earlier one is among the words that the record holds back.
+  claim result.ending <= loose_ends.reach
+    or earlier[earlier.size - result.ending..] == later[..result.opening]
 
   var near = closest(earlier, later, repeat_points: match_points)
 
@@ -60,7 +65,7 @@ pub fn longest_exact(earlier: [Word], later: [Word]) -> Size {
 
 // `repeat_points` is what a match earns if the later turn has had that word before.
 fn closest(earlier: [Word], later: [Word], repeat_points: Int) -> NearMatch {
-  claim result.overlap.ending <= earlier.size and result.overlap.opening <= later.size
+  claim result.overlap.ending <= min(earlier.size, window) and result.overlap.opening <= later.size
 
   ending = earlier[max(0, earlier.size - window)..].map(spelling)
   opening = clues(later[..min(later.size, window)], repeat_points)

@@ -2,13 +2,13 @@
 import ../share/differences { Side }
 import ../share/overlaps
 
-type OverlapSize = Int where 12 <= it <= 30
+type OverlapSize = Int where 12 <= it <= 300
 type OwnSize = Int where 0 <= it <= 150
 type Spacing = Int where 4 <= it <= 200
 
 // One turn has `own` words to itself, and then shares `shared` with the next. If it `mishears`, it
-// gets one of those wrong. Turns are approved in the order of their `delay`.
-data Stint { own: OwnSize, shared: OverlapSize, mishears: Bool, delay: u8 }
+// gets one of those wrong, which `slip` picks. Turns are approved in the order of their `delay`.
+data Stint { own: OwnSize, shared: OverlapSize, mishears: Bool, slip: u16, delay: u8 }
 
 const sitting_day = Date.of(2027, 3, 2) else never
 
@@ -52,7 +52,10 @@ fn reported(debate: [Word], stints: [Stint]) -> State {
   for i, stint in stints {
     end += stint.own + stint.shared
     var heard: List<Word> = copy debate[start..end]
-    if stint.mishears and i < stints.size - 1 { heard[heard.size - 6] = "misheard" }
+
+    // The overlap's first word may be a break, which the next turn wouldn't have to compare.
+    slip_at = heard.size - 1 - Int(stint.slip) % (stint.shared - 1)
+    if stint.mishears and i < stints.size - 1 { heard[slip_at] = "misheard" }
     starts = TimeOfDay.from_ms_since_midnight(0)
     db.add_turn(sitting_day, Turn {
       reporter_id: "ann",
