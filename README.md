@@ -11,7 +11,7 @@ That needs Node 22.15 or later. The server also starts with no settings, but the
 1. Sign in at http://127.0.0.1:8081/desk, and invite reporters under People. Their mail is printed. You can take turns yourself too.
 2. Open a sitting, and add some turns.
 3. Type and file two turns that share a sentence. Change a word of it in one, to see a dispute.
-4. Settle the join and approve both turns. The last 100 words or so wait for the next turn, or until you close the sitting.
+4. Settle the join and approve both turns. The last 300 words or so wait for the next turn, or until you close the sitting.
 
 Editors can invite reporters and disable them. Admins give roles, and can demote or disable each other.
 
@@ -35,7 +35,7 @@ That holds of data that this version has saved from the start. It says nothing o
 
 **Proved of one join, stitch or close** (share/joins.stet, share/loose_ends.stet and src/release.stet):
 - Turns aren't agreed if they also line up exactly on another three or more words. That turns which should agree are found to is only tested.
-- Stitching releases or holds each word of the joined text, once and in order. It holds the turn's last 100 words, or all that follow its overlap, and the paragraph that they begin in, and no more.
+- Stitching releases or holds each word of the joined text, once and in order. It holds the turn's last 300 words, or all that follow its overlap, and the paragraph that they begin in, and no more.
 - The released paragraphs break just where the joined text does, however it goes on, and are saved under the day's next numbers. A close releases the rest in the same way.
 
 **Proved of the calls that exist today:**

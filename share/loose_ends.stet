@@ -6,8 +6,8 @@ import ./joins
 import ./joins { Cut }
 import ./words { is_spoken, Word }
 
-// How far back into the earlier turn a join may reword.
-pub const reach = 100
+// How far back into the earlier turn a join may reword, which is about two minutes of speech.
+pub const reach = 300
 
 // The next join may replace only the last `rewordable` words, which are all the latest turn's own.
 pub data LooseEnd { held: List<Word> = [], rewordable: Size = 0 } where rewordable <= held.size
@@ -34,12 +34,12 @@ pub fn LooseEnd.stitch(edit self, cut: Cut, turn: [Word]) -> List<List<Word>> {
   }
 
   // What the next join may replace is the end of this turn, as its reporter typed it. That's its
-  // last 100 words, or all that this join has left of it.
+  // last 300 words, or all that this join has left of it.
   claim turn.ends_with(@held[@held.size - @rewordable..])
-  claim @rewordable == min(100, turn.size - cut.skipped)
+  claim @rewordable == min(300, turn.size - cut.skipped)
 
-  // Nothing is held but the last 100 words, and the paragraph that they begin in.
-  claim @rewordable <= 100 and every at in 1..@held.size - @rewordable { is_spoken(@held[at]) }
+  // Nothing is held but the last 300 words, and the paragraph that they begin in.
+  claim @rewordable <= 300 and every at in 1..@held.size - @rewordable { is_spoken(@held[at]) }
 
   text = @held[..@held.size - cut.replaced] + cut.wording + turn[cut.skipped..]
   rewordable = min(reach, turn.size - cut.skipped)

@@ -16,8 +16,8 @@ test "a paragraph that crosses a join is released whole, with the overlap in it 
   expect end.tie_off().is_empty()
 }
 
-test "a paragraph is released once a hundred words of its turn have followed it" {
-  (following, released) = each((99, 0), (100, 1))
+test "a paragraph is released once 300 words of its turn have followed it" {
+  (following, released) = each((299, 0), (300, 1))
   var end = LooseEnd {}
   expect stitch(edit end, Cut {}, "Order.\n{"hear ".repeat(following)}").size == released
 }

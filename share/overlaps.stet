@@ -7,8 +7,8 @@ import ./words { Word }
 // The last `ending` words of the earlier turn and the first `opening` words of the later one.
 pub data Overlap { ending: Size = 0, opening: Size = 0 }
 
-// How far from the join to look, which is about two minutes of speech.
-const window = 300
+// How far from the join to look for differences. Words before that may be public already.
+const window = loose_ends.reach
 
 const match_points = 2
 const slip_penalty = 1

@@ -65,8 +65,8 @@ test "the public can't tell what's held back of a turn that's stitched" with sce
   opening = each("", "Order.\n")  // With no paragraph released, the whole sitting is a secret.
   two_worlds.run(play, worlds => {
     team = team_with_turns(2)
-    resigning = "{opening}{"Hear! ".repeat(100)}I resign."
-    staying = "{opening}{"Shame! ".repeat(120)}\nNo.\nI stay."
+    resigning = "{opening}{"Hear! ".repeat(300)}I resign."
+    staying = "{opening}{"Shame! ".repeat(320)}\nNo.\nI stay."
     _ = worlds.secretly_either(
       owner: team.ann,
       outsiders: [anonymous()],

@@ -77,7 +77,7 @@ pub fn Model.ruling(self, number: Int, ending: Int, opening: Int, wording: [Text
 fn Ruled.unchanged(self) -> Int { @ending.common_prefix(@wording).size }
 
 pub fn Model.is_in_reach(self, number: Int, ruled: Ruled) -> Bool {
-  ruled.ending.size - ruled.unchanged() <= if number == @stitched + 1 { @rewordable } else { 100 }
+  ruled.ending.size - ruled.unchanged() <= if number == @stitched + 1 { @rewordable } else { 300 }
 }
 
 // The size of the overlap, if there's just one way to line the turns up and it has five words.
@@ -142,7 +142,7 @@ fn Model.stitch(edit self, number: Int) {
   }
 
   for word in turn.words[skipped..] { @text.push(Said { word, turns: [number] }) }
-  @rewordable = min(100, turn.words.size - skipped)
+  @rewordable = min(300, turn.words.size - skipped)
   @stitched = number
 }
 

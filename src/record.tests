@@ -59,7 +59,7 @@ test "a word that's disputed early in a long overlap isn't released, and can be 
 test "numbers and times carry on after a restart" {
   play(() => {
     team = team_that_approved(2)
-    type_turn(team, 3, "{agreeing_turns[2]}\n{"Hear! ".repeat(100)}")
+    type_turn(team, 3, "{agreeing_turns[2]}\n{"Hear! ".repeat(300)}")
     kill()
     start([])
     approve_turn(team, 3)

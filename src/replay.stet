@@ -20,7 +20,7 @@ fn replay(before: State, after: State, day: Date) -> Replay {
     if not before.day_ends_with(day, text, overlap) { are_overlaps_there = false }
     text.truncate(text.size - cut.replaced)
     text.extend(cut.wording + turn[cut.skipped..])
-    least_held = min(100, turn.size - cut.skipped)
+    least_held = min(300, turn.size - cut.skipped)
   }
 
   added = after.paragraphs.all().under(day).after((day, before.paragraphs.count_under(day)))

@@ -7,7 +7,7 @@ import ./sittings
 with scenarios
 
 // The record holds this back, and so releases all that comes before it.
-const cheering = "Hear! ".repeat(100)
+const cheering = "Hear! ".repeat(300)
 
 // Turns 1 and 2 overlap by eight words, and differ on two of them.
 pub fn team_in_dispute() -> Team {
@@ -87,11 +87,11 @@ test "only an editor settles, and only an overlap that two filed turns have" {
 test "a settlement can't reach back to words that may be public" {
   play(() => {
     team = team_with_turns(2)
-    type_turn(team, 1, "Order.\n{"aye ".repeat(100)}")
-    type_turn(team, 2, "no ".repeat(102))
-    expect settle_join(team, 2, 101, "maybe") fails e
-      and e.message.contains("only the last 100 words of turn 1")
-    settle_join(team, 2, 100, "maybe")
+    type_turn(team, 1, "Order.\n{"aye ".repeat(300)}")
+    type_turn(team, 2, "no ".repeat(302))
+    expect settle_join(team, 2, 301, "maybe") fails e
+      and e.message.contains("only the last 300 words of turn 1")
+    settle_join(team, 2, 300, "maybe")
   })
 }
 

@@ -260,7 +260,7 @@ fn public_paragraphs() -> List<record.Paragraph> {
 // Most turns are so short that their two overlaps share words. A few are too long to be held whole.
 fn Day.plan_turn(edit self, reporter: Person) {
   (from, to) = @spans.last() else (0, 0)
-  end = to + @rng.between(1, if @rng.chance(0.15) { 140 } else { 8 })
+  end = to + @rng.between(1, if @rng.chance(0.15) { 420 } else { 8 })
   while @debate.size < end { @debate.push(@some_word()) }
   @spans.push((max(from, to - @rng.between(2, 14)), end))
   @model.turns.push(ModelTurn { reporter })

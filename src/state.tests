@@ -172,7 +172,7 @@ fn stitch_as(edit db: State, released: [Str], held: Str) {
   db.unreleased.put(day, Unreleased { end: LooseEnd { held: words.split(held) } })
 }
 
-const cheering = "Hear! ".repeat(100)
+const cheering = "Hear! ".repeat(300)
 
 test "paragraphs break just where the stitched turns do" {
   before = state_with_turn("a b\nc\nd\ne {cheering}")
@@ -198,7 +198,7 @@ test "paragraphs break just where the stitched turns do" {
 
 test "a turn's end is held until the next join or the close" {
   rule = "a turn's end is held until the next join or the close"
-  rest = "Hear! ".repeat(98)
+  rest = "Hear! ".repeat(298)
   var before = state_with_turn("a\nb\n{rest}")
   expect broken_rule(before, "ed", db => stitch_as(edit db, ["a"], "\nb\n{rest}")) is none
   expect broken_rule(before, "ed", db => stitch_as(edit db, ["a", "b"], "\n{rest}")) == rule
