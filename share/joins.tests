@@ -15,6 +15,12 @@ test "five words that are exactly the same agree, and four don't" {
   expect judged("so a b\nc d", "a b\nc d then") == :disputed(:too_short)
 }
 
+test "an exact overlap agrees, even if it's longer than differences are looked for" {
+  speech = List.filled_by(1_000, n => "w{n}")
+  size = each(310, 500)
+  expect judge(speech[..700], speech[700 - size..], none) == :agreed(Cut { skipped: size })
+}
+
 test "a word, a capital, a comma or a paragraph break is a disagreement" {
   later = each("a b x d e f g", "a b C d e f g", "a b c, d e f g", "a b c\nd e f g", "a b d e f g")
   expect judged("so a b c d e f g", "{later} then") == :disputed(:differs)
