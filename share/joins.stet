@@ -83,6 +83,11 @@ pub fn judge(earlier: [Word], later: [Word], settlement: Settlement?) -> Join {
     every size in 3..=later.size { size == cut.skipped or not earlier.ends_with(later[..size]) }
   }
 
+  // Nobody is told that turns don't overlap, if they do exactly.
+  claim if result is :disputed(:no_overlap) {
+    every size in 3..=later.size { not earlier.ends_with(later[..size]) }
+  }
+
   // An editor's wording replaces the two passages that they were shown, and nothing else.
   claim if result is :settled(cut) {
     settlement is some(Settlement { excerpt: Excerpt { ending, opening, .. }, wording })

@@ -28,6 +28,12 @@ data NearMatch { overlap: Overlap = Overlap {}, slips: Int = 0 }
 pub fn likeliest(earlier: [Word], later: [Word]) -> Overlap {
   claim result.ending <= earlier.size and result.opening <= later.size
 
+  // Three or more words that end one turn and begin the next are never left outside the overlap,
+  // where they'd be printed twice.
+  claim every size in 3..=later.size {
+    if earlier.ends_with(later[..size]) { size <= min(result.ending, result.opening) }
+  }
+
   // If the two versions differ, the earlier one is among the words that the record holds back.
   claim result.ending <= loose_ends.reach
     or earlier[earlier.size - result.ending..] == later[..result.opening]
