@@ -30,7 +30,7 @@ The brief leaves these open. Each says what the app does today.
 ## Other rules that people will notice
 - A join is agreed, and needs no editor, when one turn ends with exactly the five or more words that the next begins with. If repeated words let the two line up in another way too, on three or more words, it's disputed. So is a list whose lines look alike, such as a roll call, which is shown lined up by the words that tell its lines apart.
 - A join is judged and shown with the earlier turn as the record will have it, so with any wording that was settled at its start.
-- Overlaps are looked for within 300 words of a join. An editor can mark a longer one by hand.
+- An exact overlap is found however long it is. One with a difference in it is looked for within 300 words of the join, and an editor can mark a longer one by hand.
 - A settlement can reword only the last 300 words of the earlier turn, and none that the join before it has used. In both limits a paragraph break counts as a word.
 - So the record holds those words back, with the paragraph that they begin in, until the next turn is stitched on or the sitting is closed.
 - A settlement stands while the overlap and the twelve words on each side of it stay as they were, whether a reporter or the join before would change them. Otherwise the join is disputed again.

@@ -61,8 +61,11 @@ pub fn may_be_longer(earlier: [Word], later: [Word], size: Size) -> Bool {
 // The most words that end one turn and begin the next, or 0 if they could be chance.
 pub fn longest_exact(earlier: [Word], later: [Word]) -> Size {
   claim result <= later.size and earlier.ends_with(later[..result])
+  claim every size in least_words..=later.size {
+    if earlier.ends_with(later[..size]) { size <= result }
+  }
 
-  for size in reverse least_words..=min(window, later.size) {
+  for size in reverse least_words..=later.size {
     if earlier.ends_with(later[..size]) { return size }
   }
 
