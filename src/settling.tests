@@ -1,7 +1,8 @@
 import test_tabs { css }
 import server/scenarios { wait }
-import ./desk { Team, approve_turn, day, released, team_with_turns, type_turn }
+import ./desk { Team, approve_turn, day, from_half_past_two, released, team_with_turns, type_turn }
 import ./main { play }
+import ./rota
 import ./sittings
 
 with scenarios
@@ -267,6 +268,44 @@ test "an editor's choices are dropped when a reporter changes the words, and a r
 
     anns = team.ann.open_tab("/desk/{day}/joins/2")
     expect anns.is_disabled("Difference 1: sixty") and not anns.is_visible("Settle join")
+  })
+}
+
+test "an open join shows another editor's new overlap, though the wording is the same"
+    with test_tabs {
+  play(() => {
+    team = team_with_turns(2)
+    type_turn(team, 1, "So we go on and on")
+    type_turn(team, 2, "on and on for ever.")
+    settle_join(team, 2, 0, "")
+    tab = team.editor.open_tab("/desk/{day}/joins/2")
+    expect tab.texts(css(".preview")) == ["… So we go on and on on and on for ever. …"]
+
+    ruling = Ruling { overlap: Overlap { ending: 0, opening: 3 }, wording: "" }
+    team.editor.send(Server.settling.settle(day, 2, versions_at(team, 2), ruling))
+    wait(2s)
+    expect tab.texts(css(".preview")) == ["… So we go on and on for ever. …"]
+  })
+}
+
+test "the first join after a close shows the paragraph break that the record will have"
+    with test_tabs {
+  play(() => {
+    team = team_with_turns(1)
+    type_turn(team, 1, "So I declare that the Ayes")
+    approve_turn(team, 1)
+    team.editor.send(Server.sittings.close(day))
+    team.editor.send(Server.sittings.reopen(day))
+    team.editor.send(Server.rota.extend(day, 2, [team.bo_id], from_half_past_two(1)))
+    type_turn(team, 2, each("have it.", "I declare that the Ayes have it."))
+
+    tab = team.editor.open_tab("/desk/{day}/joins/2")
+    expect tab.texts(css(".preview")) == ["… So I declare that the Ayes ¶ have it. …"]
+    expect not tab.is_visible("Turn 2 starts a new paragraph")
+    if tab.is_visible("Settle join") { tab.click("Settle join") }
+    approve_turn(team, 2)
+    team.editor.send(Server.sittings.close(day))
+    expect released() == ["So I declare that the Ayes", "have it."]
   })
 }
 
