@@ -309,6 +309,55 @@ test "the first join after a close shows the paragraph break that the record wil
   })
 }
 
+type Extent = Int where 0 <= it <= 7
+type Source = earlier | later | nothing | new_line
+data Decision { ending: Extent, opening: Extent, source: Source }
+
+// The turns are so short that the preview has all of both.
+test "whatever is settled while a join is open, its preview is what the record gets" (
+  first: Decision,
+  others: List<Decision>,
+  is_reopened: Bool,
+) with test_tabs {
+  set_time_limit(120s)
+  play(() => {
+    team = team_with_turns(1)
+    type_turn(team, 1, "a b\nc d e f")
+    approve_turn(team, 1)
+    if is_reopened {
+      team.editor.send(Server.sittings.close(day))
+      team.editor.send(Server.sittings.reopen(day))
+    }
+
+    team.editor.send(Server.rota.extend(day, 2, [team.bo_id], from_half_past_two(1)))
+    type_turn(team, 2, "c d x f\ng h")
+    settle_join(team, 2, 0, "")
+    tab = team.editor.open_tab("/desk/{day}/joins/2")
+    for decision in [first] + others.first_items(3) {
+      seen = versions_at(team, 2)
+      wording = words.to_text(match decision.source {
+        :earlier => seen.value.earlier.last_items(decision.ending).list()
+        :later => seen.value.later.first_items(decision.opening).list()
+        :nothing => []
+        :new_line => ["\n"]
+      })
+
+      overlap = Overlap { ending: decision.ending, opening: decision.opening }
+      team.editor.send(Server.settling.settle(day, 2, seen, Ruling { overlap, wording })) catch e {
+        expect is_reopened and e.message.contains("only the last 0 words")
+      }
+
+      wait(2s)
+    }
+
+    preview = tab.texts(css(".preview")).join("").replace("…", "")
+    approve_turn(team, 2)
+    team.editor.send(Server.sittings.close(day))
+    expect released()
+      == preview.split_text("¶").list().map(it => Text(it.trim())).filter(it => not it.is_empty())
+  })
+}
+
 test "a turn's screen shows each of its joins, and leads to it" with test_tabs {
   play(() => {
     tab = team_in_dispute().bo.open_tab("/desk/{day}/turns/2")
