@@ -41,6 +41,12 @@ pub fn State.rewordable_before(self, place: Place) -> Int {
   min(@loose_end(day).rewordable, @own_words((day, number - 1)))
 }
 
+// Whether this is the next turn to be stitched, and a close has released all that comes before it.
+pub fn State.follows_close(self, place: Place) -> Bool {
+  (day, number) = place
+  number > 1 and number == @stitched_count(day) + 1 and not @unreleased.has(day)
+}
+
 // How many of a stitched turn's words follow its overlap with the turn before.
 fn State.own_words(self, place: Place) -> Int {
   (@filed_words(place)?.size else 0) - (@stitches.get(place)?.skipped else 0)

@@ -21,7 +21,8 @@ pub data ShownJoin {
   versions: Versions,
   earlier_reporter: Text,
   later_reporter: Text,
-  is_reworded: Bool,  // The join before has changed the earlier turn's side of this overlap.
+  is_reworded: Bool,    // The join before has changed the earlier turn's side of this overlap.
+  follows_close: Bool,  // The earlier turn's last paragraph is public, so it can't be carried on.
   stage: JoinStage,
   dispute: Dispute?,
   overlap: Overlap,
@@ -51,6 +52,7 @@ export query get(user: User, db: State, day: Date, number: Int) -> ShownJoin {
     earlier_reporter: account.name_of(db, earlier.reporter_id),
     later_reporter: account.name_of(db, later.reporter_id),
     is_reworded: not typed.ends_with(versions.earlier.last_items(overlap.ending)),
+    follows_close: db.follows_close((day, number)),
     stage: stages.of_join(verdict),
     dispute: if verdict is :disputed(why) { why } else { none },
     overlap,

@@ -21,7 +21,7 @@ pub view JoinBench(join: ShownJoin, number: Int, on.settle: Ruling) {
   live stretches = @excerpt.map(it => differences.compare(it.ending, it.opening)) else []
   live undecided = @stretches.count(it => it.chosen(@choices) is none)
   live is_deciding = join.may_settle and (join.stage is :disputed or @is_overruling)
-  live wording = current_wording()
+  live wording = current_wording().map(it => if join.follows_close { with_break(it) } else { it })
   live rewording_note = if join.is_reworded { ", as reworded at the join before" } else { "" }
 
   fn current_wording() -> List<Word>? {
@@ -32,6 +32,14 @@ pub view JoinBench(join: ShownJoin, number: Int, on.settle: Ruling) {
     if @by_hand is some(typed) { return words.split(typed) }
     if @stretches.is_empty() and @starts_paragraph { return [words.paragraph_break] }
     differences.wording(@stretches, @choices)
+  }
+
+  // Whatever is added to the earlier turn starts a new paragraph.
+  fn with_break(chosen: [Word]) -> List<Word> {
+    around = @excerpt else return chosen
+    added = chosen.strip_prefix(around.ending) else return chosen
+    if (added + around.after).first() == words.paragraph_break { return chosen }
+    around.ending + [words.paragraph_break] + added
   }
 
   fn start_over(resized: Overlap) { (@overlap, @choices, @by_hand) = (resized, Map(), none) }
@@ -77,6 +85,11 @@ pub view JoinBench(join: ShownJoin, number: Int, on.settle: Ruling) {
   <div class="card stack outcome">
     <h2 class="eyebrow">"In the record"</h2>
     <Preview excerpt={shown} wording={@wording} stretches={@stretches} choices={@choices}/>
+    if join.follows_close {
+      <p class="muted">
+        "The sitting was closed after turn {number - 1}, so what follows starts a new paragraph."
+      </p>
+    }
     if @is_deciding {
       if @by_hand is some(typed) {
         <label>
@@ -88,7 +101,7 @@ pub view JoinBench(join: ShownJoin, number: Int, on.settle: Ruling) {
             autofocus
           ></textarea>
         </label>
-      } else if @stretches.is_empty() {
+      } else if @stretches.is_empty() and not join.follows_close {
         <label>
           <input type="checkbox" checked={edit @starts_paragraph}/>
           "Turn {number} starts a new paragraph"

@@ -27,9 +27,10 @@ view JoinScreen(day: Date, number: Int) at "/desk/{day}/joins/{number}" in DeskL
     }
   </header>
 
-  // The key drops an editor's choices if the words that they were choosing between change.
+  // The key drops an editor's choices if the words that they were choosing between change, or
+  // the settlement does.
   <JoinBench
-    key="{@join.stage.name} {@versions.earlier.join(" ")} {@versions.later.join(" ")} {@versions.ruling?.wording else ""}"
+    key={(@join.stage, @versions)}
     join={@join}
     number={number}
     on.settle={await Server.settling.settle(day, number, @decision.seen, value)}
