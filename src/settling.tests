@@ -255,6 +255,16 @@ test "a roll call keeps every vote, though its lines all look alike" with test_t
   })
 }
 
+test "an overlap's size that's out of range is taken as the nearest that isn't" with test_tabs {
+  play(() => {
+    tab = team_in_dispute().editor.open_tab("/desk/{day}/joins/2")
+    (typed, taken) = each(("-1", "0"), ("99", "14"))
+    tab.type("Words of turn 1 in the overlap", typed)
+    tab.press("tab")
+    expect tab.value("Words of turn 1 in the overlap") == taken
+  })
+}
+
 test "an editor's choices are dropped when a reporter changes the words, and a reporter has none"
     with test_tabs {
   play(() => {
