@@ -1,4 +1,6 @@
 // The three passages on a join's screen.
+must only panic explicitly
+
 import ../../share/differences { Side, Stretch }
 import ../../share/joins { Excerpt }
 import ../../share/words { Word }
