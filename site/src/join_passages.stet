@@ -59,7 +59,7 @@ pub view Version(
           min="0"
           max={turn_size}
           value={@size}
-          on.change={on.resize(min(value, turn_size))}
+          on.change={on.resize(value.clamp(0, turn_size))}
         />
       </label>
     }
