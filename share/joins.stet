@@ -6,9 +6,6 @@ import ./words { Word }
 // Fewer words than this could match by chance.
 const least_agreed_words = 5
 
-// If the turns also line up on this many words somewhere else, a speaker may have repeated them.
-const least_rival_words = 3
-
 // How much an editor is shown on each side of an overlap.
 const context_words = 12
 
@@ -107,8 +104,10 @@ pub fn judge(earlier: [Word], later: [Word], settlement: Settlement?) -> Join {
 
 fn compare(earlier: [Word], later: [Word]) -> Join {
   size = overlaps.longest_exact(earlier, later)
+
+  // If the turns also line up on fewer words, or nearly on more, a speaker may have repeated them.
   is_certain = later[..size].count(words.is_spoken) >= least_agreed_words
-    and not lines_up_otherwise(earlier, later, size)
+    and overlaps.longest_exact(earlier, later[..size - 1]) == 0
     and not overlaps.may_be_longer(earlier, later, size)
   if is_certain { :agreed(Cut { skipped: size }) } else { :disputed(doubt_about(earlier, later)) }
 }
@@ -120,14 +119,6 @@ fn doubt_about(earlier: [Word], later: [Word]) -> Dispute {
   if shared.is_empty() { return :no_overlap }
   if earlier[earlier.size - overlap.ending..] != shared { return :differs }
   if shared.count(words.is_spoken) < least_agreed_words { :too_short } else { :repeats }
-}
-
-fn lines_up_otherwise(earlier: [Word], later: [Word], found: Size) -> Bool {
-  for size in least_rival_words..=later.size {
-    if size != found and earlier.ends_with(later[..size]) { return true }
-  }
-
-  false
 }
 
 // The cut starts where the wording first departs from the earlier turn, whose words before that may

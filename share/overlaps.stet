@@ -1,5 +1,6 @@
 // Finds where two turns probably cover the same speech, though their reporters heard it
 // differently. This only proposes. joins.stet decides whether they agree.
+import fnv
 import unicode
 import ./loose_ends
 import ./words { Word }
@@ -65,12 +66,16 @@ pub fn longest_exact(earlier: [Word], later: [Word]) -> Size {
     if earlier.ends_with(later[..size]) { size <= result }
   }
 
+  // Turns that repeat one word nearly match at every size, and numbers are quicker to compare.
+  (ending, opening) = (earlier.map(fingerprint), later.map(fingerprint))
   for size in reverse least_words..=later.size {
-    if earlier.ends_with(later[..size]) { return size }
+    if ending.ends_with(opening[..size]) and earlier.ends_with(later[..size]) { return size }
   }
 
   0
 }
+
+fn fingerprint(word: Word) -> u64 { fnv.hash_64(word) }
 
 // `repeat_points` is what a match earns if the later turn has had that word before.
 fn closest(earlier: [Word], later: [Word], repeat_points: Int) -> NearMatch {
