@@ -1,6 +1,6 @@
 # The Official Record
 
-A transcript desk for a parliament, written in Stet. Reporters each type a numbered turn of debate, overlapping their neighbors. The desk matches the end of each turn with the start of the next, and shows the two side by side where they differ. An editor settles those joins and approves the turns. The public reads one record that grows through the day, with paragraph numbers to cite. NOTES.md has the rules.
+A transcript desk for a parliament, written in Stet. Reporters each type a numbered turn of debate, overlapping their neighbors. The desk matches the end of each turn with the start of the next, and shows the two side by side where they differ. An editor settles those joins and approves the turns. The public reads one record that grows through the day, with paragraph numbers to cite. NOTES.md has the rules, and REVIEWS.md what a review left for the owner.
 
 ## Trying it
 
@@ -17,25 +17,29 @@ Editors can invite reporters and disable them. Admins give roles, and can demote
 
 ## What's proved, and what's tested
 
-The proofs take the store's word for how tables work, and cover calls that return. A turn's words are whatever share/words.stet splits it into, which is only tested.
+A turn is *stitched* when it's joined on to the day's text. That text is *released* to the public a paragraph at a time, and its end is *held* for the next join.
 
-**Proved for every mutation** (src/rules.stet):
+The proofs trust the store, and cover calls that return. Splitting text into words (share/words.stet) is only tested. No proof says that an editor chose well, or that two reporters who agree heard right.
+
+**Proved of every change that's saved** (src/rules.stet):
 - A reporter can change only their own turns, and can't approve, send back, add, remove or hand over any.
 - An approved turn never changes.
 - Only an editor or an admin changes a sitting, settles a join, adds to the record or publishes a correction.
 - A turn is stitched only if it's approved, the turn before it is stitched, and their join is agreed or settled.
 - A released paragraph keeps its number and its words. Corrections, and the joins that are in the record, never change either.
 
-**Proved of a whole day's text,** which is its stitched turns, cut and joined (src/whole_day.stet):
+**Proved of a whole day's text** (src/whole_day.stet):
 - An agreed overlap is five or more words that end the text so far and begin the next turn. They appear once, and the rest of that turn follows them.
-- An editor's wording replaces the two passages that it was made for, and nothing else.
+- An editor's wording replaces the two passages that were marked as the overlap, and nothing else.
 - No later join changes either, or anything before it, however short the turns are.
 
 That holds of data that this version has saved from the start. It says nothing of joins that an earlier version stitched. That the saved paragraphs add up to this text is proved of each stitch and close, and checked on every save, but not proved of the day as a whole.
 
-**Proved of one join, stitch or close** (share/joins.stet, share/loose_ends.stet and src/release.stet):
-- Turns aren't agreed if they also line up exactly on another three or more words. That turns which should agree are found to is only tested.
-- Stitching releases or holds each word of the joined text, once and in order. It holds the turn's last 300 words, or all that follow its overlap, and the paragraph that they begin in, and no more.
+**Proved of one join, stitch or close** (share/overlaps.stet, share/joins.stet, share/loose_ends.stet and src/release.stet):
+- Turns aren't agreed if they also line up exactly on another three or more words.
+- If one turn ends with exactly the three or more words that the next begins with, the overlap that the desk proposes has them all.
+- If a proposed overlap has a difference in it, it's within the earlier turn's last 300 words.
+- Stitching releases or holds each word of the joined text, once and in order. It holds just the turn's last 300 words, and the paragraph that they begin in. It may hold fewer of a short turn, since words in its first overlap are final.
 - The released paragraphs break just where the joined text does, however it goes on, and are saved under the day's next numbers. A close releases the rest in the same way.
 
 **Proved of the calls that exist today:**
@@ -53,10 +57,10 @@ Those last two say nothing of timing, of other queries or of a mutation's reply.
 
 **Only tested:**
 - That a valid call is accepted, that the record goes as far as it can, that the public is sent the saved paragraphs, and the times beside them. The server is compared with a plain model while people type, send back, hand over, settle, close and reopen at random (src/sitting_day.tests).
-- Finding an overlap. Generated debates, with short turns, slips and repeated words, have to come back whole, and so does a twelve-hour sitting on the built server.
+- That turns which should agree do, and that the right overlap is proposed where they differ. Generated debates, with short turns, slips and repeated words, have to come back whole, and so does a twelve-hour sitting on the built server. Generated roll calls have to line up by their names.
 - That no other route gives away unreleased text, a draft or an email address, and that a sitting with no paragraphs is hidden (src/access.tests).
 - Screens that are out of date, races, lost replies, crashes and restarts.
-- All that the page shows.
+- All that the page shows, including that a join's preview is what the record gets.
 
 `stet prove --thorough` and `stet test --thorough --scripts` run it all. Some tests need Chromium.
 
