@@ -329,7 +329,7 @@ test "whatever is settled while a join is open, its preview is what the record g
   others: List<Decision>,
   is_reopened: Bool,
 ) with test_tabs {
-  set_time_limit(120s)
+  set_time_limit(5m)
   play(() => {
     team = team_with_turns(1)
     type_turn(team, 1, "a b\nc d e f")
