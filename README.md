@@ -21,7 +21,7 @@ A turn is *stitched* when it's joined on to the day's text. That text is *releas
 
 The proofs trust the store, and cover calls that return. Splitting text into words (share/words.stet) is only tested. No proof says that an editor chose well, or that two reporters who agree heard right.
 
-**Proved of every change that's saved** (src/rules.stet):
+**Proved of every call that changes anything** (src/rules.stet):
 - A reporter can change only their own turns, and can't approve, send back, add, remove or hand over any.
 - An approved turn never changes.
 - Only an editor or an admin changes a sitting, settles a join, adds to the record or publishes a correction.
