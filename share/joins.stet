@@ -20,7 +20,10 @@ pub data Excerpt { before: List<Word>, ending: List<Word>, opening: List<Word>, 
 pub data Settlement { excerpt: Excerpt, wording: List<Word> }
 
 pub type Dispute = differs | no_overlap | too_short | repeats | outdated | out_of_reach
-pub type Join = agreed(Cut) | settled(Cut) | disputed(Dispute)
+
+// A dispute has a reason only if a settlement has lapsed. Otherwise `doubt_about` gives one, which
+// takes too long to do for every join on a board.
+pub type Join = agreed(Cut) | settled(Cut) | disputed(Dispute?)
 
 pub fn Join.cut(self) -> Cut? {
   claim (result is none) == (self is :disputed(_))
@@ -80,10 +83,7 @@ pub fn judge(earlier: [Word], later: [Word], settlement: Settlement?) -> Join {
     every size in 3..=later.size { size == cut.skipped or not earlier.ends_with(later[..size]) }
   }
 
-  // Nobody is told that turns don't overlap, if they do exactly.
-  claim if result is :disputed(:no_overlap) {
-    every size in 3..=later.size { not earlier.ends_with(later[..size]) }
-  }
+  claim if result is :disputed(why) { if settlement is none { why is none } else { why == :outdated } }
 
   // An editor's wording replaces the two passages that they were shown, and nothing else.
   claim if result is :settled(cut) {
@@ -109,11 +109,16 @@ fn compare(earlier: [Word], later: [Word]) -> Join {
   is_certain = later[..size].count(words.is_spoken) >= least_agreed_words
     and overlaps.longest_exact(earlier, later[..size - 1]) == 0
     and not overlaps.may_be_longer(earlier, later, size)
-  if is_certain { :agreed(Cut { skipped: size }) } else { :disputed(doubt_about(earlier, later)) }
+  if is_certain { :agreed(Cut { skipped: size }) } else { :disputed(none) }
 }
 
 // Says what's wrong with the overlap that an editor will be shown.
-fn doubt_about(earlier: [Word], later: [Word]) -> Dispute {
+pub fn doubt_about(earlier: [Word], later: [Word]) -> Dispute {
+  // Nobody is told that turns don't overlap, if they do exactly.
+  claim if result is :no_overlap {
+    every size in 3..=later.size { not earlier.ends_with(later[..size]) }
+  }
+
   overlap = overlaps.likeliest(earlier, later)
   shared = later[..overlap.opening]
   if shared.is_empty() { return :no_overlap }

@@ -2,6 +2,12 @@ fn judged(earlier: Str, later: Str, settlement: Settlement? = none) -> Join {
   judge(words.of_turn(earlier), words.of_turn(later), settlement)
 }
 
+// Returns none if the turns agree.
+fn doubt(earlier: Str, later: Str) -> Dispute? {
+  if judged(earlier, later) is :agreed(_) { return none }
+  doubt_about(words.of_turn(earlier), words.of_turn(later))
+}
+
 fn settle(earlier: Str, later: Str, size: Size, wording: Str) -> Settlement {
   overlap = Overlap { ending: size, opening: size }
   excerpt = excerpt_of(words.of_turn(earlier), words.of_turn(later), overlap) else never
@@ -11,8 +17,8 @@ fn settle(earlier: Str, later: Str, size: Size, wording: Str) -> Settlement {
 test "five words that are exactly the same agree, and four don't" {
   expect judged("so a b c d e", "a b c d e then") == :agreed(Cut { skipped: 5 })
   expect judged("so a b\nc d e", "a b\n\nc d e then") == :agreed(Cut { skipped: 6 })
-  expect judged("so a b c d", "a b c d then") == :disputed(:too_short)
-  expect judged("so a b\nc d", "a b\nc d then") == :disputed(:too_short)
+  expect doubt("so a b c d", "a b c d then") == :too_short
+  expect doubt("so a b\nc d", "a b\nc d then") == :too_short
 }
 
 test "an exact overlap agrees, even if it's longer than differences are looked for" {
@@ -23,27 +29,27 @@ test "an exact overlap agrees, even if it's longer than differences are looked f
 
 test "a word, a capital, a comma or a paragraph break is a disagreement" {
   later = each("a b x d e f g", "a b C d e f g", "a b c, d e f g", "a b c\nd e f g", "a b d e f g")
-  expect judged("so a b c d e f g", "{later} then") == :disputed(:differs)
+  expect doubt("so a b c d e f g", "{later} then") == :differs
 }
 
 test "turns that don't overlap are disputed, since something may be missing between them" {
-  expect judged("The Ayes have it.", "I beg to move.") == :disputed(:no_overlap)
+  expect doubt("The Ayes have it.", "I beg to move.") == :no_overlap
 }
 
 test "words that a speaker repeats aren't taken for the overlap" {
   cry = "Order! Order! Order! Order! Order!"
-  expect judged("The Speaker: {cry}", "{cry} Sit down.") == :disputed(:repeats)
+  expect doubt("The Speaker: {cry}", "{cry} Sit down.") == :repeats
 
   // Both turns match exactly on the title, but the real overlap is longer, and has a mistake in it.
   title = "the hon. Member for Eastmere"
-  expect judged(
+  expect doubt(
     "So {title} owes fifteen pounds to {title}",
     "{title} owes fifty pounds to {title} North.",
-  ) == :disputed(:differs)
+  ) == :differs
 
   // Here nothing but the mistakes tell the two ways apart.
-  expect judged("So {title} fifteen {title}", "{title} fifty {title} North.") == :disputed(:differs)
-  expect judged("So {title} at two {title}", "{title} and to {title} North.") == :disputed(:repeats)
+  expect doubt("So {title} fifteen {title}", "{title} fifty {title} North.") == :differs
+  expect doubt("So {title} at two {title}", "{title} and to {title} North.") == :repeats
 }
 
 test "a settlement cuts from its first changed word" {

@@ -54,7 +54,10 @@ export query get(user: User, db: State, day: Date, number: Int) -> ShownJoin {
     is_reworded: not typed.ends_with(versions.earlier.last_items(overlap.ending)),
     follows_close: db.follows_close((day, number)),
     stage: stages.of_join(verdict),
-    dispute: if verdict is :disputed(why) { why } else { none },
+    dispute: match verdict {
+      :disputed(lapse) => lapse else joins.doubt_about(versions.earlier, versions.later)
+      else => none
+    },
     overlap,
     may_settle: state.is_editor(user) and not db.is_stitched((day, number)),
   }
