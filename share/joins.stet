@@ -83,7 +83,9 @@ pub fn judge(earlier: [Word], later: [Word], settlement: Settlement?) -> Join {
     every size in 3..=later.size { size == cut.skipped or not earlier.ends_with(later[..size]) }
   }
 
-  claim if result is :disputed(why) { if settlement is none { why is none } else { why == :outdated } }
+  claim if result is :disputed(why) {
+    if settlement is none { why is none } else { why == :outdated }
+  }
 
   // An editor's wording replaces the two passages that they were shown, and nothing else.
   claim if result is :settled(cut) {

@@ -1,3 +1,5 @@
+import random
+
 fn judged(earlier: Str, later: Str, settlement: Settlement? = none) -> Join {
   judge(words.of_turn(earlier), words.of_turn(later), settlement)
 }
@@ -68,4 +70,68 @@ test "a settlement outlasts a change that's over twelve words away, but not a ne
   expect judged(earlier.replace("near", "new"), later, settlement) == :disputed(:outdated)
   expect judged(earlier, later.replace(each("near", "x"), "c"), settlement) == :disputed(:outdated)
   expect judged("Order.", later, settlement) == :disputed(:outdated)
+}
+
+// ## Overlaps of any length
+
+type Extent = Int where 0 <= it <= 1_500
+type Spacing = Int where 6 <= it <= 500
+type Slip = misheard | missed | added
+type Vocabulary = small | like_speech | endless
+
+// Two turns share 40 + `more_shared` words, and the later reporter makes a slip in every `spacing`
+// of them. If it `has_formula`, the overlap begins and ends with the same five words.
+data Handover {
+  before: Extent,
+  more_shared: Extent,
+  after: Extent,
+  vocabulary: Vocabulary,
+  has_formula: Bool,
+  slip: Slip,
+  spacing: Spacing,
+}
+
+fn speech(edit rng: random.Rng, vocabulary: Vocabulary, size: Int) -> List<Word> {
+  List.filled_by(size, _ => match vocabulary {
+    :small => "w{rng.below(40)}"
+    :like_speech => "w{rng.below(2 << rng.below(12))}"
+    :endless => "w{rng.below(1 << 40)}"
+  })
+}
+
+fn Handover.as_heard(self, said: [Word]) -> List<Word> {
+  var heard = List<Word>()
+  for at, word in said {
+    if at % @spacing != 0 {
+      heard.push(word)
+      continue
+    }
+
+    if @slip is not :missed { heard.push("slip{at}") }
+    if @slip is :added { heard.push(word) }
+  }
+
+  heard
+}
+
+test "an overlap with slips is disputed and found whole, however long it is" (
+  handover: Handover,
+  seed: u32,
+) {
+  set_time_limit(120s)
+  var rng = random.new(seed)
+  [before, start, middle, end, after] = [
+    handover.before,
+    10,
+    20 + handover.more_shared,
+    10,
+    handover.after,
+  ].map(size => speech(edit rng, handover.vocabulary, size)) else never
+  formula = words.split(if handover.has_formula { "Question put and agreed to." } else { "" })
+  ending = formula + start + middle + end + formula
+  opening = formula + start + handover.as_heard(middle) + end + formula
+  (earlier, later) = (before + ending, opening + after)
+  expect judge(earlier, later, none) is :disputed(_)
+  expect overlaps.likeliest(earlier, later)
+    == Overlap { ending: ending.size, opening: opening.size }
 }
