@@ -9,7 +9,6 @@ The brief leaves these open. Each says what the app does today.
 - **Does a different comma, capital or paragraph break count as a disagreement?** Yes, since each can change the sense or the numbering.
 - **If both overlaps of a short turn have the same word, which join decides it?** The first. The second is judged against that wording and can't change it, so settle them in order.
 - **How far behind the latest approved turn may the public be?** By 300 words, or about two minutes, since a dispute may be found anywhere in those. Holding back fewer would mean allowing only shorter overlaps.
-- **Can reporters overlap by more than 300 words?** Only if they agree exactly. With any difference, the desk shows the wrong passages or none, and the editor has to mark the overlap by hand, or words are printed twice.
 - **May colleagues read why a turn was sent back?** Yes, from when it's filed again until it's approved.
 - **Is there more than one chamber?** No. A date has one sitting, so a date and a paragraph number make a citation.
 
@@ -32,8 +31,8 @@ The brief leaves these open. Each says what the app does today.
 ## Other rules that people will notice
 - A join is agreed, and needs no editor, when one turn ends with exactly the five or more words that the next begins with. If repeated words let the two line up in another way too, on three or more words, it's disputed. So is a list whose lines look alike, such as a roll call, which is shown lined up by the words that tell its lines apart.
 - A join is judged and shown with the earlier turn as the record will have it, so with any wording that was settled at its start.
-- An exact overlap is found however long it is. One with a difference in it is looked for within 300 words of the join.
-- A settlement can reword only the last 300 words of the earlier turn, and none that the join before it has used. In both limits a paragraph break counts as a word.
+- An overlap is found however long it is, with or without differences. A join isn't agreed on a few words if its turns nearly line up on many more.
+- A settlement can reword only the last 300 words of the earlier turn, and none that the join before it has used. A paragraph break counts as a word.
 - So the record holds those words back, with the paragraph that they begin in, until the next turn is stitched on or the sitting is closed.
 - A settlement stands while the overlap and the twelve words on each side of it stay as they were, whether a reporter or the join before would change them. Otherwise the join is disputed again.
 - An editor can overrule an agreed join until it's in the record. Turns that don't overlap are disputed.

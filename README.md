@@ -38,7 +38,6 @@ That holds of data that this version has saved from the start. It says nothing o
 **Proved of one join, stitch or close** (share/overlaps.stet, share/joins.stet, share/loose_ends.stet and src/release.stet):
 - Turns aren't agreed if they also line up exactly on another three or more words.
 - If one turn ends with exactly the three or more words that the next begins with, the overlap that the desk proposes has them all.
-- If a proposed overlap has a difference in it, it's within the earlier turn's last 300 words.
 - Stitching releases or holds each word of the joined text, once and in order. It holds just the turn's last 300 words, and the paragraph that they begin in. It may hold fewer of a short turn, since words in its first overlap are final.
 - The released paragraphs break just where the joined text does, however it goes on, and are saved under the day's next numbers. A close releases the rest in the same way.
 
@@ -65,7 +64,7 @@ Those last two say nothing of timing, of other queries or of a mutation's reply.
 `stet prove --thorough` and `stet test --thorough --scripts` run it all. Some tests need Chromium.
 
 ## Finding your way
-- share/ has the work on text, which both sides use. Read words, overlaps, joins and loose_ends, in that order.
+- share/ has the work on text, which both sides use. Read words, alignment, overlaps, joins and loose_ends, in that order.
 - src/ is the server. state.stet has the data, and its parts are rules, replay, access, release and whole_day. secrecy.stet has only proofs, and most other files export what the page calls.
 - share/proofs/ and src/proofs/ have the steps of the longer proofs.
 - site/ is the page, which starts in site/src/app.stet.

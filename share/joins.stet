@@ -114,18 +114,21 @@ fn compare(earlier: [Word], later: [Word]) -> Join {
   if is_certain { :agreed(Cut { skipped: size }) } else { :disputed(none) }
 }
 
-// Says what's wrong with the overlap that an editor will be shown.
-pub fn doubt_about(earlier: [Word], later: [Word]) -> Dispute {
+// The overlap that an editor will be shown, and what's wrong with it.
+pub fn doubt_about(earlier: [Word], later: [Word]) -> (Overlap, Dispute) {
   // Nobody is told that turns don't overlap, if they do exactly.
-  claim if result is :no_overlap {
+  claim if result.1 is :no_overlap {
     every size in 3..=later.size { not earlier.ends_with(later[..size]) }
   }
 
   overlap = overlaps.likeliest(earlier, later)
-  shared = later[..overlap.opening]
-  if shared.is_empty() { return :no_overlap }
-  if earlier[earlier.size - overlap.ending..] != shared { return :differs }
-  if shared.count(words.is_spoken) < least_agreed_words { :too_short } else { :repeats }
+  (overlap, fault_in(earlier.last_items(overlap.ending), later[..overlap.opening]))
+}
+
+fn fault_in(ending: [Word], opening: [Word]) -> Dispute {
+  if opening.is_empty() { return :no_overlap }
+  if ending != opening { return :differs }
+  if opening.count(words.is_spoken) < least_agreed_words { :too_short } else { :repeats }
 }
 
 // The cut starts where the wording first departs from the earlier turn, whose words before that may

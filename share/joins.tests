@@ -7,7 +7,7 @@ fn judged(earlier: Str, later: Str, settlement: Settlement? = none) -> Join {
 // Returns none if the turns agree.
 fn doubt(earlier: Str, later: Str) -> Dispute? {
   if judged(earlier, later) is :agreed(_) { return none }
-  doubt_about(words.of_turn(earlier), words.of_turn(later))
+  doubt_about(words.of_turn(earlier), words.of_turn(later)).1
 }
 
 fn settle(earlier: Str, later: Str, size: Size, wording: Str) -> Settlement {
@@ -23,7 +23,7 @@ test "five words that are exactly the same agree, and four don't" {
   expect doubt("so a b\nc d", "a b\nc d then") == :too_short
 }
 
-test "an exact overlap agrees, even if it's longer than differences are looked for" {
+test "an exact overlap agrees, however long it is" {
   speech = List.filled_by(1_000, n => "w{n}")
   size = each(310, 500)
   expect judge(speech[..700], speech[700 - size..], none) == :agreed(Cut { skipped: size })

@@ -2,28 +2,20 @@
 // differently. This only proposes. joins.stet decides whether they agree.
 import fnv
 import unicode
-import ./loose_ends
+import ./alignment
+import ./alignment { Alignment, Points, slip_penalty, Spelling }
 import ./words { Word }
 
 // The last `ending` words of the earlier turn and the first `opening` words of the later one.
 pub data Overlap { ending: Size = 0, opening: Size = 0 }
 
-// How far from the join to look for differences. Words before that may be public already.
-const window = loose_ends.reach
-
 const match_points = 2
-const slip_penalty = 1
 
 // Two words in common, such as "of the", are only chance.
 const least_words = 3
 
-// A word of the later turn, and what an alignment earns by matching it.
-data Clue { spelling: Text, points: Int }
-
-// One way to line the turns up, which begins at word `start` of the earlier turn's window.
-data Alignment { score: Int, start: Size, slips: Int = 0 }
-
-data NearMatch { overlap: Overlap = Overlap {}, slips: Int = 0 }
+// This many words are enough to recognize a list, such as a roll call.
+const sample_words = 300
 
 // Returns an empty overlap if the turns have too little in common.
 pub fn likeliest(earlier: [Word], later: [Word]) -> Overlap {
@@ -35,27 +27,32 @@ pub fn likeliest(earlier: [Word], later: [Word]) -> Overlap {
     if earlier.ends_with(later[..size]) { size <= min(result.ending, result.opening) }
   }
 
-  // If the two versions differ, the earlier one is among the words that the record holds back.
-  claim result.ending <= loose_ends.reach
-    or earlier[earlier.size - result.ending..] == later[..result.opening]
-
-  var near = closest(earlier, later, repeat_points: match_points)
+  (ours, theirs) = spellings(earlier, later)
+  var near = closest(ours, theirs, repeat_points: match_points)
 
   // Any two stretches of a roll call line up on "Mr" and "Aye", with a slip for each name, and the
   // longer the better. Counting each word only once leaves it to the names.
-  if near.slips > 1 { near = closest(earlier, later, repeat_points: 0) }
-
-  size = longest_exact(earlier, later)
-  if size > min(near.overlap.ending, near.overlap.opening) {
-    return Overlap { ending: size, opening: size }
+  if has_several_slips(near) and not starts_alike(ours.last_items(near.ending), theirs) {
+    near = closest(ours, theirs, repeat_points: 0)
   }
 
-  near.overlap
+  size = longest_exact(earlier, later)
+  if size > min(near.ending, near.opening) { return Overlap { ending: size, opening: size } }
+  Overlap { ending: near.ending, opening: near.opening }
 }
 
-// Whether the turns line up better on more than `size` words, with repeated words counted in full.
+// Whether turns that match exactly on `size` words line up as well on more, with repeated words
+// counted in full. A board asks this of each join, so it looks no further than it has to.
 pub fn may_be_longer(earlier: [Word], later: [Word], size: Size) -> Bool {
-  near = closest(earlier, later, repeat_points: match_points).overlap
+  (ours, theirs) = spellings(earlier, later)
+  furthest = alignment.longest_to_score(ours, theirs, match_points, score: size * match_points)
+  is_longer_within(ours, theirs, size, window: min(furthest, sample_words))
+    or (furthest > sample_words and is_longer_within(ours, theirs, size, window: furthest))
+}
+
+fn is_longer_within(earlier: [Spelling], later: [Spelling], size: Size, window: Size) -> Bool {
+  if window <= size { return false }
+  near = closest(earlier.last_items(window), later.first_items(window), repeat_points: match_points)
   max(near.ending, near.opening) > size
 }
 
@@ -78,76 +75,35 @@ pub fn longest_exact(earlier: [Word], later: [Word]) -> Size {
 fn fingerprint(word: Word) -> u64 { fnv.hash_64(word) }
 
 // `repeat_points` is what a match earns if the later turn has had that word before.
-fn closest(earlier: [Word], later: [Word], repeat_points: Int) -> NearMatch {
-  claim result.overlap.ending <= min(earlier.size, window) and result.overlap.opening <= later.size
+fn closest(earlier: [Spelling], later: [Spelling], repeat_points: Points) -> Alignment {
+  claim result.ending <= earlier.size and result.opening <= later.size
 
-  ending = earlier[max(0, earlier.size - window)..].map(spelling)
-  opening = clues(later[..min(later.size, window)], repeat_points)
-  var best = NearMatch {}, best_score = least_words * match_points
-  for used, alignment in align(ending, opening) {
-    invariant best.overlap.ending <= ending.size and best.overlap.opening <= opening.size
-
-    if alignment.score < best_score { continue }
-    overlap = Overlap { ending: ending.size - alignment.start, opening: used }
-    best = NearMatch { overlap, slips: alignment.slips }
-    best_score = alignment.score
-  }
-
-  best
+  var seen = Set<Spelling>()
+  points = later.map(word => Points(if seen.add(word) { match_points } else { repeat_points }))
+  near = alignment.best(earlier, later, points)
+  if near.score < least_words * match_points { Alignment {} } else { near }
 }
 
-fn clues(opening: [Word], repeat_points: Int) -> List<Clue> {
-  claim result.size == opening.size
-
-  var seen = Set<Text>()
-  opening.map(word => {
-    spelled = spelling(word)
-    points = if seen.has(spelled) { repeat_points } else { match_points }
-    seen.add(spelled)
-    Clue { spelling: spelled, points }
-  })
+// This is for an alignment in which every match earned its full points.
+fn has_several_slips(near: Alignment) -> Bool {
+  near.score < (max(near.ending, near.opening) - 1) * match_points - slip_penalty
 }
 
-// Item n of the result is the best way to line up some end of `ending` with the first n words of
-// `opening`. This is Needleman and Wunsch's method, with no charge for skipping the start of
-// `ending`.
-fn align(ending: [Text], opening: [Clue]) -> List<Alignment> {
-  claim result.size == opening.size + 1
-
-  var row = List.filled_by(opening.size + 1, n => Alignment {
-    score: -n * slip_penalty,
-    start: 0,
-    slips: n,
-  })
-
-  for i, ours in ending {
-    var diagonal = row[0]
-    row[0] = Alignment { score: 0, start: i + 1 }
-    for j, theirs in opening {
-      paired = if ours == theirs.spelling {
-        diagonal.plus(theirs.points)
-      } else {
-        diagonal.slipped()
-      }
-
-      skipped = better(row[j], row[j + 1]).slipped()
-      diagonal = row[j + 1]
-      row[j + 1] = better(paired, skipped)
-    }
-  }
-
-  row
+// Whether the start of a long overlap lines up with each word counted only once. The whole of it
+// might not, since the longer it goes on, the fewer of its words are new.
+fn starts_alike(ending: [Spelling], later: [Spelling]) -> Bool {
+  ending.size > sample_words
+    and closest(ending[..sample_words], later, repeat_points: 0).ending == sample_words
 }
 
-fn Alignment.plus(self, points: Int) -> Alignment { Alignment { ..self, score: @score + points } }
+// Numbers the later turn's spellings from 1, and gives 0 to any that only the earlier turn has. A
+// turn of 20,000 characters can't use up the numbers.
+fn spellings(earlier: [Word], later: [Word]) -> (List<Spelling>, List<Spelling>) {
+  claim result.0.size == earlier.size and result.1.size == later.size
 
-fn Alignment.slipped(self) -> Alignment {
-  Alignment { ..self, score: @score - slip_penalty, slips: @slips + 1 }
-}
-
-// A tie goes to the longer, so that a misheard first word is shown beside the word that it's for.
-fn better(a: Alignment, b: Alignment) -> Alignment {
-  if a.score > b.score or (a.score == b.score and a.start <= b.start) { a } else { b }
+  var numbers = Map<Text, Spelling>()
+  theirs = later.map(word => numbers.get_or_insert(spelling(word), Spelling(numbers.size + 1)))
+  (earlier.map(word => numbers.get(spelling(word)) else 0), theirs)
 }
 
 // A word without its capitals and punctuation. One that's all punctuation stays as it is.

@@ -1,3 +1,5 @@
+import random
+
 fn sizes(earlier: Str, later: Str) -> (Int, Int) {
   found = likeliest(words.of_turn(earlier), words.of_turn(later))
   (found.ending, found.opening)
@@ -48,6 +50,35 @@ test "an overlap is found between long turns" {
     == Overlap { ending: size, opening: size }
 }
 
+type Length = Int where 0 <= it <= 500
+type Vocabulary = Int where 2 <= it <= 200
+type Percent = Int where 0 <= it <= 100
+
+// Both turns have a passage between two uses of one formula, with some of it misheard. Small
+// vocabularies, and about two slips in three words, make it a close thing whether that lines up.
+test "the quick search for a longer overlap answers as a search of both whole turns would" (
+  sizes: (Length, Length, Length),
+  vocabulary: Vocabulary,
+  misheard: Percent,
+  seed: u32,
+) {
+  set_time_limit(120s)
+  var rng = random.new(seed)
+  [before, passage, after] = [sizes.0, sizes.1, sizes.2].map(size => {
+    List.filled_by(size, _ => "w{rng.below(vocabulary)}")
+  }) else never
+
+  heard: List<Word> = passage.flat_map(word => {
+    if rng.below(100) < misheard { List.filled(rng.below(3), Text("slip")) } else { [word] }
+  })
+
+  formula = words.split("Question put and agreed to.")
+  (earlier, later) = (before + formula + passage + formula, formula + heard + formula + after)
+  (ours, theirs) = spellings(earlier, later)
+  whole = closest(ours, theirs, repeat_points: match_points)
+  expect may_be_longer(earlier, later, 5) == (max(whole.ending, whole.opening) > 5)
+}
+
 // ## Lists, whose lines differ by only a name or a number
 
 type Few = Int where 0 <= it <= 8
@@ -68,7 +99,7 @@ fn Roll.lines(self, first: Int, count: Int) -> List<Word> {
 test "the overlap of a list is the lines that both turns have, even with a word misheard" (
   roll: Roll,
   lines_before: Many,
-  more_shared: Few,
+  more_shared: Many,
   lines_after: Many,
   slip: u8?,
 ) {

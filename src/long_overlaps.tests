@@ -3,7 +3,6 @@ import test_tabs { BrowserTab, css }
 import server/scenarios
 import ./desk { Team, approve_turn, day, released, team_with_turns, type_turn }
 import ./main { play }
-import ./settling
 import ./sittings
 
 with scenarios, test_tabs

@@ -42,9 +42,13 @@ export query get(user: User, db: State, day: Date, number: Int) -> ShownJoin {
     ruling,
   }
 
-  overlap = match verdict {
-    :agreed(cut) => Overlap { ending: cut.skipped, opening: cut.skipped }
-    else => ruling?.overlap else overlaps.likeliest(versions.earlier, versions.later)
+  (overlap, dispute): (Overlap, Dispute?) = match verdict {
+    :agreed(cut) | :settled(cut) =>
+      (ruling?.overlap else Overlap { ending: cut.skipped, opening: cut.skipped }, none)
+    :disputed(lapse) => {
+      (proposed, fault) = joins.doubt_about(versions.earlier, versions.later)
+      (proposed, lapse else fault)
+    }
   }
 
   ShownJoin {
@@ -54,10 +58,7 @@ export query get(user: User, db: State, day: Date, number: Int) -> ShownJoin {
     is_reworded: not typed.ends_with(versions.earlier.last_items(overlap.ending)),
     follows_close: db.follows_close((day, number)),
     stage: stages.of_join(verdict),
-    dispute: match verdict {
-      :disputed(lapse) => lapse else joins.doubt_about(versions.earlier, versions.later)
-      else => none
-    },
+    dispute,
     overlap,
     may_settle: state.is_editor(user) and not db.is_stitched((day, number)),
   }

@@ -1,6 +1,7 @@
 #!/usr/bin/env node
 // Puts a twelve-hour sitting, and then the largest turns allowed, through the built server. The turns
 // are approved last to first, so the final approval has to stitch the whole day at once.
+// It then times a full board, and joins with long overlaps.
 import assert from "node:assert/strict";
 import { spawn } from "node:child_process";
 import { setTimeout as sleep } from "node:timers/promises";
@@ -42,19 +43,63 @@ async function settleAsAgreed(day, number) {
   await call("settling/settle", { day, number, seen: versions, ruling: { overlap, wording } });
 }
 
-async function checkSitting(day, count, wordsEach, wordAt) {
-  const debate = Array.from(
-    { length: count * wordsEach },
-    (_, n) => wordAt(n) + (n % 70 === 69 ? "\n" : " "),
-  );
+function speech(length, wordAt) {
+  return Array.from({ length }, (_, n) => wordAt(n) + (n % 70 === 69 ? "\n" : " "));
+}
+
+async function openSitting(day, count) {
   const [reporter] = await call("rota/reporters");
   const timing = { starts: "14:30", minutes: 5, count };
   await call("sittings/open", { day, title: "House of Assembly" });
   await call("rota/extend", { day, first: 1, reporter_ids: [reporter.id], timing });
+}
 
+async function fileTurn(day, number, text) {
+  await call("turns/write", { day, number, text: { was: "", now: text }, step: "file" });
+}
+
+// Takes the best of three tries, since the machine may be busy.
+async function callWithin(milliseconds, name, args) {
+  const times = [];
+  while (times.length < 3) {
+    const start = performance.now();
+    const reply = await call(name, args);
+    times.push(performance.now() - start);
+    if (times.at(-1) < milliseconds) return reply;
+  }
+  assert.fail(`${name} took ${times.map(Math.round).join(", ")} ms`);
+}
+
+// Every join is agreed, which is when the board has the most to compare.
+async function checkFullBoard(day) {
+  const [count, wordsEach] = [200, 2_700 - overlap];
+  const debate = speech(count * wordsEach + overlap, (n) => `w${n.toString(36)}`);
+  await openSitting(day, count);
+  for (let number = 1; number <= count; number++) {
+    const text = debate.slice((number - 1) * wordsEach, number * wordsEach + overlap).join("");
+    await fileTurn(day, number, text);
+  }
+
+  const { turns } = await callWithin(1_000, "desk/board", { day });
+  assert.equal(turns.filter(({ join }) => join === "agreed").length, count - 1);
+}
+
+// The turns have `size` words each, and share all but 500 of them, with one misheard.
+async function checkLongOverlap(day, size, wordAt) {
+  const debate = Array.from({ length: size + 500 }, (_, n) => wordAt(n));
+  await openSitting(day, 2);
+  await fileTurn(day, 1, debate.slice(0, size).join(" "));
+  await fileTurn(day, 2, debate.with(size - 101, "X").slice(500).join(" "));
+  const join = await callWithin(2_000, "settling/get", { day, number: 2 });
+  assert.deepEqual(join.overlap, { ending: size - 500, opening: size - 500 });
+}
+
+async function checkSitting(day, count, wordsEach, wordAt) {
+  const debate = speech(count * wordsEach, wordAt);
+  await openSitting(day, count);
   for (let number = count; number >= 1; number--) {
     const text = debate.slice((number - 1) * wordsEach, number * wordsEach + overlap).join("");
-    await call("turns/write", { day, number, text: { was: "", now: text }, step: "file" });
+    await fileTurn(day, number, text);
     if (number % 2 === 1 && number < count) await settleAsAgreed(day, number + 1);
     await call("review/approve", { day, number, seen: text });
   }
@@ -75,7 +120,12 @@ try {
   await checkSitting("2027-03-01", 144, 800, (n) => `word${n}`);
 
   // Each of these turns has 10,000 words of one four-byte letter, which is 20,000 characters.
-  await checkSitting("2027-03-02", 4, 10_000 - overlap, (n) => String.fromCodePoint(0x20000 + n));
+  const letter = (n) => String.fromCodePoint(0x20000 + n);
+  await checkSitting("2027-03-02", 4, 10_000 - overlap, letter);
+
+  await checkFullBoard("2027-03-03");
+  await checkLongOverlap("2027-03-04", 3_000, (n) => `w${n + 1}`);
+  await checkLongOverlap("2027-03-05", 10_000, letter);
 } finally {
   server.kill();
 }
