@@ -48,6 +48,14 @@ pub fn approve_turn(team: Team, number: Int) {
   team.editor.send(Server.review.approve(day, number, Seen.of(text)))
 }
 
+// Closes the sitting and reopens it, with one more turn.
+pub fn reopen_for_a_turn(team: Team, number: Int) {
+  team.editor.send(Server.sittings.close(day))
+  team.editor.send(Server.sittings.reopen(day))
+  reporter_id = if number % 2 == 1 { team.ann_id } else { team.bo_id }
+  team.editor.send(Server.rota.extend(day, number, [reporter_id], from_half_past_two(1)))
+}
+
 // The paragraphs that the public can read.
 pub fn released() -> List<Text> {
   shown = anonymous().send(Server.record.get(day)) catch e {

@@ -1,7 +1,9 @@
 // Overlaps that go back further than the 300 words which the record holds back.
 import test_tabs { BrowserTab, css }
-import server/scenarios
-import ./desk { Team, approve_turn, day, released, team_with_turns, type_turn }
+import server/scenarios { wait }
+import ./desk {
+  Team, approve_turn, day, listed_turns, released, reopen_for_a_turn, team_with_turns, type_turn,
+}
 import ./main { play }
 import ./sittings
 
@@ -71,5 +73,107 @@ test "long turns that don't meet are said not to overlap" {
   play(() => {
     tab = open_join(team_that_filed(said(1, 700), said(801, 1_500)))
     expect tab.is_visible("These turns don't seem to overlap, so words may be missing.")
+  })
+}
+
+// ## Differences that a settlement can't reword
+
+const out_of_reach = "Difference 1 keeps turn 1's reading. This join can reword only the last 300 words of turn 1, since the rest may be public already. Once it's public, a correction is the way to put it right."
+
+test "a difference before the last 300 words keeps the earlier turn's reading" {
+  play(() => {
+    later = said(201, 1_200).replace("w690", "Y")
+    team = team_that_filed(said(1, 700), later.replace("w400", "X"))
+    tab = open_join(team)
+    expect overlap_sizes(tab) == ["500", "500"]
+    expect tab.texts(css(".reading")) == ["1w400", "2w690", "1X", "2Y"]
+    expect tab.is_disabled("Difference 1: w400") and tab.is_disabled("Difference 1: X")
+    expect tab.is_visible(out_of_reach)
+      and tab.is_visible("Choose a reading above for 1 difference.")
+    tab.click("Take all from turn 2")
+    expect finish(team, tab) == [said(1, 1_200).replace("w690", "Y")]
+  })
+}
+
+test "a difference in the first of the last 300 words can be chosen" {
+  play(() => {
+    whole = said(1, 1_200).replace("w401", "X").replace("w690", "Y")
+    team = team_that_filed(said(1, 700), whole.replace(said(1, 200), ""))
+    tab = open_join(team)
+    expect not tab.has_text(css("main"), "a correction")
+    for reading in ["Difference 1: X", "Difference 2: Y"] { tab.click(reading) }
+    expect finish(team, tab) == [whole]
+  })
+}
+
+test "a join has to be settled even if it has nothing to choose" {
+  play(() => {
+    team = team_that_filed(said(1, 700), said(201, 1_200).replace("w210", "X"))
+    for number in 1..=2 { approve_turn(team, number) }
+    expect listed_turns(team)[1].join is :disputed and listed_turns(team)[1].stage is :approved
+
+    tab = open_join(team)
+    expect not tab.is_disabled("Settle join")
+    tab.click("Reword by hand")
+    tab.type("Wording of the overlap", said(201, 700).replace("w210", "X"))
+    tab.click("Settle join")
+    expect tab.has_text(css("body"), "Keep its reading up to there.")
+
+    tab.click("Discard my wording")
+    tab.click("Settle join")
+    team.editor.send(Server.sittings.close(day))
+    expect released() == [said(1, 1_200)]
+  })
+}
+
+test "no difference can be chosen in words that a close has released" {
+  play(() => {
+    team = team_with_turns(1)
+    type_turn(team, 1, "So I declare that the Eyes")
+    approve_turn(team, 1)
+    reopen_for_a_turn(team, 2)
+    type_turn(team, 2, "I declare that the Ayes have it.")
+    tab = open_join(team)
+    expect tab.is_disabled("Difference 1: Ayes")
+    expect tab.has_text(
+      css(".alert"),
+      "This join can't reword turn 1, since the sitting was closed after it.",
+    )
+    tab.click("Take all from turn 2")
+    tab.click("Settle join")
+    approve_turn(team, 2)
+    team.editor.send(Server.sittings.close(day))
+    expect released() == ["So I declare that the Eyes", "have it."]
+  })
+}
+
+test "a choice is dropped once the join before has used its words" {
+  play(() => {
+    team = team_with_turns(3)
+    for i, text in ["So a b c d e", "a b c d e f", "b c d x f g"] { type_turn(team, i + 1, text) }
+    tab = team.editor.open_tab("/desk/{day}/joins/3")
+    tab.click("Difference 1: x")
+    for number in 1..=3 { approve_turn(team, number) }
+    wait(2s)
+    expect tab.is_disabled("Difference 1: x")
+      and tab.texts(css(".preview")) == ["… a b c d e f g …"]
+    expect tab.has_text(
+      css(".alert"),
+      "only the last 1 word of turn 2, since the join before it has used the rest.",
+    )
+    tab.click("Settle join")
+    team.editor.send(Server.sittings.close(day))
+    expect released() == ["So a b c d e f g"]
+  })
+}
+
+// Each turn has 20,000 characters, and the longer reading of one difference.
+test "the readings of two full turns can be taken, though together they're longer than a turn" {
+  play(() => {
+    middle = List.filled_by(999, n => n.zero_pad(19)).join(" ")
+    team = team_that_filed("Parliamentarians, {middle} so", "MPs {middle} notwithstanding,")
+    tab = open_join(team)
+    tab.click("Take all from turn 2")
+    expect finish(team, tab) == ["Parliamentarians, {middle} notwithstanding,"]
   })
 }

@@ -1,6 +1,6 @@
 import test_tabs { css }
 import server/scenarios { wait }
-import ./desk { Team, approve_turn, day, from_half_past_two, released, team_with_turns, type_turn }
+import ./desk { Team, approve_turn, day, from_half_past_two, released, reopen_for_a_turn, team_with_turns, type_turn }
 import ./main { play }
 import ./rota
 import ./sittings
@@ -304,9 +304,7 @@ test "the first join after a close shows the paragraph break that the record wil
     team = team_with_turns(1)
     type_turn(team, 1, "So I declare that the Ayes")
     approve_turn(team, 1)
-    team.editor.send(Server.sittings.close(day))
-    team.editor.send(Server.sittings.reopen(day))
-    team.editor.send(Server.rota.extend(day, 2, [team.bo_id], from_half_past_two(1)))
+    reopen_for_a_turn(team, 2)
     type_turn(team, 2, each("have it.", "I declare that the Ayes have it."))
 
     tab = team.editor.open_tab("/desk/{day}/joins/2")
