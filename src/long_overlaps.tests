@@ -1,6 +1,8 @@
 // Overlaps that go back further than the 300 words which the record holds back.
 import test_tabs { BrowserTab, css }
 import server/scenarios { wait }
+import ../share/differences { Side }
+import ../share/words
 import ./desk {
   Team, approve_turn, day, listed_turns, released, reopen_for_a_turn, team_with_turns, type_turn,
 }
@@ -175,5 +177,53 @@ test "the readings of two full turns can be taken, though together they're longe
     tab = open_join(team)
     tab.click("Take all from turn 2")
     expect finish(team, tab) == ["Parliamentarians, {middle} notwithstanding,"]
+  })
+}
+
+type Shared = Int where 320 <= it <= 600
+type Offset = Int where -3 <= it <= 3
+type Few = Int where 0 <= it <= 3
+
+// Where the earlier turn has `replaced` words, the later one has `added` others.
+data Slip { replaced: Few, added: Few } where replaced + added > 0
+
+// One slip is near each end of the overlap, and one is about where its last 300 words begin.
+test "taking either turn's readings prints an overlap once, and leaves what's public alone" (
+  shared: Shared,
+  slips: [Slip; 3],
+  offset: Offset,
+  side: Side,
+  is_reopened: Bool,
+) {
+  set_time_limit(5m)
+  end = 45 + shared
+  debate = List.filled_by(end + 50, n => if n % 25 == 24 and n != end - 1 { "\n" } else { "w{n}" })
+  starts = [53, end - 300 + offset, end - 14]
+  var heard = copy debate, expected = copy debate
+  for i, slip in reverse slips {
+    (from, to) = (starts[i], starts[i] + slip.replaced)
+    others = List.filled_by(slip.added, n => "x{i}-{n}")
+    heard = heard[..from] + others + heard[to..]
+    if side is :later and not is_reopened and from >= end - 300 {
+      expected = expected[..from] + others + expected[to..]
+    }
+  }
+
+  play(() => {
+    team = team_with_turns(if is_reopened { 1 } else { 2 })
+    type_turn(team, 1, words.to_text(debate[..end]))
+    approve_turn(team, 1)
+    if is_reopened { reopen_for_a_turn(team, 2) }
+    public = released()
+    type_turn(team, 2, words.to_text(heard[45..]))
+
+    tab = open_join(team)
+    tab.click("Take all from turn {if side is :earlier { 1 } else { 2 }}")
+    tab.click("Settle join")
+    expect tab.is_visible("Settled")
+    approve_turn(team, 2)
+    team.editor.send(Server.sittings.close(day))
+    expect released().starts_with(public)
+    expect words.split(released().join(" ")) == expected.filter(words.is_spoken)
   })
 }
