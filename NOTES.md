@@ -33,7 +33,9 @@ The brief leaves these open. Each says what the app does today.
 - A join is judged and shown with the earlier turn as the record will have it, so with any wording that was settled at its start.
 - An overlap is found however long it is, with or without differences. A join isn't agreed on a few words if its turns nearly line up on many more.
 - A settlement can reword only the last 300 words of the earlier turn, and none that the join before it has used. A paragraph break counts as a word.
-- So the record holds those words back, with the paragraph that they begin in, until the next turn is stitched on or the sitting is closed.
+- A difference that touches any other words keeps the earlier turn's reading. Both readings are shown, but it offers no choice, and "Take all" passes over it. The screen says why, and that a correction can put it right once it's public. The join still has to be settled.
+- A wording can have up to 20,000 characters, counted from where it first departs from the earlier turn.
+- The record holds back the words that a settlement can reword, with the paragraph that they begin in, until the next turn is stitched on or the sitting is closed.
 - A settlement stands while the overlap and the twelve words on each side of it stay as they were, whether a reporter or the join before would change them. Otherwise the join is disputed again.
 - An editor can overrule an agreed join until it's in the record. Turns that don't overlap are disputed.
 - Each line of a turn is a paragraph. Headings and bracketed events are numbered too. The time beside a paragraph is the start of the turn in which it began. If it begins in an editor's wording, that may be either turn of the join.

@@ -11,7 +11,7 @@ import ./account
 import ./state { State }
 
 // A line ending in `wording` starts a new paragraph.
-pub data Ruling { overlap: Overlap, wording: Transcript }
+pub data Ruling { overlap: Overlap, wording: Text }
 
 // All that an editor's decision rests on. `earlier` has any wording that was settled at the join
 // before, and `ruling` is the one that stands at this join, if any.
@@ -26,6 +26,7 @@ pub data ShownJoin {
   stage: JoinStage,
   dispute: Dispute?,
   overlap: Overlap,
+  rewordable: Int,  // How many words at the end of the earlier turn a settlement may change.
   may_settle: Bool,
 }
 
@@ -60,6 +61,7 @@ export query get(user: User, db: State, day: Date, number: Int) -> ShownJoin {
     stage: stages.of_join(verdict),
     dispute,
     overlap,
+    rewordable: db.rewordable_before((day, number)),
     may_settle: state.is_editor(user) and not db.is_stitched((day, number)),
   }
 }
@@ -86,8 +88,15 @@ export mutation settle(
   excerpt = joins.excerpt_of(versions.earlier, versions.later, ruling.overlap)
     else fail calls.invalid("An overlap can't be longer than its turn.")
   settlement = Settlement { excerpt, wording: words.split(ruling.wording) }
+  cut = settlement.cut()
+
+  // Only what's added counts, since a mix of two turns' readings can be longer than either.
+  if Transcript.of(words.to_text(cut.wording)) is none {
+    fail calls.invalid("That wording is too long.")
+  }
+
   rewordable = db.rewordable_before((day, number))
-  if settlement.cut().replaced > rewordable {
+  if cut.replaced > rewordable {
     fail calls.invalid(
       "This join can reword only the last {rewordable.with_noun("word", "words")} of turn {number - 1}. Keep its reading up to there."
     )

@@ -1,6 +1,9 @@
 import test_tabs { css }
 import server/scenarios { wait }
-import ./desk { Team, approve_turn, day, from_half_past_two, released, reopen_for_a_turn, team_with_turns, type_turn }
+import ./desk {
+  Team, approve_turn, day, from_half_past_two, released, reopen_for_a_turn, team_with_turns,
+  type_turn,
+}
 import ./main { play }
 import ./rota
 import ./sittings
@@ -93,6 +96,15 @@ test "a settlement can't reach back to words that may be public" {
     expect settle_join(team, 2, 301, "maybe") fails e
       and e.message.contains("only the last 300 words of turn 1")
     settle_join(team, 2, 300, "maybe")
+  })
+}
+
+test "a settlement can't add more than a turn's length" {
+  play(() => {
+    team = team_in_dispute()
+    expect settle_join(team, 2, 8, "x".repeat(20_001)) fails e
+      and e.message == "That wording is too long."
+    settle_join(team, 2, 8, "x".repeat(20_000))
   })
 }
 

@@ -1,8 +1,7 @@
 // Both versions of an overlap side by side, and under them the passage as the record will have it.
-import calls
 import ../../share/differences { Side }
-import ../../share/entries { Transcript }
 import ../../share/joins
+import ../../share/loose_ends
 import ../../share/overlaps { Overlap }
 import ../../share/words { Word }
 import ../../src/settling { Ruling, ShownJoin }
@@ -18,7 +17,8 @@ pub view JoinBench(join: ShownJoin, number: Int, on.settle: Ruling) {
   live earlier = join.versions.earlier
   live later = join.versions.later
   live excerpt = joins.excerpt_of(@earlier, @later, @overlap)
-  live stretches = @excerpt.map(it => differences.compare(it.ending, it.opening)) else []
+  live stretches = @excerpt.map(it => differences.compare(it.ending, it.opening, join.rewordable)) else []
+  live fixed_count = @stretches.count(it => it.is_fixed)
   live undecided = @stretches.count(it => it.chosen(@choices) is none)
   live is_deciding = join.may_settle and (join.stage is :disputed or @is_overruling)
   live wording = current_wording().map(it => if join.follows_close { with_break(it) } else { it })
@@ -50,14 +50,14 @@ pub view JoinBench(join: ShownJoin, number: Int, on.settle: Ruling) {
   }
 
   fn settle() {
-    text = Transcript.of(words.to_text(@wording else return))
-      else fail calls.invalid("That wording is too long.")
+    text = words.to_text(@wording else return)
     await on.settle(Ruling { overlap: @overlap, wording: text })
     @is_overruling = false
   }
 
   shown = @excerpt else return
 
+  if @fixed_count > 0 { <FixedDifferences count={@fixed_count} join={join} turn={number - 1}/> }
   <div class="versions">
     <Version
       side={:earlier}
@@ -139,4 +139,24 @@ pub view JoinBench(join: ShownJoin, number: Int, on.settle: Ruling) {
       </div>
     }
   </div>
+}
+
+// Says why the first `count` differences offer no choice. `turn` is the earlier one.
+view FixedDifferences(count: Int, join: ShownJoin, turn: Int) {
+  reach = "This join can reword only the last {join.rewordable.with_noun("word", "words")} of turn {turn}"
+
+  <p class="alert">
+    <span>
+      if count == 1 { "Difference 1 keeps" } else { "Differences 1 to {count} keep" }
+      " turn {turn}'s reading. "
+      if join.follows_close {
+        "This join can't reword turn {turn}, since the sitting was closed after it."
+      } else if join.rewordable < loose_ends.reach {
+        "{reach}, since the join before it has used the rest."
+      } else {
+        "{reach}, since the rest may be public already."
+      }
+      " Once it's public, a correction is the way to put it right."
+    </span>
+  </p>
 }

@@ -6,6 +6,7 @@
 .reading:enabled:hover { box-shadow: 0 0 0 2px var(--ring) }
 .reading[aria-pressed=true] { border-color: var(--primary); background: color-mix(in srgb, var(--primary) 16%, transparent) }
 .reading.rejected { border-color: var(--border); background: none; color: var(--muted-foreground); text-decoration: line-through }
+.reading.fixed { border: 1px dashed var(--muted-foreground); background: var(--muted) }
 .reading sup { margin-inline-end: 0.25rem; font: 700 0.6875rem/0 var(--font-sans) }
 
 .blank { padding: 0.125rem 1.25rem; border: 1px dashed var(--warning); border-radius: 4px; font: 700 0.75rem var(--font-sans) }

@@ -40,8 +40,9 @@ pub view Version(
           <Reading
             number={number}
             passage={stretch.reading(side)}
-            is_chosen={@choices.get(number).map(chosen => chosen == side)}
-            disabled={not is_open}
+            is_chosen={stretch.chosen_side(@choices).map(chosen => chosen == side)}
+            is_fixed={stretch.is_fixed}
+            disabled={not is_open or stretch.is_fixed}
             on.click={@choices[number] = side}
           />
         } else {
@@ -67,11 +68,12 @@ pub view Version(
 }
 
 // `is_chosen` is none until either reading has been.
-view Reading(number: Int, passage: List<Word>, is_chosen: Bool?, ...button) {
+view Reading(number: Int, passage: List<Word>, is_chosen: Bool?, is_fixed: Bool, ...button) {
   live text = if passage.is_empty() { "(nothing)" } else { printed(passage) }
 
   <button
     class="plain reading"
+    class.fixed={is_fixed}
     class.rejected={is_chosen == false}
     aria-pressed={is_chosen == true}
     aria-label="Difference {number}: {@text}"
