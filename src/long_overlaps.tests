@@ -7,6 +7,7 @@ import ./desk {
   Team, approve_turn, day, listed_turns, released, reopen_for_a_turn, team_with_turns, type_turn,
 }
 import ./main { play }
+import ./settling { settle_join }
 import ./sittings
 
 with scenarios, test_tabs
@@ -166,6 +167,23 @@ test "a choice is dropped once the join before has used its words" {
     tab.click("Settle join")
     team.editor.send(Server.sittings.close(day))
     expect released() == ["So a b c d e f g"]
+  })
+}
+
+// The first join's wording ends with a break, and so turn 2 has two in a row.
+test "a doubled paragraph break that can't be reworded doesn't stop a settlement" {
+  play(() => {
+    team = team_with_turns(3)
+    type_turn(team, 1, "So a b c d e")
+    type_turn(team, 2, "a b x d e\n{said(1, 400)}")
+    type_turn(team, 3, "a b c d e\n{said(1, 500)}")
+    settle_join(team, 2, 5, "a b c d e\n")
+    for number in 1..=3 { approve_turn(team, number) }
+    tab = team.editor.open_tab("/desk/{day}/joins/3")
+    tab.click("Settle join")
+    expect tab.is_visible("Settled")
+    team.editor.send(Server.sittings.close(day))
+    expect released() == ["So a b c d e", said(1, 500)]
   })
 }
 
