@@ -131,6 +131,15 @@ fn fault_in(ending: [Word], opening: [Word]) -> Dispute {
   if opening.count(words.is_spoken) < least_agreed_words { :too_short } else { :repeats }
 }
 
+// Reads a wording that was sent as text. That can't have two breaks in a row, as a turn can once
+// its start has been reworded, so this puts back any that are before the last `rewordable` words.
+pub fn Excerpt.read_wording(self, text: Str, rewordable: Int) -> List<Word> {
+  wording = words.split(text)
+  fixed = @ending.first_items(max(0, @ending.size - rewordable))
+  rest = wording.strip_prefix(words.split(words.to_text(fixed))) else return wording
+  fixed + rest
+}
+
 // The cut starts where the wording first departs from the earlier turn, whose words before that may
 // be public already.
 pub fn Settlement.cut(self) -> Cut {

@@ -72,6 +72,18 @@ test "a settlement outlasts a change that's over twelve words away, but not a ne
   expect judged("Order.", later, settlement) == :disputed(:outdated)
 }
 
+test "keeping the earlier turn's reading never rewords more than is allowed" (
+  breaks: List<Bool>,
+  reach: u8,
+) {
+  ending: List<Word> = breaks.map(is_break => Text(if is_break { "\n" } else { "word" }))
+  rewordable = Int(reach) % (ending.size + 1)
+  excerpt = Excerpt { before: [], ending, opening: [], after: [] }
+  wording = excerpt.read_wording(words.to_text(ending), rewordable)
+  expect Settlement { excerpt, wording }.cut().replaced <= rewordable
+  expect words.split(words.to_text(wording)) == words.split(words.to_text(ending))
+}
+
 // ## Overlaps of any length
 
 type Extent = Int where 0 <= it <= 1_500

@@ -74,11 +74,25 @@ pub fn Model.ruling(self, number: Int, ending: Int, opening: Int, wording: [Text
   }
 }
 
+// A typed wording has no two breaks in a row, so leaving one out isn't a change to what's final.
+pub fn Model.as_meant(self, number: Int, ending: [Text], typed: [Text]) -> List<Text> {
+  var meant = typed.list()
+  for at in 0..ending.size - @reach(number) {
+    if at > 0 and ending[at - 1..=at] == ["\n", "\n"] and meant.starts_with(ending[..at]) {
+      meant.insert(at, "\n")
+    }
+  }
+
+  meant
+}
+
 fn Ruled.unchanged(self) -> Int { @ending.common_prefix(@wording).size }
 
 pub fn Model.is_in_reach(self, number: Int, ruled: Ruled) -> Bool {
-  ruled.ending.size - ruled.unchanged() <= if number == @stitched + 1 { @rewordable } else { 300 }
+  ruled.ending.size - ruled.unchanged() <= @reach(number)
 }
+
+fn Model.reach(self, number: Int) -> Int { if number == @stitched + 1 { @rewordable } else { 300 } }
 
 // The size of the overlap, if there's just one way to line the turns up and it has five words.
 pub fn Model.exact_overlap(self, number: Int) -> Int? {

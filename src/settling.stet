@@ -87,7 +87,8 @@ export mutation settle(
 
   excerpt = joins.excerpt_of(versions.earlier, versions.later, ruling.overlap)
     else fail calls.invalid("An overlap can't be longer than its turn.")
-  settlement = Settlement { excerpt, wording: words.split(ruling.wording) }
+  rewordable = db.rewordable_before((day, number))
+  settlement = Settlement { excerpt, wording: excerpt.read_wording(ruling.wording, rewordable) }
   cut = settlement.cut()
 
   // Only what's added counts, since a mix of two turns' readings can be longer than either.
@@ -95,7 +96,6 @@ export mutation settle(
     fail calls.invalid("That wording is too long.")
   }
 
-  rewordable = db.rewordable_before((day, number))
   if cut.replaced > rewordable {
     fail calls.invalid(
       "This join can reword only the last {rewordable.with_noun("word", "words")} of turn {number - 1}. Keep its reading up to there."

@@ -200,7 +200,8 @@ fn Day.settle(edit self, person: Person, number: Int) {
     else => List.filled_by(@rng.below(4), _ => @some_word())
   })
 
-  ruled = @model.ruling(number, overlap.ending, overlap.opening, wording)
+  meant = @model.as_meant(number, ending, wording)
+  ruled = @model.ruling(number, overlap.ending, overlap.opening, meant)
   is_allowed = person is :editor and number > @model.stitched and @model.is_in_reach(number, ruled)
   call = Server.settling.settle(day, number, Seen.of(shown.versions), Ruling {
     overlap,
