@@ -2,9 +2,11 @@ import calls { Edit }
 import tasks
 import test_tabs { css }
 import server/scenarios { wait }
+import ./account { signed_in }
 import ./desk { approve_turn, day, listed_turns, released, team_with_turns, type_turn }
 import ./main { play }
 import ./record { agreeing_turns, team_that_approved }
+import ./rota
 import ./turns
 
 with scenarios
@@ -48,6 +50,31 @@ test "a turn that's sent back shows the editor's note, and has to be filed again
     anns.click("File turn")
     approve_turn(team, 1)
     expect team.ann.send(Server.desk.my_turns()).is_empty()
+  })
+}
+
+test "a send-back note is for the turn's present reporter, editors and admins" with test_tabs {
+  play(() => {
+    (team, note) = (team_with_turns(1), "Check the figures.")
+    type_turn(team, 1, "It cost fifty million.")
+    team.editor.send(Server.review.send_back(day, 1, Seen.of("It cost fifty million."), note))
+    expect team.bo.send(Server.desk.board(day)).turns[0].stage is :sent_back
+    type_turn(team, 1, "It cost fifteen million.")
+
+    path = "/desk/{day}/turns/1"
+    (anns, bos) = (team.ann.open_tab(path), team.bo.open_tab(path))
+    for tab in [team.editor.open_tab(path), signed_in("admin").open_tab(path), copy anns] {
+      expect tab.has_text(css(".alert"), note)
+    }
+
+    expect bos.is_visible("It cost fifteen million.") and not bos.screen().contains(note)
+    expect team.bo.send(Server.turns.get(day, 1)).note is none
+
+    _ = team.editor.send(Server.rota.reassign(day, 1, Edit.of(team.ann_id, team.bo_id)))
+    wait(2s)
+    expect bos.has_text(css(".alert"), note)
+    expect anns.is_visible("It cost fifteen million.") and not anns.screen().contains(note)
+    expect team.ann.send(Server.turns.get(day, 1)).note is none
   })
 }
 
