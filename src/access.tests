@@ -1,4 +1,4 @@
-import calls { Edit }
+import calls { Edit, Seen }
 import server/access_test { Customer }
 import server/scenarios { TestClient, anonymous }
 import server/two_worlds
@@ -11,6 +11,7 @@ import ./people { invited }
 import ./settling { ruling_on, versions_at }
 import ./sittings
 import ./record { agreeing_turns, team_that_approved }
+import ./review
 import ./rota
 import ./turns
 
@@ -112,6 +113,31 @@ test "a reporter can't tell what's in another's draft" with scenarios {
     )
     _ = team.bo.send(Server.desk.board(day))
     _ = team.bo.post_call(Server.settling.get(day, 2))
+  })
+}
+
+test "a colleague can't tell why a turn was sent back, at any stage" with scenarios {
+  set_time_limit(5m)
+  stage = each("sent back", "filed again", "handed over", "approved")
+  two_worlds.run(play, worlds => {
+    team = team_with_turns(2)
+    for number in 1..=2 { type_turn(team, number, "Order.") }
+    seen = Seen.of(team.editor.send(Server.turns.get(day, 1)).text)
+    _ = worlds.secretly_either(
+      owner: team.editor,
+      outsiders: [if stage == "handed over" { copy team.ann } else { copy team.bo }, anonymous()],
+      () => team.editor.post_call(Server.review.send_back(day, 1, seen, "Check the figures.")),
+      () => team.editor.post_call(Server.review.send_back(day, 1, seen, "Who spoke?")),
+    )
+    if stage != "sent back" {
+      _ = team.ann.send(Server.turns.write(day, 1, Edit.of("Order.", "Order."), :file))
+    }
+
+    if stage == "handed over" {
+      _ = team.editor.send(Server.rota.reassign(day, 1, Edit.of(team.ann_id, team.bo_id)))
+    }
+
+    if stage == "approved" { approve_turn(team, 1) }
   })
 }
 

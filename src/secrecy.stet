@@ -2,7 +2,7 @@
 // Each function asks the same thing of two states, and compares the replies or the refusals.
 import time { Date }
 import server/backend { User }
-import ../share/entries { Transcript }
+import ../share/entries { Note, Transcript }
 import ./desk
 import ./record
 import ./roles { Role }
@@ -30,58 +30,60 @@ pub fn public_sees_only_the_record(db: State, take other: State, day: Date) -> P
   proof_only(identical(lists.0, lists.1) and identical(records.0, records.1))
 }
 
-// Two states that differ only in the text of one draft.
-pub data Drafts { place: Place, turn: Turn, other_text: Transcript }
+// Two states that differ only in one turn's send-back note, and in its text if it's a draft.
+pub data Secrets { place: Place, turn: Turn, other_text: Transcript, other_note: Note }
 
-fn Drafts.is_hidden_from(self, user: User) -> Bool {
-  @turn.status is :draft and @turn.reporter_id != user.id and user.role < Role.editor.rank()
+fn Secrets.is_hidden_from(self, user: User) -> Bool {
+  @turn.reporter_id != user.id and user.role < Role.editor.rank()
 }
 
-fn Drafts.states(self, db: State) -> (State, State) {
-  var one = copy db, other = copy db
+fn Secrets.states(self, db: State) -> (State, State) {
+  var one = copy db, other = copy db, changed = copy @turn
+  if changed.status is :draft { changed.text = @other_text }
+  if changed.note is not none { changed.note = @other_note }
   one.put_turn(@place, @turn)
-  other.put_turn(@place, Turn { ..@turn, text: @other_text })
+  other.put_turn(@place, changed)
   (one, other)
 }
 
-pub fn turn_hides_drafts(
+pub fn turn_keeps_secrets(
   db: State,
-  drafts: Drafts,
+  secrets: Secrets,
   user: User,
   day: Date,
   number: Int,
 ) -> ProofOnly<Bool> fails nothing {
   claim result
 
-  if not drafts.is_hidden_from(user) { return proof_only(true) }
-  (one, other) = drafts.states(db)
+  if not secrets.is_hidden_from(user) { return proof_only(true) }
+  (one, other) = secrets.states(db)
   first = outcome(() => turns.get(user, one, day, number))
   second = outcome(() => turns.get(user, other, day, number))
   proof_only(identical(first, second))
 }
 
-pub fn join_hides_drafts(
+pub fn join_keeps_secrets(
   db: State,
-  drafts: Drafts,
+  secrets: Secrets,
   user: User,
   day: Date,
   number: Int,
 ) -> ProofOnly<Bool> fails nothing {
   claim result
 
-  if not drafts.is_hidden_from(user) { return proof_only(true) }
-  (one, other) = drafts.states(db)
+  if not secrets.is_hidden_from(user) { return proof_only(true) }
+  (one, other) = secrets.states(db)
   first = outcome(() => settling.get(user, one, day, number))
   second = outcome(() => settling.get(user, other, day, number))
   proof_only(identical(first, second))
 }
 
-pub fn board_hides_drafts(db: State, drafts: Drafts, user: User, day: Date) -> ProofOnly<Bool>
+pub fn board_keeps_secrets(db: State, secrets: Secrets, user: User, day: Date) -> ProofOnly<Bool>
     fails nothing {
   claim result
 
-  if not drafts.is_hidden_from(user) { return proof_only(true) }
-  (one, other) = drafts.states(db)
+  if not secrets.is_hidden_from(user) { return proof_only(true) }
+  (one, other) = secrets.states(db)
   first = outcome(() => desk.board(user, one, day))
   second = outcome(() => desk.board(user, other, day))
   proof_only(identical(first, second))
