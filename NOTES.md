@@ -9,7 +9,6 @@ The brief leaves these open. Each says what the app does today.
 - **Does a different comma, capital or paragraph break count as a disagreement?** Yes, since each can change the sense or the numbering.
 - **If both overlaps of a short turn have the same word, which join decides it?** The first. The second is judged against that wording and can't change it, so settle them in order.
 - **How far behind the latest approved turn may the public be?** By 300 words, or about two minutes, since a dispute may be found anywhere in those. Holding back fewer would mean allowing only shorter overlaps.
-- **May colleagues read why a turn was sent back?** Yes, from when it's filed again until it's approved.
 - **Is there more than one chamber?** No. A date has one sitting, so a date and a paragraph number make a citation.
 
 ## Rules that always hold
@@ -19,6 +18,7 @@ The brief leaves these open. Each says what the app does today.
 - **A reporter** is invited by an editor. They see the rota, their own turns and every filed turn. They can change only their own turns, and only until those are approved.
 - **An editor** opens and closes sittings, plans the rota, reads and corrects any turn that isn't approved, sends turns back, settles joins, approves turns and publishes corrections. Nobody else does.
 - **An admin** is an editor who also gives out roles.
+- **A send-back note** reaches only the turn's present reporter, editors and admins, so it goes with a turn that's handed over. The board shows the whole desk that a turn was sent back.
 
 ### The record
 - Words in an agreed overlap appear exactly once.

@@ -40,21 +40,40 @@ table turn_rules(action: TurnAction, who: Relation, status: Status) -> Str? {
   :review | _          | _         => "Only an editor can review a turn."
 }
 
-// Returns the turn if `user` may do `action` to it. Otherwise the page shows why they may not.
-pub fn State.turn(self, user: User, place: Place, action: TurnAction) -> Turn {
-  turn = @turns.get(place) else fail calls.not_found("That turn isn't on the rota.")
-  if turn_refusal(user, turn, action) is some(reason) { fail calls.forbidden(reason) }
-  turn
+// A turn without what's kept from `user`. A colleague gets no note, and no text until it's filed.
+fn Turn.as_shown_to(take self, user: User) -> Turn {
+  if relation(user, self) is :colleague { @note = none }
+  if turn_refusal(user, self, :read) is not none { @text = "" }
+  self
 }
 
-// A day's turns with their numbers. Those that `user` may not read have no text.
+// Returns the turn if `user` may do `action` to it. Otherwise the page shows why they may not.
+pub fn State.turn(self, user: User, place: Place, action: TurnAction) -> Turn {
+  // The note goes to the turn's present reporter, editors and admins, and to nobody else.
+  claim if succeeds {
+    @turns.row(place) is some(saved)
+      and if user.role >= Role.editor.rank() or saved.reporter_id == user.id {
+        result.note == saved.note
+      } else {
+        result.note is none
+      }
+  }
+
+  turn = @turns.get(place) else fail calls.not_found("That turn isn't on the rota.")
+  if turn_refusal(user, turn, action) is some(reason) { fail calls.forbidden(reason) }
+  turn.as_shown_to(user)
+}
+
+// A day's turns with their numbers.
 pub fn State.rota(self, user: User, day: Date) -> List<(Int, Turn)> {
   List.filled_by(@turn_count(day), i => i + 1).map(number => {
-    var turn = @turns.get((day, number)) else panic("the rota has no gaps")
-    if turn_refusal(user, turn, :read) is not none { turn.text = "" }
-    (number, turn)
+    turn = @turns.get((day, number)) else panic("the rota has no gaps")
+    (number, turn.as_shown_to(user))
   })
 }
+
+// The whole desk may know that a turn was sent back, though not why.
+pub fn State.was_sent_back(self, place: Place) -> Bool { @turns.get(place)?.note is not none }
 
 // The user's own turns that haven't been approved, on any day.
 pub fn State.turns_in_hand(self, user: User) -> List<(Place, Turn)> {

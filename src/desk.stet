@@ -65,7 +65,7 @@ export query board(user: User, db: State, day: Date) -> Board {
 
 pub fn stage_of(db: State, place: Place, turn: Turn) -> Stage {
   match turn.status {
-    :draft => if turn.note is none { :awaited } else { :sent_back }
+    :draft => if db.was_sent_back(place) { :sent_back } else { :awaited }
     :filed => :filed
     :approved => if db.is_stitched(place) { :stitched } else { :approved }
   }
