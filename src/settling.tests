@@ -1,5 +1,5 @@
 import test_tabs { css }
-import server/scenarios { wait }
+import server/scenarios { kill, start, wait }
 import ./desk {
   Team, approve_turn, day, from_half_past_two, released, reopen_for_a_turn, team_with_turns,
   type_turn,
@@ -325,6 +325,33 @@ test "the first join after a close shows the paragraph break that the record wil
     if tab.is_visible("Settle join") { tab.click("Settle join") }
     approve_turn(team, 2)
     team.editor.send(Server.sittings.close(day))
+    expect released() == ["So I declare that the Ayes", "have it."]
+  })
+}
+
+test "the first join after a close still shows its break once it's stitched" with test_tabs {
+  play(() => {
+    team = team_with_turns(1)
+    type_turn(team, 1, "So I declare that the Ayes")
+    approve_turn(team, 1)
+    reopen_for_a_turn(team, 2)
+    type_turn(team, 2, "I declare that the Ayes have it.")
+
+    tab = team.editor.open_tab("/desk/{day}/joins/2")
+    for step in ["filed", "approved", "closed", "restarted"] {
+      if step == "approved" { approve_turn(team, 2) }
+      if step == "closed" { team.editor.send(Server.sittings.close(day)) }
+      if step == "restarted" {
+        kill()
+        start([])
+      }
+
+      tab.reload()
+      expect tab.is_visible("Agreed")
+      expect (step, tab.texts(css(".preview")).join(""))
+        == (step, "… So I declare that the Ayes ¶ have it. …")
+    }
+
     expect released() == ["So I declare that the Ayes", "have it."]
   })
 }
