@@ -32,6 +32,7 @@ pub type Model {
   text: List<Said> = [],
   rewordable: Int = 0,
   closes: List<Int> = [],  // How long the text was at each close.
+  pub readonly closed_after: List<Int> = [],  // The last turn at each close.
 }
 
 pub fn Model.new() -> Model { Model {} }
@@ -162,6 +163,7 @@ fn Model.stitch(edit self, number: Int) {
 
 pub fn Model.close(edit self) {
   @closes.push(@text.size)
+  @closed_after.push(@stitched)
   @rewordable = 0
   @is_closed = true
 }

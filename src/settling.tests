@@ -361,7 +361,7 @@ type Source = earlier | later | nothing | new_line
 data Decision { ending: Extent, opening: Extent, source: Source }
 
 // The turns are so short that the preview has all of both.
-test "whatever is settled while a join is open, its preview is what the record gets" (
+test "whatever is settled while a join is open, its preview is what the record gets, and stays so" (
   first: Decision,
   others: List<Decision>,
   is_reopened: Bool,
@@ -400,6 +400,8 @@ test "whatever is settled while a join is open, its preview is what the record g
     preview = tab.texts(css(".preview")).join("").replace("…", "")
     approve_turn(team, 2)
     team.editor.send(Server.sittings.close(day))
+    wait(2s)
+    expect tab.texts(css(".preview")).join("").replace("…", "") == preview
     expect released()
       == preview.split_text("¶").list().map(it => Text(it.trim())).filter(it => not it.is_empty())
   })

@@ -182,6 +182,7 @@ fn Day.settle(edit self, person: Person, number: Int) {
   (client, (earlier, later)) = (@client(person), @model.sides(number))
   shown = client.send(Server.settling.get(day, number))
   expect (shown.versions.earlier, shown.versions.later) == (earlier, later)
+  expect shown.follows_close == @model.closed_after.has(number - 1)
   if shown.dispute is some(dispute) { @seen.add(dispute.name) }
   if shown.is_reworded { @seen.add("reworded") }
 
