@@ -42,4 +42,4 @@ The brief leaves these open. Each says what the app does today.
 - A turn has up to 20,000 characters, and can't be filed empty. A filed turn stays filed when it's changed, and one that's sent back has to be filed again.
 - A turn that's handed to another reporter takes its text along. Only empty turns at the end of the rota can be removed, along with any settlement of their joins, and only a sitting with no turns can be discarded.
 - A sitting can be opened for any date, and the public sees it once it has a paragraph. Its title can be changed at any time.
-- A sitting can be closed once every turn is stitched. It can be reopened for more turns, which start a new paragraph. The first join then shows that break until it's stitched.
+- A sitting can be closed once every turn is stitched. It can be reopened for more turns, which start a new paragraph. The first join then shows that break, and goes on showing it once it's stitched.

@@ -147,6 +147,8 @@ test "no difference can be chosen in words that a close has released" {
     approve_turn(team, 2)
     team.editor.send(Server.sittings.close(day))
     expect released() == ["So I declare that the Eyes", "have it."]
+    tab.reload()
+    expect tab.has_text(css(".alert"), "a correction is the way to put it right")
   })
 }
 

@@ -31,7 +31,7 @@ pub type Model {
   pub readonly is_closed: Bool = false,
   text: List<Said> = [],
   rewordable: Int = 0,
-  closes: List<Int> = [],  // How long the text was at each close.
+  closes: List<Int> = [],                     // How long the text was at each close.
   pub readonly closed_after: List<Int> = [],  // The last turn at each close.
 }
 
@@ -93,7 +93,9 @@ pub fn Model.is_in_reach(self, number: Int, ruled: Ruled) -> Bool {
   ruled.ending.size - ruled.unchanged() <= @reach(number)
 }
 
-fn Model.reach(self, number: Int) -> Int { if number == @stitched + 1 { @rewordable } else { 300 } }
+fn Model.reach(self, number: Int) -> Int {
+  if number == @stitched + 1 { @rewordable } else { 300 }
+}
 
 // The size of the overlap, if there's just one way to line the turns up and it has five words.
 pub fn Model.exact_overlap(self, number: Int) -> Int? {

@@ -33,18 +33,23 @@ fn State.join_before(self, day: Date, number: Int) -> Join? {
   if is_too_deep { :disputed(:out_of_reach) } else { join }
 }
 
-// How many of the earlier turn's words a join may replace. That can fall once a very short turn has
-// been stitched, since the join before it has then used some of them.
+// How many of the earlier turn's words a join may replace, or could until it was stitched. That can
+// fall once a very short turn has been stitched, since the join before it has then used some of
+// them.
 pub fn State.rewordable_before(self, place: Place) -> Int {
   (day, number) = place
-  if number != @stitched_count(day) + 1 { return loose_ends.reach }
-  min(@loose_end(day).rewordable, @own_words((day, number - 1)))
+  next = @stitched_count(day) + 1
+  if number > next { return loose_ends.reach }
+  if @follows_close(place) { return 0 }
+  held = if number == next { @loose_end(day).rewordable } else { loose_ends.reach }
+  min(held, @own_words((day, number - 1)))
 }
 
-// Whether this is the next turn to be stitched, and a close has released all that comes before it.
+// Whether the sitting was closed just before this turn, which released all that comes before it.
 pub fn State.follows_close(self, place: Place) -> Bool {
   (day, number) = place
-  number > 1 and number == @stitched_count(day) + 1 and not @unreleased.has(day)
+  is_next = number > 1 and number == @stitched_count(day) + 1
+  @reopenings.has(place) or (is_next and not @unreleased.has(day))
 }
 
 // How many of a stitched turn's words follow its overlap with the turn before.
@@ -87,6 +92,7 @@ fn State.stitch(edit self, day: Date, number: Int, cut: Cut) {
   }
 
   turn = @turns.get((day, number)) else panic("only a turn on the rota has a cut")
+  if @follows_close((day, number)) { @reopenings.put((day, number), Reopening {}) }
   var rest = @unreleased.get(day) else Unreleased {}
   rest.times.truncate(rest.end.paragraphs_left_by(cut))
   released = rest.end.stitch(cut, words.of_turn(turn.text))
@@ -140,6 +146,7 @@ spec fn State.only_extends(self, was: State) -> Bool {
     paragraphs: @paragraphs,
     stitches: @stitches,
     unreleased: @unreleased,
+    reopenings: @reopenings,
   })
     and keeps_rows(@paragraphs, was.paragraphs)
     and keeps_rows(@stitches, was.stitches)

@@ -42,6 +42,7 @@ pub State is saved_state.Stored {
     }
 
     tx.guard_rule("a closed sitting's record is complete", closes_when_done(before, after))
+    tx.guard_rule("a join keeps the break that a close made", marks_reopenings(before, after))
     tx.guard_rule("paragraphs are numbered from 1 with no gaps", leaves_no_gaps(before, after))
     tx.guard_rule("turns are numbered from 1 with no gaps", keeps_rota_whole(before, after))
 
@@ -64,6 +65,7 @@ fn leaves_editors_work(before: State, after: State) -> Bool {
     and after.stitches.all_changes(before.stitches, (_, _, _) => false)
     and after.paragraphs.all_changes(before.paragraphs, (_, _, _) => false)
     and after.unreleased.all_changes(before.unreleased, (_, _, _) => false)
+    and after.reopenings.all_changes(before.reopenings, (_, _, _) => false)
 }
 
 fn is_own_typing(before: State, after: State, reporter_id: Str) -> Bool {
@@ -131,6 +133,16 @@ fn closes_when_done(before: State, after: State) -> Bool {
 fn State.is_open_or_done(self, day: Date) -> Bool {
   @sittings.get(day)?.is_closed != true
     or (@stitched_count(day) == @turn_count(day) and not @unreleased.has(day))
+}
+
+// A join is marked as it's stitched, just if it follows a close, and the mark never changes.
+fn marks_reopenings(before: State, after: State) -> Bool {
+  after.stitches.all_changes(before.stitches, (place, _, _) => {
+    after.reopenings.has(place) == before.follows_close(place)
+  })
+    and after.reopenings.all_changes(before.reopenings, (place, _, _) => {
+      after.is_stitched(place) and not before.is_stitched(place)
+    })
 }
 
 fn leaves_no_gaps(before: State, after: State) -> Bool {

@@ -42,6 +42,8 @@ pub data Correction { paragraph: Int, note: Note, published: Moment }
 // A day's loose end, with the `spoken_at` of each paragraph in it.
 pub data Unreleased { end: LooseEnd = LooseEnd {}, times: List<TimeOfDay> = [] }
 
+pub data Reopening {}
+
 // A sitting's date, and a number that counts from 1 within it.
 pub type Place = (Date, Int)
 
@@ -69,6 +71,9 @@ pub type State {
   // How each turn that's in the record was joined to the text before it.
   stitches: store.Table<Place, Cut> = store.Table(),
   unreleased: store.Table<Date, Unreleased> = store.Table(),
+
+  // The stitched joins at which the sitting was closed, which made a break that no turn has.
+  reopenings: store.Table<Place, Reopening> = store.Table(),
 }
 
 pub State is store.Tables

@@ -237,6 +237,27 @@ test "a closed sitting's record is complete" {
   expect broken_rule(before, "ed", db => db.add_turn(day, turn("ann", :draft))) == rule
 }
 
+test "a join keeps the break that a close made" {
+  rule = "a join keeps the break that a close made"
+  var before = settled_state([:approved, :filed, :approved])
+  before.release(day)
+  before.release_rest(day)
+  before.put_turn((day, 2), turn("ann", :approved))
+  expect broken_rule(before, "ed", db => db.release(day)) is none
+  expect broken_rule(before, "ed", db => db.reopenings.put((day, each(1, 2)), Reopening {})) == rule
+  expect broken_rule(before, "ed", db => {
+    db.release(day)
+    if each(true, false) {
+      db.reopenings.remove((day, 2))
+    } else {
+      db.reopenings.put((day, 3), Reopening {})
+    }
+  }) == rule
+
+  before.release(day)
+  expect broken_rule(before, "ed", db => db.reopenings.remove((day, 2))) == rule
+}
+
 test "only an editor publishes a correction, and nobody withdraws one" {
   correction = Correction { paragraph: 1, note: "Aye.", published: Moment.epoch() }
   expect is_allowed("ed", db => db.corrections.put((day, "1"), correction))

@@ -17,7 +17,8 @@ pub view JoinBench(join: ShownJoin, number: Int, on.settle: Ruling) {
   live earlier = join.versions.earlier
   live later = join.versions.later
   live excerpt = joins.excerpt_of(@earlier, @later, @overlap)
-  live stretches = @excerpt.map(it => differences.compare(it.ending, it.opening, join.rewordable)) else []
+  live stretches =
+    @excerpt.map(it => differences.compare(it.ending, it.opening, join.rewordable)) else []
   live fixed_count = @stretches.count(it => it.is_fixed)
   live undecided = @stretches.count(it => it.chosen(@choices) is none)
   live is_deciding = join.may_settle and (join.stage is :disputed or @is_overruling)
@@ -57,7 +58,9 @@ pub view JoinBench(join: ShownJoin, number: Int, on.settle: Ruling) {
 
   shown = @excerpt else return
 
-  if @fixed_count > 0 { <FixedDifferences count={@fixed_count} join={join} turn={number - 1}/> }
+  if @fixed_count > 0 {
+    <FixedDifferences count={@fixed_count} join={join} turn={number - 1}/>
+  }
   <div class="versions">
     <Version
       side={:earlier}
@@ -143,7 +146,8 @@ pub view JoinBench(join: ShownJoin, number: Int, on.settle: Ruling) {
 
 // Says why the first `count` differences offer no choice. `turn` is the earlier one.
 view FixedDifferences(count: Int, join: ShownJoin, turn: Int) {
-  reach = "This join can reword only the last {join.rewordable.with_noun("word", "words")} of turn {turn}"
+  reach =
+    "This join can reword only the last {join.rewordable.with_noun("word", "words")} of turn {turn}"
 
   <p class="alert">
     <span>
