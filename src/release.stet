@@ -40,9 +40,9 @@ pub fn State.rewordable_before(self, place: Place) -> Int {
   (day, number) = place
   next = @stitched_count(day) + 1
   if number > next { return loose_ends.reach }
-  if @follows_close(place) { return 0 }
-  held = if number == next { @loose_end(day).rewordable } else { loose_ends.reach }
-  min(held, @own_words((day, number - 1)))
+  own = @own_words((day, number - 1))
+  if number == next { return min(@loose_end(day).rewordable, own) }
+  if @follows_close(place) { 0 } else { min(loose_ends.reach, own) }
 }
 
 // Whether the sitting was closed just before this turn, which released all that comes before it.
