@@ -1,6 +1,6 @@
 # The Official Record
 
-A transcript desk for a parliament, written in Stet. Reporters each type a numbered turn of debate, overlapping their neighbors. The desk matches the end of each turn with the start of the next, and shows the two side by side where they differ. An editor settles those joins and approves the turns. The public reads one record that grows through the day, with paragraph numbers to cite. NOTES.md has the rules, and REVIEWS.md what a review left for the owner.
+A transcript desk for a parliament, written in Stet. Reporters each type a numbered turn of debate, overlapping their neighbors. The desk matches the end of each turn with the start of the next, and shows the two side by side where they differ. An editor settles those joins and approves the turns. The public reads one record that grows through the day, with paragraph numbers to cite. NOTES.md has the rules, and REVIEWS.md what a review tried and found.
 
 ## Trying it
 
@@ -14,6 +14,15 @@ That needs Node 22.15 or later. The server also starts with no settings, but the
 4. Settle the join and approve both turns. The last 300 words or so wait for the next turn, or until you close the sitting.
 
 Editors can invite reporters and disable them. Admins give roles, and can demote or disable each other.
+
+## Limits on finding an overlap
+
+Both turns are searched whole, so there's no limit on an overlap's length. These limits remain, and the editor can always set the overlap's size by hand.
+
+- **The versions have to be alike enough.** A word that matches earns two points, ignoring capitals and punctuation, and one that's misheard, missed or added costs one. An overlap needs six points, so over a third of its words have to match. If it has more than one slip, it also has to earn those with each different word counted once, over its whole length or its first 300 words. So a chant with many slips may be missed.
+- **A passage that was said twice looks like an overlap,** if one turn has it near its end and the next near its start. Where that lines up better than the real overlap, the join is disputed and the longer one is offered.
+- **A join's screen marks the fewest differences that it can,** up to 500 changed words. Beyond that, some may be marked as one longer difference.
+- **Time grows with the square of a turn's length.** In a development build, a board of 200 agreed turns of 2,700 words opens in about 0.4 s, and a join of 10,000-word turns in one or two seconds. Text with fewer than about 30 different words can't be ruled out quickly, and such a board takes 4 to 10 s there, or under a second in a release.
 
 ## What's proved, and what's tested
 
@@ -44,7 +53,7 @@ That holds of data that this version has saved from the start. It says nothing o
 **Proved of the calls that exist today:**
 - Approving, sending back, settling and saving a turn succeed only if the words are still those that the caller says they saw.
 - The public's list and record, and their refusals, depend only on sittings, released paragraphs and corrections. So no draft, unreleased turn, settlement or held-back word changes them (src/secrecy.stet).
-- The text of another's draft makes no difference to the turn, join or board that a reporter is sent, or to a refusal of one.
+- Neither the text of another's draft nor the words of another's send-back note makes any difference to the turn, join or board that a reporter is sent, or to a refusal of one.
 
 Those last two say nothing of timing, of other queries or of a mutation's reply.
 
@@ -52,12 +61,15 @@ Those last two say nothing of timing, of other queries or of a mutation's reply.
 - The record has the stitched turns' words and paragraph breaks, and no others, apart from a break where a sitting was closed.
 - Each turn is joined on words that the saved record really ends with, and its own end is held back until the next join or the close.
 - Paragraphs and turns are numbered with no gaps, and a closed sitting's record is complete.
+- A join is marked as following a close just if it does, and stays so.
 - Only an editor or an admin sets someone else's name.
 
 **Only tested:**
 - That a valid call is accepted, that the record goes as far as it can, that the public is sent the saved paragraphs, and the times beside them. The server is compared with a plain model while people type, send back, hand over, settle, close and reopen at random (src/sitting_day.tests).
-- That turns which should agree do, and that the right overlap is proposed where they differ. Generated debates, with short turns, slips and repeated words, have to come back whole, and so does a twelve-hour sitting on the built server. Generated roll calls have to line up by their names.
-- That no other route gives away unreleased text, a draft or an email address, and that a sitting with no paragraphs is hidden (src/access.tests).
+- That turns which should agree do, and that the right overlap is proposed where they differ. Generated debates, with short turns, slips and repeated words, have to come back whole, and so does a twelve-hour sitting on the built server. Generated roll calls have to line up by their names, and overlaps of up to 1,560 words with slips have to be disputed and found whole. The quick search is compared with a plain one.
+- That taking either turn's readings prints a long overlap once, and which differences offer no choice. The server refuses any wording that reaches too far back, whatever the page offers.
+- That a full board opens within a second, and a long join within two (test/long_day.mjs).
+- That no other route gives away unreleased text, a draft, a send-back note or an email address, and that a sitting with no paragraphs is hidden (src/access.tests).
 - Screens that are out of date, races, lost replies, crashes and restarts.
 - All that the page shows, including that a join's preview is what the record gets.
 
@@ -69,7 +81,7 @@ Those last two say nothing of timing, of other queries or of a mutation's reply.
 - share/proofs/ and src/proofs/ have the steps of the longer proofs.
 - site/ is the page, which starts in site/src/app.stet.
 
-The page uses Stet's look, data table, MultiSelect, dialogs, toasts, shortcuts and icons. It leaves out extra/diff_view, which shows one text as a revision of another, since here both versions have equal standing and each difference has to be a button. It leaves out extra/panes, since the two versions are short, and should be equally wide. Every sitting is kept in the server's memory.
+The page uses Stet's look, data table, MultiSelect, dialogs, toasts, shortcuts and icons. It leaves out extra/diff_view, which shows one text as a revision of another, since here both versions have equal standing and each difference has to be a button. It leaves out extra/panes, since the two versions should be equally wide, and scroll together. Every sitting is kept in the server's memory.
 
 ## Putting it online
 Stet's pages are experimental, and `stet doc KNOWN.pages` lists their known bugs.
