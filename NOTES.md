@@ -3,15 +3,14 @@
 ## Open questions
 Each says what the app does today.
 
-- **Which overlap should be offered when a long passage really is said twice,** as in two divisions with the same names, one in each turn? The long one. The join is disputed, but taking it as offered would drop the second division, so the editor has to shorten the overlap.
-- **Should the second join after a reopening show the close's break too,** where the turn between them is so short that the break is in its passage? It may not, though the record has the break.
+- **Is a label on the roll a speaker if no space follows its colon,** as in "Ms Okafor:No." or "Ms Okafor:" on a line of its own? Yes, since her words would otherwise go to whoever spoke before her, with no warning. A label that isn't on the roll still needs the space.
 
 ## Rules that always hold
 
 ### Who may see and do what
-- **The public** needs no account. They read what has been released, and learn nothing of any other text.
-- **A reporter** is invited by an editor. They see the rota, their own turns and every filed turn. They can change only their own turns, and only until those are approved.
-- **An editor** opens and closes sittings, plans the rota, reads and corrects any turn that isn't approved, sends turns back, settles joins, approves turns and publishes corrections. Nobody else does. An editor may take a turn and approve it too.
+- **The public** needs no account. They read what has been released, and learn nothing of any other text. A member with no released speech isn't listed, and their address is answered as one for no member is.
+- **A reporter** is invited by an editor. They see the rota, the roll, their own turns and every filed turn. They can change only their own turns, and only until those are approved.
+- **An editor** opens and closes sittings, plans the rota, reads and corrects any turn that isn't approved, sends turns back, settles joins, approves turns, publishes corrections and keeps the roll. Nobody else does. An editor may take a turn and approve it too.
 - **An admin** is an editor who also gives out roles.
 - **A send-back note** reaches only the turn's present reporter, editors and admins, so it goes with a turn that's handed over. The board shows the whole desk that a turn was sent back.
 
@@ -25,11 +24,20 @@ Each says what the app does today.
 - A date has one sitting, so a date and a paragraph number make a citation.
 - Nobody approves, settles or overwrites words that have changed since they saw them.
 
+### Members and their speeches
+- No label is two members' on one date.
+- Each released paragraph is in one speech at most.
+- Changing the roll, or who's credited, never alters a released paragraph's words or number, or a published correction.
+- A member whom any correction names stays on the roll.
+
 ## Other rules that people will notice
+
+### Turns, joins and sittings
 - A join is agreed, and needs no editor, when one turn ends with exactly the five or more words that the next begins with. If repeated words let the two line up in another way too, on three or more words, it's disputed. So is a list whose lines look alike, such as a roll call, which is shown lined up by the words that tell its lines apart.
 - A different comma, capital or paragraph break is a disagreement.
 - A join is judged and shown with the earlier turn as the record will have it, so with any wording that was settled at its start. The first join therefore decides a word that both overlaps of a short turn have, and the second can't change it.
 - An overlap is found however long it is, with or without differences. A join isn't agreed on a few words if its turns nearly line up on many more.
+- If a long passage really is said twice, as in two divisions with the same names, one in each turn, the long overlap is the one offered. The join is disputed, but taking it as offered would drop the second division, so the editor has to shorten the overlap.
 - A settlement can reword only the last 300 words of the earlier turn, and none that the join before it has used. After a close it can reword none. A paragraph break counts as a word.
 - A difference that touches any other words keeps the earlier turn's reading. Both readings are shown, but it offers no choice, and "Take all" passes over it. The screen says why, and that a correction can put it right once it's public. The join still has to be settled.
 - A wording can have up to 20,000 characters, counted from where it first departs from the earlier turn.
@@ -41,3 +49,29 @@ Each says what the app does today.
 - A turn that's handed to another reporter takes its text along. Only empty turns at the end of the rota can be removed, along with any settlement of their joins, and only a sitting with no turns can be discarded.
 - A sitting can be opened for any date, and the public sees it once it has a paragraph. Its title can be changed at any time.
 - A sitting can be closed once every turn is stitched. It can be reopened for more turns, which start a new paragraph. The first join then shows that break, and goes on showing it once it's stitched, unless a version that didn't record closes stitched it.
+- The second join after a reopening may not show the close's break, where the turn between them is so short that the break is in its passage. The record has the break.
+
+### The roll
+- A member has a name, an optional seat and one or more labels, each of up to 100 characters. Two members may have the same name.
+- A label is what's typed before the colon. It has no colon, and matches exactly. Spaces are tidied when a member is saved, as they are in the record.
+- A label may have a first date, a last date or both, inclusive, and the last can't be before the first. Giving it to a second member on any of those dates is refused, naming its holder.
+- Members can be pasted a line each, as "name; seat; label". The seat may be left empty, and blank lines are passed over, though they're counted. One bad line refuses them all, and the first is named.
+- A member can be changed at any time. The roll applies to days that are already published too.
+
+### Whose words they are
+- A paragraph has a speaker if it begins with a name or an office in capitals and a colon, or with a label that's on the roll for any date. A heading or a bracketed event never has one.
+- A speech runs from a speaker, across joins and reopenings, until the next speech, a heading or the day's end. Events aren't part of it, and don't end it.
+- It belongs to the member who has that label on the sitting's date. Otherwise the speaker is unknown, and it's nobody's. So is text outside any speech.
+- A correction may name the member who really spoke, except on a heading or an event. Its paragraph then begins a speech of theirs, whatever label it has or lacks. The latest correction that names anyone wins, and each shows the name as it was when published.
+
+### Unknown speakers
+- A turn's screen lists the unknown speakers in its saved text, and the board marks the turn for those who may read it.
+- A join's screen lists those whose paragraphs have their first word in the wording, once every difference has been decided.
+- They never stop a save, a filing or a settlement. The question before an approval names them.
+- While the roll is empty, nothing is marked or asked.
+
+### Members' pages
+- The public's list is in the order of the names as they're written, ignoring capitals and accents, with each member's seat and number of speeches.
+- In the record, a speech's label links to its member's page. If a correction has named the member, the name in that correction is the link instead.
+- A member's page has their speeches as far as released, latest day first and in order within a day, 20 to a page. A page number past the end gives the last page.
+- A search there covers every day, matches as a day's search does, and keeps the whole of each speech that has a matching paragraph.
