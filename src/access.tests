@@ -21,7 +21,7 @@ test "each route keeps users apart" with scenarios {
   set_time_limit(5m)
   access_test.run(play, set_up_users, [
     :shared("/_calls/reset/*"), :shared("/_calls/desk/sittings"), :shared("/_calls/desk/board"),
-    :shared("/_calls/record/*"),
+    :shared("/_calls/record/*"), :shared("/_calls/roll/list"),
     :shared("/_calls/settling/get"),
   ])
 }
@@ -159,8 +159,13 @@ fn set_up_users(name: Str) -> Customer {
     people: [reporter],
     staff: [copy admin, copy editor],
     staff_only: [
-      "/_calls/corrections/publish", "/_calls/people/*", "/_calls/review/*", "/_calls/rota/*",
-      "/_calls/settling/settle", "/_calls/sittings/*",
+      "/_calls/corrections/publish",
+      "/_calls/people/*",
+      "/_calls/review/*",
+      "/_calls/rota/*",
+      "/_calls/roll/* except /_calls/roll/list",
+      "/_calls/settling/settle",
+      "/_calls/sittings/*",
     ],
     refused: [(signed_out, "/_calls/account/profile"), (editor, only_for_admins)],
     leavers: [(leaver, admin.new_call(Server.people.set_disabled(leaver_id, true)))],

@@ -9,6 +9,7 @@ import ./people
 import ./record
 import ./reset
 import ./review
+import ./roll
 import ./rota
 import ./settling
 import ./sittings
@@ -30,6 +31,7 @@ pub fn add(edit router: backend.Router) {
   record.add_routes(edit router)
   reset.add_routes(edit router)
   review.add_routes(edit router)
+  roll.add_routes(edit router)
   rota.add_routes(edit router)
   settling.add_routes(edit router)
   sittings.add_routes(edit router)

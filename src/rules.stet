@@ -17,6 +17,12 @@ pub State is saved_state.Stored {
     kept_editing = tx.keeps_rule("only an editor runs a sitting or adds to its record", may_edit)
     proved require kept_editing
 
+    may_enrol = by_editor or after.roll.all_changes(before.roll, (_, _, _) => false)
+    kept_roll = tx.keeps_rule("only an editor changes the roll", may_enrol)
+    proved require kept_roll
+
+    tx.guard_rule("no label is two members' on one date", keeps_labels_apart(before, after))
+
     may_type = by_editor or is_own_typing(before, after, tx.user_id)
     kept_typing = tx.keeps_rule("a reporter changes only their own turns", may_type)
     proved require kept_typing
@@ -66,6 +72,13 @@ fn leaves_editors_work(before: State, after: State) -> Bool {
     and after.paragraphs.all_changes(before.paragraphs, (_, _, _) => false)
     and after.unreleased.all_changes(before.unreleased, (_, _, _) => false)
     and after.reopenings.all_changes(before.reopenings, (_, _, _) => false)
+}
+
+fn keeps_labels_apart(before: State, after: State) -> Bool {
+  after.roll.all_changes(before.roll, (id, _, changed) => {
+    member = changed else return true
+    after.clash(id, member) is none
+  })
 }
 
 fn is_own_typing(before: State, after: State, reporter_id: Str) -> Bool {

@@ -1,5 +1,6 @@
 // What the server saves. rules.stet says how it may change, and access.stet who may see it.
 part access
+part labels
 part proofs/stitches
 part release
 part replay
@@ -15,6 +16,7 @@ import server/store
 import ../share/entries { Note, Title, Transcript }
 import ../share/joins { Cut, Join, Settlement }
 import ../share/loose_ends { LooseEnd }
+import ../share/membership { Member }
 import ../share/words { Word }
 import ./roles { Role }
 
@@ -74,6 +76,9 @@ pub type State {
 
   // The stitched joins at which the sitting was closed, which made a break that no turn has.
   reopenings: store.Table<Place, Reopening> = store.Table(),
+
+  // The members of Parliament, by id. They have nothing to do with accounts.
+  pub roll: store.Table<Text, Member, store.InMemory, RollIndexes> = store.Table(),
 }
 
 pub State is store.Tables

@@ -268,3 +268,23 @@ test "only an editor publishes a correction, and nobody withdraws one" {
   expect broken_rule(before, "ed", db => db.corrections.remove((day, "1")))
     == "what's in the record never changes"
 }
+
+fn member_called(label: Text, first: Date? = none, last: Date? = none) -> Member {
+  Member { name: "Per Lind", labels: [membership.Label { text: label, first, last }] }
+}
+
+test "only an editor changes the roll" {
+  expect is_allowed("ed", db => db.roll.put("1", member_called("Mr Lind")))
+  expect not is_allowed("ann", db => db.roll.put("1", member_called("Mr Lind")))
+}
+
+test "no label is two members' on one date" {
+  var before = State {}
+  before.roll.put("1", member_called("The Speaker", last: day))
+  (earlier, later) =
+    (member_called("The Speaker", day), member_called("The Speaker", day.plus_days(1)))
+  expect broken_rule(before, "ed", db => db.roll.put("1", earlier)) is none
+  expect broken_rule(before, "ed", db => db.roll.put("2", later)) is none
+  expect broken_rule(before, "ed", db => db.roll.put("2", earlier))
+    == "no label is two members' on one date"
+}

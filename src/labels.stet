@@ -1,0 +1,23 @@
+// Who has which label, on the roll of members.
+part of state
+
+pub data RollIndexes { label: store.Index<Text> }
+
+pub RollIndexes is store.Indexes<Text, Member> {
+  fn add_keys(edit self, _id: Text, member: Member) {
+    for label in member.labels { @label.add(label.text) }
+  }
+}
+
+// Finds a label of `member` that someone other than `id` has on one of its dates, and their name.
+pub fn State.clash(self, id: Str, member: Member) -> (Text, Text)? {
+  for label in member.labels {
+    for (other_id, other) in @roll.all_with_key(it => it.label, label.text).to_list() {
+      if other_id != id and other.labels.any(it => it.clashes_with(label)) {
+        return (label.text, other.name)
+      }
+    }
+  }
+
+  none
+}

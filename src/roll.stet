@@ -1,0 +1,48 @@
+// The roll of members of Parliament, which editors keep and the whole desk may read.
+import calls { Edit, Seen }
+import extra/text_order
+import server/backend { Staff, Tx, User }
+import ../share/membership { Member }
+import ./state { State }
+
+pub data Entry { key id: Text, member: Member }
+
+// Gives them by name.
+export query list(_: User, db: State) -> List<Entry> {
+  var entries = db.roll.all().map(row => Entry { id: row.key(), member: row.value() })
+  text_order.sort_by(edit entries, entry => entry.member.name)
+  entries
+}
+
+// allow(mass-assignment): an editor sets all of a member's fields.
+export mutation add(_: Staff, edit db: State, edit tx: Tx, member: Member) -> Text {
+  id = tx.new_id()
+  enter(edit db, id, member.tidied())
+  id
+}
+
+// allow(mass-assignment): an editor sets all of a member's fields.
+export mutation update(_: Staff, edit db: State, id: Text, change: Edit<Member>) -> Member {
+  member = change.over(saved_member(db, id)).tidied()
+  enter(edit db, id, member)
+  member
+}
+
+// allow(mass-assignment): what was seen is only compared.
+export mutation remove(_: Staff, edit db: State, seen: Seen<Entry>) {
+  id = seen.value.id
+  seen.check_unchanged(Entry { id, member: saved_member(db, id) })
+  db.roll.remove(id)
+}
+
+fn saved_member(db: State, id: Str) -> Member {
+  db.roll.get(id) else fail calls.not_found("That member isn't on the roll.")
+}
+
+fn enter(edit db: State, id: Str, member: Member) {
+  if db.clash(id, member) is some((label, holder)) {
+    fail calls.invalid("{holder} already has the label “{label}” on some of those dates.")
+  }
+
+  db.roll.put(id, member)
+}

@@ -1,0 +1,99 @@
+import tasks
+import time { Date }
+import server/scenarios { anonymous }
+import ../share/membership { Label }
+import ./desk { Team, day, team_with_turns }
+import ./main { play }
+
+with scenarios
+
+pub const next_day = Date.of(2027, 3, 2) else never
+
+pub data Ids { okafor: Text, lind: Text, reyes: Text }
+
+// The Speaker is Joy Reyes until 1 March, and Per Lind from 2 March.
+pub fn enter_three_members(team: Team) -> Ids {
+  members = [
+    Member {
+      name: "Per Lind",
+      seat: "Harbor",
+      labels: [Label { text: "Mr Lind" }, Label { text: "The Speaker", first: next_day }],
+    },
+    Member { name: "Ada Okafor", seat: "Isles", labels: [Label { text: "Ms Okafor" }] },
+    Member { name: "Joy Reyes", labels: [Label { text: "The Speaker", last: day }] },
+  ]
+  ids = members.map(member => team.editor.send(Server.roll.add(member)))
+  Ids { lind: ids[0], okafor: ids[1], reyes: ids[2] }
+}
+
+pub fn entry_of(team: Team, id: Str) -> Entry {
+  team.editor.send(Server.roll.list()).first_where(it => it.id == id) else panic("it's on the roll")
+}
+
+pub fn change_member(team: Team, id: Str, make_change: fn(edit Member)) {
+  was = entry_of(team, id).member
+  var now = copy was
+  make_change(edit now)
+  _ = team.editor.send(Server.roll.update(id, Edit.of(was, now)))
+}
+
+fn names_on_roll(team: Team) -> List<Text> {
+  team.ann.send(Server.roll.list()).map(entry => entry.member.name)
+}
+
+test "a reporter reads the roll but can't change it, and a visitor can do neither" {
+  play(() => {
+    team = team_with_turns(1)
+    lind = entry_of(team, enter_three_members(team).lind)
+    renamed = Member { ..lind.member, name: "Ann", labels: [Label { text: "Ann" }] }
+    expect team.ann.send(Server.roll.add(renamed)) fails e and e.kind is :forbidden
+    expect team.ann.send(Server.roll.update(lind.id, Edit.of(lind.member, renamed))) fails e
+      and e.kind is :forbidden
+    expect team.ann.send(Server.roll.remove(Seen.of(lind))) fails e and e.kind is :forbidden
+    expect anonymous().send(Server.roll.list()) fails e and e.kind is :signed_out
+    expect names_on_roll(team) == ["Ada Okafor", "Joy Reyes", "Per Lind"]
+  })
+}
+
+test "a label that another member has on that date is refused, naming them" {
+  play(() => {
+    team = team_with_turns(1)
+    ids = enter_three_members(team)
+    for (date, holder) in [(day, "Joy Reyes"), (next_day, "Per Lind")] {
+      label = Label { text: " The  Speaker", first: date, last: date }
+      expect change_member(team, ids.okafor, it => it.labels.push(label)) fails e
+        and e.message == "{holder} already has the label “The Speaker” on some of those dates."
+    }
+
+    team.editor.send(Server.roll.remove(Seen.of(entry_of(team, ids.reyes))))
+    change_member(team, ids.okafor, it => it.labels.push(Label { text: "The Speaker", last: day }))
+    expect names_on_roll(team) == ["Ada Okafor", "Per Lind"]
+  })
+}
+
+test "a member who has changed since they were shown isn't overwritten or removed" {
+  play(() => {
+    team = team_with_turns(1)
+    seen = entry_of(team, enter_three_members(team).lind)
+    change_member(team, seen.id, it => { it.name = "Per Lindqvist" })
+    late = Edit.of(seen.member, Member { ..seen.member, seat: "Hills" })
+    expect team.editor.send(Server.roll.update(seen.id, late)) fails e
+      and e.code == "changed_elsewhere"
+    expect team.editor.send(Server.roll.remove(Seen.of(seen))) fails e
+      and e.code == "changed_elsewhere"
+  })
+}
+
+test "when several members are given one label at once, one gets it" {
+  play(() => {
+    team = team_with_turns(1)
+    simulate(only: [], () => {
+      replies = tasks.map(["Ada", "Joy", "Per"], name => {
+        member = Member { name, labels: [Label { text: "The Speaker" }] }
+        team.editor.post_call(Server.roll.add(member)).status()
+      })
+
+      expect replies.sorted() == [200, 400, 400] and names_on_roll(team).size == 1
+    })
+  })
+}
