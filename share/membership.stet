@@ -51,4 +51,14 @@ pub fn Member.tidied(self) -> Member {
   }
 }
 
+// Reads "name; seat; label", where the seat may be empty. Returns none for anything else.
+pub fn from_line(line: Str) -> Member? {
+  [name, seat, label] = line.split(';').list().map(tidy) else return none
+  Member {
+    name: try MemberName.of(name),
+    seat: if seat.is_empty() { none } else { try Seat.of(seat) },
+    labels: [Label { text: try LabelText.of(label) }],
+  }
+}
+
 fn tidy(text: Str) -> Text { unicode.words(text).join(" ") }

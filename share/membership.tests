@@ -33,3 +33,27 @@ expect Member { name: " Per  Lind", seat: " ", labels: [Label { text: "Mr\u{a0}L
 test "tidying a member twice changes nothing more" (member: Member) {
   expect member.tidied().tidied() == member.tidied()
 }
+
+expect from_line(" Eva  van der Berg;Polder ; Ms van der Berg\r") == Member {
+  name: "Eva van der Berg",
+  seat: "Polder",
+  labels: [Label { text: "Ms van der Berg" }],
+}
+
+expect from_line("Joy Reyes; ; Ms Reyes")
+  == Member { name: "Joy Reyes", labels: [Label { text: "Ms Reyes" }] }
+
+test "a line needs just three parts, each of which fits" {
+  long = "x".repeat(101)
+  lines: List<Text> = [
+    "a; b",
+    "a; b; c; d",
+    "; b; c",
+    "a; b; ",
+    "a; b; c:",
+    "{long}; b; c",
+    "a; {long}; c",
+    "a; b; {long}",
+  ]
+  for line in lines { expect from_line(line) is none }
+}

@@ -1,5 +1,6 @@
 // The roll of members of Parliament, which editors keep and the whole desk may read.
 import calls { Edit, Seen }
+import unicode
 import extra/text_order
 import server/backend { Staff, Tx, User }
 import ../share/membership { Member }
@@ -19,6 +20,22 @@ export mutation add(_: Staff, edit db: State, edit tx: Tx, member: Member) -> Te
   id = tx.new_id()
   enter(edit db, id, member.tidied())
   id
+}
+
+// Adds a member for each line that isn't blank, or else fails, and so adds nobody.
+export mutation paste(_: Staff, edit db: State, edit tx: Tx, lines: Text) {
+  if unicode.trim(lines).is_empty() { fail calls.invalid("Paste a line for each member.") }
+  for index, line in lines.split('\n').list() {
+    if unicode.trim(line).is_empty() { continue }
+    member = membership.from_line(line) else fail bad_line(index + 1, how_to_paste)
+    enter(edit db, tx.new_id(), member) catch e { fail bad_line(index + 1, e.message) }
+  }
+}
+
+const how_to_paste = "Write it as “name; seat; label”. Each has up to 100 characters, only the seat may be empty, and a label has no colon."
+
+fn bad_line(number: Int, reason: Str) -> calls.CallError {
+  calls.invalid("Line {number} was refused, so nobody was added. {reason}", field: "lines")
 }
 
 // allow(mass-assignment): an editor sets all of a member's fields.

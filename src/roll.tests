@@ -49,6 +49,7 @@ test "a reporter reads the roll but can't change it, and a visitor can do neithe
     expect team.ann.send(Server.roll.add(renamed)) fails e and e.kind is :forbidden
     expect team.ann.send(Server.roll.update(lind.id, Edit.of(lind.member, renamed))) fails e
       and e.kind is :forbidden
+    expect team.ann.send(Server.roll.paste("Ann; ; Ann")) fails e and e.kind is :forbidden
     expect team.ann.send(Server.roll.remove(Seen.of(lind))) fails e and e.kind is :forbidden
     expect anonymous().send(Server.roll.list()) fails e and e.kind is :signed_out
     expect names_on_roll(team) == ["Ada Okafor", "Joy Reyes", "Per Lind"]
@@ -68,6 +69,31 @@ test "a label that another member has on that date is refused, naming them" {
     team.editor.send(Server.roll.remove(Seen.of(entry_of(team, ids.reyes))))
     change_member(team, ids.okafor, it => it.labels.push(Label { text: "The Speaker", last: day }))
     expect names_on_roll(team) == ["Ada Okafor", "Per Lind"]
+  })
+}
+
+test "one bad line refuses all that's pasted, and is named" {
+  play(() => {
+    team = team_with_turns(1)
+    _ = enter_three_members(team)
+    eva = "Eva van der Berg; Polder; Ms van der Berg"
+    refusals: [(Str, Int, Str)] = [
+      ("Tom Lind; Hills; Mr Lind", 2, "Per Lind already has the label “Mr Lind”"),
+      ("Tom Lind; Hills; The Speaker", 2, "already has the label “The Speaker”"),
+      ("Ida van der Berg; ; Ms van der Berg", 2, "Eva van der Berg already has the label"),
+      ("\nTom Lind; Hills\nTom", 3, "Write it as “name; seat; label”."),
+    ]
+    for (rest, number, reason) in refusals {
+      expect team.editor.send(Server.roll.paste("{eva}\n{rest}")) fails e
+        and e.message.starts_with("Line {number} was refused")
+        and e.message.contains(reason)
+    }
+
+    expect team.editor.send(Server.roll.paste(" \n")) fails e and e.kind is :invalid
+    expect names_on_roll(team) == ["Ada Okafor", "Joy Reyes", "Per Lind"]
+    team.editor.send(Server.roll.paste("{eva}\r\n\r\nÉmile Roy;; Mr Roy\r\n"))
+    expect names_on_roll(team)
+      == ["Ada Okafor", "Émile Roy", "Eva van der Berg", "Joy Reyes", "Per Lind"]
   })
 }
 
