@@ -1,4 +1,5 @@
 import tasks
+import test_tabs { css }
 import time { Date }
 import server/scenarios { anonymous }
 import ../share/membership { Label }
@@ -123,3 +124,52 @@ test "when several members are given one label at once, one gets it" {
     })
   })
 }
+
+test "an editor adds, pastes, changes and removes members on the roll's screen" with test_tabs {
+  set_time_limit(120s)  // The roll's table needs Chromium.
+  play(() => {
+    team = team_with_turns(1)
+    tab = team.editor.open_tab("/desk")
+    tab.click("Roll")
+    expect tab.is_visible("Nobody is on the roll yet.")
+    tab.click("Add a member")
+    tab.type("Name", "Joy Reyes")
+    tab.type("Label 1", "The Speaker")
+    tab.type("Last date", "2027-03-01")
+    tab.click("Add")
+
+    tab.click("Paste many")
+    tab.type(css("textarea"), "Per Lind; Harbor; Mr Lind\nTom Lind; Hills; Mr Lind")
+    tab.click("Add them")
+    expect tab.has_text(css("dialog"), "Line 2 was refused, so nobody was added.")
+    tab.type(css("textarea"), "Per Lind; Harbor; Mr Lind\nTom Lind; Hills; Mr T Lind")
+    tab.click("Add them")
+
+    (first_date, last_date) = (css(second_dates(2)), css(second_dates(3)))
+    tab.click("Change Per Lind")
+    tab.click("Add a label")
+    tab.type("Label 2", "The Speaker")
+    tab.click("Save")
+    expect tab.has_text(css("dialog"), "Joy Reyes already has the label “The Speaker”")
+    tab.type(first_date, "2027-03-02")
+    tab.type(last_date, "2027-03-01")
+    tab.click("Save")
+    expect tab.has_text(css("dialog"), "A label's last date can't be before its first.")
+    tab.type(last_date, "")
+    tab.click("Save")
+
+    tab.click("Change Tom Lind")
+    tab.click("Remove from the roll")
+    tab.click("Remove")
+    expect tab.count(css("dialog")) == 0
+
+    anns = team.ann.open_tab("/roll")
+    expect anns.texts(css("tbody tr > *")) == [
+      "Joy Reyes", "", "The Speaker, until Mar 1, 2027",
+      "Per Lind", "Harbor", "Mr Lind; The Speaker, from Mar 2, 2027",
+    ]
+    expect not anns.is_visible("Add a member") and not anns.is_visible("Change Per Lind")
+  })
+}
+
+fn second_dates(column: Int) -> Text { ".label-row + .label-row > :nth-child({column}) input" }

@@ -11,6 +11,7 @@ import ./join_screen
 import ./people_screen
 import ./record_screen
 import ./reset_screens
+import ./roll_screen
 import ./sign_in { SignInForm }
 import ./turn_screen
 

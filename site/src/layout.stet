@@ -49,6 +49,9 @@ pub view DeskLayout(children: view()) in Layout {
         <Icon name={icons.keyboard}/>"Desk"
       </a>
       <a href="/"><Icon name={icons.book_open}/>"Record"</a>
+      <a href="/roll" aria-current={if @section == "roll" { "page" }}>
+        <Icon name={icons.scroll_text}/>"Roll"
+      </a>
       if @me.is_editor {
         <a href="/people" aria-current={if @section == "people" { "page" }}>
           <Icon name={icons.users}/>"People"
