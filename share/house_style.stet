@@ -1,5 +1,6 @@
 // How a paragraph is set, going by how its reporter typed it.
 import unicode
+import ./membership
 
 pub type Styled =
   | heading(Text)
@@ -13,10 +14,12 @@ const words_in_titles: [Str] = [
   "and", "de", "for", "hon.", "in", "of", "the", "to", "van", "von", "&",
 ]
 
-pub fn style(paragraph: Str) -> Styled {
+// `has_label` says that what `label_of` gives is on the roll, which makes it a speaker.
+pub fn style(paragraph: Str, has_label: Bool = false) -> Styled {
   if paragraph.strip_prefix("# ") is some(title) { return :heading(title) }
-  if paragraph.starts_with("[") and paragraph.find(']') == paragraph.size - 1 {
-    return :event(paragraph)
+  if is_event(paragraph) { return :event(paragraph) }
+  if has_label and paragraph.cut(':') is (label, some(rest)) {
+    return :speech(label, rest.strip_prefix(" ") else rest)
   }
 
   if paragraph.cut_text(": ") is (speaker, some(said)) and is_speaker(speaker) {
@@ -24,6 +27,19 @@ pub fn style(paragraph: Str) -> Styled {
   }
 
   :continuation(paragraph)
+}
+
+pub fn is_heading(paragraph: Str) -> Bool { paragraph.starts_with("# ") }
+
+fn is_event(paragraph: Str) -> Bool {
+  paragraph.starts_with("[") and paragraph.find(']') == paragraph.size - 1
+}
+
+// What's typed before a paragraph's first colon, if that could be a label on the roll.
+pub fn label_of(paragraph: Str) -> Str? {
+  if is_heading(paragraph) or is_event(paragraph) { return none }
+  (label, some(_)) = paragraph.cut(':') else return none
+  if label.char_count() <= membership.longest_label { label } else { none }
 }
 
 // A name or an office is in capitals, which tells it from the start of a sentence with a colon in

@@ -8,3 +8,21 @@ expect style("Ms Okafor (Eastmere): I ask this: why?")
 
 expect style("The Minister for Transport (Mr al-Amin): No.") is :speech(_, "No.")
 expect style("I say this to the Minister: resign.") is :continuation(_)
+
+expect style("Ms van der Berg: No.") is :continuation(_)
+
+expect style("Ms van der Berg: No: never.", has_label: true)
+  == :speech("Ms van der Berg", "No: never.")
+
+expect style("Ms Okafor:No.", has_label: true) == :speech("Ms Okafor", "No.")
+expect style("Ms Okafor:", has_label: true) == :speech("Ms Okafor", "")
+
+test label_of {
+  "Ms van der Berg: No: never." => "Ms van der Berg"
+  "Ms Okafor:"                  => "Ms Okafor"
+  "Ms Okafor"                   => none
+  "# Ferries: Second Reading"   => none
+  "[Members: Hear, hear.]"      => none
+}
+
+expect label_of("{"é".repeat(100)}: No.") is not none and label_of("{"é".repeat(101)}: No.") is none

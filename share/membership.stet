@@ -41,6 +41,10 @@ pub fn Label.clashes_with(self, other: Label) -> Bool {
   @text == other.text and is_in_order(@first, other.last) and is_in_order(other.first, @last)
 }
 
+pub fn Member.has(self, label: Str, day: Date) -> Bool {
+  @labels.any(it => it.text == label and it.covers(day))
+}
+
 // The record has single spaces between its words, so a label with any others could never match.
 pub fn Member.tidied(self) -> Member {
   seat = tidy(@seat else "")

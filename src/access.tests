@@ -21,7 +21,7 @@ test "each route keeps users apart" with scenarios {
   set_time_limit(5m)
   access_test.run(play, set_up_users, [
     :shared("/_calls/reset/*"), :shared("/_calls/desk/sittings"), :shared("/_calls/desk/board"),
-    :shared("/_calls/record/*"), :shared("/_calls/roll/list"),
+    :shared("/_calls/members/*"), :shared("/_calls/record/*"), :shared("/_calls/roll/list"),
     :shared("/_calls/settling/get"),
   ])
 }

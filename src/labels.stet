@@ -21,3 +21,17 @@ pub fn State.clash(self, id: Str, member: Member) -> (Text, Text)? {
 
   none
 }
+
+// Whether a paragraph begins with a label that anyone has, on any date.
+pub fn State.has_label(self, paragraph: Str) -> Bool {
+  house_style.label_of(paragraph) is some(label) and @roll.count_by(it => it.label, label) > 0
+}
+
+// The id of the member who has this label on this day.
+pub fn State.holder(self, label: Str, day: Date) -> Text? {
+  for (id, member) in @roll.all_with_key(it => it.label, label).to_list() {
+    if member.has(label, day) { return id }
+  }
+
+  none
+}

@@ -1,7 +1,7 @@
 // What the public reads. Nothing here takes a `User`, so nothing here can get at unreleased text.
 import calls
 import time { Date, TimeOfDay }
-import ./state { State }
+import ./state { Place, State }
 
 pub data ListedRecord { key day: Date, title: Text, is_closed: Bool, paragraph_count: Int }
 
@@ -32,20 +32,22 @@ pub data Paragraph {
 pub data Record { title: Text, is_closed: Bool, paragraphs: List<Paragraph> }
 
 export query get(db: State, day: Date) -> Record by anyone {
-  var paragraphs = db.paragraphs.all().under(day).map(row => {
-    saved = row.value()
-    Paragraph { number: row.key().1, text: saved.text, spoken_at: saved.spoken_at }
-  })
-
+  paragraphs = db.paragraphs.all().under(day).map(row => paragraph_at(db, row.key()))
   if paragraphs.is_empty() {
     fail calls.not_found("Nothing has been released for that day yet.")
   }
 
-  for saved in db.corrections.all().under(day).values() {
-    correction = Correction { note: saved.note, published: saved.published }
-    paragraphs[saved.paragraph - 1].corrections.push(correction)
-  }
-
   sitting = db.sitting(day)
   Record { title: sitting.title, is_closed: sitting.is_closed, paragraphs }
+}
+
+pub fn paragraph_at(db: State, place: Place) -> Paragraph {
+  saved = db.paragraphs.get(place) else panic("it has been released")
+  corrections = db.corrections.all_with_key(it => it.paragraph, place).values()
+  Paragraph {
+    number: place.1,
+    text: saved.text,
+    spoken_at: saved.spoken_at,
+    corrections: corrections.map(it => Correction { note: it.note, published: it.published }),
+  }
 }

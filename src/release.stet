@@ -157,9 +157,9 @@ spec fn State.only_extends(self, was: State) -> Bool {
     }
 }
 
-spec fn keeps_rows<V: Copy + Owned>(
-  now: store.Table<Place, V>,
-  was: store.Table<Place, V>,
+spec fn keeps_rows<V: Copy + Owned, By: store.Indexes<Place, V>>(
+  now: store.Table<Place, V, store.InMemory, By>,
+  was: store.Table<Place, V, store.InMemory, By>,
 ) -> Bool {
   every place: Place {
     if was.row(place) is not none { identical(now.row(place), was.row(place)) }

@@ -5,6 +5,7 @@ import ./account
 import ./account_mail
 import ./corrections
 import ./desk
+import ./members
 import ./people
 import ./record
 import ./reset
@@ -27,6 +28,7 @@ pub fn add(edit router: backend.Router) {
   account.add_routes(edit router)
   corrections.add_routes(edit router)
   desk.add_routes(edit router)
+  members.add_routes(edit router)
   people.add_routes(edit router)
   record.add_routes(edit router)
   reset.add_routes(edit router)

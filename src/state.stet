@@ -14,6 +14,7 @@ import server/members
 import server/saved_state
 import server/store
 import ../share/entries { Note, Title, Transcript }
+import ../share/house_style
 import ../share/joins { Cut, Join, Settlement }
 import ../share/loose_ends { LooseEnd }
 import ../share/membership { Member }
@@ -58,13 +59,32 @@ pub TurnIndexes is store.Indexes<Place, Turn> {
   }
 }
 
+// Neither of these depends on the roll. `label` has whatever could be one.
+pub data ParagraphIndexes { label: store.Index<Text>, headings: store.Index<Date> }
+
+pub ParagraphIndexes is store.Indexes<Place, Paragraph> {
+  fn add_keys(edit self, place: Place, paragraph: Paragraph) {
+    if house_style.label_of(paragraph.text) is some(label) { @label.add(label) }
+    if house_style.is_heading(paragraph.text) { @headings.add(place.0) }
+  }
+}
+
+pub data CorrectionIndexes { paragraph: store.Index<Place> }
+
+pub CorrectionIndexes is store.Indexes<(Date, Text), Correction> {
+  fn add_keys(edit self, key: (Date, Text), correction: Correction) {
+    @paragraph.add((key.0, correction.paragraph))
+  }
+}
+
 // The tables with unreleased text are private, so a query has to ask access.stet for their rows.
 pub type State {
   // By user id. Show these to others, and not email addresses.
   pub names: store.Table<Text, UserName> = store.Table(),
   pub sittings: store.Table<Date, Sitting> = store.Table(),
-  pub paragraphs: store.Table<Place, Paragraph> = store.Table(),
-  pub corrections: store.Table<(Date, Text), Correction> = store.Table(),
+  pub paragraphs: store.Table<Place, Paragraph, store.InMemory, ParagraphIndexes> = store.Table(),
+  pub corrections: store.Table<(Date, Text), Correction, store.InMemory, CorrectionIndexes> =
+    store.Table(),
   turns: store.Table<Place, Turn, store.InMemory, TurnIndexes> = store.Table(),
 
   // A join goes by the number of its later turn.

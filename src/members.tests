@@ -1,0 +1,174 @@
+import calls { Edit, Seen }
+import server/scenarios { anonymous, kill, start }
+import ../share/membership { Label }
+import ./desk {
+  Team, approve_turn, day, from_half_past_two, released, reopen_for_a_turn, team_with_turns,
+  type_turn,
+}
+import ./main { play }
+import ./review
+import ./roll { change_member, enter_three_members, next_day }
+import ./rota
+import ./sittings
+import ./turns
+
+with scenarios
+
+pub const ferry_debate: [Str] = [
+  "# Ferries Bill\nThe Speaker: Order.\nMs Okafor: Fares have doubled.\n[Interruption.]\nThe islands have waited eleven years",
+  "The islands have waited eleven years for this.\nWho is to pay?\nMr Lind: The Treasury.\n# Adjournment\nQuestion put and agreed to.",
+]
+
+pub fn team_that_finished(texts: [Str]) -> Team {
+  team = team_with_turns(texts.size)
+  finish(team, day, texts)
+  team
+}
+
+// Files and approves the turns of a sitting that's open, and closes it.
+fn finish(team: Team, date: Date, texts: [Str]) {
+  for i, text in texts {
+    _ = team.editor.send(Server.turns.write(date, i + 1, Edit.of("", text), :file))
+    team.editor.send(Server.review.approve(date, i + 1, Seen.of(text)))
+  }
+
+  team.editor.send(Server.sittings.close(date))
+}
+
+fn finish_next_day(team: Team, texts: [Str]) {
+  team.editor.send(Server.sittings.open(next_day, "House of Assembly"))
+  team.editor.send(Server.rota.extend(next_day, 1, [team.ann_id], from_half_past_two(texts.size)))
+  finish(team, next_day, texts)
+}
+
+pub fn public_list() -> List<Text> {
+  anonymous()
+    .send(Server.members.list())
+    .map(it => "{it.name}, {it.seat else "-"}, {it.speech_count}")
+}
+
+// The numbers of each speech's paragraphs.
+pub fn speeches_of(id: Str, search: Str = "", page: Int = 1) -> List<List<Int>> {
+  shown = anonymous().send(Server.members.get(id, search, page))
+  shown.speeches.map(speech => speech.paragraphs.map(it => it.number))
+}
+
+fn dates_and_headings(id: Str, search: Str = "") -> List<(Date, Text?)> {
+  anonymous().send(Server.members.get(id, search, 1)).speeches.map(it => (it.day, it.heading))
+}
+
+const one_speech_each: List<Text> = [
+  "Ada Okafor, Isles, 1",
+  "Joy Reyes, -, 1",
+  "Per Lind, Harbor, 1",
+]
+
+test "a speech runs across a join and an event, whenever the roll was made, and after a restart" {
+  play(() => {
+    (team, is_roll_first) = (team_with_turns(2), each(true, false))
+    if not is_roll_first { finish(team, day, ferry_debate) }
+    ids = enter_three_members(team)
+    if is_roll_first { finish(team, day, ferry_debate) }
+    if each(true, false) {
+      kill()
+      start([])
+    }
+
+    expect released().size == 9 and public_list() == one_speech_each
+    expect speeches_of(ids.okafor) == [[3, 5, 6]]
+    expect speeches_of(ids.reyes) == [[2]] and speeches_of(ids.lind) == [[7]]
+    for id in [ids.okafor, ids.reyes, ids.lind] {
+      expect dates_and_headings(id) == [(day, "Ferries Bill")]
+    }
+  })
+}
+
+test "an office's speeches go to its holder on the day, and a search covers every day" {
+  play(() => {
+    team = team_that_finished(ferry_debate)
+    ids = enter_three_members(team)
+    finish_next_day(team, ferry_debate)
+    expect speeches_of(ids.reyes) == [[2]] and speeches_of(ids.lind) == [[2], [7], [7]]
+    expect dates_and_headings(ids.lind).map(it => it.0) == [next_day, next_day, day]
+
+    expect speeches_of(ids.lind, "treasury") == [[7], [7]]
+    expect dates_and_headings(ids.lind, "treasury").map(it => it.0) == [next_day, day]
+    expect speeches_of(ids.okafor, "Interruption") == []
+    expect speeches_of(ids.okafor, " ÉLEVEN years ") == [[3, 5, 6], [3, 5, 6]]
+  })
+}
+
+test "a member has only what's released, and with none of that can't be told from no member" {
+  play(() => {
+    team = team_with_turns(2)
+    ids = enter_three_members(team)
+    for i, text in ferry_debate {
+      type_turn(team, i + 1, text)
+      approve_turn(team, i + 1)
+    }
+
+    expect released().size == 4 and speeches_of(ids.okafor) == [[3]]
+    expect speeches_of(ids.okafor, "islands") == [] and public_list() == one_speech_each[..2]
+    replies = [ids.lind, "nobody"].map(id => anonymous().post_call(Server.members.get(id, "", 1)))
+    expect replies.map(it => it.status()) == [404, 404] and replies[0].body == replies[1].body
+
+    team.editor.send(Server.sittings.close(day))
+    expect public_list() == one_speech_each and speeches_of(ids.okafor) == [[3, 5, 6]]
+  })
+}
+
+test "an unknown speaker's words are nobody's, until a member is given that label" {
+  play(() => {
+    team = team_that_finished(["Ms Okafor: No.\nMs Okafo: Never.\nNot once."])
+    okafor = enter_three_members(team).okafor
+    expect speeches_of(okafor) == [[1]] and public_list() == ["Ada Okafor, Isles, 1"]
+    change_member(team, okafor, it => it.labels.push(Label { text: "Ms Okafo" }))
+    expect speeches_of(okafor) == [[1], [2, 3]] and released()[1] == "Ms Okafo: Never."
+  })
+}
+
+test "a label on the roll is a speaker, though it doesn't look like one" {
+  play(() => {
+    team = team_that_finished(["Mr Lind: Yes.\nMs van der Berg: No."])
+    lind = enter_three_members(team).lind
+    expect speeches_of(lind) == [[1, 2]] and dates_and_headings(lind) == [(day, none)]
+    team.editor.send(Server.roll.paste("Eva van der Berg; Polder; Ms van der Berg"))
+    eva = anonymous().send(Server.members.list())[0].id
+    expect speeches_of(lind) == [[1]] and speeches_of(eva) == [[2]]
+
+    change_member(team, eva, it => { it.labels[0].first = next_day })
+    expect speeches_of(lind) == [[1]] and public_list() == ["Per Lind, Harbor, 1"]
+  })
+}
+
+test "a speech goes on after a reopening, but not into the next day" {
+  play(() => {
+    team = team_with_turns(1)
+    lind = enter_three_members(team).lind
+    type_turn(team, 1, "Mr Lind: I have one more thing to say.")
+    approve_turn(team, 1)
+    reopen_for_a_turn(team, 2)
+    type_turn(team, 2, "one more thing to say.\nIt is this.")
+    approve_turn(team, 2)
+    team.editor.send(Server.sittings.close(day))
+    finish_next_day(team, ["And this."])
+    expect speeches_of(lind) == [[1, 2]]
+  })
+}
+
+fn points(count: Int) -> Text {
+  List.filled_by(count, i => "Mr Lind: Point {i + 1}.").join("\n")
+}
+
+test "a page has 20 speeches, and a search covers them all" {
+  play(() => {
+    lind = enter_three_members(team_that_finished([points(21)])).lind
+    expect public_list() == ["Per Lind, Harbor, 21"]
+    for page in [Int.min_value(), 1] {
+      expect speeches_of(lind, page: page).flat_map(it => it) == List.filled_by(20, i => i + 1)
+    }
+
+    for page in [2, Int.max_value()] { expect speeches_of(lind, page: page) == [[21]] }
+    expect speeches_of(lind, "Point 21") == [[21]]
+  })
+}

@@ -1,0 +1,52 @@
+// Whose words the released paragraphs are. None of this is saved, so it follows the roll as that
+// changes. The indexes find a member's speeches without reading anyone else's.
+import ../share/house_style
+import ../share/membership { Member }
+import ./state { Place, State }
+
+// What a paragraph is to the speeches around it. One that's opened by no member is nobody's.
+pub type Part = heading | event | opening(member_id: Text?) | continuation
+
+pub fn part_at(db: State, place: Place) -> Part? {
+  text = (try db.paragraphs.get(place)).text
+  match house_style.style(text, has_label: db.has_label(text)) {
+    :heading(_) => :heading
+    :event(_) => :event
+    :speech(speaker, _) => :opening(db.holder(speaker, place.0))
+    :continuation(_) => :continuation
+  }
+}
+
+// Where each of a member's speeches begins, in no particular order.
+pub fn openings(db: State, member: Member) -> List<Place> {
+  var found = List<Place>()
+  for label in Set.of(member.labels.map(it => it.text)) {
+    for place in db.paragraphs.all_with_key(it => it.label, label).keys() {
+      if member.has(label, place.0) { found.push(place) }
+    }
+  }
+
+  found
+}
+
+// The numbers of the paragraphs in the speech that begins at `opening`.
+pub fn numbers_from(db: State, opening: Place) -> List<Int> {
+  (day, first) = opening
+  var numbers: List<Int> = [first], number = first
+  loop {
+    number += 1
+    match part_at(db, (day, number)) {
+      some(:continuation) => numbers.push(number)
+      some(:event) => {}
+      else => return numbers
+    }
+  }
+}
+
+// The last heading before this paragraph on its day.
+pub fn heading_over(db: State, place: Place) -> Text? {
+  headings = db.paragraphs.all_with_key(it => it.headings, place.0).before(place)
+  latest = headings.reversed().limit(1).values()
+  :heading(title) = house_style.style((try latest.first()).text) else panic("it's a heading")
+  title
+}
