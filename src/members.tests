@@ -1,5 +1,6 @@
 import calls { Edit, Seen }
-import server/scenarios { anonymous, kill, start }
+import test_tabs { css, open_tab }
+import server/scenarios { anonymous, becomes_true, kill, start }
 import ../share/membership { Label }
 import ./desk {
   Team, approve_turn, day, from_half_past_two, released, reopen_for_a_turn, team_with_turns,
@@ -170,5 +171,68 @@ test "a page has 20 speeches, and a search covers them all" {
 
     for page in [2, Int.max_value()] { expect speeches_of(lind, page: page) == [[21]] }
     expect speeches_of(lind, "Point 21") == [[21]]
+  })
+}
+
+test "a visitor goes from the list to a member's speeches, to the record and back" with test_tabs {
+  set_time_limit(120s)  // The list's table needs Chromium.
+  play(() => {
+    (team, tab) = (team_that_finished(ferry_debate), open_tab("/"))
+    tab.click("Members")
+    expect tab.is_visible("No member has a speech yet.")
+    ids = enter_three_members(team)
+    tab.reload()
+    expect tab.texts(css("tbody tr > *"))
+      == ["Ada Okafor", "Isles", "1", "Joy Reyes", "", "1", "Per Lind", "Harbor", "1"]
+
+    tab.click("Ada Okafor")
+    expect tab.texts(css(".masthead > *")) == ["Isles", "Ada Okafor", "1 speech"]
+    expect tab.texts(css(".speech h2 > *")) == ["Monday, March 1, 2027", "Ferries Bill"]
+    expect tab.texts(css(".margin-number")) == ["3", "5", "6"]
+    expect tab.texts(css(".words")) == [
+      "Ms Okafor: Fares have doubled.",
+      "The islands have waited eleven years for this.",
+      "Who is to pay?",
+    ]
+
+    tab.click("Paragraph 5")
+    expect tab.address() == "/record/{day}#p5"
+    expect tab.texts(css("a.member")) == ["The Speaker:", "Ms Okafor:", "Mr Lind:"]
+    tab.click("The Speaker:")
+    expect tab.address() == "/members/{ids.reyes}"
+  })
+}
+
+test "the record sets a label on the roll as a speaker's, and keeps its words" with test_tabs {
+  play(() => {
+    lines: List<Text> = ["Mr Lund: Yes.", "Ms van der Berg: No.", "Mr Lind:Why?", "Mr Lind:"]
+    (team, tab) = (team_that_finished([lines.join("\n")]), open_tab("/record/{day}"))
+    expect tab.texts(css(".words strong")) == ["Mr Lund:"]
+    team.editor.send(
+      Server.roll.paste("Eva van der Berg; Polder; Ms van der Berg\nPer Lind; ; Mr Lind")
+    )
+    expect becomes_true(2s, () => tab.count(css(".words strong")) == 4)
+    expect tab.texts(css("a.member")) == ["Ms van der Berg:", "Mr Lind:", "Mr Lind:"]
+    expect tab.texts(css(".words")) == lines
+  })
+}
+
+test "a visitor turns a member's pages, and a search starts from the first" with test_tabs {
+  play(() => {
+    lind = enter_three_members(team_that_finished([points(21)])).lind
+    tab = open_tab("/members/{lind}")
+    expect tab.texts(css(".margin-number")) == List.filled_by(20, i => "{i + 1}")
+    tab.type("Search these speeches", "Point 21")
+    expect tab.texts(css(".words")) == ["Mr Lind: Point 21."]
+      and tab.texts(css("mark")) == ["Point 21"]
+    expect tab.is_visible("“Point 21” is in 1 speech.")
+
+    tab.type("Search these speeches", "")
+    tab.click("Next page")
+    expect tab.texts(css(".margin-number")) == ["21"]
+    tab.type("Search these speeches", "point")
+    expect tab.count(css(".speech")) == 20
+    tab.type("Search these speeches", "ferries")
+    expect tab.is_visible("“ferries” is in 0 speeches.") and tab.count(css(".speech")) == 0
   })
 }

@@ -1,6 +1,7 @@
 // What the public reads. Nothing here takes a `User`, so nothing here can get at unreleased text.
 import calls
 import time { Date, TimeOfDay }
+import ./speeches
 import ./state { Place, State }
 
 pub data ListedRecord { key day: Date, title: Text, is_closed: Bool, paragraph_count: Int }
@@ -26,6 +27,8 @@ pub data Paragraph {
   key number: Int,
   text: Text,
   spoken_at: TimeOfDay,
+  has_label: Bool,   // It begins with a label that's on the roll.
+  member_id: Text?,  // Whose speech it begins, if any member's.
   corrections: List<Correction> = [],
 }
 
@@ -48,6 +51,8 @@ pub fn paragraph_at(db: State, place: Place) -> Paragraph {
     number: place.1,
     text: saved.text,
     spoken_at: saved.spoken_at,
+    has_label: db.has_label(saved.text),
+    member_id: if speeches.part_at(db, place) is some(:opening(id)) { id } else { none },
     corrections: corrections.map(it => Correction { note: it.note, published: it.published }),
   }
 }

@@ -8,6 +8,7 @@ import ./board_screen
 import ./desk_screen
 import ./home_screen
 import ./join_screen
+import ./member_screens
 import ./people_screen
 import ./record_screen
 import ./reset_screens

@@ -32,7 +32,10 @@ pub view PublicLayout(children: view()) in Layout { <PublicFrame>children()</Pub
 pub view PublicFrame(children: view()) {
   <header>
     <Brand/>
-    <a class="button ghost small end" href="/desk">"Transcript desk"</a>
+    <div class="row end tight">
+      <a class="button ghost small" href="/members">"Members"</a>
+      <a class="button ghost small" href="/desk">"Transcript desk"</a>
+    </div>
   </header>
   <main class="flow">children()</main>
 }

@@ -5,6 +5,8 @@
 .margin-number:hover, .cited .margin-number { color: var(--primary-text); font-weight: 700 }
 
 .words { font: 1.0625rem/1.65 var(--font-serif); overflow-wrap: anywhere }
+.words .member { color: var(--primary-text); text-decoration: none }
+.words .member:hover { text-decoration: underline }
 h2 { margin-top: 1rem; font-size: 1.5rem; color: var(--primary-text) }
 em { color: var(--muted-foreground) }
 

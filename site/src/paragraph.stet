@@ -21,27 +21,10 @@ pub view NumberedParagraph(
   live is_cited = router.fragment() == "p{@number}"
 
   <div id="p{@number}" class="paragraph" class.cited={@is_cited}>
-    <a class="margin-number" href="/record/{day}#p{@number}" aria-label="Paragraph {@number}">
-      "{@number}"
-    </a>
-    <div class="words">
-      match house_style.style(paragraph.text) {
-        :heading(text) => <h2><Marked text={text} sought={sought}/></h2>
-        :event(text) => <p><em><Marked text={text} sought={sought}/></em></p>
-        :continuation(text) => <p><Marked text={text} sought={sought}/></p>
-        :speech(speaker, said) => <p>
-          <strong><Marked text="{speaker}: " sought={sought}/></strong>
-          <Marked text={said} sought={sought}/>
-        </p>
-      }
-    </div>
+    <Number day={day} number={@number}/>
+    <Words paragraph={paragraph} sought={sought}/>
     if shows_time { <time>{locale.time(paragraph.spoken_at)}</time> }
-    for i, correction in paragraph.corrections key i {
-      <p class="correction">
-        <strong>"Correction, {locale.moment_date(correction.published)}: "</strong>
-        {correction.note}
-      </p>
-    }
+    <Corrections paragraph={paragraph}/>
     if @is_cited {
       <div class="citation row">
         <Citation text="{title}, Official Record, {locale.date(day, :long)}, para. {@number}"/>
@@ -49,6 +32,56 @@ pub view NumberedParagraph(
       </div>
     }
   </div>
+}
+
+// The same on a member's page, where its number leads to the record.
+pub view QuotedParagraph(day: Date, paragraph: Paragraph, sought: Text) {
+  <div class="paragraph">
+    <Number day={day} number={paragraph.number}/>
+    <Words paragraph={paragraph} sought={sought}/>
+    <Corrections paragraph={paragraph}/>
+  </div>
+}
+
+view Number(day: Date, number: Int) {
+  <a class="margin-number" href="/record/{day}#p{number}" aria-label="Paragraph {number}">
+    "{number}"
+  </a>
+}
+
+view Words(paragraph: Paragraph, sought: Text) {
+  <div class="words">
+    match house_style.style(paragraph.text, has_label: paragraph.has_label) {
+      :heading(text) => <h2><Marked text={text} sought={sought}/></h2>
+      :event(text) => <p><em><Marked text={text} sought={sought}/></em></p>
+      :continuation(text) => <p><Marked text={text} sought={sought}/></p>
+      :speech(_, said) => <p>
+        <strong>
+          <MemberLink id={paragraph.member_id}>
+            <Marked text={paragraph.text[..paragraph.text.size - said.size]} sought={sought}/>
+          </MemberLink>
+        </strong>
+        <Marked text={said} sought={sought}/>
+      </p>
+    }
+  </div>
+}
+
+view Corrections(paragraph: Paragraph) {
+  for i, correction in paragraph.corrections key i {
+    <p class="correction">
+      <strong>"Correction, {locale.moment_date(correction.published)}: "</strong>
+      {correction.note}
+    </p>
+  }
+}
+
+view MemberLink(id: Text?, children: view()) {
+  if id is some(member_id) {
+    <a class="member" href="/members/{member_id}">children()</a>
+  } else {
+    children()
+  }
 }
 
 view Citation(text: Text) {
