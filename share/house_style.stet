@@ -35,9 +35,11 @@ fn is_event(paragraph: Str) -> Bool {
   paragraph.starts_with("[") and paragraph.find(']') == paragraph.size - 1
 }
 
+pub fn is_spoken(paragraph: Str) -> Bool { not is_heading(paragraph) and not is_event(paragraph) }
+
 // What's typed before a paragraph's first colon, if that could be a label on the roll.
 pub fn label_of(paragraph: Str) -> Str? {
-  if is_heading(paragraph) or is_event(paragraph) { return none }
+  if not is_spoken(paragraph) { return none }
   (label, some(_)) = paragraph.cut(':') else return none
   if label.char_count() <= membership.longest_label { label } else { none }
 }

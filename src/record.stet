@@ -21,7 +21,8 @@ export query list(db: State) -> List<ListedRecord> by anyone {
   sittings.filter(sitting => sitting.paragraph_count > 0)
 }
 
-pub data Correction { note: Text, published: Moment }
+// `spoken_by` is the name of the member who really spoke, as it was when this was published.
+pub data Correction { note: Text, published: Moment, spoken_by: Text? }
 
 pub data Paragraph {
   key number: Int,
@@ -53,6 +54,10 @@ pub fn paragraph_at(db: State, place: Place) -> Paragraph {
     spoken_at: saved.spoken_at,
     has_label: db.has_label(saved.text),
     member_id: if speeches.part_at(db, place) is some(:opening(id)) { id } else { none },
-    corrections: corrections.map(it => Correction { note: it.note, published: it.published }),
+    corrections: corrections.map(it => Correction {
+      note: it.note,
+      published: it.published,
+      spoken_by: it.credit?.name,
+    }),
   }
 }

@@ -48,7 +48,12 @@ export mutation update(_: Staff, edit db: State, id: Text, change: Edit<Member>)
 // allow(mass-assignment): what was seen is only compared.
 export mutation remove(_: Staff, edit db: State, seen: Seen<Entry>) {
   id = seen.value.id
-  seen.check_unchanged(Entry { id, member: saved_member(db, id) })
+  member = saved_member(db, id)
+  seen.check_unchanged(Entry { id, member })
+  if db.is_named_in_a_correction(id) {
+    fail calls.invalid("{member.name} can't be removed, since a correction names them.")
+  }
+
   db.roll.remove(id)
 }
 

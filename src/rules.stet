@@ -23,6 +23,13 @@ pub State is saved_state.Stored {
 
     tx.guard_rule("no label is two members' on one date", keeps_labels_apart(before, after))
 
+    kept_named = tx.keeps_rule("a member whom a correction names stays", keeps_named(before, after))
+    proved require kept_named
+
+    kept_credit =
+      tx.keeps_rule("a correction credits speech to a member", credits_speech(before, after))
+    proved require kept_credit
+
     may_type = by_editor or is_own_typing(before, after, tx.user_id)
     kept_typing = tx.keeps_rule("a reporter changes only their own turns", may_type)
     proved require kept_typing
@@ -78,6 +85,22 @@ fn keeps_labels_apart(before: State, after: State) -> Bool {
   after.roll.all_changes(before.roll, (id, _, changed) => {
     member = changed else return true
     after.clash(id, member) is none
+  })
+}
+
+fn keeps_named(before: State, after: State) -> Bool {
+  after.roll.all_changes(before.roll, (id, _, member) => {
+    member is not none or not after.is_named_in_a_correction(id)
+  })
+}
+
+// It has the member's present name, and isn't on a heading or an event.
+fn credits_speech(before: State, after: State) -> Bool {
+  after.corrections.all_changes(before.corrections, ((day, _), _, correction) => {
+    some(Correction { paragraph, credit: some(credit), .. }) = correction else return true
+    after.roll.get(credit.member_id)?.name == credit.name
+      and after.paragraphs.get((day, paragraph)) is some(corrected)
+      and house_style.is_spoken(corrected.text)
   })
 }
 

@@ -12,18 +12,30 @@ pub fn part_at(db: State, place: Place) -> Part? {
   match house_style.style(text, has_label: db.has_label(text)) {
     :heading(_) => :heading
     :event(_) => :event
+    _ if credited(db, place) is some(id) => :opening(id)
     :speech(speaker, _) => :opening(db.holder(speaker, place.0))
     :continuation(_) => :continuation
   }
 }
 
+// The member in the latest of a paragraph's corrections that names one.
+fn credited(db: State, place: Place) -> Text? {
+  corrections = db.corrections.all_with_key(it => it.paragraph, place).values()
+  corrections.last_where(it => it.credit is not none)?.credit?.member_id
+}
+
 // Where each of a member's speeches begins, in no particular order.
-pub fn openings(db: State, member: Member) -> List<Place> {
+pub fn openings(db: State, id: Str, member: Member) -> List<Place> {
   var found = List<Place>()
   for label in Set.of(member.labels.map(it => it.text)) {
     for place in db.paragraphs.all_with_key(it => it.label, label).keys() {
-      if member.has(label, place.0) { found.push(place) }
+      if member.has(label, place.0) and credited(db, place) is none { found.push(place) }
     }
+  }
+
+  naming = db.corrections.all_with_key(it => it.member, id)
+  for place in Set.of(naming.map(row => (row.key().0, row.value().paragraph))) {
+    if credited(db, place) == id { found.push(place) }
   }
 
   found

@@ -40,7 +40,10 @@ pub data Turn {
 // `spoken_at` is the start of the turn in which it began.
 pub data Paragraph { text: Text, spoken_at: TimeOfDay }
 
-pub data Correction { paragraph: Int, note: Note, published: Moment }
+// The member who really spoke, with the name that they had when the correction was published.
+pub data Credit { member_id: Text, name: Text }
+
+pub data Correction { paragraph: Int, note: Note, published: Moment, credit: Credit? = none }
 
 // A day's loose end, with the `spoken_at` of each paragraph in it.
 pub data Unreleased { end: LooseEnd = LooseEnd {}, times: List<TimeOfDay> = [] }
@@ -69,11 +72,12 @@ pub ParagraphIndexes is store.Indexes<Place, Paragraph> {
   }
 }
 
-pub data CorrectionIndexes { paragraph: store.Index<Place> }
+pub data CorrectionIndexes { paragraph: store.Index<Place>, member: store.Index<Text> }
 
 pub CorrectionIndexes is store.Indexes<(Date, Text), Correction> {
   fn add_keys(edit self, key: (Date, Text), correction: Correction) {
     @paragraph.add((key.0, correction.paragraph))
+    if correction.credit is some(credit) { @member.add(credit.member_id) }
   }
 }
 
@@ -117,6 +121,10 @@ pub const store_options: saved_state.Options = saved_state.Options {
 
 // For claims in other modules, which can't read the table.
 pub spec fn State.text_of(self, place: Place) -> Transcript? { @turns.row(place)?.text }
+
+pub fn State.is_named_in_a_correction(self, member_id: Str) -> Bool {
+  @corrections.count_by(it => it.member, member_id) > 0
+}
 
 pub fn State.turn_count(self, day: Date) -> Int { @turns.count_under(day) }
 pub fn State.put_turn(edit self, place: Place, take turn: Turn) { @turns.put(place, turn) }

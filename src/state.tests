@@ -288,3 +288,32 @@ test "no label is two members' on one date" {
   expect broken_rule(before, "ed", db => db.roll.put("2", earlier))
     == "no label is two members' on one date"
 }
+
+fn crediting(paragraph: Int, member_id: Text, name: Text) -> Correction {
+  Correction {
+    paragraph,
+    note: "No.",
+    published: Moment.epoch(),
+    credit: Credit { member_id, name },
+  }
+}
+
+test "a correction credits speech to a member, who then stays on the roll" {
+  var before = state_with_turn("")
+  stitch_as(edit before, ["Aye.", "# Ferries", "[Laughter.]"], "")
+  before.roll.put("1", member_called("Mr Lind"))
+  right = crediting(1, "1", "Per Lind")
+  expect broken_rule(before, "ed", db => db.corrections.put((day, "1"), right)) is none
+  expect broken_rule(before, "ed", db => db.roll.remove("1")) is none
+  wrong = each(
+    crediting(each(2, 3, 4), "1", "Per Lind"),
+    crediting(1, "2", "Per Lind"),
+    crediting(1, "1", "Per"),
+  )
+  expect broken_rule(before, "ed", db => db.corrections.put((day, "1"), wrong))
+    == "a correction credits speech to a member"
+
+  before.corrections.put((day, "1"), right)
+  expect broken_rule(before, "ed", db => db.roll.remove("1"))
+    == "a member whom a correction names stays"
+}

@@ -11,6 +11,7 @@ h2 { margin-top: 1rem; font-size: 1.5rem; color: var(--primary-text) }
 em { color: var(--muted-foreground) }
 
 .correction { grid-column: 2; margin-block: 0.5rem 0.25rem; padding-inline-start: 0.75rem; border-inline-start: 3px solid var(--warning); overflow-wrap: anywhere }
+.credit { display: block; font-weight: 600 }
 .citation { grid-column: 2 / -1; margin-block: 0.5rem 0.25rem }
 .citation :global(button.small) { background: var(--card) }
 

@@ -28,7 +28,11 @@ pub view NumberedParagraph(
     if @is_cited {
       <div class="citation row">
         <Citation text="{title}, Official Record, {locale.date(day, :long)}, para. {@number}"/>
-        <CorrectButton day={day} number={@number}/>
+        <CorrectButton
+          day={day}
+          number={@number}
+          is_spoken={house_style.is_spoken(paragraph.text)}
+        />
       </div>
     }
   </div>
@@ -57,7 +61,7 @@ view Words(paragraph: Paragraph, sought: Text) {
       :continuation(text) => <p><Marked text={text} sought={sought}/></p>
       :speech(_, said) => <p>
         <strong>
-          <MemberLink id={paragraph.member_id}>
+          <MemberLink id={linked_member(paragraph, none)}>
             <Marked text={paragraph.text[..paragraph.text.size - said.size]} sought={sought}/>
           </MemberLink>
         </strong>
@@ -72,8 +76,20 @@ view Corrections(paragraph: Paragraph) {
     <p class="correction">
       <strong>"Correction, {locale.moment_date(correction.published)}: "</strong>
       {correction.note}
+      if correction.spoken_by is some(name) {
+        <span class="credit">
+          "Spoken by "
+          <MemberLink id={linked_member(paragraph, i)}>{name}</MemberLink>
+        </span>
+      }
     </p>
   }
+}
+
+// A speech has one link. That's in the correction that says who spoke, or else on its label.
+fn linked_member(paragraph: Paragraph, correction: Size?) -> Text? {
+  deciding = paragraph.corrections.find_last_where(it => it.spoken_by is not none)
+  if correction == deciding { paragraph.member_id } else { none }
 }
 
 view MemberLink(id: Text?, children: view()) {
