@@ -17,6 +17,8 @@
 
 .badge.filed { background: color-mix(in srgb, var(--filed) 12%, transparent); color: var(--filed) }
 .badge.stitched { background: var(--primary); color: var(--primary-foreground) }
+.badge.unknown { margin-inline-start: 0.375rem }
+.unknown-speakers { overflow-wrap: anywhere }
 .short-form { max-width: 28rem }
 .tight { --gap: 0.375rem }
 .timing { --column-width: 7rem; --gap: 0.75rem }

@@ -36,6 +36,7 @@ pub data ListedTurn {
   stage: Stage,
   join: JoinStage,  // This is its join with the turn before.
   word_count: Int,
+  has_unknown_speaker: Bool,
   may_read: Bool,
 }
 
@@ -52,6 +53,7 @@ export query board(user: User, db: State, day: Date) -> Board {
     stage: stage_of(db, (day, number), turn),
     join: stages.of_join(db.join(user, (day, number))),
     word_count: words.count(turn.text),
+    has_unknown_speaker: not db.unknown_speakers(turn.text, day).is_empty(),
     may_read: state.turn_refusal(user, turn, :read) is none,
   })
 

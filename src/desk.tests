@@ -1,10 +1,12 @@
 import calls { Edit, Seen }
 import test_tabs { css }
 import server/scenarios { TestClient, anonymous, wait }
+import ../share/membership { Label }
 import ./main { play }
 import ./people { invited }
 import ./record { agreeing_turns }
 import ./review
+import ./roll { change_member, enter_three_members }
 import ./rota { Timing }
 import ./sittings
 import ./turns { Step }
@@ -111,5 +113,32 @@ test "the board says what the record is waiting for" with scenarios, test_tabs {
     expect tab.texts(css(".stats dd")) == ["1 of 2", "0", "1", "1"]
     tab.click("Settle the join")
     expect tab.address() == "/desk/{day}/joins/2"
+  })
+}
+
+const slip = "Ms Okafor: No.\nMs Okafo: Never.\nNot once."
+
+fn marks_for(person: TestClient) -> List<Bool> {
+  person.send(Server.desk.board(day)).turns.map(turn => turn.has_unknown_speaker)
+}
+
+test "the board marks a turn with an unknown speaker, for those who may read it"
+    with scenarios, test_tabs {
+  set_time_limit(120s)  // The board's table needs Chromium.
+  play(() => {
+    team = team_with_turns(2)
+    type_turn(team, 1, slip, step: :save)
+    type_turn(team, 2, "The Speaker: Order.")
+    expect marks_for(team.editor) == [false, false]
+    okafor = enter_three_members(team).okafor
+    expect marks_for(team.ann) == [true, false] and marks_for(team.editor) == [true, false]
+    expect marks_for(team.bo) == [false, false]
+
+    type_turn(team, 1, slip)
+    tab = team.bo.open_tab("/desk/{day}")
+    expect tab.texts(css("tbody tr > :nth-child(4) .badge"))
+      == ["Filed", "Unknown speaker", "Filed"]
+    change_member(team, okafor, it => it.labels.push(Label { text: "Ms Okafo" }))
+    expect marks_for(team.bo) == [false, false]
   })
 }

@@ -24,8 +24,10 @@ pub fn State.clash(self, id: Str, member: Member) -> (Text, Text)? {
 
 // Whether a paragraph begins with a label that anyone has, on any date.
 pub fn State.has_label(self, paragraph: Str) -> Bool {
-  house_style.label_of(paragraph) is some(label) and @roll.count_by(it => it.label, label) > 0
+  house_style.label_of(paragraph) is some(label) and @is_label(label)
 }
+
+fn State.is_label(self, text: Str) -> Bool { @roll.count_by(it => it.label, text) > 0 }
 
 // The id of the member who has this label on this day.
 pub fn State.holder(self, label: Str, day: Date) -> Text? {
@@ -34,4 +36,13 @@ pub fn State.holder(self, label: Str, day: Date) -> Text? {
   }
 
   none
+}
+
+// Nobody is unknown while the roll is empty.
+pub fn State.unknown_speakers(self, text: Str, day: Date) -> List<Text> {
+  if @roll.size() == 0 { return [] }
+  speakers.unknown_in(text, label => {
+    if @holder(label, day) is not none { return :held }
+    if @is_label(label) { :vacant } else { :absent }
+  })
 }

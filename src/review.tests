@@ -2,10 +2,12 @@ import calls { Edit }
 import tasks
 import test_tabs { css }
 import server/scenarios { wait }
+import ../share/membership { Label }
 import ./account { signed_in }
 import ./desk { approve_turn, day, listed_turns, released, team_with_turns, type_turn }
 import ./main { play }
 import ./record { agreeing_turns, team_that_approved }
+import ./roll { change_member, enter_three_members, next_day }
 import ./rota
 import ./turns
 
@@ -166,5 +168,52 @@ test "an approval releases its paragraphs once, even if the server crashes or it
     _ = simulate(() => same_call.post_call(approval))
     same_call.send(approval)
     expect released() == first_three
+  })
+}
+
+test "a turn's screen lists its unknown speakers, and an approval asks about them" with test_tabs {
+  play(() => {
+    team = team_with_turns(1)
+    _ = enter_three_members(team)
+    anns = team.ann.open_tab("/desk/{day}/turns/1")
+    anns.type("Transcript", "Ms Okafor: No.\nMs Okafo: Never.\nNot once.")
+    expect anns.count(css(".unknown-speakers")) == 0
+    anns.click("Save")
+    expect anns.texts(css(".unknown-speakers b")) == ["Ms Okafo"]
+    anns.click("File turn")
+
+    tab = team.editor.open_tab("/desk/{day}/turns/1")
+    tab.click("Approve turn")
+    expect tab.is_visible("Approve turn 1 with 1 unknown speaker?")
+    expect tab.has_text(css("dialog"), "No member has the label “Ms Okafo” on this day.")
+    tab.click("Cancel")
+    expect listed_turns(team)[0].stage is :filed
+    tab.click("Approve turn")
+    tab.click("Approve anyway")
+    expect listed_turns(team)[0].stage is :stitched
+  })
+}
+
+test "while the roll is empty, a turn's screen marks nothing and asks as usual" with test_tabs {
+  play(() => {
+    team = team_with_turns(1)
+    type_turn(team, 1, "Ms Okafor: No.\nMs Okafo: Never.\nNot once.")
+    tab = team.editor.open_tab("/desk/{day}/turns/1")
+    expect tab.count(css(".unknown-speakers")) == 0
+    tab.click("Approve turn")
+    expect tab.is_visible("Approve turn 1?")
+    tab.click("Approve")
+    expect listed_turns(team)[0].stage is :stitched
+  })
+}
+
+test "a label is unknown on a day that nobody has it" {
+  play(() => {
+    team = team_with_turns(1)
+    reyes = enter_three_members(team).reyes
+    type_turn(team, 1, "The Speaker: Order.\nthe clerk: Ayes 3.")
+    expect team.ann.send(Server.turns.get(day, 1)).unknown_speakers == []
+    change_member(team, reyes, it => { it.labels = [Label { text: "the clerk", first: next_day }] })
+    expect team.ann.send(Server.turns.get(day, 1)).unknown_speakers == ["The Speaker", "the clerk"]
   })
 }

@@ -21,6 +21,7 @@ pub data ShownTurn {
   is_last: Bool,
   text: Transcript,
   note: Text?,
+  unknown_speakers: List<Text>,
   may_write: Bool,
   may_file: Bool,
   may_review: Bool,
@@ -41,6 +42,7 @@ export query get(user: User, db: State, day: Date, number: Int) -> ShownTurn {
     is_last: number == db.turn_count(day),
     text: turn.text,
     note: turn.note,
+    unknown_speakers: db.unknown_speakers(turn.text, day),
     may_write,
     may_file: may_write and turn.status is :draft,
     may_review: state.turn_refusal(user, turn, :review) is none,

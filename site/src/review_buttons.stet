@@ -3,6 +3,7 @@ import calls
 import widgets/dialog
 import ../../src/review
 import ../../src/turns { ShownTurn }
+import ./unknown_speakers
 
 // An approval is of the saved text, so it waits until the editor's own changes have been saved.
 pub view ReviewButtons(turn: ShownTurn, has_unsaved_changes: Bool) {
@@ -11,7 +12,18 @@ pub view ReviewButtons(turn: ShownTurn, has_unsaved_changes: Bool) {
 
   fn approve() {
     detail = "Nobody can change it afterwards, and it goes public as soon as the text before it is settled."
-    if await dialog.confirm("Approve turn {turn.number}?", detail: detail, accept: "Approve") {
+    unknown = turn.unknown_speakers
+    is_sure = if unknown.is_empty() {
+      await dialog.confirm("Approve turn {turn.number}?", detail: detail, accept: "Approve")
+    } else {
+      await dialog.confirm(
+        "Approve turn {turn.number} with {unknown.size.with_noun("unknown speaker", "unknown speakers")}?",
+        detail: "No member has the label {unknown_speakers.listed(unknown)} on this day. {detail}",
+        accept: "Approve anyway",
+      )
+    }
+
+    if is_sure {
       await Server.review.approve(turn.day, turn.number, @decision.seen)
     }
   }

@@ -9,6 +9,7 @@ import ./layout { BackToSitting, DeskLayout }
 import ./review_buttons { ReviewButtons }
 import ./rota_forms { Reassign }
 import ./turn_editor { TurnEditor }
+import ./unknown_speakers { UnknownSpeakers }
 
 view TurnScreen(day: Date, number: Int) at "/desk/{day}/turns/{number}" in DeskLayout {
   live me = await Server.account.profile()
@@ -30,6 +31,7 @@ view TurnScreen(day: Date, number: Int) at "/desk/{day}/turns/{number}" in DeskL
       if @turn.note is some(note) {
         <p class="alert warning"><span><strong>"The editor asked: "</strong>{note}</span></p>
       }
+      <UnknownSpeakers labels={@turn.unknown_speakers}/>
       if @turn.may_write {
         <TurnEditor turn={@turn}/>
       } else {

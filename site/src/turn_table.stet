@@ -32,7 +32,12 @@ pub view TurnTable(day: Date, turns: List<ListedTurn>) {
         </a>
         "number" => "Turn {turn.number}"
         "starts" => "{locale.time(turn.starts)}"
-        "stage" => <StageBadge stage={turn.stage}/>
+        "stage" => {
+          <StageBadge stage={turn.stage}/>
+          if turn.has_unknown_speaker {
+            <span class="badge warning unknown">"Unknown speaker"</span>
+          }
+        }
         "join" if turn.number == 1 => "–"
         "join" => <JoinBadge day={day} number={turn.number} stage={turn.join}/>
         "word_count" if turn.word_count == 0 => "–"
