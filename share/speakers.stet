@@ -1,6 +1,8 @@
 // Finds the speakers whose words would be nobody's, while there's still time to mend a slip.
+import time { Date }
 import ./house_style
-import ./words
+import ./membership { Member }
+import ./words { Word }
 
 // What the roll says of a label on some day. One that's `vacant` is a member's only on other days.
 pub type Standing = absent | vacant | held
@@ -19,4 +21,23 @@ pub fn unknown_in(text: Str, standing: fn(Str) -> Standing) -> List<Text> {
   }
 
   unknown.into_list()
+}
+
+// The same for a page, which has the roll as a list. Nobody is unknown while that's empty.
+pub fn unknown_to(roll: [Member], text: Str, day: Date) -> List<Text> {
+  if roll.is_empty() { return [] }
+  unknown_in(text, label => {
+    if roll.any(member => member.has(label, day)) { return :held }
+    if roll.any(member => member.labels.any(it => it.text == label)) { :vacant } else { :absent }
+  })
+}
+
+// The paragraphs whose first word is in a join's wording. The last may run on into what's `after`.
+pub fn begun_in(before: [Word], wording: [Word], after: [Word]) -> Text {
+  is_mid_paragraph = before.last() is some(word) and words.is_spoken(word)
+  start = if is_mid_paragraph { wording.find(words.paragraph_break) else wording.size } else { 0 }
+  begun = wording[start..]
+  runs_on = begun.last() is some(last) and words.is_spoken(last)
+  rest = if runs_on { after.find(words.paragraph_break) else after.size } else { 0 }
+  words.to_text(begun + after[..rest])
 }

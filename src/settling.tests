@@ -5,6 +5,8 @@ import ./desk {
   type_turn,
 }
 import ./main { play }
+import ./members { speeches_of }
+import ./roll { enter_three_members }
 import ./rota
 import ./sittings
 
@@ -416,5 +418,47 @@ test "a turn's screen shows each of its joins, and leads to it" with test_tabs {
     tab.click("Disputed")
     tab.click("Open turn 1")
     expect tab.texts(css(".joins li > *")) == ["Join with turn 2", "Disputed"]
+  })
+}
+
+fn team_that_misheard_a_name() -> Team {
+  team = team_with_turns(2)
+  type_turn(team, 1, "Ms Okafor: It will be met from the budget.\nMr Lind: Who is to pay")
+  type_turn(team, 2, "be met from the budget.\nMr Lund: Who is to pay for it?")
+  team
+}
+
+test "a join's screen lists the unknown speakers in the wording that's chosen" with test_tabs {
+  play(() => {
+    team = team_that_misheard_a_name()
+    lind = enter_three_members(team).lind
+    tab = team.editor.open_tab("/desk/{day}/joins/2")
+    tab.click("Take all from turn 2")
+    expect tab.texts(css(".unknown-speakers b")) == ["Mr Lund"]
+    tab.click("Take all from turn 1")
+    expect tab.count(css(".unknown-speakers")) == 0
+
+    tab.click("Settle join")
+    for number in 1..=2 { approve_turn(team, number) }
+    team.editor.send(Server.sittings.close(day))
+    expect speeches_of(lind) == [[2]] and released()[1] == "Mr Lind: Who is to pay for it?"
+  })
+}
+
+test "an unknown speaker doesn't stop a settlement, and needs a roll to be listed" with test_tabs {
+  play(() => {
+    team = team_that_misheard_a_name()
+    tab = team.editor.open_tab("/desk/{day}/joins/2")
+    tab.click("Take all from turn 2")
+    expect tab.count(css(".unknown-speakers")) == 0
+
+    team.editor.send(Server.roll.paste("Per Lind; Harbor; Mr Lind"))
+    wait(2s)
+    tab.click("Reword by hand")
+    tab.type("Wording of the overlap", "be met from the budget.\nMr Lint: Who is to pay")
+    expect tab.texts(css(".unknown-speakers b")) == ["Mr Lint"]
+    tab.click("Settle join")
+    expect tab.has_text(css("h1"), "Settled")
+      and tab.texts(css(".unknown-speakers b")) == ["Mr Lint"]
   })
 }

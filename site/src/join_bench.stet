@@ -1,13 +1,17 @@
 // Both versions of an overlap side by side, and under them the passage as the record will have it.
+import time { Date }
 import ../../share/differences { Side }
 import ../../share/joins
 import ../../share/loose_ends
+import ../../share/membership { Member }
 import ../../share/overlaps { Overlap }
+import ../../share/speakers
 import ../../share/words { Word }
 import ../../src/settling { Ruling, ShownJoin }
 import ./join_passages { Preview, Version }
+import ./unknown_speakers { UnknownSpeakers }
 
-pub view JoinBench(join: ShownJoin, number: Int, on.settle: Ruling) {
+pub view JoinBench(join: ShownJoin, day: Date, number: Int, roll: List<Member>, on.settle: Ruling) {
   var overlap = join.overlap
   var choices = Map<Int, Side>()
   var by_hand: Text? = none
@@ -41,6 +45,12 @@ pub view JoinBench(join: ShownJoin, number: Int, on.settle: Ruling) {
     added = chosen.strip_prefix(around.ending) else return chosen
     if (added + around.after).first() == words.paragraph_break { return chosen }
     around.ending + [words.paragraph_break] + added
+  }
+
+  fn unknown_in_wording() -> List<Text> {
+    (some(around), some(chosen)) = (@excerpt, @wording) else return []
+    begun = speakers.begun_in(around.before, chosen, @later[around.opening.size..])
+    speakers.unknown_to(roll, begun, day)
   }
 
   fn start_over(resized: Overlap) { (@overlap, @choices, @by_hand) = (resized, Map(), none) }
@@ -88,6 +98,7 @@ pub view JoinBench(join: ShownJoin, number: Int, on.settle: Ruling) {
   <div class="card stack outcome">
     <h2 class="eyebrow">"In the record"</h2>
     <Preview excerpt={shown} wording={@wording} stretches={@stretches} choices={@choices}/>
+    <UnknownSpeakers labels={unknown_in_wording()}/>
     if join.follows_close {
       <p class="muted">
         "The sitting was closed after turn {number - 1}, so what follows starts a new paragraph."

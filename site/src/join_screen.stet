@@ -3,12 +3,14 @@ import calls
 import time { Date }
 import ../../share/joins { Dispute }
 import ../../share/stages { JoinStage }
+import ../../src/roll
 import ../../src/settling
 import ./join_bench { JoinBench }
 import ./layout { BackToSitting, DeskLayout }
 
 view JoinScreen(day: Date, number: Int) at "/desk/{day}/joins/{number}" in DeskLayout {
   live join = await Server.settling.get(day, number)
+  live entries = await Server.roll.list()
   live versions = @join.versions
   live decision = calls.deciding_on(@versions)
 
@@ -32,7 +34,9 @@ view JoinScreen(day: Date, number: Int) at "/desk/{day}/joins/{number}" in DeskL
   <JoinBench
     key={(@join.stage, @versions)}
     join={@join}
+    day={day}
     number={number}
+    roll={@entries.map(entry => entry.member)}
     on.settle={await Server.settling.settle(day, number, @decision.seen, value)}
   />
 }
