@@ -8,6 +8,8 @@ fn turn(reporter_id: Str, status: Status, text: Transcript = "Order.") -> Turn {
   Turn { reporter_id, starts: TimeOfDay.from_ms_since_midnight(0), text, status }
 }
 
+pub fn empty_state() -> State { State {} }
+
 // Ann has a turn that's approved, one that's filed and one that's a draft.
 fn sample_state() -> State {
   var sample = State {}
