@@ -3,38 +3,9 @@
 // are approved last to first, so the final approval has to stitch the whole day at once.
 // It then times a full board, and joins with long overlaps.
 import assert from "node:assert/strict";
-import { spawn } from "node:child_process";
-import { setTimeout as sleep } from "node:timers/promises";
+import { call, callWithin, fileTurn, openSitting, withServer } from "./server.mjs";
 
-const { PROGRAM, URL } = process.env;
-const admin = { email: "admin@example.com", password: "a-password" };
 const overlap = 30;
-let cookie = "";
-
-async function call(name, args = {}) {
-  const reply = await fetch(`${URL}/_calls/${name}`, {
-    method: "POST",
-    headers: {
-      "content-type": "application/json",
-      "idempotency-key": crypto.randomUUID(),
-      origin: URL,
-      cookie,
-    },
-    body: JSON.stringify(args),
-  });
-  const body = await reply.text();
-  assert(reply.ok, `${name}: ${reply.status} ${body}`);
-  cookie ||= reply.headers.getSetCookie().map((line) => line.split(";")[0]).join("; ");
-  return body && JSON.parse(body);
-}
-
-async function waitForServer() {
-  for (let tries = 0; tries < 300; tries++) {
-    if (await fetch(`${URL}/healthz`).then((reply) => reply.ok, () => false)) return;
-    await sleep(100);
-  }
-  assert.fail("the server didn't start");
-}
 
 // A settlement sends both turns back, so it's the largest request that the page makes.
 async function settleAsAgreed(day, number) {
@@ -45,29 +16,6 @@ async function settleAsAgreed(day, number) {
 
 function speech(length, wordAt) {
   return Array.from({ length }, (_, n) => wordAt(n) + (n % 70 === 69 ? "\n" : " "));
-}
-
-async function openSitting(day, count) {
-  const [reporter] = await call("rota/reporters");
-  const timing = { starts: "14:30", minutes: 5, count };
-  await call("sittings/open", { day, title: "House of Assembly" });
-  await call("rota/extend", { day, first: 1, reporter_ids: [reporter.id], timing });
-}
-
-async function fileTurn(day, number, text) {
-  await call("turns/write", { day, number, text: { was: "", now: text }, step: "file" });
-}
-
-// Takes the best of three tries, since the machine may be busy.
-async function callWithin(milliseconds, name, args) {
-  const times = [];
-  while (times.length < 3) {
-    const start = performance.now();
-    const reply = await call(name, args);
-    times.push(performance.now() - start);
-    if (times.at(-1) < milliseconds) return reply;
-  }
-  assert.fail(`${name} took ${times.map(Math.round).join(", ")} ms`);
 }
 
 // Every join is agreed, which is when the board has the most to compare.
@@ -112,11 +60,7 @@ async function checkSitting(day, count, wordsEach, wordAt) {
   );
 }
 
-const env = { ...process.env, ADMIN_EMAIL: admin.email, ADMIN_PASSWORD: admin.password };
-const server = spawn(PROGRAM, { env, stdio: "ignore", timeout: 120_000 });
-try {
-  await waitForServer();
-  await call("account/sign_in", admin);
+await withServer(async () => {
   await checkSitting("2027-03-01", 144, 800, (n) => `word${n}`);
 
   // Each of these turns has 10,000 words of one four-byte letter, which is 20,000 characters.
@@ -126,6 +70,4 @@ try {
   await checkFullBoard("2027-03-03");
   await checkLongOverlap("2027-03-04", 3_000, (n) => `w${n + 1}`);
   await checkLongOverlap("2027-03-05", 10_000, letter);
-} finally {
-  server.kill();
-}
+});
