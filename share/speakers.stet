@@ -11,7 +11,10 @@ pub type Standing = absent | vacant | held
 pub fn unknown_in(text: Str, standing: fn(Str) -> Standing) -> List<Text> {
   var unknown = Set<Text>()
   for line in text.split('\n') {
-    if not line.has(':') { continue }
+    // Most lines are passed over here, since splitting them all would slow a full board.
+    (typed, some(_)) = line.cut(':') else continue
+    if standing(typed) is :held { continue }
+
     paragraph = words.to_text(words.split(line))
     known = if house_style.label_of(paragraph) is some(label) { standing(label) } else { :absent }
     if known is :held { continue }

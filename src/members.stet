@@ -14,9 +14,10 @@ pub ListedMember is fields.Fields
 
 // Gives them by name. A member isn't public until they have a speech.
 export query list(db: State) -> List<ListedMember> by anyone {
+  corrected = speeches.credited_places(db)
   var listed = db.roll.all().map(row => {
     (id, member) = (row.key(), row.value())
-    speech_count = speeches.openings(db, id, member).size
+    speech_count = speeches.openings(db, id, member, corrected).size
     ListedMember { id, name: member.name, seat: member.seat, speech_count }
   })
 
@@ -41,7 +42,7 @@ pub data MemberPage {
 // Gives the latest day first. A `page` that's out of range gets the nearest that there is.
 export query get(db: State, id: Text, search: Text, page: Int) -> MemberPage by anyone {
   member = db.roll.get(id) else fail calls.not_found(no_such_member)
-  var openings = speeches.openings(db, id, member)
+  var openings = speeches.openings(db, id, member, speeches.credited_places(db))
   speech_count = openings.size
   if speech_count == 0 { fail calls.not_found(no_such_member) }
 

@@ -24,12 +24,17 @@ fn credited(db: State, place: Place) -> Text? {
   corrections.last_where(it => it.credit is not none)?.credit?.member_id
 }
 
+// The paragraphs on which a correction names a member.
+pub fn credited_places(db: State) -> Set<Place> {
+  Set.of(db.corrections.all_by(it => it.member).map(row => (row.key().0, row.value().paragraph)))
+}
+
 // Where each of a member's speeches begins, in no particular order.
-pub fn openings(db: State, id: Str, member: Member) -> List<Place> {
+pub fn openings(db: State, id: Str, member: Member, corrected: Set<Place>) -> List<Place> {
   var found = List<Place>()
   for label in Set.of(member.labels.map(it => it.text)) {
     for place in db.paragraphs.all_with_key(it => it.label, label).keys() {
-      if member.has(label, place.0) and credited(db, place) is none { found.push(place) }
+      if member.has(label, place.0) and not corrected.has(place) { found.push(place) }
     }
   }
 
