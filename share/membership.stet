@@ -34,10 +34,17 @@ fn is_in_order(first: Date?, last: Date?) -> Bool {
 }
 
 pub fn Label.covers(self, day: Date) -> Bool {
+  claim result
+    == not ((@first is some(first) and day < first) or (@last is some(last) and day > last))
+
   is_in_order(@first, day) and is_in_order(day, @last)
 }
 
 pub fn Label.clashes_with(self, other: Label) -> Bool {
+  claim every day: Date {
+    if @text == other.text and @covers(day) and other.covers(day) { result }
+  }
+
   @text == other.text and is_in_order(@first, other.last) and is_in_order(other.first, @last)
 }
 

@@ -26,6 +26,11 @@ export mutation add(_: Staff, edit db: State, edit tx: Tx, member: Member) -> Te
 export mutation paste(_: Staff, edit db: State, edit tx: Tx, lines: Text) {
   if unicode.trim(lines).is_empty() { fail calls.invalid("Paste a line for each member.") }
   for index, line in lines.split('\n').list() {
+    invariant if (old db).has_labels_apart() { db.has_labels_apart() }
+    invariant every id: Text {
+      if db.roll.row(id) is none { (old db).roll.row(id) is none }
+    }
+
     if unicode.trim(line).is_empty() { continue }
     member = membership.from_line(line) else fail bad_line(index + 1, how_to_paste)
     enter(edit db, tx.new_id(), member) catch e { fail bad_line(index + 1, e.message) }
@@ -62,6 +67,10 @@ fn saved_member(db: State, id: Str) -> Member {
 }
 
 fn enter(edit db: State, id: Str, member: Member) {
+  claim if (old db).has_labels_apart() { db.has_labels_apart() }
+  claim db.roll.differs_only_at(old db.roll, id) and (fails or db.roll.row(id) == member)
+  claim if fails { identical(db, old db) }
+
   if db.clash(id, member) is some((label, holder)) {
     fail calls.invalid("{holder} already has the label “{label}” on some of those dates.")
   }

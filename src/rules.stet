@@ -22,6 +22,9 @@ pub State is saved_state.Stored {
     proved require kept_roll
 
     tx.guard_rule("no label is two members' on one date", keeps_labels_apart(before, after))
+    if not tx.skips_proof {
+      proved require if before.has_labels_apart() { after.has_labels_apart() }
+    }
 
     kept_named = tx.keeps_rule("a member whom a correction names stays", keeps_named(before, after))
     proved require kept_named

@@ -4,6 +4,7 @@ import time { Date }
 import server/backend { User }
 import ../share/entries { Note, Transcript }
 import ./desk
+import ./members
 import ./record
 import ./roles { Role }
 import ./settling
@@ -25,9 +26,29 @@ pub fn public_sees_only_the_record(db: State, take other: State, day: Date) -> P
   other.sittings = copy db.sittings
   other.paragraphs = copy db.paragraphs
   other.corrections = copy db.corrections
+  other.roll = copy db.roll
   lists = (outcome(() => record.list(db)), outcome(() => record.list(other)))
   records = (outcome(() => record.get(db, day)), outcome(() => record.get(other, day)))
   proof_only(identical(lists.0, lists.1) and identical(records.0, records.1))
+}
+
+pub fn members_show_only_the_record(
+  db: State,
+  take other: State,
+  id: Text,
+  search: Text,
+  page: Int,
+) -> ProofOnly<Bool> fails nothing {
+  claim result
+
+  // allow(lost-edit): `other` is only asked the same questions.
+  other.paragraphs = copy db.paragraphs
+  other.corrections = copy db.corrections
+  other.roll = copy db.roll
+  lists = (outcome(() => members.list(db)), outcome(() => members.list(other)))
+  first = outcome(() => members.get(db, id, search, page))
+  second = outcome(() => members.get(other, id, search, page))
+  proof_only(identical(lists.0, lists.1) and identical(first, second))
 }
 
 // Two states that differ only in one turn's send-back note, and in its text if it's a draft.

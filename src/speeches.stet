@@ -1,5 +1,6 @@
 // Whose words the released paragraphs are. None of this is saved, so it follows the roll as that
 // changes. The indexes find a member's speeches without reading anyone else's.
+import time { Date }
 import ../share/house_style
 import ../share/membership { Member }
 import ./state { Place, State }
@@ -48,15 +49,44 @@ pub fn openings(db: State, id: Str, member: Member, corrected: Set<Place>) -> Li
 
 // The numbers of the paragraphs in the speech that begins at `opening`.
 pub fn numbers_from(db: State, opening: Place) -> List<Int> {
+  claim every number: Int { result.has(number) == is_in_speech(db, opening, number) }
+
   (day, first) = opening
   var numbers: List<Int> = [first], number = first
   loop {
+    invariant number >= first
+    invariant every n in first + 1..=number {
+      part_at(db, (day, n)) is some(:continuation | :event)
+    }
+
+    invariant every n: Int {
+      numbers.has(n) == (n <= number and is_in_speech(db, opening, n))
+    }
+
     number += 1
     match part_at(db, (day, number)) {
       some(:continuation) => numbers.push(number)
       some(:event) => {}
       else => return numbers
     }
+  }
+}
+
+// A speech has its opening, and each continuation that only continuations and events lead up to.
+spec fn is_in_speech(db: State, opening: Place, number: Int) -> Bool {
+  (day, first) = opening
+  number == first
+    or (first < number <= Int.max_value()
+      and part_at(db, (day, number)) is some(:continuation)
+      and every n in first + 1..number { part_at(db, (day, n)) is some(:continuation | :event) })
+}
+
+pub proof fn speeches_never_share_a_paragraph(db: State, day: Date, one: Int, other: Int) {
+  require Int.min_value() <= one < other <= Int.max_value()
+  require part_at(db, (day, other)) is some(:opening(_))
+
+  claim every number in numbers_from(db, (day, one)) {
+    not numbers_from(db, (day, other)).has(number)
   }
 }
 

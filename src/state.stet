@@ -17,7 +17,7 @@ import ../share/entries { Note, Title, Transcript }
 import ../share/house_style
 import ../share/joins { Cut, Join, Settlement }
 import ../share/loose_ends { LooseEnd }
-import ../share/membership { Member }
+import ../share/membership { Label, Member }
 import ../share/speakers
 import ../share/words { Word }
 import ./roles { Role }
