@@ -21,17 +21,44 @@ pub fn part_at(db: State, place: Place) -> Part? {
 
 // The member in the latest of a paragraph's corrections that names one.
 fn credited(db: State, place: Place) -> Text? {
+  claim if result is not none {
+    any key: (Date, Text) {
+      db.corrections.row(key) is some(saved)
+        and saved.credit is not none
+        and (key.0, saved.paragraph) == place
+    }
+  }
+
   corrections = db.corrections.all_with_key(it => it.paragraph, place).values()
   corrections.last_where(it => it.credit is not none)?.credit?.member_id
 }
 
 // The paragraphs on which a correction names a member.
 pub fn credited_places(db: State) -> Set<Place> {
-  Set.of(db.corrections.all_by(it => it.member).map(row => (row.key().0, row.value().paragraph)))
+  claim every place: Place {
+    if credited(db, place) is not none { result.has(place) }
+  }
+
+  var places = Set<Place>()
+  corrections = db.corrections.all().to_list()
+  for i, (key, correction) in corrections {
+    invariant every (k, earlier) in corrections[..i] {
+      earlier.credit is none or places.has((k.0, earlier.paragraph))
+    }
+
+    if correction.credit is not none { places.add((key.0, correction.paragraph)) }
+  }
+
+  places
 }
 
 // Where each of a member's speeches begins, in no particular order.
 pub fn openings(db: State, id: Str, member: Member, corrected: Set<Place>) -> List<Place> {
+  // Nobody is given a speech unless a correction names them, or it has their label of that day.
+  claim every place in result {
+    is_credited_to(db, place, id) or (not corrected.has(place) and has_own_label(db, place, member))
+  }
+
   var found = List<Place>()
   for label in Set.of(member.labels.map(it => it.text)) {
     for place in db.paragraphs.all_with_key(it => it.label, label).keys() {
@@ -45,6 +72,29 @@ pub fn openings(db: State, id: Str, member: Member, corrected: Set<Place>) -> Li
   }
 
   found
+}
+
+spec fn is_credited_to(db: State, place: Place, id: Str) -> Bool { credited(db, place) == id }
+
+spec fn has_own_label(db: State, place: Place, member: Member) -> Bool {
+  db.paragraphs.row(place) is some(paragraph)
+    and house_style.label_of(paragraph.text) is some(label)
+    and member.has(label, place.0)
+}
+
+pub proof fn members_never_share_a_speech(
+  db: State,
+  id: Text,
+  member: Member,
+  other_id: Text,
+  other: Member,
+) {
+  require db.has_labels_apart() and id != other_id
+  require db.roll.row(id) == member and db.roll.row(other_id) == other
+
+  claim every place in openings(db, id, member, credited_places(db)) {
+    not openings(db, other_id, other, credited_places(db)).has(place)
+  }
 }
 
 // The numbers of the paragraphs in the speech that begins at `opening`.
