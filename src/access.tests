@@ -7,11 +7,13 @@ import ./desk {
   approve_turn, day, from_half_past_two, listed_turns, released, team_with_turns, type_turn,
 }
 import ./main { play }
+import ./members as member_pages
 import ./people { invited }
 import ./settling { ruling_on, versions_at }
 import ./sittings
 import ./record { agreeing_turns, team_that_approved }
 import ./review
+import ./roll { enter_three_members }
 import ./rota
 import ./turns
 
@@ -97,6 +99,25 @@ test "the public can't tell how a join that's held back was settled" with scenar
       ),
     )
     expect listed_turns(team)[1].stage is :stitched and released() == ["Order."]
+  })
+}
+
+test "the public can't tell who speaks in text that's held back" with scenarios {
+  set_time_limit(5m)
+  two_worlds.run(play, worlds => {
+    team = team_with_turns(2)
+    ids = enter_three_members(team)
+    speaking = "Ms Okafor: Fares have doubled.\nMr Lind: {"Hear! ".repeat(300)}"
+    silent = "Ms Okafor: Fares have doubled.\n{"Shame! ".repeat(300)}"
+    _ = worlds.secretly_either(
+      owner: team.ann,
+      outsiders: [anonymous()],
+      () => team.ann.post_call(Server.turns.write(day, 1, Edit.of("", speaking), :file)),
+      () => team.ann.post_call(Server.turns.write(day, 1, Edit.of("", silent), :file)),
+    )
+    approve_turn(team, 1)
+    expect member_pages.speeches_of(ids.okafor) == [[1]]
+    _ = anonymous().post_call(Server.member_pages.get(ids.lind, "", 1))
   })
 }
 
