@@ -34,7 +34,9 @@ pub view PublicFrame(children: view()) {
     <Brand/>
     <div class="row end tight">
       <a class="button ghost small" href="/members">"Members"</a>
-      <a class="button ghost small" href="/desk">"Transcript desk"</a>
+      <a class="button ghost small" href="/desk" aria-label="Transcript desk">
+        <span class="wide-only">"Transcript desk"</span><span class="narrow-only">"Desk"</span>
+      </a>
     </div>
   </header>
   <main class="flow">children()</main>

@@ -18,7 +18,7 @@ pub view ReviewButtons(turn: ShownTurn, has_unsaved_changes: Bool) {
     } else {
       await dialog.confirm(
         "Approve turn {turn.number} with {unknown.size.with_noun("unknown speaker", "unknown speakers")}?",
-        detail: "No member has the label {unknown_speakers.listed(unknown)} on this day. {detail}",
+        detail: "{detail} No member has the label {unknown_speakers.listed(unknown)} on this day.",
         accept: "Approve anyway",
       )
     }

@@ -13,7 +13,7 @@ pub view TurnTable(day: Date, turns: List<ListedTurn>) {
     column("number", "Turn"),
     column("starts", "Starts", sortable: false),
     column("reporter", "Reporter", filter: true),
-    column("stage", "Stage", options: @stages),
+    column("stage", "Stage", options: @stages, width: 232),
     column("join", "Join before"),
     column("word_count", "Words", searchable: false),
   ]
