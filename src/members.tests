@@ -236,3 +236,15 @@ test "a visitor turns a member's pages, and a search starts from the first" with
     expect tab.is_visible("“ferries” is in 0 speeches.") and tab.count(css(".speech")) == 0
   })
 }
+
+test "a page of very long speeches draws the paragraphs that are in view" with test_tabs {
+  set_time_limit(120s)  // Only Chromium knows what's in view.
+  play(() => {
+    team = team_that_finished(["Mr Lind: First.\n{"On.\n".repeat(1_000)}Last."])
+    tab = open_tab("/members/{enter_three_members(team).lind}")
+    tab.resize(1280, 800)
+    expect tab.is_visible("Mr Lind: First.") and tab.count(css(".paragraph")) < 200
+    tab.press("end")
+    expect becomes_true(2s, () => tab.texts(css(".margin-number")).last() == "1002")
+  })
+}

@@ -6,6 +6,9 @@ import ../../src/members { Speech }
 import ./layout { PublicLayout }
 import ./paragraph { QuotedParagraph }
 
+// A page with more paragraphs than this draws only those in view, so that it opens in time.
+const most_drawn_at_once = 1_000
+
 view MembersScreen() at "/members" in PublicLayout {
   live listed = await Server.members.list()
   live columns = [
@@ -39,6 +42,7 @@ view MemberScreen(
 ) at "/members/{id}" in PublicLayout {
   live shown = await Server.members.get(id, @search, @page)
   live member = @shown.member
+  live is_long = @shown.speeches.sum(speech => speech.paragraphs.size) > most_drawn_at_once
 
   fn turn_to(number: Int) {
     @page = number
@@ -65,7 +69,7 @@ view MemberScreen(
       </p>
     }
     for speech in @shown.speeches key "{speech.day}/{speech.paragraphs.first()?.number else 0}" {
-      <QuotedSpeech speech={speech} sought={@shown.sought}/>
+      <QuotedSpeech speech={speech} sought={@shown.sought} is_on_long_page={@is_long}/>
     }
     if @shown.page_count > 1 {
       <Pagination page={@shown.page} page_count={@shown.page_count} on.change={turn_to(value)}/>
@@ -73,14 +77,20 @@ view MemberScreen(
   </div>
 }
 
-view QuotedSpeech(speech: Speech, sought: Text) {
+view QuotedSpeech(speech: Speech, sought: Text, is_on_long_page: Bool) {
   <article class="speech">
     <h2>
       <a href="/record/{speech.day}">{locale.date(speech.day, :full)}</a>
       if speech.heading is some(heading) { <span>{heading}</span> }
     </h2>
-    for paragraph in speech.paragraphs {
-      <QuotedParagraph day={speech.day} paragraph={paragraph} sought={sought}/>
+    if is_on_long_page {
+      for paragraph in speech.paragraphs row_height 96 {
+        <QuotedParagraph day={speech.day} paragraph={paragraph} sought={sought}/>
+      }
+    } else {
+      for paragraph in speech.paragraphs {
+        <QuotedParagraph day={speech.day} paragraph={paragraph} sought={sought}/>
+      }
     }
   </article>
 }
