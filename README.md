@@ -1,6 +1,6 @@
 # The Official Record
 
-A transcript desk for a parliament, written in Stet. Reporters each type a numbered turn of debate, overlapping their neighbors. The desk matches the end of each turn with the start of the next, and shows the two side by side where they differ. An editor settles those joins and approves the turns. The public reads one record that grows through the day, with paragraph numbers to cite. NOTES.md has the rules, and REVIEWS.md what a review tried and found.
+A transcript desk for a parliament, written in Stet. Reporters each type a numbered turn of debate, overlapping their neighbors. The desk matches the end of each turn with the start of the next, and shows the two side by side where they differ. An editor settles those joins and approves the turns. The public reads one record that grows through the day, with paragraph numbers to cite. Editors keep a roll of members, so the desk warns of an unknown speaker, and each member has a public page of their speeches. NOTES.md has the rules, and REVIEWS.md what a review tried and found.
 
 ## Trying it
 
@@ -12,6 +12,7 @@ That needs Node 22.15 or later. The server also starts with no settings, but the
 2. Open a sitting, and add some turns.
 3. Type and file two turns that share a sentence. Change a word of it in one, to see a dispute.
 4. Settle the join and approve both turns. The last 300 words or so wait for the next turn, or until you close the sitting.
+5. Under Roll, add a member whose label is one of your speakers, such as "Ms Okafor". Their speeches are then at http://127.0.0.1:8081/members.
 
 Editors can invite reporters and disable them. Admins give roles, and can demote or disable each other.
 
@@ -33,9 +34,11 @@ The proofs trust the store, and cover calls that return. Splitting text into wor
 **Proved of every call that changes anything** (src/rules.stet):
 - A reporter can change only their own turns, and can't approve, send back, add, remove or hand over any.
 - An approved turn never changes.
-- Only an editor or an admin changes a sitting, settles a join, adds to the record or publishes a correction.
+- Only an editor or an admin changes a sitting, settles a join, adds to the record, publishes a correction or changes the roll.
 - A turn is stitched only if it's approved, the turn before it is stitched, and their join is agreed or settled.
-- A released paragraph keeps its number and its words. Corrections, and the joins that are in the record, never change either.
+- A released paragraph keeps its number and its words. Corrections, and the joins that are in the record, never change either. That covers changes to the roll, and to who's credited.
+- No label is two members' on one date.
+- A correction that names a member has their name of that moment, and isn't on a heading or an event. That member can't then be removed.
 
 **Proved of a whole day's text** (src/whole_day.stet):
 - An agreed overlap is five or more words that end the text so far and begin the next turn. They appear once, and the rest of that turn follows them.
@@ -50,9 +53,15 @@ That holds of data that this version has saved from the start. It says nothing o
 - Stitching releases or holds each word of the joined text, once and in order. It holds just the turn's last 300 words, and the paragraph that they begin in. It may hold fewer of a short turn, since words in its first overlap are final.
 - The released paragraphs break just where the joined text does, however it goes on, and are saved under the day's next numbers. A close releases the rest in the same way.
 
+**Proved of finding speeches** (src/speeches.stet):
+- A member is given a speech only if a correction credits them with its first paragraph, or none credits anyone and it has their label of that day. No speech is given to two members.
+- A speech has each paragraph up to the next speech, heading or the day's end, apart from events. So two speeches never share a paragraph.
+
+Telling a speaker, a heading and an event from other text is only tested. So is that the latest correction is the one that counts, and that the list and the pages show each speech that's found, once.
+
 **Proved of the calls that exist today:**
 - Approving, sending back, settling and saving a turn succeed only if the words are still those that the caller says they saw.
-- The public's list and record, and their refusals, depend only on sittings, released paragraphs and corrections. So no draft, unreleased turn, settlement or held-back word changes them (src/secrecy.stet).
+- The public's lists, record and members' pages, and their refusals, depend only on sittings, released paragraphs, corrections and the roll. So no draft, unreleased turn, settlement or held-back word changes them (src/secrecy.stet).
 - Neither the text of another's draft nor the words of another's send-back note makes any difference to the turn, join or board that a reporter is sent, or to a refusal of one.
 
 Those last two say nothing of timing, of other queries or of a mutation's reply.
@@ -68,6 +77,9 @@ Those last two say nothing of timing, of other queries or of a mutation's reply.
 - That a valid call is accepted, that the record goes as far as it can, that the public is sent the saved paragraphs, and the times beside them. The server is compared with a plain model while people type, send back, hand over, settle, close and reopen at random (src/sitting_day.tests).
 - That turns which should agree do, and that the right overlap is proposed where they differ. Generated debates, with short turns, slips and repeated words, have to come back whole, and so does a twelve-hour sitting on the built server. Generated roll calls have to line up by their names, and overlaps of up to 1,560 words with slips have to be disputed and found whole. The quick search is compared with a plain one.
 - That taking either turn's readings prints a long overlap once, and which differences offer no choice. The server refuses any wording that reaches too far back, whatever the page offers.
+- That a member gets all of their speeches, in order and under the right headings, that a search keeps the right ones, and that the record links each to its member. Drawn days, rolls and corrections are compared with a plain reading (src/speeches.tests).
+- That a member with no released speech is hidden, which speakers are listed as unknown, and that one bad line refuses a whole paste. The question about unknown speakers is the page's, and the server approves without it.
+- That with 650 members and 100 sittings of 1,000 paragraphs, the server sends the list and a member's page within a second (test/full_roll.mjs).
 - That a full board opens within a second, and a long join within two (test/long_day.mjs).
 - That no other route gives away unreleased text, a draft, a send-back note or an email address, and that a sitting with no paragraphs is hidden (src/access.tests).
 - Screens that are out of date, races, lost replies, crashes and restarts.
@@ -76,12 +88,12 @@ Those last two say nothing of timing, of other queries or of a mutation's reply.
 `stet prove --thorough` and `stet test --thorough --scripts` run it all. Some tests need Chromium.
 
 ## Finding your way
-- share/ has the work on text, which both sides use. Read words, alignment, overlaps, joins and loose_ends, in that order.
-- src/ is the server. state.stet has the data, and its parts are rules, replay, access, release and whole_day. secrecy.stet has only proofs, and most other files export what the page calls.
+- share/ has the work on text, which both sides use. Read words, alignment, overlaps, joins and loose_ends, in that order. Then membership, house_style and speakers say who is speaking.
+- src/ is the server. state.stet has the data, and its parts are rules, replay, access, release, labels and whole_day. speeches.stet works out whose words are whose, secrecy.stet has only proofs, and most other files export what the page calls.
 - share/proofs/ and src/proofs/ have the steps of the longer proofs.
 - site/ is the page, which starts in site/src/app.stet.
 
-The page uses Stet's look, data table, MultiSelect, dialogs, toasts, shortcuts and icons. It leaves out extra/diff_view, which shows one text as a revision of another, since here both versions have equal standing and each difference has to be a button. It leaves out extra/panes, since the two versions should be equally wide, and scroll together. Every sitting is kept in the server's memory.
+The page uses Stet's look, data table and its pagination, MultiSelect, SearchableSelect, dialogs, toasts, shortcuts and icons. It leaves out extra/diff_view, which shows one text as a revision of another, since here both versions have equal standing and each difference has to be a button. It leaves out extra/panes, since the two versions should be equally wide, and scroll together. A member's page of over 1,000 paragraphs draws only those in view. Every sitting is kept in the server's memory.
 
 ## Putting it online
 Stet's pages are experimental, and `stet doc KNOWN.pages` lists their known bugs.
