@@ -3,14 +3,15 @@
 ## Open questions
 Each says what the app does today.
 
-- **Is a label on the roll a speaker if no space follows its colon,** as in "Ms Okafor:No." or "Ms Okafor:" on a line of its own? Yes, since her words would otherwise go to whoever spoke before her, with no warning. A label that isn't on the roll still needs the space.
+- **Should replacing a spelling reach approved turns,** since the ticket says that it goes through "the whole sitting"? It doesn't, since an approved turn never changes, and its words may be public. The other turns are mended. The editor is shown the matches in approved turns, and told that those need a correction.
+- **Should it reach a wording that an editor settled at a join?** It doesn't, since the ticket counts by turns, and has joins follow as if the turns were retyped. A settlement lapses if a match is replaced in or near its overlap, and otherwise keeps its wording. The editor is first shown each join whose wording has the wrong spelling.
 
 ## Rules that always hold
 
 ### Who may see and do what
 - **The public** needs no account. They read what has been released, and learn nothing of any other text. A member with no released speech isn't listed, and their address is answered as one for no member is.
 - **A reporter** is invited by an editor. They see the rota, the roll, their own turns and every filed turn. They can change only their own turns, and only until those are approved.
-- **An editor** opens and closes sittings, plans the rota, reads and corrects any turn that isn't approved, sends turns back, settles joins, approves turns, publishes corrections and keeps the roll. Nobody else does. An editor may take a turn and approve it too.
+- **An editor** opens and closes sittings, plans the rota, reads and corrects any turn that isn't approved, replaces a spelling throughout a sitting, sends turns back, settles joins, approves turns, publishes corrections and keeps the roll. Nobody else does. An editor may take a turn and approve it too.
 - **An admin** is an editor who also gives out roles.
 - **A send-back note** reaches only the turn's present reporter, editors and admins, so it goes with a turn that's handed over. The board shows the whole desk that a turn was sent back.
 
@@ -23,6 +24,11 @@ Each says what the app does today.
 - An approved turn never changes, and nor does a join that's in the record. An approval can't be taken back, so a mistake that reaches the public gets a dated correction under its paragraph.
 - A date has one sitting, so a date and a paragraph number make a citation.
 - Nobody approves, settles or overwrites words that have changed since they saw them.
+
+### Replacing a spelling
+- No character outside a match changes.
+- The number that the editor is told is the number really replaced.
+- A replacement that's refused or cancelled changes nothing.
 
 ### Members and their speeches
 - No label is two members' on one date.
@@ -51,6 +57,14 @@ Each says what the app does today.
 - A sitting can be closed once every turn is stitched. It can be reopened for more turns, which start a new paragraph. The first join then shows that break, and goes on showing it once it's stitched, unless a version that didn't record closes stitched it.
 - The second join after a reopening may not show the close's break, where the turn between them is so short that the break is in its passage. The record has the break.
 
+### A misspelled name
+- An editor gives the wrong spelling and the right one, from a sitting's board. Spaces and line endings at either end are dropped. Each then has to be one line of 1 to 100 characters, and they have to differ.
+- Matching is exact, including capitals, accents and the spaces between words. A match has no letter or digit of any script just before or after it. An accent that's typed as a separate character is part of its letter.
+- Matches are taken from left to right, and don't overlap. What's put in isn't searched again.
+- Every turn of that sitting that isn't approved is changed, drafts included. Only its text changes, so its joins and unknown speakers follow as if it had been retyped. Its overlap with an approved turn may then be disputed.
+- The editor first sees each turn that has matches, and how many. If those numbers change before they confirm, or one of those turns is approved, they have to confirm again. Any other typing that's saved meanwhile is kept.
+- If a turn would grow past 20,000 characters, the whole replacement is refused, naming the first such turn. The editor is told that in place of the numbers.
+
 ### The roll
 - A member has a name, an optional seat and one or more labels, each of up to 100 characters. Two members may have the same name.
 - A label is what's typed before the colon. It has no colon, and matches exactly. Spaces are tidied when a member is saved, as they are in the record.
@@ -60,6 +74,7 @@ Each says what the app does today.
 
 ### Whose words they are
 - A paragraph has a speaker if it begins with a name or an office in capitals and a colon, or with a label that's on the roll for any date. A heading or a bracketed event never has one.
+- A label on the roll needs no space after its colon, as in "Ms Okafor:No." or "Ms Okafor:" on a line of its own. Any other speaker does.
 - A speech runs from a speaker, across joins and reopenings, until the next speech, a heading or the day's end. Events aren't part of it, and don't end it.
 - It belongs to the member who has that label on the sitting's date. Otherwise the speaker is unknown, and it's nobody's. So is text outside any speech.
 - A correction may name the member who really spoke, except on a heading or an event. Its paragraph then begins a speech of theirs, whatever label it has or lacks. The latest correction that names anyone wins, and each shows the name as it was when published.
