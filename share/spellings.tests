@@ -1,0 +1,81 @@
+fn mended(text: Str, wrong: Str, right: Str) -> (Text, Int) {
+  result = Spellings { wrong, right }.mend(text)
+  (result.text, result.matches)
+}
+
+test "only whole words match, with the same capitals and accents" {
+  expect mended("Lind, Lind's, (Lind) Berg-Lind, Lindqvist, lind, Lindé, Lind2", "Lind", "Lund")
+    == ("Lund, Lund's, (Lund) Berg-Lund, Lindqvist, lind, Lindé, Lind2", 4)
+  expect mended("éLind 2Lind Lindя Lind٣ 林Lind", "Lind", "Lund").1 == 0
+  expect mended("“Lind”—Lind_\u{a0}Lind", "Lind", "Lund") == ("“Lund”—Lund_\u{a0}Lund", 3)
+  expect mended("", "Lind", "Lund") == ("", 0)
+}
+
+test "an accent that's typed by itself is part of its letter" {
+  expect mended("Linde\u{301} e\u{301}Linde Linde", "Linde", "Lund")
+    == ("Linde\u{301} e\u{301}Linde Lund", 1)
+  expect mended("राम रामा", "राम", "श्याम") == ("श्याम रामा", 1)
+  expect mended("❤\u{fe0f}Lind", "Lind", "Lund") == ("❤\u{fe0f}Lund", 1)
+}
+
+test "matches go from left to right, and what's put in isn't searched again" {
+  expect mended("Berg and Berg\nno no no", "Berg", "van der Berg")
+    == ("van der Berg and van der Berg\nno no no", 2)
+  expect mended("no no no", "no no", "aye") == ("aye no", 1)
+  expect mended("Arno no no", "no no", "aye") == ("Arno aye", 1)
+  expect mended("(a)(a)", "(a)", "b") == ("bb", 2)
+}
+
+test "spaces are dropped from a spelling's ends, and from nowhere else" {
+  expect mended(" Ms  Okafo\r\n\nMs Okafo\tMs\nOkafo ", "\u{a0}Ms Okafo ", " Ms  Okafor\n")
+    == (" Ms  Okafo\r\n\nMs  Okafor\tMs\nOkafo ", 1)
+}
+
+test "a spelling is one line of 1 to 100 characters" {
+  refused: List<Text> = [
+    "",
+    "   ",
+    "\u{a0}",
+    "é".repeat(101),
+    "Ms\nOkafo",
+    "Ms\rOkafo",
+    "Ms\u{2028}Okafo",
+  ]
+  expect refused.all(text => Spelling.of(text) is none)
+  expect Spelling.of(" {"é".repeat(100)} ") is not none
+}
+
+// So few characters make matches, overlaps and near misses common.
+table Sign | text: Str | is_in_words: Bool {
+  a        | "a"       | true
+  accented | "á"       | true
+  digit    | "7"       | true
+  space    | " "       | false
+  dash     | "—"       | false
+}
+
+fn written(signs: [Sign]) -> Text { signs.map(sign => sign.text).join("") }
+
+fn plainly_mended(text: [Sign], wrong: [Sign], right: Str) -> (Text, Int) {
+  var out = "", count = 0, at = 0
+  while at < text.size {
+    is_whole =
+      (at == 0 or not text[at - 1].is_in_words) and text.get(at + wrong.size)?.is_in_words != true
+    if text[at..].starts_with(wrong) and is_whole {
+      out.add(right)
+      count += 1
+      at += wrong.size
+    } else {
+      out.add(text[at].text)
+      at += 1
+    }
+  }
+
+  (out, count)
+}
+
+test "mending agrees with a plain reading of the rules" (text: List<Sign>) {
+  wrong: List<Sign> = each([:a], [:accented], [:dash], [:a, :space, :a], [:dash, :a, :dash])
+  right = each("b", "{written(wrong)} {written(wrong)}")
+  expect mended(written(text), written(wrong), right) == plainly_mended(text, wrong, right)
+}
