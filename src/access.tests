@@ -2,6 +2,7 @@ import calls { Edit, Seen }
 import server/access_test { Customer }
 import server/scenarios { TestClient, anonymous }
 import server/two_worlds
+import ../share/spellings { Spellings }
 import ./account { signed_in }
 import ./desk {
   approve_turn, day, from_half_past_two, listed_turns, released, team_with_turns, type_turn,
@@ -12,6 +13,7 @@ import ./people { invited }
 import ./settling { ruling_on, versions_at }
 import ./sittings
 import ./record { agreeing_turns, team_that_approved }
+import ./respelling
 import ./review
 import ./roll { enter_three_members }
 import ./rota
@@ -134,6 +136,9 @@ test "a reporter can't tell what's in another's draft" with scenarios {
     )
     _ = team.bo.send(Server.desk.board(day))
     _ = team.bo.post_call(Server.settling.get(day, 2))
+    guess = Spellings { wrong: "beg", right: "ask" }
+    _ = team.bo.post_call(Server.respelling.preview(day, guess))
+    _ = team.bo.post_call(Server.respelling.replace(day, guess, Seen.of([])))
   })
 }
 
@@ -182,6 +187,7 @@ fn set_up_users(name: Str) -> Customer {
     staff_only: [
       "/_calls/corrections/publish",
       "/_calls/people/*",
+      "/_calls/respelling/*",
       "/_calls/review/*",
       "/_calls/rota/*",
       "/_calls/roll/* except /_calls/roll/list",

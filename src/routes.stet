@@ -9,6 +9,7 @@ import ./members
 import ./people
 import ./record
 import ./reset
+import ./respelling
 import ./review
 import ./roll
 import ./rota
@@ -32,6 +33,7 @@ pub fn add(edit router: backend.Router) {
   people.add_routes(edit router)
   record.add_routes(edit router)
   reset.add_routes(edit router)
+  respelling.add_routes(edit router)
   review.add_routes(edit router)
   roll.add_routes(edit router)
   rota.add_routes(edit router)

@@ -1,0 +1,250 @@
+import calls { Edit }
+import tasks
+import server/scenarios { anonymous, kill, start }
+import ../share/stages { JoinStage, Stage }
+import ./account { signed_in }
+import ./desk {
+  Team, approve_turn, day, from_half_past_two, listed_turns, released, team_with_turns, type_turn,
+}
+import ./main { play }
+import ./members { public_list }
+import ./review
+import ./roll { enter_three_members, next_day }
+import ./rota
+import ./sittings
+import ./turns
+
+with scenarios
+
+const okafo = Spellings { wrong: "Okafo", right: "Okafor" }
+
+const as_heard: List<Text> = [
+  "Ms Okafo: Fares have doubled.\nMr Lind: I thank Ms Okafo for giving way",
+  "I thank Ms Okafo for giving way so soon.\nMs Okafor: Not at all.",
+  "soon.\nMs Okafor: Not at all.\nMr Lind: Is that Ms Okafo's last word?",
+]
+
+const as_mended: List<Text> = [
+  "Ms Okafor: Fares have doubled.\nMr Lind: I thank Ms Okafor for giving way",
+  "I thank Ms Okafor for giving way so soon.\nMs Okafor: Not at all.",
+  "soon.\nMs Okafor: Not at all.\nMr Lind: Is that Ms Okafor's last word?",
+]
+
+// Turns 1 and 2 are filed, and turn 3 is a draft.
+fn team_that_misheard() -> Team {
+  team = team_with_turns(3)
+  _ = enter_three_members(team)
+  for i, text in as_heard {
+    type_turn(team, i + 1, text, step: if i < 2 { :file } else { :save })
+  }
+
+  team
+}
+
+fn found_by(team: Team, spellings: Spellings = okafo) -> List<Found> {
+  team.editor.send(Server.respelling.preview(day, spellings)).turns
+}
+
+fn mend(team: Team, spellings: Spellings = okafo) -> Tally {
+  team.editor.send(Server.respelling.replace(day, spellings, Seen.of(found_by(team, spellings))))
+}
+
+fn texts(team: Team, date: Date = day) -> List<Text> {
+  listed = team.editor.send(Server.desk.board(date)).turns
+  listed.map(turn => team.editor.send(Server.turns.get(date, turn.number)).text)
+}
+
+fn stages_of(team: Team) -> List<Stage> { listed_turns(team).map(turn => turn.stage) }
+fn join_before(team: Team, number: Int) -> JoinStage { listed_turns(team)[number - 1].join }
+
+test "a name is mended in every turn, and reaches the record and its member's page" {
+  spellings = Spellings { wrong: each("Okafo", " Okafo "), right: "Okafor" }
+  play(() => {
+    team = team_that_misheard()
+    expect found_by(team, spellings).map(it => (it.number, it.matches)) == [(1, 2), (2, 1), (3, 1)]
+    expect texts(team) == as_heard and listed_turns(team)[0].has_unknown_speaker
+
+    expect mend(team, spellings) == Tally { matches: 4, turns: 3 } and texts(team) == as_mended
+    expect stages_of(team) == [:filed, :filed, :awaited] and join_before(team, 2) is :agreed
+    expect not listed_turns(team)[0].has_unknown_speaker
+    expect found_by(team) == [] and mend(team) == Tally { matches: 0, turns: 0 }
+
+    type_turn(team, 3, as_mended[2])
+    for number in 1..=3 { approve_turn(team, number) }
+    team.editor.send(Server.sittings.close(day))
+    expect released() == [
+      "Ms Okafor: Fares have doubled.",
+      "Mr Lind: I thank Ms Okafor for giving way so soon.",
+      "Ms Okafor: Not at all.",
+      "Mr Lind: Is that Ms Okafor's last word?",
+    ]
+    expect public_list() == ["Ada Okafor, Isles, 2", "Per Lind, Harbor, 2"]
+  })
+}
+
+test "an admin can mend too, but not a reporter or a visitor" {
+  play(() => {
+    team = team_that_misheard()
+    looking = Server.respelling.preview(day, okafo)
+    mending = Server.respelling.replace(day, okafo, Seen.of(found_by(team)))
+    expect team.ann.send(looking) fails e and e.kind is :forbidden
+    expect team.ann.send(mending) fails e and e.kind is :forbidden
+    expect anonymous().send(looking) fails e and e.kind is :signed_out
+    expect anonymous().send(mending) fails e and e.kind is :signed_out
+    expect texts(team) == as_heard
+    expect signed_in("admin").send(mending) == Tally { matches: 4, turns: 3 }
+  })
+}
+
+test "a join that was disputed over the name is then agreed" {
+  play(() => {
+    team = team_that_misheard()
+    type_turn(team, 2, as_mended[1])
+    expect join_before(team, 2) is :disputed
+    expect mend(team) == Tally { matches: 3, turns: 2 } and join_before(team, 2) is :agreed
+  })
+}
+
+test "a turn keeps its reporter and its note, and another sitting and the roll are left alone" {
+  play(() => {
+    team = team_that_misheard()
+    team.editor.send(Server.review.send_back(day, 1, Seen.of(as_heard[0]), "Check Okafo."))
+    team.editor.send(Server.sittings.open(next_day, "House of Assembly"))
+    team.editor.send(Server.rota.extend(next_day, 1, [team.ann_id], from_half_past_two(3)))
+    for i, text in as_heard {
+      _ = team.ann.send(Server.turns.write(next_day, i + 1, Edit.of("", text), :file))
+    }
+
+    team.editor.send(Server.roll.paste("Obi Okafo; Hills; Mr Okafo"))
+    members = team.editor.send(Server.roll.list())
+    expect mend(team) == Tally { matches: 4, turns: 3 }
+    if each(false, true) {
+      kill()
+      start([])
+    }
+
+    turn = team.ann.send(Server.turns.get(day, 1))
+    expect (turn.reporter, turn.stage, turn.note) == ("ann", :sent_back, some("Check Okafo."))
+    expect texts(team) == as_mended and texts(team, date: next_day) == as_heard
+    expect team.editor.send(Server.roll.list()) == members
+  })
+}
+
+test "a draft is mended by whole words, from left to right" {
+  play(() => {
+    team = team_with_turns(1)
+    type_turn(team, 1, "Lind, Lind's, (Lind) Berg-Lind, Lindqvist, lind, Lindé, Lind2", step: :save)
+    expect mend(team, Spellings { wrong: "Lind", right: "Lund" }) == Tally { matches: 4, turns: 1 }
+    expect texts(team) == ["Lund, Lund's, (Lund) Berg-Lund, Lindqvist, lind, Lindé, Lind2"]
+
+    type_turn(team, 1, "Berg and Berg\nno no no", step: :save)
+    expect mend(team, Spellings { wrong: "Berg", right: "van der Berg" }).matches == 2
+    expect mend(team, Spellings { wrong: "no no", right: "aye" }).matches == 1
+    expect texts(team) == ["van der Berg and van der Berg\naye no"]
+  })
+}
+
+// It has one match, and more bytes than characters.
+fn long_turn(characters: Int) -> Text { "Okafo {"é".repeat(characters - 6)}" }
+
+test "the first turn that would grow too long refuses the whole replacement" {
+  play(() => {
+    team = team_that_misheard()
+    mending = Server.respelling.replace(day, okafo, Seen.of(found_by(team)))
+    type_turn(team, 3, long_turn(20_000), step: :save)
+    refusal = "Turn 3 would have over 20,000 characters, so nothing can be replaced."
+    expect found_by(team) fails e and e.message == refusal
+    expect team.editor.send(mending) fails e and e.message == refusal
+    expect texts(team) == [as_heard[0], as_heard[1], long_turn(20_000)]
+
+    type_turn(team, 2, long_turn(20_000))
+    expect team.editor.send(mending) fails e and e.message.starts_with("Turn 2 ")
+
+    type_turn(team, 2, as_heard[1])
+    type_turn(team, 3, long_turn(19_999), step: :save)
+    expect mend(team) == Tally { matches: 4, turns: 3 } and texts(team)[2].char_count() == 20_000
+  })
+}
+
+test "the server refuses spellings that are empty, too long, on two lines or the same" {
+  play(() => {
+    team = team_that_misheard()
+    long = "o".repeat(101)
+    pairs: List<(Text, Text)> = [
+      ("   ", "Okafor"), ("Okafo", ""), (long, "Okafor"), ("Okafo", long), (`Ms\nOkafo`, "Okafor"),
+      ("Okafo", `Ms\nOkafor`), ("Okafo", " Okafo "), ("Nobody", "Somebody"),
+    ]
+    for name in ["preview", "replace"] {
+      seen = if name == "replace" { `, "seen": []` } else { "" }
+      replies = pairs.map(((wrong, right)) => {
+        body = "\{\"day\": \"{day}\", \"spellings\": \{\"wrong\": \"{wrong}\", \"right\": \"{right}\"}{seen}}"
+        team.editor.post("/_calls/respelling/{name}", body).status()
+      })
+
+      expect replies == [400, 400, 400, 400, 400, 400, 400, 200]
+    }
+
+    expect texts(team) == as_heard
+  })
+}
+
+test "an approved turn is left alone, however long, and isn't counted as replaced" {
+  play(() => {
+    team = team_that_misheard()
+    type_turn(team, 3, long_turn(20_000))
+    for number in [1, 3] { approve_turn(team, number) }
+    expect found_by(team).map(it => (it.matches, it.is_approved))
+      == [(2, true), (1, false), (1, true)]
+    expect mend(team) == Tally { matches: 1, turns: 1 }
+    expect texts(team) == [as_heard[0], as_mended[1], long_turn(20_000)]
+    expect stages_of(team) == [:stitched, :filed, :approved] and join_before(team, 2) is :disputed
+  })
+}
+
+test "a replacement is refused if its numbers have changed, but keeps any other typing" {
+  play(() => {
+    team = team_that_misheard()
+    mending = Server.respelling.replace(day, okafo, Seen.of(found_by(team)))
+    type_turn(team, 3, "Okafo, Okafo", step: :save)
+    expect team.editor.send(mending) fails e and e.code == "changed_elsewhere"
+    expect texts(team) == [as_heard[0], as_heard[1], "Okafo, Okafo"]
+
+    type_turn(team, 3, "Okafo, at last", step: :save)
+    expect team.editor.send(mending) == Tally { matches: 4, turns: 3 }
+    expect texts(team) == [as_mended[0], as_mended[1], "Okafor, at last"]
+  })
+}
+
+test "nobody approves or overwrites a turn that was mended after they read it" {
+  play(() => {
+    team = team_that_misheard()
+    _ = mend(team)
+    expect team.editor.send(Server.review.approve(day, 1, Seen.of(as_heard[0]))) fails e
+      and e.code == "changed_elsewhere"
+    expect team.ann.send(Server.turns.write(day, 3, Edit.of(as_heard[2], "Okafo"), :save)) fails e
+      and e.code == "changed_elsewhere"
+    expect texts(team) == as_mended and stages_of(team) == [:filed, :filed, :awaited]
+  })
+}
+
+test "if two editors mend while a third approves, just one of them succeeds" {
+  play(() => {
+    team = team_that_misheard()
+    mending = Server.respelling.replace(day, okafo, Seen.of(found_by(team)))
+    approving = Server.review.approve(day, 1, Seen.of(as_heard[0]))
+    simulate(only: [], () => {
+      is_done = tasks.map([1, 2, 3], n => {
+        reply = if n == 3 {
+          team.editor.post_call(approving)
+        } else {
+          team.editor.post_call(mending)
+        }
+
+        reply.status() < 300
+      })
+
+      expect is_done.count(it => it) == 1
+      expect texts(team) == if is_done[2] { as_heard } else { as_mended }
+    })
+  })
+}
