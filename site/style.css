@@ -17,7 +17,7 @@
 
 .badge.filed { background: color-mix(in srgb, var(--filed) 12%, transparent); color: var(--filed) }
 .badge.stitched { background: var(--primary); color: var(--primary-foreground) }
-.badge.unknown { margin-inline-start: 0.375rem }
+.badge.unknown, .matches .badge.warning { margin-inline-start: 0.375rem }
 .unknown-speakers { overflow-wrap: anywhere }
 .short-form { max-width: 28rem }
 .tight { --gap: 0.375rem }
@@ -25,6 +25,8 @@
 .turns { max-height: 75vh }
 .turns tr > :first-child { text-align: start }
 .turns th:first-child button { flex-direction: row }
+.turns.matches { max-height: 35vh }
+dialog.respelling { width: 36rem }
 .back { display: inline-flex; align-items: center; gap: 0.375rem; width: fit-content; text-decoration: none }
 .back + header { margin-top: -0.75rem }
 h1 .badge { vertical-align: middle; font-family: var(--font-sans); letter-spacing: normal }

@@ -1,6 +1,7 @@
 import calls { Edit }
 import tasks
-import server/scenarios { anonymous, kill, start }
+import test_tabs { BrowserTab, becomes_true, css, role }
+import server/scenarios { anonymous, kill, start, wait }
 import ../share/stages { JoinStage, Stage }
 import ./account { signed_in }
 import ./desk {
@@ -246,5 +247,86 @@ test "if two editors mend while a third approves, just one of them succeeds" {
       expect is_done.count(it => it) == 1
       expect texts(team) == if is_done[2] { as_heard } else { as_mended }
     })
+  })
+}
+
+// ## The screen
+
+fn look_for(tab: BrowserTab, wrong: Str, right: Str) {
+  if not tab.is_visible("Wrong spelling") { tab.click("Replace a name") }
+  tab.type("Wrong spelling", wrong)
+  tab.type("Right spelling", right)
+  tab.click("Find matches")
+}
+
+fn cells(tab: BrowserTab) -> List<Text> { tab.texts(css("dialog tbody tr > *")) }
+
+test "an editor sees each turn's matches, cancels, confirms, and then finds none" with test_tabs {
+  set_time_limit(120s)  // The tables need Chromium.
+  play(() => {
+    team = team_that_misheard()
+    expect not team.ann.open_tab("/desk/{day}").is_visible("Replace a name")
+    tab = team.editor.open_tab("/desk/{day}")
+    look_for(tab, "Okafo", "Okafor")
+    expect cells(tab) == ["Turn 1", "2", "Turn 2", "1", "Turn 3", "1"]
+    expect tab.is_visible("This will replace 4 matches in 3 turns.")
+    tab.click("Cancel")
+    expect texts(team) == as_heard and tab.is_visible("Unknown speaker")
+
+    look_for(tab, " Okafo ", "Okafor")
+    tab.set_network(each(:ok, :lost_reply(1)))
+    tab.click("Replace")
+    expect becomes_true(10s, () => tab.is_visible("Replaced 4 matches in 3 turns."))
+    expect texts(team) == as_mended and tab.count(css("dialog")) == 0
+    expect tab.texts(css("tbody tr > :nth-child(4)")) == ["Filed", "Filed", "Awaited"]
+
+    look_for(tab, "Okafo", "Okafor")
+    expect tab.is_visible("There are no matches in this sitting's turns.")
+      and not tab.is_visible(role(:button, "Replace"))
+  })
+}
+
+test "the screen says why a replacement is refused" with test_tabs {
+  set_time_limit(120s)  // The tables need Chromium.
+  play(() => {
+    team = team_that_misheard()
+    type_turn(team, 3, long_turn(20_000), step: :save)
+    tab = team.editor.open_tab("/desk/{day}")
+    misfit = "Enter a spelling of up to 100 characters, on one line."
+    refusals: List<(Text, Text, Text)> = [
+      ("   ", "Okafor", misfit),
+      ("Okafo", " Okafo ", "The two spellings are the same."),
+      ("Okafo", "o".repeat(101), misfit),
+      ("Okafo", "Okafor", "Turn 3 would have over 20,000 characters, so nothing can be replaced."),
+    ]
+    for (wrong, right, reason) in refusals {
+      look_for(tab, wrong, right)
+      expect tab.has_text(css("dialog"), reason) and not tab.is_visible(role(:button, "Replace"))
+    }
+  })
+}
+
+test "the screen follows the turns, and says what's left in those that are approved"
+    with test_tabs {
+  set_time_limit(120s)  // The tables need Chromium.
+  play(() => {
+    team = team_that_misheard()
+    tab = team.editor.open_tab("/desk/{day}")
+    look_for(tab, "Okafo", "Okafor")
+    approve_turn(team, 1)
+    wait(2s)
+    expect cells(tab) == ["Turn 1 Approved", "2", "Turn 2", "1", "Turn 3", "1"]
+    expect tab.has_text(css("dialog"), "this leaves 2 matches in 1 approved turn.")
+
+    // The editor may not have noticed the change, so their first press is stopped.
+    tab.click("Replace")
+    expect texts(team) == as_heard
+    wait(2s)
+    tab.click("Replace")
+    expect tab.is_visible("Replaced 2 matches in 2 turns, and left 2 matches in 1 approved turn.")
+
+    look_for(tab, "Okafo", "Okafor")
+    expect tab.is_visible("There are no matches that can be replaced.")
+      and not tab.is_visible(role(:button, "Replace"))
   })
 }
