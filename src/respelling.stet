@@ -5,6 +5,7 @@ import time { Date }
 import server/backend { Staff, User }
 import ../share/entries { Transcript }
 import ../share/spellings { Spellings }
+import ../share/words
 import ./state { State, Turn }
 
 // An approved turn never changes, so its matches are shown but not replaced.
@@ -12,13 +13,22 @@ pub data Found { key number: Int, matches: Int, is_approved: Bool }
 
 pub Found is fields.Fields
 
-// `turns` has only those with a match.
-pub data Preview { turns: List<Found> }
+// These have only the turns with a match, and the joins whose settled wording has one. A wording
+// isn't part of a turn, so it isn't replaced.
+pub data Preview { turns: List<Found>, wordings: List<Int> }
 
 pub data Tally { matches: Int, turns: Int }
 
 export query preview(staff: Staff, db: State, day: Date, spellings: Spellings) -> Preview {
-  Preview { turns: plan(db, User.of_staff(staff), day, spellings).map(step => step.found) }
+  user = User.of_staff(staff)
+  turns = plan(db, user, day, spellings).map(step => step.found)
+  wordings = List.filled_by(db.turn_count(day), i => i + 1).filter(number => {
+    db.settlement(user, (day, number)) is some(settlement)
+      and spellings.mend(words.to_text(settlement.wording)).matches > 0
+      and db.join(user, (day, number)) is some(:settled(_))
+  })
+
+  Preview { turns, wordings }
 }
 
 // The editor saw only numbers, so a reporter's other typing since then doesn't stop this.

@@ -12,6 +12,7 @@ import ./members { public_list }
 import ./review
 import ./roll { enter_three_members, next_day }
 import ./rota
+import ./settling { settle_join }
 import ./sittings
 import ./turns
 
@@ -202,6 +203,20 @@ test "an approved turn is left alone, however long, and isn't counted as replace
   })
 }
 
+test "a settlement lapses if the name is mended in or near its overlap, and otherwise stands" {
+  play(() => {
+    team = team_that_misheard()
+    settle_join(team, 2, 7, "I do thank Ms Okafo for giving way")
+    expect team.editor.send(Server.respelling.preview(day, okafo)).wordings == [2]
+    expect mend(team, Spellings { wrong: "last", right: "final" }).matches == 1
+    expect join_before(team, 2) is :settled
+
+    expect mend(team) == Tally { matches: 4, turns: 3 }
+    expect team.editor.send(Server.settling.get(day, 2)).dispute == :outdated
+    expect team.editor.send(Server.respelling.preview(day, okafo)).wordings == []
+  })
+}
+
 test "a replacement is refused if its numbers have changed, but keeps any other typing" {
   play(() => {
     team = team_that_misheard()
@@ -328,5 +343,18 @@ test "the screen follows the turns, and says what's left in those that are appro
     look_for(tab, "Okafo", "Okafor")
     expect tab.is_visible("There are no matches that can be replaced.")
       and not tab.is_visible(role(:button, "Replace"))
+  })
+}
+
+test "the screen points to a settled wording that has the wrong spelling" with test_tabs {
+  set_time_limit(120s)  // The tables need Chromium.
+  play(() => {
+    team = team_that_misheard()
+    settle_join(team, 2, 7, "I thank Ms Okapho for giving way")
+    tab = team.editor.open_tab("/desk/{day}")
+    look_for(tab, "Okapho", "Okafor")
+    expect tab.is_visible("There are no matches in this sitting's turns.")
+    tab.click("turns 1 and 2")
+    expect tab.address() == "/desk/{day}/joins/2"
   })
 }

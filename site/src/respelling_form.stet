@@ -82,6 +82,7 @@ view Decision(day: Date, spellings: Spellings, preview: Preview, on.close) {
       "An approved turn never changes, so this leaves {in_words(@to_leave, "approved turn")}. Publish a correction once the words are in the record."
     </p>
   }
+  if not preview.wordings.is_empty() { <Wordings day={day} joins={preview.wordings}/> }
   <footer>
     if @to_replace.matches > 0 {
       <button class="primary" on.click={await confirm()}>"Replace"</button>
@@ -104,6 +105,19 @@ view MatchTable(turns: List<Found>) {
       }
     }
   </data_table.Table>
+}
+
+view Wordings(day: Date, joins: List<Int>) {
+  <p class="alert warning">
+    <span>
+      "The wrong spelling is in the settled wording of "
+      for i, number in joins key number {
+        if i > 0 { ", " }
+        <a href="/desk/{day}/joins/{number}">"turns {number - 1} and {number}"</a>
+      }
+      ". A wording isn't replaced, so settle it again afterwards, or publish a correction."
+    </span>
+  </p>
 }
 
 fn tally(turns: [Found]) -> Tally {
