@@ -50,6 +50,20 @@ pub fn Model.may_review(self, person: Person, number: Int) -> Bool {
   person is :editor and @turn(number).stage is :filed
 }
 
+// Replaces a whole word, and says how often each turn that's changed had it.
+pub fn Model.respell(edit self, wrong: Str, right: Str) -> List<Int> {
+  var counts = List<Int>()
+  for edit turn in @turns {
+    if turn.stage is :approved or not turn.words.has(wrong) { continue }
+    counts.push(turn.words.count(word => word == wrong))
+    for edit word in turn.words {
+      if word == wrong { word = right }
+    }
+  }
+
+  counts
+}
+
 pub fn Model.has_join(self, number: Int) -> Bool {
   number > 1 and @turn(number - 1).is_filed() and @turn(number).is_filed()
 }

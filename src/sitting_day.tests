@@ -6,10 +6,12 @@ import random { Rng }
 import time
 import server/scenarios { TestClient, anonymous, kill, start }
 import ../share/overlaps { Overlap }
+import ../share/spellings { Spellings }
 import ./desk { Team, day, listed_turns, team_with_turns }
 import ./main { play }
 import ./model { Model, ModelTurn, Person }
 import ./record
+import ./respelling
 import ./review
 import ./rota { Timing }
 import ./settling { Ruling }
@@ -51,6 +53,7 @@ test "those days are busy enough to reach each kind of step" with scenarios {
     "hand over", "hand over refused", "settle", "settle refused", "extend", "extend refused",
     "shorten", "shorten refused", "close", "close refused", "reopen", "restart", "agreed",
     "settled", "differs", "no_overlap", "too_short", "outdated", "out_of_reach", "reworded",
+    "respell", "respell refused", "respelled around an approved turn",
   ]
 
   play(() => {
@@ -69,13 +72,14 @@ fn Day.take_step(edit self) {
   // Most work is on the next few turns, and is what they need next.
   number = (@model.stitched + @rng.between(0, 3)).clamp(1, @model.turns.size)
   turn = @model.turn(number)
-  match @rng.below(14) {
+  match @rng.below(15) {
     0 => @write(@some_reporter(), number)
     1 => @write(person, number)
     2 => @send_back(person, number)
     3 => @hand_over(person, number)
     4 => @approve(person, number)
     5 => @settle(person, number)
+    6 => @respell(person, number)
     else => if not turn.is_filed() {
       @write(turn.reporter, number)
     } else if @model.join(number, is_doubted: true) is :disputed {
@@ -211,6 +215,26 @@ fn Day.settle(edit self, person: Person, number: Int) {
 
   if @attempt("settle", is_allowed, () => client.send(call)) {
     @model.turns[number - 1].ruled = ruled
+  }
+}
+
+// The word is near a turn's start, so the turn before may have it too.
+fn Day.respell(edit self, person: Person, number: Int) {
+  spoken = @model.turn(number).words.filter(word => word != "\n")
+  wrong = @rng.choice(spoken.first_items(10)) else return
+  spellings = Spellings { wrong, right: "{wrong}y" }
+  found = @team.editor.send(Server.respelling.preview(day, spellings)).turns
+  (client, call) = (@client(person), Server.respelling.replace(day, spellings, Seen.of(found)))
+  var told = respelling.Tally { matches: 0, turns: 0 }
+  if @attempt("respell", person is :editor, () => { told = client.send(call) }) {
+    counts = @model.respell(wrong, spellings.right)
+    expect (told.matches, told.turns) == (counts.sum(), counts.size)
+    if 0 < counts.size < found.size { @seen.add("respelled around an approved turn") }
+  }
+
+  for it in found {
+    text = @team.editor.send(Server.turns.get(day, it.number)).text
+    expect text == @model.turn(it.number).words.join(" ")
   }
 }
 
