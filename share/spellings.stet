@@ -17,12 +17,24 @@ fn is_short_line(text: Str) -> Bool {
 pub data Mended { text: Text, matches: Size }
 
 pub fn Spellings.mend(self, text: Str) -> Mended {
+  // The two texts are the same pieces, with one spelling or the other in each gap that's counted.
+  spec pieces = around_matches(text, unicode.trim(@wrong))
+  claim text == pieces.join(unicode.trim(@wrong))
+  claim result.text == pieces.join(unicode.trim(@right)) and result.matches == pieces.size - 1
+  claim if result.matches == 0 { result.text == text }
+
   kept = around_matches(text, unicode.trim(@wrong))
   Mended { text: kept.join(unicode.trim(@right)), matches: kept.size - 1 }
 }
 
 // The text before the first match, between each two, and after the last.
 fn around_matches(text: Str, wrong: Str) -> List<Str> {
+  spec starts = match_starts(text, wrong)
+  claim result.size == starts.size + 1 and result.join(wrong) == text
+  claim every i, start in starts {
+    result[i].size == start - if i == 0 { 0 } else { starts[i - 1] + wrong.size }
+  }
+
   var kept = List<Str>(), from = 0
   for start in match_starts(text, wrong) {
     kept.push(text[from..start])
@@ -34,8 +46,27 @@ fn around_matches(text: Str, wrong: Str) -> List<Str> {
 }
 
 fn match_starts(text: Str, wrong: Str) -> List<Size> {
+  claim every start in result { is_match_at(text, wrong, start) }
+  claim every i in 1..result.size { result[i - 1] + wrong.size <= result[i] }
+
+  // A match is passed over only if it overlaps one to its left.
+  claim every at in 0..text.size {
+    if is_match_at(text, wrong, at) {
+      any start in result { start == at or start < at < start + wrong.size }
+    }
+  }
+
   var starts = List<Size>(), free = 0
   for at in 0..text.size {
+    invariant free == if starts.last() is some(last) { last + wrong.size } else { 0 }
+    invariant every start in starts { start < at }
+    invariant every i in 1..starts.size { starts[i - 1] + wrong.size <= starts[i] }
+    invariant every seen in 0..at {
+      if is_match_at(text, wrong, seen) {
+        any start in starts { start == seen or start < seen < start + wrong.size }
+      }
+    }
+
     if at >= free and is_match_at(text, wrong, at) {
       starts.push(at)
       free = at + wrong.size

@@ -6,7 +6,7 @@ import server/backend { Staff, User }
 import ../share/entries { Transcript }
 import ../share/spellings { Spellings }
 import ../share/words
-import ./state { State, Turn }
+import ./state { Place, State, Turn }
 
 // An approved turn never changes, so its matches are shown but not replaced.
 pub data Found { key number: Int, matches: Int, is_approved: Bool }
@@ -21,7 +21,7 @@ pub data Tally { matches: Int, turns: Int }
 
 export query preview(staff: Staff, db: State, day: Date, spellings: Spellings) -> Preview {
   user = User.of_staff(staff)
-  turns = plan(db, user, day, spellings).map(step => step.found)
+  turns = found_in(plan(db, user, day, spellings))
   wordings = List.filled_by(db.turn_count(day), i => i + 1).filter(number => {
     db.settlement(user, (day, number)) is some(settlement)
       and spellings.mend(words.to_text(settlement.wording)).matches > 0
@@ -39,42 +39,94 @@ export mutation replace(
   spellings: Spellings,
   seen: Seen<List<Found>>,
 ) -> Tally {
-  steps = plan(db, User.of_staff(staff), day, spellings)
-  seen.check_unchanged(steps.map(step => step.found))
-  changes = steps.filter(step => not step.found.is_approved)
-  for change in changes {
-    invariant db.keeps_approved_turns(old db)
+  claim if fails { identical(db, old db) } else { db.differs_only_in_turns(old db) }
 
-    db.put_turn((day, change.found.number), change.turn)
+  // The day's turns have their text mended, unless they're approved, and nothing else changes.
+  spec last = (old db).turn_count(day)
+  claim if succeeds {
+    every place: Place {
+      if (old db).turn_at(place) is some(was)
+          and is_in_rota(place, day, last)
+          and was.status != :approved {
+        db.turn_at(place) is some(now)
+          and now.text == spellings.mend(was.text).text
+          and now == Turn { ..was, text: now.text }
+      } else {
+        db.turn_at(place) == (old db).turn_at(place)
+      }
+    }
   }
 
-  Tally { matches: changes.sum(change => change.found.matches), turns: changes.size }
+  // They're told the real total, since `plan` claims that each step has its turn's matches.
+  claim if succeeds {
+    planned = plan(old db, User.of_staff(staff), day, spellings)
+    seen.value == found_in(planned)
+      and result.matches
+        == planned.sum(it => if it.found.is_approved { 0 } else { it.found.matches })
+      and result.turns == planned.count(it => it.found.matches > 0 and not it.found.is_approved)
+  }
+
+  steps = plan(db, User.of_staff(staff), day, spellings)
+  seen.check_unchanged(found_in(steps))
+  for i, step in steps {
+    invariant db.keeps_approved_turns(old db) and db.differs_only_in_turns(old db)
+    invariant every place: Place {
+      db.turn_at(place)
+        == if is_in_rota(place, day, i) {
+          some(steps[place.1 - 1].turn)
+        } else {
+          (old db).turn_at(place)
+        }
+    }
+
+    if step.found.is_approved or step.found.matches == 0 { continue }
+    db.put_turn((day, i + 1), step.turn)
+  }
+
+  counts = steps.map(step => if step.found.is_approved { 0 } else { step.found.matches })
+  Tally { matches: counts.sum(), turns: counts.count(matches => matches > 0) }
 }
 
-// A turn with a match, as the replacement will leave it.
+spec fn is_in_rota(place: Place, day: Date, last: Int) -> Bool {
+  place.0 == day and 1 <= place.1 <= last
+}
+
+// A turn as the replacement will leave it.
 data Step { found: Found, turn: Turn }
 
 fn plan(db: State, user: User, day: Date, spellings: Spellings) -> List<Step> {
-  _ = db.sitting(day)
-  var steps = List<Step>()
-  for (number, turn) in db.rota(user, day) {
-    mended = spellings.mend(turn.text)
-    if mended.matches == 0 { continue }
-
-    is_approved = turn.status is :approved
-    text = if is_approved {
-      turn.text
-    } else {
-      Transcript.of(mended.text) else fail too_long(number)
+  claim if succeeds { result.size == db.turn_count(day) }
+  claim if succeeds {
+    every i, step in result {
+      db.turn_at((day, i + 1)) is some(was)
+        and step.found.number == i + 1
+        and step.found.matches == spellings.mend(was.text).matches
+        and step.found.is_approved == (was.status is :approved)
+        and step.turn == Turn { ..was, text: step.turn.text }
+        and (if step.found.matches == 0 { step.turn == was })
+        and step.turn.text
+          == if was.status is :approved { was.text } else { spellings.mend(was.text).text }
     }
-
-    steps.push(Step {
-      found: Found { number, matches: mended.matches, is_approved },
-      turn: Turn { ..turn, text },
-    })
   }
 
-  steps
+  // `Staff` has seen to this already, but the proofs can't tell. Anyone else's rota lacks some
+  // text.
+  if not state.is_editor(user) {
+    fail calls.forbidden("Only an editor can replace a spelling.")
+  }
+
+  _ = db.sitting(day)
+  db.rota(user, day).map(((number, turn)) => {
+    mended = spellings.mend(turn.text)
+    found = Found { number, matches: mended.matches, is_approved: turn.status is :approved }
+    if found.is_approved { return Step { found, turn } }
+    text = Transcript.of(mended.text) else fail too_long(number)
+    Step { found, turn: Turn { ..turn, text } }
+  })
+}
+
+fn found_in(steps: [Step]) -> List<Found> {
+  steps.map(step => step.found).filter(found => found.matches > 0)
 }
 
 fn too_long(number: Int) -> calls.CallError {

@@ -1,11 +1,13 @@
 // Proves that replies don't depend on text that their caller may not read. Nothing calls this code.
 // Each function asks the same thing of two states, and compares the replies or the refusals.
 import time { Date }
-import server/backend { User }
+import server/backend { Staff, User }
 import ../share/entries { Note, Transcript }
+import ../share/spellings { Spellings }
 import ./desk
 import ./members
 import ./record
+import ./respelling
 import ./roles { Role }
 import ./settling
 import ./state { Place, State, Turn }
@@ -107,5 +109,21 @@ pub fn board_keeps_secrets(db: State, secrets: Secrets, user: User, day: Date) -
   (one, other) = secrets.states(db)
   first = outcome(() => desk.board(user, one, day))
   second = outcome(() => desk.board(user, other, day))
+  proof_only(identical(first, second))
+}
+
+pub fn preview_keeps_secrets(
+  db: State,
+  secrets: Secrets,
+  staff: Staff,
+  day: Date,
+  spellings: Spellings,
+) -> ProofOnly<Bool> fails nothing {
+  claim result
+
+  if not secrets.is_hidden_from(User.of_staff(staff)) { return proof_only(true) }
+  (one, other) = secrets.states(db)
+  first = outcome(() => respelling.preview(staff, one, day, spellings))
+  second = outcome(() => respelling.preview(staff, other, day, spellings))
   proof_only(identical(first, second))
 }

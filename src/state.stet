@@ -122,6 +122,11 @@ pub const store_options: saved_state.Options = saved_state.Options {
 
 // For claims in other modules, which can't read the table.
 pub spec fn State.text_of(self, place: Place) -> Transcript? { @turns.row(place)?.text }
+pub spec fn State.turn_at(self, place: Place) -> Turn? { @turns.row(place) }
+
+pub spec fn State.differs_only_in_turns(self, was: State) -> Bool {
+  identical(self, State { ..was, turns: @turns })
+}
 
 pub fn State.is_named_in_a_correction(self, member_id: Str) -> Bool {
   @corrections.count_by(it => it.member, member_id) > 0

@@ -62,7 +62,12 @@ view Decision(day: Date, spellings: Spellings, preview: Preview, on.close) {
 
   fn confirm() {
     done = await Server.respelling.replace(day, spellings, @decision.seen)
-    left = if @to_leave.matches > 0 { ", and left {in_words(@to_leave, "approved turn")}" } else { "" }
+    left = if @to_leave.matches > 0 {
+      ", and left {in_words(@to_leave, "approved turn")}"
+    } else {
+      ""
+    }
+
     toasts.show("Replaced {in_words(done, "turn")}{left}.", kind: :success, duration: 10s)
     await on.close()
   }
