@@ -1,6 +1,6 @@
 # The Official Record
 
-A transcript desk for a parliament, written in Stet. Reporters each type a numbered turn of debate, overlapping their neighbors. The desk matches the end of each turn with the start of the next, and shows the two side by side where they differ. An editor settles those joins and approves the turns. The public reads one record that grows through the day, with paragraph numbers to cite. Editors keep a roll of members, so the desk warns of an unknown speaker, and each member has a public page of their speeches. NOTES.md has the rules, and REVIEWS.md what a review tried and found.
+A transcript desk for a parliament, written in Stet. Reporters each type a numbered turn of debate, overlapping their neighbors. The desk matches the end of each turn with the start of the next, and shows the two side by side where they differ. An editor settles those joins and approves the turns, and can replace a misheard name in all the turns that aren't yet approved. The public reads one record that grows through the day, with paragraph numbers to cite. Editors keep a roll of members, so the desk warns of an unknown speaker, and each member has a public page of their speeches. NOTES.md has the rules, and REVIEWS.md what a review tried and found.
 
 ## Trying it
 
@@ -11,7 +11,7 @@ That needs Node 22.15 or later. The server also starts with no settings, but the
 1. Sign in at http://127.0.0.1:8081/desk, and invite reporters under People. Their mail is printed. You can take turns yourself too.
 2. Open a sitting, and add some turns.
 3. Type and file two turns that share a sentence. Change a word of it in one, to see a dispute.
-4. Settle the join and approve both turns. The last 300 words or so wait for the next turn, or until you close the sitting.
+4. Settle the join and approve both turns. Until then, "Replace a name" on the board mends a spelling in both at once. The record's last 300 words or so wait for the next turn, or until you close the sitting.
 5. Under Roll, add a member whose label is one of your speakers, such as "Ms Okafor". Their speeches are then at http://127.0.0.1:8081/members.
 
 Editors can invite reporters and disable them. Admins give roles, and can demote or disable each other.
@@ -59,6 +59,14 @@ That holds of data that this version has saved from the start. It says nothing o
 
 Telling a speaker, a heading and an event from other text is only tested. So is that the latest correction is the one that counts, and that the list and the pages show each speech that's found, once.
 
+**Proved of replacing a spelling** (share/spellings.stet and src/respelling.stet):
+- No character outside a match changes, and each match becomes the right spelling. Matches are taken from left to right, and one is passed over only if it overlaps one that was taken.
+- That's done to each of the sitting's turns that isn't approved. Nothing else about a turn changes, and nor does any other turn, a settlement, the record or the roll.
+- The numbers of matches and turns in the server's reply are those that it really replaced.
+- A replacement that's refused changes nothing.
+
+Telling a whole word from part of one is only tested. So are the numbers in the preview, that a replacement is refused once those have changed, which turn is named as too long, and that cancelling changes nothing.
+
 **Proved of the calls that exist today:**
 - Approving, sending back, settling and saving a turn succeed only if the words are still those that the caller says they saw.
 - The public's lists, record and members' pages, and their refusals, depend only on sittings, released paragraphs, corrections and the roll. So no draft, unreleased turn, settlement or held-back word changes them (src/secrecy.stet).
@@ -74,12 +82,13 @@ Those last two say nothing of timing, of other queries or of a mutation's reply.
 - Only an editor or an admin sets someone else's name.
 
 **Only tested:**
-- That a valid call is accepted, that the record goes as far as it can, that the public is sent the saved paragraphs, and the times beside them. The server is compared with a plain model while people type, send back, hand over, settle, close and reopen at random (src/sitting_day.tests).
+- That a valid call is accepted, that the record goes as far as it can, that the public is sent the saved paragraphs, and the times beside them. The server is compared with a plain model while people type, replace spellings, send back, hand over, settle, close and reopen at random (src/sitting_day.tests).
 - That turns which should agree do, and that the right overlap is proposed where they differ. Generated debates, with short turns, slips and repeated words, have to come back whole, and so does a twelve-hour sitting on the built server. Generated roll calls have to line up by their names, and overlaps of up to 1,560 words with slips have to be disputed and found whole. The quick search is compared with a plain one.
 - That taking either turn's readings prints a long overlap once, and which differences offer no choice. The server refuses any wording that reaches too far back, whatever the page offers.
 - That a member gets all of their speeches, in order and under the right headings, that a search keeps the right ones, and that the record links each to its member. Drawn days, rolls and corrections are compared with a plain reading (src/speeches.tests).
 - That a member with no released speech is hidden, which speakers are listed as unknown, and that one bad line refuses a whole paste. The question about unknown speakers is the page's, and the server approves without it.
 - That with 650 members and 100 sittings of 1,000 paragraphs, the server sends the list and a member's page within a second (test/full_roll.mjs).
+- That a spelling's matches in 200 turns of 20,000 characters are counted within two seconds, and all replaced (test/full_respelling.mjs).
 - That a full board opens within a second, and a long join within two (test/long_day.mjs).
 - That no other route gives away unreleased text, a draft, a send-back note or an email address, and that a sitting with no paragraphs is hidden (src/access.tests).
 - Screens that are out of date, races, lost replies, crashes and restarts.
@@ -88,7 +97,7 @@ Those last two say nothing of timing, of other queries or of a mutation's reply.
 `stet prove --thorough` and `stet test --thorough --scripts` run it all. Some tests need Chromium.
 
 ## Finding your way
-- share/ has the work on text, which both sides use. Read words, alignment, overlaps, joins and loose_ends, in that order. Then membership, house_style and speakers say who is speaking.
+- share/ has the work on text, which both sides use. Read words, alignment, overlaps, joins and loose_ends, in that order. Then membership, house_style and speakers say who is speaking, and spellings finds a misspelled name.
 - src/ is the server. state.stet has the data, and its parts are rules, replay, access, release, labels and whole_day. speeches.stet works out whose words are whose, secrecy.stet has only proofs, and most other files export what the page calls.
 - share/proofs/ and src/proofs/ have the steps of the longer proofs.
 - site/ is the page, which starts in site/src/app.stet.
