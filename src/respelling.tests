@@ -358,3 +358,17 @@ test "the screen points to a settled wording that has the wrong spelling" with t
     expect tab.address() == "/desk/{day}/joins/2"
   })
 }
+
+test "the editor is told what was replaced, even if doing it again would be refused"
+    with test_tabs {
+  set_time_limit(120s)  // The tables need Chromium.
+  play(() => {
+    team = team_with_turns(1)
+    type_turn(team, 1, long_turn(19_997))
+    tab = team.editor.open_tab("/desk/{day}")
+    look_for(tab, "Okafo", "Ms Okafo")
+    tab.click("Replace")
+    expect tab.is_visible("Replaced 1 match in 1 turn.") and tab.count(css("dialog")) == 0
+    expect texts(team) == ["Ms {long_turn(19_997)}"]
+  })
+}
