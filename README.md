@@ -29,14 +29,14 @@ Both turns are searched whole, so there's no limit on an overlap's length. These
 
 A turn is *stitched* when it's joined on to the day's text. That text is *released* to the public a paragraph at a time, and its end is *held* for the next join.
 
-The proofs trust the store, and cover calls that return. Splitting text into words (share/words.stet) is only tested. No proof says that an editor chose well, or that two reporters who agree heard right.
+The proofs trust the store, and say nothing of a call that crashes or never ends. Splitting text into words (share/words.stet) is only tested, and so is all that the page shows. No proof says that an editor chose well, or that two reporters who agree heard right.
 
 **Proved of every call that changes anything** (src/rules.stet):
 - A reporter can change only their own turns, and can't approve, send back, add, remove or hand over any.
 - An approved turn never changes.
 - Only an editor or an admin changes a sitting, settles a join, adds to the record, publishes a correction or changes the roll.
 - A turn is stitched only if it's approved, the turn before it is stitched, and their join is agreed or settled.
-- A released paragraph keeps its number and its words. Corrections, and the joins that are in the record, never change either. That covers changes to the roll, and to who's credited.
+- A released paragraph keeps its number and its words. Corrections, and the joins that are in the record, never change either. Changing the roll, or who's credited, alters none of these.
 - No label is two members' on one date.
 - A correction that names a member has their name of that moment, and isn't on a heading or an event. That member can't then be removed.
 
@@ -45,34 +45,36 @@ The proofs trust the store, and cover calls that return. Splitting text into wor
 - An editor's wording replaces the two passages that were marked as the overlap, and nothing else.
 - No later join changes either, or anything before it, however short the turns are.
 
-That holds of data that this version has saved from the start. It says nothing of joins that an earlier version stitched. That the saved paragraphs add up to this text is proved of each stitch and close, and checked on every save, but not proved of the day as a whole.
+These don't cover joins that an earlier version of the app stitched. The saved paragraphs are proved to match this text one stitch or close at a time, and not for the day as a whole. Every save checks that too.
 
 **Proved of one join, stitch or close** (share/overlaps.stet, share/joins.stet, share/loose_ends.stet and src/release.stet):
-- Turns aren't agreed if they also line up exactly on another three or more words.
-- If one turn ends with exactly the three or more words that the next begins with, the overlap that the desk proposes has them all.
+- A join isn't agreed if its turns also overlap exactly in a second way, on three or more words.
+- If one turn ends with exactly the three or more words that the next begins with, the search for their overlap finds them all. That the editor is offered what it found is only tested.
 - Stitching releases or holds each word of the joined text, once and in order. It holds just the turn's last 300 words, and the paragraph that they begin in. It may hold fewer of a short turn, since words in its first overlap are final.
-- The released paragraphs break just where the joined text does, however it goes on, and are saved under the day's next numbers. A close releases the rest in the same way.
+- The released paragraphs break just where the joined text does, whatever later turns add. They get the day's next numbers. A close releases the rest in the same way.
 
 **Proved of finding speeches** (src/speeches.stet):
-- A member is given a speech only if a correction credits them with its first paragraph, or none credits anyone and it has their label of that day. No speech is given to two members.
+- A speech is found for a member only if its first paragraph is credited to them, or is credited to nobody and has their label of that day.
+- No speech is found for two members.
 - A speech has each paragraph up to the next speech, heading or the day's end, apart from events. So two speeches never share a paragraph.
 
-Telling a speaker, a heading and an event from other text is only tested. So is that the latest correction is the one that counts, and that the list and the pages show each speech that's found, once.
+Three things are only tested: whom a paragraph's corrections credit, telling a speaker, a heading or an event from other text, and that the list, members' pages and the record's links follow these rules. If a speaker isn't recognized, their words go into the speech before.
 
 **Proved of replacing a spelling** (share/spellings.stet and src/respelling.stet):
-- No character outside a match changes, and each match becomes the right spelling. Matches are taken from left to right, and one is passed over only if it overlaps one that was taken.
+- Only the wrong spelling is changed, and only into the right one. Every other character stays as it was.
+- The matches that are found are replaced from left to right. One is passed over only if it overlaps one that was replaced.
 - That's done to each of the sitting's turns that isn't approved. Nothing else about a turn changes, and nor does any other turn, a settlement, the record or the roll.
 - The numbers of matches and turns in the server's reply are those that it really replaced.
 - A replacement that's refused changes nothing.
 
-Telling a whole word from part of one is only tested. So are the numbers in the preview, that a replacement is refused once those have changed, which turn is named as too long, and that cancelling changes nothing.
+Finding every match, and only whole words, is only tested. So are the numbers in the preview, which turn is named as too long, and that cancelling changes nothing.
 
 **Proved of the calls that exist today:**
-- Approving, sending back, settling and saving a turn succeed only if the words are still those that the caller says they saw.
+- Approving, sending back, settling and saving a turn succeed only if the words are still those that the caller says they saw. That isn't so of replacing a spelling. It goes ahead if each turn's number of matches is the same and none of those turns has since been approved, which is only tested.
 - The public's lists, record and members' pages, and their refusals, depend only on sittings, released paragraphs, corrections and the roll. So no draft, unreleased turn, settlement or held-back word changes them (src/secrecy.stet).
-- Neither the text of another's draft nor the words of another's send-back note makes any difference to the turn, join or board that a reporter is sent, or to a refusal of one.
+- When a reporter opens a turn, a join or a board, the answer doesn't depend on the words of anyone else's draft or send-back note.
 
-Those last two say nothing of timing, of other queries or of a mutation's reply.
+Those last two don't cover how long an answer takes, other screens, or the reply to a change.
 
 **Checked on every save,** which is refused otherwise (src/rules.stet and src/replay.stet):
 - The record has the stitched turns' words and paragraph breaks, and no others, apart from a break where a sitting was closed.
@@ -92,7 +94,7 @@ Those last two say nothing of timing, of other queries or of a mutation's reply.
 - That a full board opens within a second, and a long join within two (test/long_day.mjs).
 - That no other route gives away unreleased text, a draft, a send-back note or an email address, and that a sitting with no paragraphs is hidden (src/access.tests).
 - Screens that are out of date, races, lost replies, crashes and restarts.
-- All that the page shows, including that a join's preview is what the record gets.
+- That a join's preview is what the record gets.
 
 `stet prove --thorough` and `stet test --thorough --scripts` run it all. Some tests need Chromium.
 
