@@ -46,3 +46,37 @@ Each of these follows the rules as they're written, and was seen.
 - **A short turn that lies deep inside its neighbor is said not to overlap it.** Turn 1 has words 1 to 60, and turn 2 has 21 to 30. The desk says that words may be missing, and offers an empty overlap, which would print those ten twice.
 - **An event with brackets inside it counts as speech.** "[Ms Okafor [Isles] rose.]" goes on the page of the member who was speaking.
 - **A visitor can keep the server busy with a very long search.** On the page of a member with 26,000 speeches, one of 50,000 characters took 17 s, and one of 400,000 was cut off at 30 s. Saving a turn was no slower during eight of those.
+
+## 2027-01-08, a third review, of what the second left out
+
+### What was tried
+- Joins where one reporter missed a passage near the overlap's edge, in 200 cuts of real prose. Also an event or a label that only one turn has, and the limits that README.md names.
+- In Chromium, on the built server: typing during a slow save or an outage, a turn that's too long, drafts on two days, Back or a send-back during an approval, double clicks, a rota that passes midnight, and a join on a phone.
+- Records of up to 9,000 paragraphs, opened at a citation, searched and growing. The longest opened in 5 s. Printing a record, and a member's page of 1,200 paragraphs.
+- Someone disabled or demoted with a turn open, a second reporter in the same browser, two admins demoting each other, and an invitation while the mail relay is down.
+- Four reporters and two editing sessions at once through eight kills, which lost no word. A second server on the same data waits. One whose data is cut short starts with what's left, and logs that.
+
+### Bugs, worst first
+Neither is fixed yet, and nor are the second review's.
+
+1. **If a reporter missed a passage near the overlap's edge, taking their readings prints words twice and drops others.** Turn 1 is "Ms Okafor: The ferry was late on every day of last week. I want an answer." Turn 2 is "was late on every day of last week. That is a disgrace. The Minister was told in May, and has done nothing at all since. I want an answer. ¶ Mr Lind: She shall have one." Press "Take all from turn 1", settle, approve both and close.
+   - The overlap runs to "I want an answer." in both turns, so the record should have that once. NOTES.md says that taking either turn's readings as offered prints an overlap once. This one is within README.md's limits, since 12 of its 29 words match, for seven points.
+   - The only difference offered is "I want an answer." against "That is a disgrace." The record gets "… last week. I want an answer. The Minister was told in May, and has done nothing at all since. I want an answer." The preview reads well, and stops two words short of the repeat.
+   - It happens at an overlap's start too. Turn 1 is "Mr Lind: I will not resign. The figures were checked twice by my officials in May, and once more in June. They are not wrong. The ferry was on time on most days", and turn 2 is "I will not resign. The ferry was on time on most days last week." Taking all from turn 2 prints "I will not resign." twice, and drops "They are not wrong."
+   - In real prose with 30 words shared, 30 missed and 8 more shared, the overlap that was offered was too short in all 25 tries.
+2. **Words that are typed during a slow save can land in another speech, with no warning.** A reporter has typed "Mr Lind: It cost fifty. ¶ Ms Okafor: I do", on a network that takes a second to answer. They press Ctrl+S, type " not", and press the up arrow before the answer comes.
+   - The turn should be "Mr Lind: It cost fifty. ¶ Ms Okafor: I do not", as it is with the same keys and no save, or a quick one.
+   - It becomes "Mr Lind: It cost not fifty. ¶ Ms Okafor: I do", and is filed so. A delay of 0.6 s is enough, and a click on the first line moves the word too. With Shift+Home in place of the arrow, " not" replaces Okafor's whole line.
+   - Other typing during a save is left out of the turn, though a notice quotes it. That was seen with a Backspace over saved text, a second Ctrl+S, an accent's dead key, and an outage of 35 s.
+
+### For the owner to decide
+Each of these was seen.
+
+- **An event that only one reporter typed is set against a word outside the overlap.** Turn 1 ends "and I commend the Bill to the House. ¶ [Applause.]", and turn 2 is "and I commend the Bill to the House. ¶ Mr Lind: I rise to oppose it." The choice is "[Applause.]" or "Mr", so keeping the event publishes "[Applause.] Lind: I rise to oppose it." The preview does show that.
+- **Two divisions with the same names are offered as one,** as NOTES.md says. With 40 votes in each, "Take all" published 40 of the 80. The screen says only that the reporters heard the passage differently, and doesn't suggest shortening the overlap.
+- **A disputed word is published if it's over 300 words from its turn's end.** Two filed turns overlap by 400 words, and the tenth is "fifty" in one and "fifteen" in the other. Approving turn 1 releases "fifty" while the join is still disputed. The question before the approval doesn't mention it.
+- **A colon after a sentence's first word ends a member's speech.** After "Ms Okafor: I have three points.", the paragraph "First: fares have doubled." and those that follow it are missing from her page.
+- **A correction that names a member by mistake can't be undone,** unless another member really spoke. A witness's paragraph that was credited to Lind stays on his page after a second correction that names nobody.
+- **A search doesn't look in corrections.** If a name is right only in its correction, a day's search for it finds nothing.
+- **"Add turns" loses the pace at midnight.** After turns at 23:40, 23:50 and 00:00, it suggests five-minute turns from 00:05. Those times would be printed in the record.
+- **Turns in a script with no spaces aren't matched.** Two in Chinese that share a clause are said not to overlap, and settling as offered prints it twice.
