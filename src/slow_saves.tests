@@ -1,0 +1,144 @@
+// Typing while a turn is being saved or filed.
+import calls { Edit }
+import test_tabs { BrowserTab, css }
+import server/scenarios { wait }
+import ./desk { Team, day, team_with_turns, type_turn }
+import ./main { play }
+import ./turns
+
+with scenarios, test_tabs
+
+const begun = "Mr Lind: It cost fifty.\nMs Okafor: I do"
+
+fn tab_with_turn_begun(team: Team) -> BrowserTab {
+  tab = team.ann.open_tab("/desk/{day}/turns/1")
+  tab.type("Transcript", begun)
+  tab
+}
+
+// Types at the caret, where `type` would replace the whole text.
+fn type_on(tab: BrowserTab, text: Str) {
+  for c in text.chars {
+    tab.press(if c == ' ' { "space" } else { "{c}" })
+  }
+}
+
+fn saved_text(team: Team) -> Text { team.ann.send(Server.turns.get(day, 1)).text }
+
+fn is_unsaved(tab: BrowserTab) -> Bool { tab.has_text(css(".tally"), "not saved yet") }
+
+// Whatever the page or the form has to say.
+fn messages(tab: BrowserTab) -> List<Text> {
+  tab.texts(css("#notices, [role=alert]")).filter(text => not text.is_blank())
+}
+
+type CaretMove = up | shift_home | click
+
+test "words that are typed during a slow save stay where they were typed" {
+  set_time_limit(120s)  // A caret needs Chromium.
+  play(() => {
+    team = team_with_turns(1)
+    tab = tab_with_turn_begun(team)
+    tab.set_network(:late_reply(1s))
+    tab.press("ctrl+s")
+    type_on(tab, " not")
+    move = each(CaretMove.up, CaretMove.shift_home, CaretMove.click)
+    match move {
+      :up => tab.press("up")
+      :shift_home => tab.press("shift+home")
+      :click => {
+        tab.point_at("Transcript", 60.0, 34.0)
+        tab.pointer_down()
+        tab.pointer_up()
+      }
+    }
+
+    wait(2s)
+    expect tab.value("Transcript") == "{begun} not"
+    expect is_unsaved(tab) and messages(tab) == [] and saved_text(team) == begun
+
+    // A letter shows where the caret is.
+    if move is not :shift_home {
+      tab.press("x")
+      expect tab.value("Transcript").lines().map(line => line.has('x')) == [true, false]
+      tab.press("backspace")
+    }
+
+    tab.click("File turn")
+    expect tab.is_visible("Filed") and not is_unsaved(tab) and saved_text(team) == "{begun} not"
+  })
+}
+
+test "no key is lost during a slow save or an outage" {
+  set_time_limit(120s)
+  play(() => {
+    team = team_with_turns(1)
+    tab = tab_with_turn_begun(team)
+    is_outage = each(false, true)
+    tab.set_network(if is_outage { :offline } else { :late_reply(1s) })
+    tab.press("ctrl+s")
+    ending = each("I agree", "I do not agree")
+    if ending == "I agree" {
+      for _ in 0..2 { tab.press("backspace") }
+      type_on(tab, "agree")
+    } else {
+      type_on(tab, " not")
+      tab.press("ctrl+s")
+      type_on(tab, " agree")
+    }
+
+    wait(35s)
+    tab.set_network(:ok)
+    wait(10s)
+    whole = "Mr Lind: It cost fifty.\nMs Okafor: {ending}"
+    expect tab.value("Transcript") == whole and is_unsaved(tab)
+    if not is_outage { expect messages(tab) == [] }
+    tab.press("ctrl+s")
+    wait(2s)
+    expect saved_text(team) == whole and not is_unsaved(tab) and messages(tab) == []
+  })
+}
+
+test "a reporter is asked what to keep if an editor changes the turn during a slow save" {
+  play(() => {
+    team = team_with_turns(1)
+    tab = tab_with_turn_begun(team)
+
+    // The editor's change comes either before the save or just after it.
+    tab.set_network(each(:late_request(1s), :late_reply(1s)))
+    tab.press("ctrl+s")
+    type_on(tab, " not")
+    if each(false, true) { tab.press("ctrl+s") }
+    _ = team.editor.send(Server.turns.write(day, 1, Edit.of(saved_text(team), "Order."), :save))
+    wait(2s)
+    type_on(tab, " agree")
+    if not tab.is_visible("Keep mine") { tab.press("ctrl+s") }
+    whole = "{begun} not agree"
+    expect tab.value("Transcript") == whole and saved_text(team) == "Order."
+
+    (answer, kept) = each(("Keep mine", whole), ("Use theirs", "Order."))
+    tab.click(answer)
+    tab.click("Save")
+    expect tab.value("Transcript") == kept and saved_text(team) == kept and not is_unsaved(tab)
+  })
+}
+
+test "an editor can't approve a turn while its text may differ from what's saved" {
+  play(() => {
+    team = team_with_turns(1)
+    type_turn(team, 1, "Order")
+    tab = team.editor.open_tab("/desk/{day}/turns/1")
+    tab.type("Transcript", "Orders")
+    tab.set_network(:late_reply(1s))
+    tab.press("ctrl+s")
+    expect tab.is_disabled("Approve turn")
+    tab.press("backspace")
+    expect is_unsaved(tab) and tab.is_disabled("Approve turn")
+    wait(2s)
+    expect is_unsaved(tab) and tab.is_disabled("Approve turn") and saved_text(team) == "Orders"
+    tab.press("ctrl+s")
+    tab.click("Approve turn")
+    tab.click("Approve")
+    expect tab.texts(css(".transcript")) == ["Order"]
+  })
+}
