@@ -1,5 +1,6 @@
 // Typing while a turn is being saved or filed.
 import calls { Edit }
+import random
 import test_tabs { BrowserTab, css }
 import server/scenarios { wait }
 import ./desk { Team, day, team_with_turns, type_turn }
@@ -140,5 +141,60 @@ test "an editor can't approve a turn while its text may differ from what's saved
     tab.click("Approve turn")
     tab.click("Approve")
     expect tab.texts(css(".transcript")) == ["Order"]
+  })
+}
+
+// ## Any keys, on any network
+
+const keys: [Str] = [
+  "a", "b", "space", "enter", "backspace", "delete", "left", "up", "end", "shift+home",
+]
+
+fn draw_network(tab: BrowserTab, edit rng: random.Rng) {
+  match rng.below(6) {
+    0 => tab.set_network(:late_request(1500ms), optional: true)
+    1 => tab.set_network(:late_reply(1500ms), optional: true)
+    2 => tab.set_network(:lost_request(1), optional: true)
+    3 => tab.set_network(:lost_reply(1), optional: true)
+    4 => tab.set_network(:offline)
+    else => tab.set_network(:ok)
+  }
+}
+
+test "the same keys give the same text as in a turn that's never saved" {
+  set_time_limit(120s)
+  play(() => {
+    var rng = random.new(each(1..=6))
+    team = team_with_turns(2)
+    tab = tab_with_turn_begun(team)
+    never_saved = team.bo.open_tab("/desk/{day}/turns/2")
+    never_saved.type("Transcript", begun)
+    for _ in 0..10 {
+      draw_network(tab, edit rng)
+      if rng.below(4) == 0 and tab.is_visible("File turn") {
+        tab.click("File turn")
+        tab.focus("Transcript")
+      } else {
+        tab.press("ctrl+s")
+      }
+
+      for _ in 0..rng.below(5) {
+        key = keys[rng.below(keys.size)]
+        for typist in [tab, never_saved] { typist.press(key) }
+        expect is_unsaved(tab) or saved_text(team) == never_saved.value("Transcript")
+      }
+
+      wait([0s, 0s, 1s, 2s, 35s][rng.below(5)])
+      expect tab.value("Transcript") == never_saved.value("Transcript")
+      expect is_unsaved(tab) or saved_text(team) == never_saved.value("Transcript")
+    }
+
+    // Nobody else has typed, so one more press saves it all, with nothing to ask.
+    tab.set_network(:ok)
+    wait(20s)
+    for typist in [tab, never_saved] { typist.press("a") }
+    tab.press("ctrl+s")
+    expect saved_text(team) == never_saved.value("Transcript")
+    expect not is_unsaved(tab) and messages(tab) == []
   })
 }
