@@ -14,6 +14,8 @@ import ./unknown_speakers { UnknownSpeakers }
 view TurnScreen(day: Date, number: Int) at "/desk/{day}/turns/{number}" in DeskLayout {
   live me = await Server.account.profile()
   live turn = await Server.turns.get(day, number)
+  live has_unsaved_changes =
+    form_state.is_dirty("turn-form") or not Server.turns.write.pending.is_empty()
 
   <title>"Turn {number}"</title>
   <BackToSitting day={day}/>
@@ -23,7 +25,7 @@ view TurnScreen(day: Date, number: Int) at "/desk/{day}/turns/{number}" in DeskL
       <p>"{@turn.reporter}, from {locale.time(@turn.starts)}"</p>
     </hgroup>
     if @turn.may_review {
-      <ReviewButtons turn={@turn} has_unsaved_changes={form_state.is_dirty("turn-form")}/>
+      <ReviewButtons turn={@turn} has_unsaved_changes={@has_unsaved_changes}/>
     }
   </header>
   <div class="with-sidebar">
