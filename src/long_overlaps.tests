@@ -13,25 +13,25 @@ import ./sittings
 with scenarios, test_tabs
 
 // The words from w`first` to w`last`, on one line.
-fn said(first: Int, last: Int) -> Text {
+pub fn said(first: Int, last: Int) -> Text {
   List.filled_by(last - first + 1, i => "w{first + i}").join(" ")
 }
 
-fn team_that_filed(earlier: Str, later: Str) -> Team {
+pub fn team_that_filed(earlier: Str, later: Str) -> Team {
   team = team_with_turns(2)
   type_turn(team, 1, earlier)
   type_turn(team, 2, later)
   team
 }
 
-fn open_join(team: Team) -> BrowserTab { team.editor.open_tab("/desk/{day}/joins/2") }
+pub fn open_join(team: Team) -> BrowserTab { team.editor.open_tab("/desk/{day}/joins/2") }
 
-fn overlap_sizes(tab: BrowserTab) -> List<Text> {
+pub fn overlap_sizes(tab: BrowserTab) -> List<Text> {
   [1, 2].map(number => tab.value("Words of turn {number} in the overlap"))
 }
 
 // Settles the join as it's shown, approves both turns and closes the sitting. Returns the record.
-fn finish(team: Team, tab: BrowserTab) -> List<Text> {
+pub fn finish(team: Team, tab: BrowserTab) -> List<Text> {
   tab.click("Settle join")
   for number in 1..=2 { approve_turn(team, number) }
   team.editor.send(Server.sittings.close(day))

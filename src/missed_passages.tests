@@ -1,0 +1,106 @@
+// Joins whose first offer is wrong, as when one reporter missed a passage near the overlap's edge.
+import test_tabs { BrowserTab, css }
+import server/scenarios
+import ./desk { Team, day }
+import ./long_overlaps { finish, open_join, overlap_sizes, said, team_that_filed }
+import ./main { play }
+
+with scenarios, test_tabs
+
+const move_end = "Move the overlap's end there"
+const move_start = "Move the overlap's start there"
+
+fn notices(tab: BrowserTab) -> List<Text> { tab.texts(css(".stray-edge span")) }
+
+const ferry = "Ms Okafor: The ferry was late on every day of last week."
+
+const disgrace =
+  "That is a disgrace. The Minister was told in May, and has done nothing at all since."
+
+const demand = "I want an answer."
+const reply = "Mr Lind: She shall have one."
+
+fn team_that_missed_two_sentences() -> Team {
+  team_that_filed(
+    "{ferry} {demand}",
+    "was late on every day of last week. {disgrace} {demand}\n{reply}",
+  )
+}
+
+test "one press takes an overlap on to the earlier turn's last words" {
+  play(() => {
+    team = team_that_missed_two_sentences()
+    tab = open_join(team)
+    expect overlap_sizes(tab) == ["12", "12"]
+    expect notices(tab) == [
+      "Turn 1's last words, “want an answer.”, are elsewhere in turn 2, and not where this overlap ends.",
+    ]
+    tab.click(move_end)
+    expect overlap_sizes(tab) == ["12", "29"] and notices(tab) == []
+
+    (turn, speech) = each((1, "{ferry} {demand}"), (2, "{ferry} {disgrace} {demand}"))
+    tab.click("Take all from turn {turn}")
+    expect finish(team, tab) == [speech, reply]
+  })
+}
+
+test "one press takes an overlap back to the later turn's first words" {
+  play(() => {
+    team = team_that_filed(
+      "Mr Lind: I will not resign. The figures were checked twice by my officials in May, and once more in June. They are not wrong. The ferry was on time on most days",
+      "I will not resign. The ferry was on time on most days last week.",
+    )
+    tab = open_join(team)
+    expect notices(tab) == [
+      "Turn 2's first words, “I will not”, are elsewhere in turn 1, and not where this overlap starts.",
+    ]
+    tab.click(move_start)
+    expect overlap_sizes(tab) == ["31", "12"] and notices(tab) == []
+    tab.click("Take all from turn 2")
+    expect finish(team, tab)
+      == ["Mr Lind: I will not resign. The ferry was on time on most days last week."]
+  })
+}
+
+test "nothing is said of last words that are where the overlap ends, and elsewhere too" {
+  play(() => {
+    tab = open_join(
+      team_that_filed(
+        "Ms Okafor: The scheme will cost fifteen million pounds a year",
+        "The scheme will cost fifty million pounds a year, and nobody here has ever had to find that many pounds a year before.",
+      )
+    )
+    expect overlap_sizes(tab) == ["9", "9"] and notices(tab) == []
+  })
+}
+
+test "a press at each end keeps both of two divisions with the same names" {
+  play(() => {
+    division = List.filled_by(60, i => "Mr Name{i + 1}: Aye.")
+    votes = division.join("\n")
+    team = team_that_filed(
+      "{said(1, 200)}\n{votes}\n{said(201, 240)}",
+      "{said(211, 260)}\n{votes}\n{said(1_001, 1_200)}",
+    )
+    tab = open_join(team)
+    expect notices(tab).size == 2
+    for press in each([move_end, move_start], [move_start, move_end]) { tab.click(press) }
+    expect overlap_sizes(tab) == ["30", "30"] and notices(tab) == []
+    expect finish(team, tab)
+      == [said(1, 200)] + division + [said(201, 260)] + division + [said(1_001, 1_200)]
+  })
+}
+
+test "the notice doesn't stop a settlement, or undo a wording, and is only for whoever settles" {
+  play(() => {
+    team = team_that_missed_two_sentences()
+    expect notices(team.ann.open_tab("/desk/{day}/joins/2")) == []
+    tab = open_join(team)
+    tab.click("Reword by hand")
+    expect notices(tab).size == 1 and tab.is_disabled(move_end)
+    tab.click("Settle join")
+    expect tab.is_visible("Settled") and notices(tab) == []
+    tab.click("Settle it differently")
+    expect notices(tab).size == 1
+  })
+}
