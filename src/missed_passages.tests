@@ -1,6 +1,7 @@
 // Joins whose first offer is wrong, as when one reporter missed a passage near the overlap's edge.
 import test_tabs { BrowserTab, css }
 import server/scenarios
+import ../share/differences { Side }
 import ./desk { Team, day }
 import ./long_overlaps { finish, open_join, overlap_sizes, said, team_that_filed }
 import ./main { play }
@@ -102,5 +103,35 @@ test "the notice doesn't stop a settlement, or undo a wording, and is only for w
     expect tab.is_visible("Settled") and notices(tab) == []
     tab.click("Settle it differently")
     expect notices(tab).size == 1
+  })
+}
+
+type Heard = Int where 3 <= it <= 40
+type Missed = Int where 1 <= it <= 60
+
+// Both reporters have the overlap's `head` and `tail`, and only one has what was said between them.
+test "whatever one reporter missed, following the screen prints each word once" (
+  head: Heard,
+  missed: Missed,
+  tail: Heard,
+  lacking: Side,
+  taken: Side,
+) {
+  set_time_limit(5m)
+  (from, to) = (20 + head, 20 + head + missed)
+  whole = List.filled_by(to + tail + 20, n => if n % 7 == 6 { "w{n}\n" } else { "w{n} " })
+  with_gap = whole[..from] + whole[to..]
+  (earlier, later) = if lacking is :earlier { (with_gap, whole) } else { (whole, with_gap) }
+  expected = if taken is :earlier { earlier } else { later }
+
+  play(() => {
+    team = team_that_filed(earlier[..earlier.size - 20].join(""), later[20..].join(""))
+    tab = open_join(team)
+    take_all = "Take all from turn {if taken is :earlier { 1 } else { 2 }}"
+    for press in [move_start, move_end, take_all] {
+      if tab.is_visible(press) { tab.click(press) }
+    }
+
+    expect finish(team, tab).join("\n") == expected.join("").trim()
   })
 }
