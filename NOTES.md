@@ -20,8 +20,8 @@ Each says what the app does today.
 
 ### The record
 - Words in an agreed overlap appear exactly once.
-- However long an overlap is, taking either turn's readings as offered prints it once.
-- No word outside an overlap is dropped, repeated or moved.
+- However long the overlap that's marked on a join's screen is, taking either turn's readings prints it once. The first offer is only a guess, and if that's wrong, words are repeated or dropped unless the editor moves it.
+- No word outside the overlap that was agreed or marked is dropped, repeated or moved.
 - The record never runs past a turn that's missing or not approved, or past a disputed join.
 - A released paragraph keeps its number and its words for good. Each day's numbers run from 1 with no gaps.
 - An approved turn never changes, and nor does a join that's in the record. An approval can't be taken back, so a mistake that reaches the public gets a dated correction under its paragraph.
@@ -45,8 +45,10 @@ Each says what the app does today.
 - A join is agreed, and needs no editor, when one turn ends with exactly the five or more words that the next begins with. If repeated words let the two line up in another way too, on three or more words, it's disputed. So is a list whose lines look alike, such as a roll call, which is shown lined up by the words that tell its lines apart.
 - A different comma, capital or paragraph break is a disagreement.
 - A join is judged and shown with the earlier turn as the record will have it, so with any wording that was settled at its start. The first join therefore decides a word that both overlaps of a short turn have, and the second can't change it.
-- An overlap is found however long it is, with or without differences. A join isn't agreed on a few words if its turns nearly line up on many more.
+- An overlap is looked for however long it is, with or without differences. A join isn't agreed on a few words if its turns nearly line up on many more.
 - If a long passage really is said twice, as in two divisions with the same names, one in each turn, the long overlap is the one offered. The join is disputed, but taking it as offered would drop the second division, so the editor has to shorten the overlap.
+- An editor who is settling a join is told if the earlier turn's last three words aren't where the overlap ends in the later turn, but are elsewhere in it. One press moves that end to the nearest such place. The same goes for the later turn's first three words and the overlap's start in the earlier turn. Of two places as near, the one that makes the overlap longer is taken. The notice never stops a settlement.
+- Those three words are compared without capitals, punctuation or paragraph breaks. Nearness is counted as the overlap's size is, and a dash or a heading's mark that both turns have at that edge goes into the overlap too. The press drops any readings that were chosen, and waits until a wording by hand has been discarded.
 - A settlement can reword only the last 300 words of the earlier turn, and none that the join before it has used. After a close it can reword none. A paragraph break counts as a word.
 - A difference that touches any other words keeps the earlier turn's reading. Both readings are shown, but it offers no choice, and "Take all" passes over it. The screen says why, and that a correction can put it right once it's public. The join still has to be settled.
 - A wording can have up to 20,000 characters, counted from where it first departs from the earlier turn.

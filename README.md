@@ -18,10 +18,11 @@ Editors can invite reporters and disable them. Admins give roles, and can demote
 
 ## Limits on finding an overlap
 
-Both turns are searched whole, so there's no limit on an overlap's length. These limits remain, and the editor can always set the overlap's size by hand.
+Both turns are searched whole, so there's no limit on an overlap's length. But the overlap that's offered is a guess. These limits remain, and the editor can always set the overlap's size by hand.
 
 - **The versions have to be alike enough.** A word that matches earns two points, ignoring capitals and punctuation, and one that's misheard, missed or added costs one. An overlap needs six points, so over a third of its words have to match. If it has more than one slip, it also has to earn those with each different word counted once, over its whole length or its first 300 words. So a chant with many slips may be missed.
 - **A passage that was said twice looks like an overlap,** if one turn has it near its end and the next near its start. Where that lines up better than the real overlap, the join is disputed and the longer one is offered.
+- **If one reporter missed a passage near an overlap's edge, the offer may stop short.** The screen then says that a turn's first or last three words are elsewhere in the other turn, and one press moves the edge there. It says nothing if one of the three was misheard or missed, or if the same three are also at the wrong edge. Settling that as offered repeats some words and drops others. Three common words can also bring the notice by chance.
 - **A join's screen marks the fewest differences that it can,** up to 500 changed words. Beyond that, some may be marked as one longer difference.
 - **Time grows with the square of a turn's length.** In a development build, a board of 200 agreed turns of 2,700 words opens in about 0.4 s, and a join of 10,000-word turns in one or two seconds. Text with fewer than about 30 different words can't be ruled out quickly, and such a board takes 4 to 10 s there, or under a second in a release.
 
@@ -86,6 +87,7 @@ Those last two don't cover how long an answer takes, other screens, or the reply
 **Only tested:**
 - That a valid call is accepted, that the record goes as far as it can, that the public is sent the saved paragraphs, and the times beside them. The server is compared with a plain model while people type, replace spellings, send back, hand over, settle, close and reopen at random (src/sitting_day.tests).
 - That turns which should agree do, and that the right overlap is proposed where they differ. Generated debates, with short turns, slips and repeated words, have to come back whole, and so does a twelve-hour sitting on the built server. Generated roll calls have to line up by their names, and overlaps of up to 1,560 words with slips have to be disputed and found whole. The quick search is compared with a plain one.
+- That a join's screen says when a turn's first or last words are elsewhere, and moves the overlap to them. Drawn passages that one reporter missed have to come out as the chosen reporter heard them (src/missed_passages.tests).
 - That taking either turn's readings prints a long overlap once, and which differences offer no choice. The server refuses any wording that reaches too far back, whatever the page offers.
 - That a member gets all of their speeches, in order and under the right headings, that a search keeps the right ones, and that the record links each to its member. Drawn days, rolls and corrections are compared with a plain reading (src/speeches.tests).
 - That a member with no released speech is hidden, which speakers are listed as unknown, and that one bad line refuses a whole paste. The question about unknown speakers is the page's, and the server approves without it.
@@ -93,13 +95,14 @@ Those last two don't cover how long an answer takes, other screens, or the reply
 - That a spelling's matches in 200 turns of 20,000 characters are counted within two seconds, and all replaced (test/full_respelling.mjs).
 - That a full board opens within a second, and a long join within two (test/long_day.mjs).
 - That no other route gives away unreleased text, a draft, a send-back note or an email address, and that a sitting with no paragraphs is hidden (src/access.tests).
+- That the same keys give the same text however slow a turn's saves are, and that the screen says when it isn't saved. Drawn keys on a slow, lossy or dead network are compared with a turn that's never saved (src/slow_saves.tests).
 - Screens that are out of date, races, lost replies, crashes and restarts.
 - That a join's preview is what the record gets.
 
 `stet prove --thorough` and `stet test --thorough --scripts` run it all. Some tests need Chromium.
 
 ## Finding your way
-- share/ has the work on text, which both sides use. Read words, alignment, overlaps, joins and loose_ends, in that order. Then membership, house_style and speakers say who is speaking, and spellings finds a misspelled name.
+- share/ has the work on text, which both sides use. Read words, alignment, overlaps, joins, edges and loose_ends, in that order. Then membership, house_style and speakers say who is speaking, and spellings finds a misspelled name.
 - src/ is the server. state.stet has the data, and its parts are rules, replay, access, release, labels and whole_day. speeches.stet works out whose words are whose, secrecy.stet has only proofs, and most other files export what the page calls.
 - share/proofs/ and src/proofs/ have the steps of the longer proofs.
 - site/ is the page, which starts in site/src/app.stet.

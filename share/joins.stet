@@ -151,7 +151,7 @@ pub fn Settlement.cut(self) -> Cut {
   }
 }
 
-fn common_start(a: [Word], b: [Word]) -> Size {
+pub fn common_start(a: [Word], b: [Word]) -> Size {
   claim result <= min(a.size, b.size) and a[..result] == b[..result]
 
   var size = 0

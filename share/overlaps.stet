@@ -106,8 +106,13 @@ fn spellings(earlier: [Word], later: [Word]) -> (List<Spelling>, List<Spelling>)
   (earlier.map(word => numbers.get(spelling(word)) else 0), theirs)
 }
 
-// A word without its capitals and punctuation. One that's all punctuation stays as it is.
+// A word that's all punctuation stays as it is.
 fn spelling(word: Word) -> Text {
-  letters = unicode.split_where(word, c => not unicode.is_word_char(c)).join("")
-  if letters.is_empty() { word } else { unicode.lower(letters) }
+  letters = letters_of(word)
+  if letters.is_empty() { word } else { letters }
+}
+
+// A word without its capitals and punctuation.
+pub fn letters_of(word: Word) -> Text {
+  unicode.lower(unicode.split_where(word, c => not unicode.is_word_char(c)).join(""))
 }

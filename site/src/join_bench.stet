@@ -1,6 +1,7 @@
 // Both versions of an overlap side by side, and under them the passage as the record will have it.
 import time { Date }
 import ../../share/differences { Side }
+import ../../share/edges
 import ../../share/joins
 import ../../share/loose_ends
 import ../../share/membership { Member }
@@ -26,6 +27,18 @@ pub view JoinBench(join: ShownJoin, day: Date, number: Int, roll: List<Member>, 
   live fixed_count = @stretches.count(it => it.is_fixed)
   live undecided = @stretches.count(it => it.chosen(@choices) is none)
   live is_deciding = join.may_settle and (join.stage is :disputed or @is_overruling)
+  live stray_start = if @is_deciding {
+    edges.stray_start(@earlier, @later, @overlap.ending)
+  } else {
+    none
+  }
+
+  live stray_end = if @is_deciding {
+    edges.stray_end(@earlier, @later, @overlap.opening)
+  } else {
+    none
+  }
+
   live wording = current_wording().map(it => if join.follows_close { with_break(it) } else { it })
   live rewording_note = if join.is_reworded { ", as reworded at the join before" } else { "" }
 
@@ -68,6 +81,25 @@ pub view JoinBench(join: ShownJoin, day: Date, number: Int, roll: List<Member>, 
 
   shown = @excerpt else return
 
+  // Moving an edge starts the join over, which mustn't lose a wording that was typed.
+  if @stray_start is some(stray) {
+    <StrayEdge
+      edge="start"
+      disabled={@by_hand is not none}
+      on.click={start_over(Overlap { ..@overlap, ending: stray.size })}
+    >
+      "Turn {number}'s first words, “{stray.sought.join(" ")}”, are elsewhere in turn {number - 1}"
+    </StrayEdge>
+  }
+  if @stray_end is some(stray) {
+    <StrayEdge
+      edge="end"
+      disabled={@by_hand is not none}
+      on.click={start_over(Overlap { ..@overlap, opening: stray.size })}
+    >
+      "Turn {number - 1}'s last words, “{stray.sought.join(" ")}”, are elsewhere in turn {number}"
+    </StrayEdge>
+  }
   if @fixed_count > 0 {
     <FixedDifferences count={@fixed_count} join={join} turn={number - 1}/>
   }
@@ -153,6 +185,13 @@ pub view JoinBench(join: ShownJoin, day: Date, number: Int, roll: List<Member>, 
       </div>
     }
   </div>
+}
+
+view StrayEdge(edge: Str, children: view(), ...button) {
+  <p class="alert warning stray-edge">
+    <span>children() ", and not where this overlap {edge}s."</span>
+    <button class="small" ...>"Move the overlap's {edge} there"</button>
+  </p>
 }
 
 // Says why the first `count` differences offer no choice. `turn` is the earlier one.
