@@ -142,6 +142,46 @@ test "a label on the roll is a speaker, though it doesn't look like one" {
   })
 }
 
+const plain_roll =
+  "Ada Okafor; ; Ms Okafor\nPer Lind; ; Mr Lind\nEva van der Berg; ; Ms van der Berg"
+
+fn id_of(team: Team, name: Str) -> Text {
+  entries = team.editor.send(Server.roll.list())
+  entries.first_where(it => it.member.name == name)?.id else panic("they're on the roll")
+}
+
+test "a slip in a label is an unknown speaker, and doesn't go on the speech before" with test_tabs {
+  play(() => {
+    (paragraph, typed) = each(
+      ("Ms okafor: No.", "Ms okafor"),
+      ("ms Okafor: No.", "ms Okafor"),
+      ("Ms van der Burg: No.", "Ms van der Burg"),
+      ("Ms Okafo:No.", "Ms Okafo"),
+      ("Ms Okafo:\nNo.", "Ms Okafo"),
+    )
+    team = team_with_turns(1)
+    team.editor.send(Server.roll.paste(plain_roll))
+    type_turn(team, 1, "Mr Lind: Yes.\n{paragraph}")
+    tab = team.editor.open_tab("/desk/{day}/turns/1")
+    expect tab.texts(css(".unknown-speakers b")) == [typed]
+    tab.click("Approve turn")
+    expect tab.has_text(css("dialog"), "No member has the label “{typed}” on this day.")
+    tab.click("Approve anyway")
+    team.editor.send(Server.sittings.close(day))
+    expect speeches_of(id_of(team, "Per Lind")) == [[1]] and public_list() == ["Per Lind, -, 1"]
+  })
+}
+
+test "a paragraph that's further than one slip from any label goes on the speech before" {
+  play(() => {
+    paragraph = each("Mr Lind said this: no.", "Ms Okafor; No.")
+    team = team_that_finished(["Mr Lind: Yes.\n{paragraph}"])
+    team.editor.send(Server.roll.paste(plain_roll))
+    expect team.ann.send(Server.turns.get(day, 1)).unknown_speakers == []
+    expect speeches_of(id_of(team, "Per Lind")) == [[1, 2]]
+  })
+}
+
 test "a speech goes on after a reopening, but not into the next day" {
   play(() => {
     team = team_with_turns(1)
