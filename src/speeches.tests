@@ -3,16 +3,19 @@
 import calls
 import random
 import time { Date, TimeOfDay }
+import unicode
 import ../share/membership { Label }
 import ./members
 import ./record
 import ./state { Correction, Credit, Paragraph }
+import ../share/speakers
 
 // Only the last of these wouldn't be a speaker without the roll.
 const labels: List<Text> = ["Mr Lind", "The Speaker", "Ms van der Berg"]
 const ids: List<Text> = ["a", "b", "c"]
 
-type Kind = heading | event | plain | labeled(Text)
+// A slipped label is a speaker only because of the roll.
+type Kind = heading | event | plain | labeled(Text) | slipped(Text)
 
 // `named` has the member, if any, in each of its corrections.
 data Line { kind: Kind, text: Text, named: List<Text?> = [] }
@@ -31,6 +34,10 @@ fn plain_reading(roll: [Tenure], day: Int, lines: [Line]) -> List<Spoken> {
     if line.kind is :labeled(label) and (label != labels[2] or roll.any(it => it.label == label)) {
       tenure = roll.first_where(it => it.label == label and it.first <= day <= it.last)
       speech = Spoken { id: tenure?.id, day, heading, numbers: [i + 1] }
+    }
+
+    if line.kind is :slipped(label) and roll.any(it => it.label == label) {
+      speech = Spoken { id: none, day, heading, numbers: [i + 1] }
     }
 
     for id in line.named {
@@ -77,15 +84,36 @@ fn draw_roll(edit db: State, edit rng: random.Rng) -> List<Tenure> {
   roll
 }
 
+// Puts a label all in capitals or all without, and adds, drops or changes `count` characters.
+fn draw_slips(edit rng: random.Rng, label: Str, count: Int) -> Text {
+  var typed = label.lower_ascii().chars.map(c => "{c}")
+  kind = rng.below(3)
+  for stray in ["é", "7"][..count] {
+    at = rng.below(typed.size + if kind == 0 { 1 } else { 0 })
+    match kind {
+      0 => typed.insert(at, stray)
+      1 => _ = typed.remove(at)
+      else => typed[if typed[at] == "é" { (at + 1) % typed.size } else { at }] = stray
+    }
+  }
+
+  if rng.below(2) == 0 { "{typed.join("")}: " } else { "{unicode.upper(typed.join(""))}:" }
+}
+
 fn draw_day(edit db: State, edit rng: random.Rng, day: Int) -> List<Line> {
   var lines = List<Line>()
   db.sittings.put(march(day), state.Sitting { title: "Senate" })
   for number in 1..=1 + rng.below(12) {
     (word, label) = (["fares", "piers", "tolls"][rng.below(3)], labels[rng.below(3)])
-    var line = match rng.below(8) {
+    var line = match rng.below(11) {
       0 => Line { kind: :heading, text: "# {label}: {word} {number}" }
       1 => Line { kind: :event, text: "[{label}: {word}]" }
       2 | 3 | 4 => Line { kind: :plain, text: "I ask {label}: {word}" }
+      5 => Line { kind: :plain, text: "{draw_slips(edit rng, label, 2)}{word}" }
+      6 | 7 => {
+        count = rng.below(2)
+        Line { kind: :slipped(label), text: "{draw_slips(edit rng, label, count)}{word}" }
+      }
       else => Line { kind: :labeled(label), text: "{label}: {word}" }
     }
 
@@ -93,7 +121,7 @@ fn draw_day(edit db: State, edit rng: random.Rng, day: Int) -> List<Line> {
     db.paragraphs.insert((march(day), number), Paragraph { text: line.text, spoken_at })
     while rng.below(4) == 0 {
       id = ids[rng.below(3)]
-      may_name = db.roll.has(id) and line.kind is :plain | :labeled(_) and rng.below(3) > 0
+      may_name = db.roll.has(id) and line.kind is not :heading | :event and rng.below(3) > 0
       credit = if may_name { some(Credit { member_id: id, name: id }) } else { none }
       correction = Correction {
         paragraph: number,
@@ -148,4 +176,18 @@ test "the list, each member's page and the record's links agree with a plain rea
       expect paragraph.member_id == begun?.id
     }
   }
+}
+
+test "the desk and a join's screen list just the speakers whose words would be nobody's" (
+  seed: u32,
+) {
+  var db = state.empty_state(), rng = random.new(seed)
+  roll = draw_roll(edit db, edit rng)
+  lines = draw_day(edit db, edit rng, 2).map(line => Line { ..line, named: [] })
+  nobodys = plain_reading(roll, 2, lines).filter(it => it.id is none and not roll.is_empty())
+  expected = Set.of(nobodys.map(it => Text(lines[it.numbers[0] - 1].text.cut(':').0))).into_list()
+
+  text = lines.map(line => line.text).join("\n")
+  expect db.unknown_speakers(text, march(2)) == expected
+  expect speakers.unknown_to(db.roll.all().values(), text, march(2)) == expected
 }
