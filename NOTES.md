@@ -73,16 +73,16 @@ Each says what the app does today.
 
 ### The roll
 - A member has a name, an optional seat and one or more labels, each of up to 100 characters. Two members may have the same name.
-- A label is what's typed before the colon. It has no colon, and matches exactly. Spaces are tidied when a member is saved, as they are in the record.
+- A label is what's typed before the colon. It has no colon. Spaces are tidied when a member is saved, as they are in the record.
 - A label may have a first date, a last date or both, inclusive, and the last can't be before the first. Giving it to a second member on any of those dates is refused, naming its holder.
 - Members can be pasted a line each, as "name; seat; label". The seat may be left empty, and blank lines are passed over, though they're counted. One bad line refuses them all, and the first is named.
 - A member can be changed at any time. The roll applies to days that are already published too.
 
 ### Whose words they are
-- A paragraph has a speaker if it begins with a name or an office in capitals and a colon, or with a label that's on the roll for any date. A heading or a bracketed event never has one.
-- A label on the roll needs no space after its colon, as in "Ms Okafor:No." or "Ms Okafor:" on a line of its own. Any other speaker does.
+- A paragraph has a speaker if it begins with a name or an office in capitals and a colon. It also has one if what's before its first colon is a label that's on the roll for any date, apart from capitals and at most one character added, dropped or changed. A heading or a bracketed event never has one.
+- A label on the roll, with or without such a slip, needs no space after its colon, as in "Ms Okafo:No." or "Ms Okafor:" on a line of its own. Any other speaker does.
 - A speech runs from a speaker, across joins and reopenings, until the next speech, a heading or the day's end. Events aren't part of it, and don't end it.
-- It belongs to the member who has that label on the sitting's date. Otherwise the speaker is unknown, and it's nobody's. So is text outside any speech.
+- It belongs to the member who has exactly that label on the sitting's date. Otherwise the speaker is unknown, and it's nobody's. So is text outside any speech.
 - A correction may name the member who really spoke, except on a heading or an event. Its paragraph then begins a speech of theirs, whatever label it has or lacks. The latest correction that names anyone wins, and each shows the name as it was when published.
 
 ### Unknown speakers

@@ -26,6 +26,10 @@ Both turns are searched whole, so there's no limit on an overlap's length. But t
 - **A join's screen marks the fewest differences that it can,** up to 500 changed words. Beyond that, some may be marked as one longer difference.
 - **Time grows with the square of a turn's length.** In a development build, a board of 200 agreed turns of 2,700 words opens in about 0.4 s, and a join of 10,000-word turns in one or two seconds. Text with fewer than about 30 different words can't be ruled out quickly, and such a board takes 4 to 10 s there, or under a second in a release.
 
+## Limits on finding a speaker
+
+A label on the roll is recognized in any capitals, and with one character added, dropped or changed. **Worse slips can go unnoticed,** such as two wrong letters, two that are swapped, or a semicolon for the colon. Unless what's left looks like a name in capitals with a colon and a space, those words go into the speech before, with no warning. A correction can then name who spoke.
+
 ## What's proved, and what's tested
 
 A turn is *stitched* when it's joined on to the day's text. That text is *released* to the public a paragraph at a time, and its end is *held* for the next join.
@@ -89,7 +93,7 @@ Those last two don't cover how long an answer takes, other screens, or the reply
 - That turns which should agree do, and that the right overlap is proposed where they differ. Generated debates, with short turns, slips and repeated words, have to come back whole, and so does a twelve-hour sitting on the built server. Generated roll calls have to line up by their names, and overlaps of up to 1,560 words with slips have to be disputed and found whole. The quick search is compared with a plain one.
 - That a join's screen says when a turn's first or last words are elsewhere, and moves the overlap to them. Drawn passages that one reporter missed have to come out as the chosen reporter heard them (src/missed_passages.tests).
 - That taking either turn's readings prints a long overlap once, and which differences offer no choice. The server refuses any wording that reaches too far back, whatever the page offers.
-- That a member gets all of their speeches, in order and under the right headings, that a search keeps the right ones, and that the record links each to its member. Drawn days, rolls and corrections are compared with a plain reading (src/speeches.tests).
+- That a member gets all of their speeches, in order and under the right headings, that a search keeps the right ones, and that the record links each to its member. Drawn days, slips in labels, rolls and corrections are compared with a plain reading (src/speeches.tests).
 - That a member with no released speech is hidden, which speakers are listed as unknown, and that one bad line refuses a whole paste. The question about unknown speakers is the page's, and the server approves without it.
 - That with 650 members and 100 sittings of 1,000 paragraphs, the server sends the list and a member's page within a second (test/full_roll.mjs).
 - That a spelling's matches in 200 turns of 20,000 characters are counted within two seconds, and all replaced (test/full_respelling.mjs).
@@ -102,7 +106,7 @@ Those last two don't cover how long an answer takes, other screens, or the reply
 `stet prove --thorough` and `stet test --thorough --scripts` run it all. Some tests need Chromium.
 
 ## Finding your way
-- share/ has the work on text, which both sides use. Read words, alignment, overlaps, joins, edges and loose_ends, in that order. Then membership, house_style and speakers say who is speaking, and spellings finds a misspelled name.
+- share/ has the work on text, which both sides use. Read words, alignment, overlaps, joins, edges and loose_ends, in that order. Then membership, slips, house_style and speakers say who is speaking, and spellings finds a misspelled name.
 - src/ is the server. state.stet has the data, and its parts are rules, replay, access, release, labels and whole_day. speeches.stet works out whose words are whose, secrecy.stet has only proofs, and most other files export what the page calls.
 - share/proofs/ and src/proofs/ have the steps of the longer proofs.
 - site/ is the page, which starts in site/src/app.stet.

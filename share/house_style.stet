@@ -14,7 +14,8 @@ const words_in_titles: [Str] = [
   "and", "de", "for", "hon.", "in", "of", "the", "to", "van", "von", "&",
 ]
 
-// `has_label` says that what `label_of` gives is on the roll, which makes it a speaker.
+// `has_label` says that what `label_of` gives is like a label on the roll, which makes it a
+// speaker.
 pub fn style(paragraph: Str, has_label: Bool = false) -> Styled {
   if paragraph.strip_prefix("# ") is some(title) { return :heading(title) }
   if is_event(paragraph) { return :event(paragraph) }
@@ -37,11 +38,12 @@ fn is_event(paragraph: Str) -> Bool {
 
 pub fn is_spoken(paragraph: Str) -> Bool { not is_heading(paragraph) and not is_event(paragraph) }
 
-// What's typed before a paragraph's first colon, if that could be a label on the roll.
+// What's typed before a paragraph's first colon, if that could be a label on the roll, or one
+// with a character added.
 pub fn label_of(paragraph: Str) -> Str? {
   if not is_spoken(paragraph) { return none }
   (label, some(_)) = paragraph.cut(':') else return none
-  if label.char_count() <= membership.longest_label { label } else { none }
+  if label.char_count() <= membership.longest_label + 1 { label } else { none }
 }
 
 // A name or an office is in capitals, which tells it from the start of a sentence with a colon in

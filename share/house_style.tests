@@ -25,4 +25,4 @@ test label_of {
   "[Members: Hear, hear.]"      => none
 }
 
-expect label_of("{"é".repeat(100)}: No.") is not none and label_of("{"é".repeat(101)}: No.") is none
+expect label_of("{"é".repeat(101)}: No.") is not none and label_of("{"é".repeat(102)}: No.") is none

@@ -2,6 +2,7 @@
 import json { Json }
 import time { Date }
 import unicode
+import ./slips
 
 pub const longest_label = 100
 
@@ -50,6 +51,10 @@ pub fn Label.clashes_with(self, other: Label) -> Bool {
 
 pub fn Member.has(self, label: Str, day: Date) -> Bool {
   @labels.any(it => it.text == label and it.covers(day))
+}
+
+pub fn Member.has_label_like(self, typed: Str) -> Bool {
+  @labels.any(it => slips.is_like(typed, it.text))
 }
 
 // The record has single spaces between its words, so a label with any others could never match.

@@ -4,21 +4,24 @@ import ./house_style
 import ./membership { Member }
 import ./words { Word }
 
-// What the roll says of a label on some day. One that's `vacant` is a member's only on other days.
-pub type Standing = absent | vacant | held
-
-// Gives each of them once, in order. Each line of `text` is a paragraph.
-pub fn unknown_in(text: Str, standing: fn(Str) -> Standing) -> List<Text> {
+// Gives each of them once, in order. Each line of `text` is a paragraph. A label `is_held` if a
+// member has it on the sitting's day, and `marks_speaker` if it's like one of any date.
+pub fn unknown_in(
+  text: Str,
+  is_held: fn(Str) -> Bool,
+  marks_speaker: fn(Str) -> Bool,
+) -> List<Text> {
   var unknown = Set<Text>()
   for line in text.split('\n') {
     // Most lines are passed over here, since splitting them all would slow a full board.
     (typed, some(_)) = line.cut(':') else continue
-    if standing(typed) is :held { continue }
+    if is_held(typed) { continue }
 
     paragraph = words.to_text(words.split(line))
-    known = if house_style.label_of(paragraph) is some(label) { standing(label) } else { :absent }
-    if known is :held { continue }
-    if house_style.style(paragraph, has_label: known is :vacant) is :speech(speaker, _) {
+    label = house_style.label_of(paragraph)
+    if label is some(tidied) and (is_held(tidied) or unknown.has(tidied)) { continue }
+    has_label = label is some(tidied) and marks_speaker(tidied)
+    if house_style.style(paragraph, has_label: has_label) is :speech(speaker, _) {
       unknown.add(speaker)
     }
   }
@@ -29,10 +32,11 @@ pub fn unknown_in(text: Str, standing: fn(Str) -> Standing) -> List<Text> {
 // The same for a page, which has the roll as a list. Nobody is unknown while that's empty.
 pub fn unknown_to(roll: [Member], text: Str, day: Date) -> List<Text> {
   if roll.is_empty() { return [] }
-  unknown_in(text, label => {
-    if roll.any(member => member.has(label, day)) { return :held }
-    if roll.any(member => member.labels.any(it => it.text == label)) { :vacant } else { :absent }
-  })
+  unknown_in(
+    text,
+    is_held: label => roll.any(member => member.has(label, day)),
+    marks_speaker: typed => roll.any(member => member.has_label_like(typed)),
+  )
 }
 
 // The paragraphs whose first word is in a join's wording. The last may run on into what's `after`.

@@ -1,10 +1,6 @@
-table standing_of(label: Str) -> Standing {
-  "Ms Okafor"       => :held
-  "Ms van der Berg" => :vacant
-  else              => :absent
+fn unknown(text: Str) -> List<Text> {
+  unknown_in(text, is_held: it => it == "Ms Okafor", marks_speaker: it => it == "Ms van der Berg")
 }
-
-fn unknown(text: Str) -> List<Text> { unknown_in(text, standing_of) }
 
 test unknown {
   "Ms Okafor: No.\nMs Okafo: Never.\nNot once." => ["Ms Okafo"]

@@ -1,7 +1,7 @@
 // Who has which label, on the roll of members.
 part of state
 
-pub data RollIndexes { label: store.Index<Text> }
+pub data RollIndexes { label: store.Index<Text>, half: store.Index<Half> }
 
 pub RollIndexes is store.Indexes<Text, Member> {
   fn add_keys(edit self, _id: Text, member: Member) {
@@ -10,6 +10,7 @@ pub RollIndexes is store.Indexes<Text, Member> {
     }
 
     for label in member.labels { @label.add(label.text) }
+    for half in member.labels.flat_map(it => slips.halves_of(it.text)) { @half.add(half) }
   }
 }
 
@@ -71,12 +72,23 @@ spec fn State.lacks(self, id: Str, label: Label) -> Bool {
   }
 }
 
-// Whether a paragraph begins with a label that anyone has, on any date.
+// Whether a paragraph begins with a label that anyone has on any date, or with one like it.
 pub fn State.has_label(self, paragraph: Str) -> Bool {
-  house_style.label_of(paragraph) is some(label) and @is_label(label)
+  house_style.label_of(paragraph) is some(label) and @marks_speaker(label)
 }
 
 fn State.is_label(self, text: Str) -> Bool { @roll.count_by(it => it.label, text) > 0 }
+
+fn State.marks_speaker(self, typed: Str) -> Bool {
+  if @is_label(typed) { return true }
+  for half in slips.halves_to_seek(typed) {
+    for row in @roll.all_with_key(it => it.half, half) {
+      if row.value().has_label_like(typed) { return true }
+    }
+  }
+
+  false
+}
 
 // The id of the member who has this label on this day.
 pub fn State.holder(self, label: Str, day: Date) -> Text? {
@@ -90,8 +102,9 @@ pub fn State.holder(self, label: Str, day: Date) -> Text? {
 // Nobody is unknown while the roll is empty.
 pub fn State.unknown_speakers(self, text: Str, day: Date) -> List<Text> {
   if @roll.size() == 0 { return [] }
-  speakers.unknown_in(text, label => {
-    if @holder(label, day) is not none { return :held }
-    if @is_label(label) { :vacant } else { :absent }
-  })
+  speakers.unknown_in(
+    text,
+    is_held: label => @holder(label, day) is not none,
+    marks_speaker: typed => @marks_speaker(typed),
+  )
 }

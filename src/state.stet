@@ -18,6 +18,7 @@ import ../share/house_style
 import ../share/joins { Cut, Join, Settlement }
 import ../share/loose_ends { LooseEnd }
 import ../share/membership { Label, Member }
+import ../share/slips { Half }
 import ../share/speakers
 import ../share/words { Word }
 import ./roles { Role }
