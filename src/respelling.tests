@@ -231,6 +231,24 @@ test "a replacement is refused if its numbers have changed, but keeps any other 
   })
 }
 
+const berg = Spellings { wrong: "Berg", right: "van der Berg" }
+const half_right = "Ms Berg: No.\nMr Lind: I thank Ms van der Berg."
+const all_right = "Ms van der Berg: No.\nMr Lind: I thank Ms van der Berg."
+
+test "a name that's already right is left alone, so a second editor is stopped" {
+  play(() => {
+    team = team_with_turns(1)
+    type_turn(team, 1, half_right, step: :save)
+    second = Server.respelling.replace(day, berg, Seen.of(found_by(team, berg)))
+    expect mend(team, berg) == Tally { matches: 1, turns: 1 } and texts(team) == [all_right]
+    expect signed_in("admin").send(second) fails e and e.code == "changed_elsewhere"
+    expect texts(team) == [all_right] and found_by(team, berg) == []
+
+    type_turn(team, 1, "Ivan der Berg", step: :save)
+    expect found_by(team, berg).map(it => it.matches) == [1]
+  })
+}
+
 test "nobody approves or overwrites a turn that was mended after they read it" {
   play(() => {
     team = team_that_misheard()
@@ -298,6 +316,24 @@ test "an editor sees each turn's matches, cancels, confirms, and then finds none
     look_for(tab, "Okafo", "Okafor")
     expect tab.is_visible("There are no matches in this sitting's turns.")
       and not tab.is_visible(role(:button, "Replace"))
+  })
+}
+
+test "a second editor whose confirmation arrives later is told that the text has changed"
+    with test_tabs {
+  set_time_limit(120s)  // The tables need Chromium.
+  play(() => {
+    team = team_with_turns(1)
+    type_turn(team, 1, "Ms Berg: No.", step: :save)
+    tab = signed_in("admin").open_tab("/desk/{day}")
+    look_for(tab, berg.wrong, berg.right)
+    tab.set_network(:late_request(1s))
+    tab.click("Replace")
+    _ = mend(team, berg)
+    wait(2s)
+    expect tab.has_text(css("body"), "has changed since")
+      and texts(team) == ["Ms van der Berg: No."]
+    expect tab.is_visible("There are no matches in this sitting's turns.")
   })
 }
 
