@@ -23,6 +23,11 @@ pub fn Spellings.mend(self, text: Str) -> Mended {
   claim result.text == pieces.join(unicode.trim(@right)) and result.matches == pieces.size - 1
   claim if result.matches == 0 { result.text == text }
 
+  // No match lies wholly inside a name that's already right.
+  claim every start in match_starts(text, unicode.trim(@wrong)) {
+    not is_inside(text, unicode.trim(@right), start, start + unicode.trim(@wrong).size)
+  }
+
   kept = around_matches(text, unicode.trim(@wrong))
   Mended { text: kept.join(unicode.trim(@right)), matches: kept.size - 1 }
 }
@@ -74,6 +79,11 @@ fn match_starts(text: Str, wrong: Str) -> List<Size> {
   }
 
   starts
+}
+
+// Whether `name` stands as whole words around these bytes.
+spec fn is_inside(text: Str, name: Str, start: Size, end: Int) -> Bool {
+  any at in 0..=start { is_match_at(text, name, at) and end <= at + name.size }
 }
 
 fn is_match_at(text: Str, wrong: Str, at: Size) -> Bool {

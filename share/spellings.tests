@@ -56,13 +56,21 @@ table Sign | text: Str | is_in_words: Bool {
 
 fn written(signs: [Sign]) -> Text { signs.map(sign => sign.text).join("") }
 
-fn plainly_mended(text: [Sign], wrong: [Sign], right: Str) -> (Text, Int) {
+fn stands_at(text: [Sign], name: [Sign], at: Int) -> Bool {
+  text[at..].starts_with(name)
+    and (at == 0 or not text[at - 1].is_in_words)
+    and text.get(at + name.size)?.is_in_words != true
+}
+
+fn plainly_mended(text: [Sign], wrong: [Sign], right: [Sign]) -> (Text, Int) {
   var out = "", count = 0, at = 0
   while at < text.size {
-    is_whole =
-      (at == 0 or not text[at - 1].is_in_words) and text.get(at + wrong.size)?.is_in_words != true
-    if text[at..].starts_with(wrong) and is_whole {
-      out.add(right)
+    is_right_already = List.filled_by(at + 1, from => from).any(from => {
+      stands_at(text, right, from) and at + wrong.size <= from + right.size
+    })
+
+    if stands_at(text, wrong, at) and not is_right_already {
+      out.add(written(right))
       count += 1
       at += wrong.size
     } else {
@@ -74,8 +82,12 @@ fn plainly_mended(text: [Sign], wrong: [Sign], right: Str) -> (Text, Int) {
   (out, count)
 }
 
-test "mending agrees with a plain reading of the rules" (text: List<Sign>) {
+test "mending agrees with a plain reading of the rules" (start: List<Sign>, end: List<Sign>) {
   wrong: List<Sign> = each([:a], [:accented], [:dash], [:a, :space, :a], [:dash, :a, :dash])
-  right = each("b", "{written(wrong)} {written(wrong)}")
-  expect mended(written(text), written(wrong), right) == plainly_mended(text, wrong, right)
+  right: List<Sign> =
+    each([:digit], wrong + [:space] + wrong, [:digit, :space] + wrong, wrong + [:dash, :digit])
+  for text in [start + end, start + right + end] {
+    expect mended(written(text), written(wrong), written(right))
+      == plainly_mended(text, wrong, right)
+  }
 }
