@@ -1,10 +1,7 @@
 # Notes
 
 ## Open questions
-Each says what the app does today.
-
-- **Should replacing a spelling reach approved turns,** since the ticket says that it goes through "the whole sitting"? It doesn't, since an approved turn never changes, and its words may be public. The other turns are mended. The editor is shown the matches in approved turns, and told that those need a correction.
-- **Should it reach a wording that an editor settled at a join?** It doesn't, since the ticket counts by turns, and has joins follow as if the turns were retyped. A settlement lapses if a match is replaced in or near its overlap, and otherwise keeps its wording. The editor is first shown each join whose wording has the wrong spelling.
+There are none.
 
 ## Rules that always hold
 
@@ -30,6 +27,8 @@ Each says what the app does today.
 
 ### Replacing a spelling
 - No character outside a match changes.
+- No match lies wholly inside a name that's already right.
+- A replacement reaches neither an approved turn nor a wording that was settled at a join.
 - The number that the editor is told is the number really replaced.
 - A replacement that's refused or cancelled changes nothing.
 
@@ -66,8 +65,10 @@ Each says what the app does today.
 ### A misspelled name
 - An editor gives the wrong spelling and the right one, from a sitting's board. Spaces and line endings at either end are dropped. Each then has to be one line of 1 to 100 characters, and they have to differ.
 - Matching is exact, including capitals, accents and the spaces between words. A match has no letter or digit of any script just before or after it. An accent that's typed as a separate character is part of its letter.
+- Where the right spelling already stands as whole words, nothing wholly inside it is a match, so it's neither counted nor replaced. One that's only partly inside is a match.
 - Matches are taken from left to right, and don't overlap. What's put in isn't searched again.
 - Every turn of that sitting that isn't approved is changed, drafts included. Only its text changes, so its joins and unknown speakers follow as if it had been retyped. Its overlap with an approved turn may then be disputed.
+- The editor is shown the matches in approved turns, and told that those need a correction. They're also shown each join whose settled wording has a match. A settlement lapses if a match is replaced in or near its overlap, and otherwise keeps its wording.
 - The editor first sees each turn that has matches, and how many. If those numbers change before they confirm, or one of those turns is approved, they have to confirm again. Any other typing that's saved meanwhile is kept.
 - If a turn would grow past 20,000 characters, the whole replacement is refused, naming the first such turn. The editor is told that in place of the numbers.
 

@@ -67,12 +67,13 @@ Three things are only tested: whom a paragraph's corrections credit, telling a s
 
 **Proved of replacing a spelling** (share/spellings.stet and src/respelling.stet):
 - Only the wrong spelling is changed, and only into the right one. Every other character stays as it was.
+- Nothing is replaced that lies wholly inside the right spelling, where that already stands as whole words.
 - The matches that are found are replaced from left to right. One is passed over only if it overlaps one that was replaced.
 - That's done to each of the sitting's turns that isn't approved. Nothing else about a turn changes, and nor does any other turn, a settlement, the record or the roll.
 - The numbers of matches and turns in the server's reply are those that it really replaced.
 - A replacement that's refused changes nothing.
 
-Finding every match, and only whole words, is only tested. So are the numbers in the preview, which turn is named as too long, and that cancelling changes nothing.
+Telling where a spelling stands as whole words is only tested. So are the numbers in the preview, which turn is named as too long, and that cancelling changes nothing.
 
 **Proved of the calls that exist today:**
 - Approving, sending back, settling and saving a turn succeed only if the words are still those that the caller says they saw. That isn't so of replacing a spelling. It goes ahead if each turn's number of matches is the same and none of those turns has since been approved, which is only tested.

@@ -18,30 +18,25 @@ pub data Mended { text: Text, matches: Size }
 
 pub fn Spellings.mend(self, text: Str) -> Mended {
   // The two texts are the same pieces, with one spelling or the other in each gap that's counted.
-  spec pieces = around_matches(text, unicode.trim(@wrong))
+  spec pieces = around_matches(text, unicode.trim(@wrong), unicode.trim(@right))
   claim text == pieces.join(unicode.trim(@wrong))
   claim result.text == pieces.join(unicode.trim(@right)) and result.matches == pieces.size - 1
   claim if result.matches == 0 { result.text == text }
 
-  // No match lies wholly inside a name that's already right.
-  claim every start in match_starts(text, unicode.trim(@wrong)) {
-    not is_inside(text, unicode.trim(@right), start, start + unicode.trim(@wrong).size)
-  }
-
-  kept = around_matches(text, unicode.trim(@wrong))
+  kept = around_matches(text, unicode.trim(@wrong), unicode.trim(@right))
   Mended { text: kept.join(unicode.trim(@right)), matches: kept.size - 1 }
 }
 
 // The text before the first match, between each two, and after the last.
-fn around_matches(text: Str, wrong: Str) -> List<Str> {
-  spec starts = match_starts(text, wrong)
+fn around_matches(text: Str, wrong: Str, right: Str) -> List<Str> {
+  spec starts = match_starts(text, wrong, right)
   claim result.size == starts.size + 1 and result.join(wrong) == text
   claim every i, start in starts {
     result[i].size == start - if i == 0 { 0 } else { starts[i - 1] + wrong.size }
   }
 
   var kept = List<Str>(), from = 0
-  for start in match_starts(text, wrong) {
+  for start in match_starts(text, wrong, right) {
     kept.push(text[from..start])
     from = start + wrong.size
   }
@@ -50,29 +45,39 @@ fn around_matches(text: Str, wrong: Str) -> List<Str> {
   kept
 }
 
-fn match_starts(text: Str, wrong: Str) -> List<Size> {
-  claim every start in result { is_match_at(text, wrong, start) }
+fn match_starts(text: Str, wrong: Str, right: Str) -> List<Size> {
+  claim every start in result { stands_at(text, wrong, start) }
   claim every i in 1..result.size { result[i - 1] + wrong.size <= result[i] }
+
+  // No match lies wholly inside a name that's already right.
+  claim every start in result { not is_inside(text, right, start, start + wrong.size) }
 
   // A match is passed over only if it overlaps one to its left.
   claim every at in 0..text.size {
-    if is_match_at(text, wrong, at) {
+    if is_match_at(text, wrong, right, at) {
       any start in result { start == at or start < at < start + wrong.size }
     }
   }
 
-  var starts = List<Size>(), free = 0
+  var starts = List<Size>(), free = 0, last_right: Size? = none
   for at in 0..text.size {
     invariant free == if starts.last() is some(last) { last + wrong.size } else { 0 }
-    invariant every start in starts { start < at }
+    invariant if last_right is some(from) { from < at and stands_at(text, right, from) }
+    invariant every seen in 0..at {
+      if stands_at(text, right, seen) { last_right is some(from) and seen <= from }
+    }
+
+    invariant every start in starts { start < at and is_match_at(text, wrong, right, start) }
     invariant every i in 1..starts.size { starts[i - 1] + wrong.size <= starts[i] }
     invariant every seen in 0..at {
-      if is_match_at(text, wrong, seen) {
+      if is_match_at(text, wrong, right, seen) {
         any start in starts { start == seen or start < seen < start + wrong.size }
       }
     }
 
-    if at >= free and is_match_at(text, wrong, at) {
+    if stands_at(text, right, at) { last_right = at }
+    is_right = last_right is some(from) and at + wrong.size <= from + right.size
+    if at >= free and not is_right and stands_at(text, wrong, at) {
       starts.push(at)
       free = at + wrong.size
     }
@@ -81,14 +86,19 @@ fn match_starts(text: Str, wrong: Str) -> List<Size> {
   starts
 }
 
-// Whether `name` stands as whole words around these bytes.
-spec fn is_inside(text: Str, name: Str, start: Size, end: Int) -> Bool {
-  any at in 0..=start { is_match_at(text, name, at) and end <= at + name.size }
+spec fn is_match_at(text: Str, wrong: Str, right: Str, at: Size) -> Bool {
+  stands_at(text, wrong, at) and not is_inside(text, right, at, at + wrong.size)
 }
 
-fn is_match_at(text: Str, wrong: Str, at: Size) -> Bool {
-  end = at + wrong.size
-  text.slice(at, end) == wrong and not carries_word_on(text[end..]) and not ends_in_word(text[..at])
+// Whether `name` stands as whole words around these bytes.
+spec fn is_inside(text: Str, name: Str, start: Size, end: Int) -> Bool {
+  any at in 0..=start { stands_at(text, name, at) and end <= at + name.size }
+}
+
+// Whether `name` is there as whole words.
+fn stands_at(text: Str, name: Str, at: Size) -> Bool {
+  end = at + name.size
+  text.slice(at, end) == name and not carries_word_on(text[end..]) and not ends_in_word(text[..at])
 }
 
 // An accent may be typed as a character of its own, which is part of the one before it.

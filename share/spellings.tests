@@ -56,7 +56,7 @@ table Sign | text: Str | is_in_words: Bool {
 
 fn written(signs: [Sign]) -> Text { signs.map(sign => sign.text).join("") }
 
-fn stands_at(text: [Sign], name: [Sign], at: Int) -> Bool {
+fn has_whole(text: [Sign], name: [Sign], at: Int) -> Bool {
   text[at..].starts_with(name)
     and (at == 0 or not text[at - 1].is_in_words)
     and text.get(at + name.size)?.is_in_words != true
@@ -66,10 +66,10 @@ fn plainly_mended(text: [Sign], wrong: [Sign], right: [Sign]) -> (Text, Int) {
   var out = "", count = 0, at = 0
   while at < text.size {
     is_right_already = List.filled_by(at + 1, from => from).any(from => {
-      stands_at(text, right, from) and at + wrong.size <= from + right.size
+      has_whole(text, right, from) and at + wrong.size <= from + right.size
     })
 
-    if stands_at(text, wrong, at) and not is_right_already {
+    if has_whole(text, wrong, at) and not is_right_already {
       out.add(written(right))
       count += 1
       at += wrong.size

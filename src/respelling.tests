@@ -400,11 +400,16 @@ test "the editor is told what was replaced, even if doing it again would be refu
   set_time_limit(120s)  // The tables need Chromium.
   play(() => {
     team = team_with_turns(1)
-    type_turn(team, 1, long_turn(19_997))
+
+    // What's put in makes a new match, with the word that follows it.
+    rest = "Lind {long_turn(19_984)}"
+    type_turn(team, 1, "Mr Lind {rest}")
     tab = team.editor.open_tab("/desk/{day}")
-    look_for(tab, "Okafo", "Ms Okafo")
+    look_for(tab, "Mr Lind", "Mr Lind Mr")
     tab.click("Replace")
     expect tab.is_visible("Replaced 1 match in 1 turn.") and tab.count(css("dialog")) == 0
-    expect texts(team) == ["Ms {long_turn(19_997)}"]
+    expect texts(team) == ["Mr Lind Mr {rest}"]
+    expect found_by(team, Spellings { wrong: "Mr Lind", right: "Mr Lind Mr" }) fails e
+      and e.kind is :invalid
   })
 }
