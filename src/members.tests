@@ -8,7 +8,7 @@ import ./desk {
 }
 import ./main { play }
 import ./review
-import ./roll { change_member, enter_three_members, next_day }
+import ./roll { change_member, enter_three_members, entry_of, next_day }
 import ./rota
 import ./sittings
 import ./turns
@@ -179,6 +179,32 @@ test "a paragraph that's further than one slip from any label goes on the speech
     team.editor.send(Server.roll.paste(plain_roll))
     expect team.ann.send(Server.turns.get(day, 1)).unknown_speakers == []
     expect speeches_of(id_of(team, "Per Lind")) == [[1, 2]]
+  })
+}
+
+test "a label that leaves the roll still marks a speaker, and can be given again" {
+  play(() => {
+    team = team_that_finished(["Mr Lind: Yes.\nMs van der Berg: No.\nNever."])
+    team.editor.send(Server.roll.paste(plain_roll))
+    (lind, eva) = (id_of(team, "Per Lind"), id_of(team, "Eva van der Berg"))
+    if each(true, false) {
+      team.editor.send(Server.roll.remove(Seen.of(entry_of(team, eva))))
+    } else {
+      change_member(team, eva, it => { it.labels[0].text = "Dr Berg" })
+    }
+
+    expect speeches_of(lind) == [[1]] and public_list() == ["Per Lind, -, 1"]
+    kill()
+    start([])
+    expect speeches_of(lind) == [[1]]
+
+    reopen_for_a_turn(team, 2)
+    type_turn(team, 2, "Ms van der Berg: No.\nms van der burg:No.")
+    expect team.bo.send(Server.turns.get(day, 2)).unknown_speakers
+      == ["Ms van der Berg", "ms van der burg"]
+
+    team.editor.send(Server.roll.paste("Ida van der Berg; ; Ms van der Berg"))
+    expect speeches_of(id_of(team, "Ida van der Berg")) == [[2, 3]] and speeches_of(lind) == [[1]]
   })
 }
 

@@ -6,7 +6,7 @@ import ./desk {
 }
 import ./main { play }
 import ./members { speeches_of }
-import ./roll { enter_three_members }
+import ./roll { change_member, enter_three_members }
 import ./rota
 import ./sittings
 
@@ -460,5 +460,19 @@ test "an unknown speaker doesn't stop a settlement, and needs a roll to be liste
     tab.click("Settle join")
     expect tab.has_text(css("h1"), "Settled")
       and tab.texts(css(".unknown-speakers b")) == ["Mr Lint"]
+  })
+}
+
+test "a join's screen lists a slip in a label, and a label that has left the roll" with test_tabs {
+  play(() => {
+    team = team_that_misheard_a_name()
+    okafor = enter_three_members(team).okafor
+    tab = team.editor.open_tab("/desk/{day}/joins/2")
+    tab.click("Reword by hand")
+    tab.type("Wording of the overlap", "be met.\nMs Okafor:No.\nmr lint:Who is to pay")
+    expect tab.texts(css(".unknown-speakers b")) == ["mr lint"]
+    change_member(team, okafor, it => { it.labels[0].text = "Dr Ada Okafor" })
+    wait(2s)
+    expect tab.texts(css(".unknown-speakers b")) == ["Ms Okafor", "mr lint"]
   })
 }
