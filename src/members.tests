@@ -1,7 +1,8 @@
 import calls { Edit, Seen }
+import random
 import test_tabs { css, open_tab }
 import server/scenarios { anonymous, becomes_true, kill, start }
-import ../share/membership { Label }
+import ../share/membership { Label, Member }
 import ./desk {
   Team, approve_turn, day, from_half_past_two, released, reopen_for_a_turn, team_with_turns,
   type_turn,
@@ -205,6 +206,43 @@ test "a label that leaves the roll still marks a speaker, and can be given again
 
     team.editor.send(Server.roll.paste("Ida van der Berg; ; Ms van der Berg"))
     expect speeches_of(id_of(team, "Ida van der Berg")) == [[2, 3]] and speeches_of(lind) == [[1]]
+  })
+}
+
+// A member with no speeches isn't public.
+fn any_speeches_of(id: Str) -> List<List<Int>> {
+  if anonymous().send(Server.members.list()).any(it => it.id == id) { speeches_of(id) } else { [] }
+}
+
+test "taking labels off the roll, in any way or order, leaves everyone else's speeches alone" {
+  labels: List<Text> = [
+    "Mr Lind", "the chair", "Ms van der Berg", "a teller", "Dr Roy", "the usher",
+  ]
+  var rng = random.new(each(1..=8))
+  lines = List.filled_by(20, _ => {
+    label = rng.choice(labels) else never
+    ["{label}: Aye.", "{label}:Aye.", "{label.lower_ascii()}s: Aye.", "And so on."][rng.below(4)]
+  })
+
+  play(() => {
+    team = team_that_finished([lines.join("\n")])
+    var ids = labels.chunks(2).map(own => {
+      member = Member { name: own[0], labels: own.map(text => Label { text }) }
+      team.editor.send(Server.roll.add(member))
+    })
+
+    while ids.size > 1 {
+      id = ids.remove(rng.below(ids.size))
+      others = ids.map(any_speeches_of)
+      match rng.below(3) {
+        0 => change_member(team, id, it => { it.labels = it.labels.last_items(1) })
+        1 => change_member(team, id, it => { it.labels[0].text = "Sir {id}" })
+        else => team.editor.send(Server.roll.remove(Seen.of(entry_of(team, id))))
+      }
+
+      expect ids.map(any_speeches_of) == others
+      if team.editor.send(Server.roll.list()).any(it => it.id == id) { ids.push(id) }
+    }
   })
 }
 

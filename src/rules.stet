@@ -26,6 +26,10 @@ pub State is saved_state.Stored {
       proved require if before.has_labels_apart() { after.has_labels_apart() }
     }
 
+    kept_labels =
+      tx.keeps_rule("a label never stops marking a speaker", keeps_labels(before, after))
+    proved require kept_labels
+
     kept_named = tx.keeps_rule("a member whom a correction names stays", keeps_named(before, after))
     proved require kept_named
 
@@ -88,6 +92,14 @@ fn keeps_labels_apart(before: State, after: State) -> Bool {
   after.roll.all_changes(before.roll, (id, _, changed) => {
     member = changed else return true
     after.clash(id, member) is none
+  })
+}
+
+// Otherwise the paragraphs that it begins would go into the speech before.
+fn keeps_labels(before: State, after: State) -> Bool {
+  after.roll.all_changes(before.roll, (_, was, _) => {
+    member = was else return true
+    member.labels.all(label => after.is_label(label.text))
   })
 }
 
