@@ -7,7 +7,7 @@ There are none.
 
 ### Who may see and do what
 - **The public** needs no account. They read what has been released, and learn nothing of any other text. A member with no released speech isn't listed, and their address is answered as one for no member is.
-- **A reporter** is invited by an editor. They see the rota, the roll, their own turns and every filed turn. They can change only their own turns, and only until those are approved.
+- **A reporter** is invited by an editor. They see the rota, the roll and its past labels, their own turns and every filed turn. They can change only their own turns, and only until those are approved.
 - **An editor** opens and closes sittings, plans the rota, reads and corrects any turn that isn't approved, replaces a spelling throughout a sitting, sends turns back, settles joins, approves turns, publishes corrections and keeps the roll. Nobody else does. An editor may take a turn and approve it too.
 - **An admin** is an editor who also gives out roles.
 - **A send-back note** reaches only the turn's present reporter, editors and admins, so it goes with a turn that's handed over. The board shows the whole desk that a turn was sent back.
@@ -36,6 +36,7 @@ There are none.
 - No label is two members' on one date.
 - Each released paragraph is in one speech at most.
 - Changing the roll, or who's credited, never alters a released paragraph's words or number, or a published correction.
+- Taking a label off the roll never adds a paragraph to another member's speeches.
 - A member whom any correction names stays on the roll.
 
 ## Other rules that people will notice
@@ -78,6 +79,7 @@ There are none.
 - A label may have a first date, a last date or both, inclusive, and the last can't be before the first. Giving it to a second member on any of those dates is refused, naming its holder.
 - Members can be pasted a line each, as "name; seat; label". The seat may be left empty, and blank lines are passed over, though they're counted. One bad line refuses them all, and the first is named.
 - A member can be changed at any time. The roll applies to days that are already published too.
+- A label that leaves the roll, by a removal or a change, marks a speaker for good, just as one for other dates does, and so do slips in it. That's so even if it was entered by mistake. Any member can be given it again. One that left under a version that didn't record this is forgotten.
 
 ### Whose words they are
 - A paragraph has a speaker if it begins with a name or an office in capitals and a colon. It also has one if what's before its first colon is a label that's on the roll for any date, apart from capitals and at most one character added, dropped or changed. A heading or a bracketed event never has one.

@@ -43,6 +43,7 @@ The proofs trust the store, and say nothing of a call that crashes or never ends
 - A turn is stitched only if it's approved, the turn before it is stitched, and their join is agreed or settled.
 - A released paragraph keeps its number and its words. Corrections, and the joins that are in the record, never change either. Changing the roll, or who's credited, alters none of these.
 - No label is two members' on one date.
+- A label that leaves the roll is kept among those that mark a speaker, for good.
 - A correction that names a member has their name of that moment, and isn't on a heading or an event. That member can't then be removed.
 
 **Proved of a whole day's text** (src/whole_day.stet):
@@ -77,7 +78,7 @@ Telling where a spelling stands as whole words is only tested. So are the number
 
 **Proved of the calls that exist today:**
 - Approving, sending back, settling and saving a turn succeed only if the words are still those that the caller says they saw. That isn't so of replacing a spelling. It goes ahead if each turn's number of matches is the same and none of those turns has since been approved, which is only tested.
-- The public's lists, record and members' pages, and their refusals, depend only on sittings, released paragraphs, corrections and the roll. So no draft, unreleased turn, settlement or held-back word changes them (src/secrecy.stet).
+- The public's lists, record and members' pages, and their refusals, depend only on sittings, released paragraphs, corrections, the roll and its past labels. So no draft, unreleased turn, settlement or held-back word changes them (src/secrecy.stet).
 - When a reporter opens a turn, a join or a board, the answer doesn't depend on the words of anyone else's draft or send-back note.
 
 Those last two don't cover how long an answer takes, other screens, or the reply to a change.
@@ -95,6 +96,7 @@ Those last two don't cover how long an answer takes, other screens, or the reply
 - That a join's screen says when a turn's first or last words are elsewhere, and moves the overlap to them. Drawn passages that one reporter missed have to come out as the chosen reporter heard them (src/missed_passages.tests).
 - That taking either turn's readings prints a long overlap once, and which differences offer no choice. The server refuses any wording that reaches too far back, whatever the page offers.
 - That a member gets all of their speeches, in order and under the right headings, that a search keeps the right ones, and that the record links each to its member. Drawn days, slips in labels, rolls and corrections are compared with a plain reading (src/speeches.tests).
+- That taking a label off the roll leaves everyone else's speeches as they were.
 - That a member with no released speech is hidden, which speakers are listed as unknown, and that one bad line refuses a whole paste. The question about unknown speakers is the page's, and the server approves without it.
 - That with 650 members and 100 sittings of 1,000 paragraphs, the server sends the list and a member's page within a second (test/full_roll.mjs).
 - That a spelling's matches in 200 turns of 20,000 characters are counted within two seconds, and all replaced (test/full_respelling.mjs).

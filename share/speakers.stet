@@ -2,10 +2,11 @@
 import time { Date }
 import ./house_style
 import ./membership { Member }
+import ./slips
 import ./words { Word }
 
 // Gives each of them once, in order. Each line of `text` is a paragraph. A label `is_held` if a
-// member has it on the sitting's day, and `marks_speaker` if it's like one of any date.
+// member has it on the sitting's day, and `marks_speaker` if it's like one that anyone has or had.
 pub fn unknown_in(
   text: Str,
   is_held: fn(Str) -> Bool,
@@ -30,12 +31,15 @@ pub fn unknown_in(
 }
 
 // The same for a page, which has the roll as a list. Nobody is unknown while that's empty.
-pub fn unknown_to(roll: [Member], text: Str, day: Date) -> List<Text> {
+pub fn unknown_to(roll: [Member], past_labels: [Text], text: Str, day: Date) -> List<Text> {
   if roll.is_empty() { return [] }
   unknown_in(
     text,
     is_held: label => roll.any(member => member.has(label, day)),
-    marks_speaker: typed => roll.any(member => member.has_label_like(typed)),
+    marks_speaker: typed => {
+      roll.any(member => member.has_label_like(typed))
+        or past_labels.any(label => slips.is_like(typed, label))
+    },
   )
 }
 

@@ -28,7 +28,7 @@ test "a page knows a label only on its dates, and doubts nobody while the roll i
   (first, second) = (Date.of(2027, 3, 1) else never, Date.of(2027, 3, 2) else never)
   roll = [Member { name: "Eva", labels: [membership.Label { text: "the clerk", last: first }] }]
   text = "the clerk: Ayes 3.\nMr Lund: No."
-  expect unknown_to(roll, text, first) == ["Mr Lund"]
-  expect unknown_to(roll, text, second) == ["the clerk", "Mr Lund"]
-  expect unknown_to([], text, first) == []
+  expect unknown_to(roll, [], text, first) == ["Mr Lund"]
+  expect unknown_to(roll, [], text, second) == ["the clerk", "Mr Lund"]
+  expect unknown_to([], ["the clerk"], text, first) == []
 }

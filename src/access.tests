@@ -26,7 +26,7 @@ test "each route keeps users apart" with scenarios {
   access_test.run(play, set_up_users, [
     :shared("/_calls/reset/*"), :shared("/_calls/desk/sittings"), :shared("/_calls/desk/board"),
     :shared("/_calls/members/*"), :shared("/_calls/record/*"), :shared("/_calls/roll/list"),
-    :shared("/_calls/settling/get"),
+    :shared("/_calls/roll/past_labels"), :shared("/_calls/settling/get"),
   ])
 }
 
@@ -190,7 +190,7 @@ fn set_up_users(name: Str) -> Customer {
       "/_calls/respelling/*",
       "/_calls/review/*",
       "/_calls/rota/*",
-      "/_calls/roll/* except /_calls/roll/list",
+      "/_calls/roll/* except /_calls/roll/list /_calls/roll/past_labels",
       "/_calls/settling/settle",
       "/_calls/sittings/*",
     ],

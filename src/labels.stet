@@ -14,6 +14,49 @@ pub RollIndexes is store.Indexes<Text, Member> {
   }
 }
 
+pub data PastLabel {}
+
+pub data PastLabelIndexes { half: store.Index<Half> }
+
+pub PastLabelIndexes is store.Indexes<Text, PastLabel> {
+  fn add_keys(edit self, label: Text, _row: PastLabel) {
+    for half in slips.halves_of(label) { @half.add(half) }
+  }
+}
+
+// Call this before changing or removing a member.
+pub fn State.remember_labels_of(edit self, id: Str) {
+  claim identical(self, State { ..old self, past_labels: @past_labels })
+  claim @remembers_all_of(old self)
+  claim if @roll.row(id) is some(member) { @remembers(member) }
+
+  member = @roll.get(id) else return
+  for i, label in member.labels {
+    invariant identical(self, State { ..old self, past_labels: @past_labels })
+    invariant @remembers_all_of(old self)
+    invariant every earlier in member.labels[..i] { @past_labels.row(earlier.text) is not none }
+
+    @past_labels.put(label.text, PastLabel {})
+  }
+}
+
+spec fn State.remembers(self, member: Member) -> Bool {
+  every label in member.labels { @past_labels.row(label.text) is not none }
+}
+
+spec fn State.remembers_all_of(self, was: State) -> Bool {
+  every text: Text {
+    was.past_labels.row(text) is none or @past_labels.row(text) is not none
+  }
+}
+
+// A loop that changes the roll needs this as its invariant.
+pub spec fn State.keeps_labels_of(self, was: State) -> Bool {
+  @remembers_all_of(was) and every id: Text {
+    if was.roll.row(id) is some(member) { @roll.row(id) == member or @remembers(member) }
+  }
+}
+
 // No label is two members' on one date.
 pub spec fn State.has_labels_apart(self) -> Bool {
   every id: Text {
@@ -72,18 +115,24 @@ spec fn State.lacks(self, id: Str, label: Label) -> Bool {
   }
 }
 
-// Whether a paragraph begins with a label that anyone has on any date, or with one like it.
+// Whether a paragraph begins with a label that anyone has or had, or with one like it.
 pub fn State.has_label(self, paragraph: Str) -> Bool {
   house_style.label_of(paragraph) is some(label) and @marks_speaker(label)
 }
 
-fn State.is_label(self, text: Str) -> Bool { @roll.count_by(it => it.label, text) > 0 }
+fn State.is_label(self, text: Str) -> Bool {
+  @roll.count_by(it => it.label, text) > 0 or @past_labels.has(text)
+}
 
 fn State.marks_speaker(self, typed: Str) -> Bool {
   if @is_label(typed) { return true }
   for half in slips.halves_to_seek(typed) {
     for row in @roll.all_with_key(it => it.half, half) {
       if row.value().has_label_like(typed) { return true }
+    }
+
+    for row in @past_labels.all_with_key(it => it.half, half) {
+      if slips.is_like(typed, row.key()) { return true }
     }
   }
 

@@ -15,6 +15,9 @@ export query list(_: User, db: State) -> List<Entry> {
   entries
 }
 
+// These still mark a speaker, even if no member has them any more.
+export query past_labels(_: User, db: State) -> List<Text> { db.past_labels.all().keys() }
+
 // allow(mass-assignment): an editor sets all of a member's fields.
 export mutation add(_: Staff, edit db: State, edit tx: Tx, member: Member) -> Text {
   id = tx.new_id()
@@ -27,6 +30,7 @@ export mutation paste(_: Staff, edit db: State, edit tx: Tx, lines: Text) {
   if unicode.trim(lines).is_empty() { fail calls.invalid("Paste a line for each member.") }
   for index, line in lines.split('\n').list() {
     invariant if (old db).has_labels_apart() { db.has_labels_apart() }
+    invariant db.keeps_labels_of(old db)
     invariant every id: Text {
       if db.roll.row(id) is none { (old db).roll.row(id) is none }
     }
@@ -59,6 +63,7 @@ export mutation remove(_: Staff, edit db: State, seen: Seen<Entry>) {
     fail calls.invalid("{member.name} can't be removed, since a correction names them.")
   }
 
+  db.remember_labels_of(id)
   db.roll.remove(id)
 }
 
@@ -70,10 +75,12 @@ fn enter(edit db: State, id: Str, member: Member) {
   claim if (old db).has_labels_apart() { db.has_labels_apart() }
   claim db.roll.differs_only_at(old db.roll, id) and (fails or db.roll.row(id) == member)
   claim if fails { identical(db, old db) }
+  claim db.keeps_labels_of(old db)
 
   if db.clash(id, member) is some((label, holder)) {
     fail calls.invalid("{holder} already has the label “{label}” on some of those dates.")
   }
 
+  db.remember_labels_of(id)
   db.roll.put(id, member)
 }

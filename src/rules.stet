@@ -17,7 +17,7 @@ pub State is saved_state.Stored {
     kept_editing = tx.keeps_rule("only an editor runs a sitting or adds to its record", may_edit)
     proved require kept_editing
 
-    may_enrol = by_editor or after.roll.all_changes(before.roll, (_, _, _) => false)
+    may_enrol = by_editor or leaves_roll(before, after)
     kept_roll = tx.keeps_rule("only an editor changes the roll", may_enrol)
     proved require kept_roll
 
@@ -88,6 +88,11 @@ fn leaves_editors_work(before: State, after: State) -> Bool {
     and after.reopenings.all_changes(before.reopenings, (_, _, _) => false)
 }
 
+fn leaves_roll(before: State, after: State) -> Bool {
+  after.roll.all_changes(before.roll, (_, _, _) => false)
+    and after.past_labels.all_changes(before.past_labels, (_, _, _) => false)
+}
+
 fn keeps_labels_apart(before: State, after: State) -> Bool {
   after.roll.all_changes(before.roll, (id, _, changed) => {
     member = changed else return true
@@ -100,7 +105,7 @@ fn keeps_labels(before: State, after: State) -> Bool {
   after.roll.all_changes(before.roll, (_, was, _) => {
     member = was else return true
     member.labels.all(label => after.is_label(label.text))
-  })
+  }) and after.past_labels.all_changes(before.past_labels, (_, _, row) => row is not none)
 }
 
 fn keeps_named(before: State, after: State) -> Bool {

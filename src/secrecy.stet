@@ -29,6 +29,7 @@ pub fn public_sees_only_the_record(db: State, take other: State, day: Date) -> P
   other.paragraphs = copy db.paragraphs
   other.corrections = copy db.corrections
   other.roll = copy db.roll
+  other.past_labels = copy db.past_labels
   lists = (outcome(() => record.list(db)), outcome(() => record.list(other)))
   records = (outcome(() => record.get(db, day)), outcome(() => record.get(other, day)))
   proof_only(identical(lists.0, lists.1) and identical(records.0, records.1))
@@ -47,6 +48,7 @@ pub fn members_show_only_the_record(
   other.paragraphs = copy db.paragraphs
   other.corrections = copy db.corrections
   other.roll = copy db.roll
+  other.past_labels = copy db.past_labels
   lists = (outcome(() => members.list(db)), outcome(() => members.list(other)))
   first = outcome(() => members.get(db, id, search, page))
   second = outcome(() => members.get(other, id, search, page))

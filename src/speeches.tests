@@ -189,5 +189,5 @@ test "the desk and a join's screen list just the speakers whose words would be n
 
   text = lines.map(line => line.text).join("\n")
   expect db.unknown_speakers(text, march(2)) == expected
-  expect speakers.unknown_to(db.roll.all().values(), text, march(2)) == expected
+  expect speakers.unknown_to(db.roll.all().values(), [], text, march(2)) == expected
 }

@@ -105,6 +105,9 @@ pub type State {
 
   // The members of Parliament, by id. They have nothing to do with accounts.
   pub roll: store.Table<Text, Member, store.InMemory, RollIndexes> = store.Table(),
+
+  // Each label that a member had when they were changed or removed, which still marks a speaker.
+  pub past_labels: store.Table<Text, PastLabel, store.InMemory, PastLabelIndexes> = store.Table(),
 }
 
 pub State is store.Tables

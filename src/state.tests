@@ -278,6 +278,21 @@ fn member_called(label: Text, first: Date? = none, last: Date? = none) -> Member
 test "only an editor changes the roll" {
   expect is_allowed("ed", db => db.roll.put("1", member_called("Mr Lind")))
   expect not is_allowed("ann", db => db.roll.put("1", member_called("Mr Lind")))
+  expect is_allowed("ed", db => db.past_labels.put("Mr Lind", PastLabel {}))
+  expect not is_allowed("ann", db => db.past_labels.put("Mr Lind", PastLabel {}))
+}
+
+test "a label never stops marking a speaker" {
+  rule = "a label never stops marking a speaker"
+  var before = State {}
+  before.roll.put("1", member_called("Mr Lind"))
+  expect broken_rule(before, "ed", db => db.roll.remove("1")) == rule
+  expect broken_rule(before, "ed", db => db.roll.put("1", member_called("Dr Lind"))) == rule
+
+  before.remember_labels_of("1")
+  expect broken_rule(before, "ed", db => db.roll.remove("1")) is none
+  before.roll.remove("1")
+  expect broken_rule(before, "ed", db => db.past_labels.remove("Mr Lind")) == rule
 }
 
 test "no label is two members' on one date" {
@@ -304,6 +319,7 @@ test "a correction credits speech to a member, who then stays on the roll" {
   var before = state_with_turn("")
   stitch_as(edit before, ["Aye.", "# Ferries", "[Laughter.]"], "")
   before.roll.put("1", member_called("Mr Lind"))
+  before.remember_labels_of("1")
   right = crediting(1, "1", "Per Lind")
   expect broken_rule(before, "ed", db => db.corrections.put((day, "1"), right)) is none
   expect broken_rule(before, "ed", db => db.roll.remove("1")) is none

@@ -12,7 +12,14 @@ import ../../src/settling { Ruling, ShownJoin }
 import ./join_passages { Preview, Version }
 import ./unknown_speakers { UnknownSpeakers }
 
-pub view JoinBench(join: ShownJoin, day: Date, number: Int, roll: List<Member>, on.settle: Ruling) {
+pub view JoinBench(
+  join: ShownJoin,
+  day: Date,
+  number: Int,
+  roll: List<Member>,
+  past_labels: List<Text>,
+  on.settle: Ruling,
+) {
   var overlap = join.overlap
   var choices = Map<Int, Side>()
   var by_hand: Text? = none
@@ -63,7 +70,7 @@ pub view JoinBench(join: ShownJoin, day: Date, number: Int, roll: List<Member>, 
   fn unknown_in_wording() -> List<Text> {
     (some(around), some(chosen)) = (@excerpt, @wording) else return []
     begun = speakers.begun_in(around.before, chosen, @later[around.opening.size..])
-    speakers.unknown_to(roll, begun, day)
+    speakers.unknown_to(roll, past_labels, begun, day)
   }
 
   fn start_over(resized: Overlap) { (@overlap, @choices, @by_hand) = (resized, Map(), none) }

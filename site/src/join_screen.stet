@@ -11,6 +11,7 @@ import ./layout { BackToSitting, DeskLayout }
 view JoinScreen(day: Date, number: Int) at "/desk/{day}/joins/{number}" in DeskLayout {
   live join = await Server.settling.get(day, number)
   live entries = await Server.roll.list()
+  live past_labels = await Server.roll.past_labels()
   live versions = @join.versions
   live decision = calls.deciding_on(@versions)
 
@@ -37,6 +38,7 @@ view JoinScreen(day: Date, number: Int) at "/desk/{day}/joins/{number}" in DeskL
     day={day}
     number={number}
     roll={@entries.map(entry => entry.member)}
+    past_labels={@past_labels}
     on.settle={await Server.settling.settle(day, number, @decision.seen, value)}
   />
 }
