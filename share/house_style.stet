@@ -14,8 +14,7 @@ const words_in_titles: [Str] = [
   "and", "de", "for", "hon.", "in", "of", "the", "to", "van", "von", "&",
 ]
 
-// `has_label` says that what `label_of` gives is like a label on the roll, which makes it a
-// speaker.
+// `has_label` says that what `label_of` gives is a speaker, as the roll may have made it.
 pub fn style(paragraph: Str, has_label: Bool = false) -> Styled {
   if paragraph.strip_prefix("# ") is some(title) { return :heading(title) }
   if is_event(paragraph) { return :event(paragraph) }
@@ -44,6 +43,13 @@ pub fn label_of(paragraph: Str) -> Str? {
   if not is_spoken(paragraph) { return none }
   (label, some(_)) = paragraph.cut(':') else return none
   if label.char_count() <= membership.longest_label + 1 { label } else { none }
+}
+
+// Whether what's before the first colon is a speaker. `marks_speaker` searches the roll, so it's
+// asked only if the capitals leave a doubt.
+pub fn begins_with_speaker(paragraph: Str, marks_speaker: fn(Str) -> Bool) -> Bool {
+  label = label_of(paragraph) else return false
+  (paragraph[label.size..].starts_with(": ") and is_speaker(label)) or marks_speaker(label)
 }
 
 // A name or an office is in capitals, which tells it from the start of a sentence with a colon in

@@ -19,9 +19,8 @@ pub fn unknown_in(
     if is_held(typed) { continue }
 
     paragraph = words.to_text(words.split(line))
-    label = house_style.label_of(paragraph)
-    if label is some(tidied) and (is_held(tidied) or unknown.has(tidied)) { continue }
-    has_label = label is some(tidied) and marks_speaker(tidied)
+    if house_style.label_of(paragraph) is some(label) and is_held(label) { continue }
+    has_label = house_style.begins_with_speaker(paragraph, marks_speaker)
     if house_style.style(paragraph, has_label: has_label) is :speech(speaker, _) {
       unknown.add(speaker)
     }

@@ -115,15 +115,15 @@ spec fn State.lacks(self, id: Str, label: Label) -> Bool {
   }
 }
 
-// Whether a paragraph begins with a label that anyone has or had, or with one like it.
 pub fn State.has_label(self, paragraph: Str) -> Bool {
-  house_style.label_of(paragraph) is some(label) and @marks_speaker(label)
+  house_style.begins_with_speaker(paragraph, typed => @marks_speaker(typed))
 }
 
 fn State.is_label(self, text: Str) -> Bool {
   @roll.count_by(it => it.label, text) > 0 or @past_labels.has(text)
 }
 
+// Whether this is a label that anyone has or had, or is like one.
 fn State.marks_speaker(self, typed: Str) -> Bool {
   if @is_label(typed) { return true }
   for half in slips.halves_to_seek(typed) {

@@ -28,7 +28,7 @@ pub data Paragraph {
   key number: Int,
   text: Text,
   spoken_at: TimeOfDay,
-  has_label: Bool,   // It begins with a label that's on the roll, or one like it.
+  has_label: Bool,   // What's before its first colon is a speaker.
   member_id: Text?,  // Whose speech it begins, if any member's.
   corrections: List<Correction> = [],
 }

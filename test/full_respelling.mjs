@@ -24,6 +24,10 @@ await withServer(async () => {
   const short = { wrong: a, right: b };
   await checkReplacement("2027-03-01", `${a} `.repeat(10_000), short, 10_000, `${b} `.repeat(10_000));
 
+  // Every word is in up to 50 places where the right spelling stands, so none is a match.
+  const inside = { day: "2027-03-01", spellings: { wrong: b, right: `${b} `.repeat(50) } };
+  assert.deepEqual((await callWithin(2_000, "respelling/preview", inside)).turns, []);
+
   // Then the longest spelling is found at nearly every character, and is a whole word just once.
   const long = { wrong: a.repeat(100), right: b.repeat(100) };
   const run = a.repeat(19_899);

@@ -32,6 +32,24 @@ async function checkFullBoard(day) {
   assert.equal(turns.filter(({ join }) => join === "agreed").length, count - 1);
 }
 
+// Each paragraph has a colon after something that isn't on the roll, though half of it is in
+// hundreds of labels.
+async function checkBoardOfStrangers(day) {
+  const roll = Array.from({ length: 650 }, (_, n) => `Member ${n}; ; Ms Number${n}`);
+  await call("roll/paste", { lines: roll.join("\n") });
+  await openSitting(day, 200);
+  for (let number = 1; number <= 200; number++) {
+    const lines = Array.from({ length: 90 }, (_, n) => {
+      const start = [`Ms Numberx${(n + 360).toString(36)}`, `ms number${n}`, "I say this"][n % 3];
+      return `${start}: ${speech(20, (k) => `t${number}p${n}w${k}`).join("")}`;
+    });
+    await fileTurn(day, number, lines.join("\n"));
+  }
+
+  const { turns } = await callWithin(1_000, "desk/board", { day });
+  assert(turns.every((turn) => turn.has_unknown_speaker));
+}
+
 // The turns have `size` words each, and share all but 500 of them, with one misheard.
 async function checkLongOverlap(day, size, wordAt) {
   const debate = Array.from({ length: size + 500 }, (_, n) => wordAt(n));
@@ -70,4 +88,5 @@ await withServer(async () => {
   await checkFullBoard("2027-03-03");
   await checkLongOverlap("2027-03-04", 3_000, (n) => `w${n + 1}`);
   await checkLongOverlap("2027-03-05", 10_000, letter);
+  await checkBoardOfStrangers("2027-03-06");
 });
