@@ -100,20 +100,43 @@ test "no key is lost during a slow save or an outage" {
   })
 }
 
+test "a save that follows one that failed doesn't blame someone else's change" {
+  play(() => {
+    team = team_with_turns(1)
+    tab = tab_with_turn_begun(team)
+    tab.set_network(:offline)
+    tab.press("ctrl+s")
+    type_on(tab, " not")
+    wait(15s)
+    tab.press("ctrl+s")
+    type_on(tab, " agree")
+    wait(20s)
+    tab.set_network(:ok)
+    wait(20s)
+    expect messages(tab) == ["The server can't be reached. Please try again."] and is_unsaved(tab)
+    tab.press("ctrl+s")
+    expect messages(tab) == [] and saved_text(team) == "{begun} not agree"
+  })
+}
+
 test "a reporter is asked what to keep if an editor changes the turn during a slow save" {
   play(() => {
     team = team_with_turns(1)
     tab = tab_with_turn_begun(team)
 
     // The editor's change comes either before the save or just after it.
-    tab.set_network(each(:late_request(1s), :late_reply(1s)))
+    is_before = each(true, false)
+    tab.set_network(if is_before { :late_request(1s) } else { :late_reply(1s) })
     tab.press("ctrl+s")
     type_on(tab, " not")
-    if each(false, true) { tab.press("ctrl+s") }
+    is_pressed_again = each(false, true)
+    if is_pressed_again { tab.press("ctrl+s") }
     _ = team.editor.send(Server.turns.write(day, 1, Edit.of(saved_text(team), "Order."), :save))
     wait(2s)
     type_on(tab, " agree")
-    if not tab.is_visible("Keep mine") { tab.press("ctrl+s") }
+
+    // They're asked as soon as a save is refused.
+    if not is_before and not is_pressed_again { tab.press("ctrl+s") }
     whole = "{begun} not agree"
     expect tab.value("Transcript") == whole and saved_text(team) == "Order."
 
@@ -121,6 +144,20 @@ test "a reporter is asked what to keep if an editor changes the turn during a sl
     tab.click(answer)
     tab.click("Save")
     expect tab.value("Transcript") == kept and saved_text(team) == kept and not is_unsaved(tab)
+  })
+}
+
+test "a reporter doesn't file words that an editor put in as the filing was on its way" {
+  play(() => {
+    team = team_with_turns(1)
+    type_turn(team, 1, "Oder.", step: :save)
+    tab = team.ann.open_tab("/desk/{day}/turns/1")
+    tab.set_network(:late_request(1s))
+    tab.click("File turn")
+    _ = team.editor.send(Server.turns.write(day, 1, Edit.of("Oder.", "Order."), :save))
+    wait(2s)
+    expect tab.value("Transcript") == "Order." and tab.is_visible("Awaited")
+    expect tab.has_text(css("form"), "has changed since")
   })
 }
 
@@ -150,21 +187,24 @@ const keys: [Str] = [
   "a", "b", "space", "enter", "backspace", "delete", "left", "up", "end", "shift+home",
 ]
 
+// It often stays as it was, so that an outage has several saves in it.
 fn draw_network(tab: BrowserTab, edit rng: random.Rng) {
-  match rng.below(6) {
+  match rng.below(12) {
     0 => tab.set_network(:late_request(1500ms), optional: true)
     1 => tab.set_network(:late_reply(1500ms), optional: true)
     2 => tab.set_network(:lost_request(1), optional: true)
     3 => tab.set_network(:lost_reply(1), optional: true)
-    4 => tab.set_network(:offline)
-    else => tab.set_network(:ok)
+    4 | 5 | 6 => tab.set_network(:offline)
+    7 | 8 => tab.set_network(:ok)
+    else => {}
   }
 }
 
 test "the same keys give the same text as in a turn that's never saved" {
   set_time_limit(120s)
   play(() => {
-    var rng = random.new(each(1..=6))
+    // Only the last of these has a save that outlasts one that fails.
+    var rng = random.new(each(1, 2, 3, 4, 5, 23))
     team = team_with_turns(2)
     tab = tab_with_turn_begun(team)
     never_saved = team.bo.open_tab("/desk/{day}/turns/2")
@@ -184,7 +224,8 @@ test "the same keys give the same text as in a turn that's never saved" {
         expect is_unsaved(tab) or saved_text(team) == never_saved.value("Transcript")
       }
 
-      wait([0s, 0s, 1s, 2s, 35s][rng.below(5)])
+      wait([0s, 0s, 1s, 17s, 17s, 35s][rng.below(6)])
+      expect messages(tab).all(text => not text.contains("changed"))
       expect tab.value("Transcript") == never_saved.value("Transcript")
       expect is_unsaved(tab) or saved_text(team) == never_saved.value("Transcript")
     }
