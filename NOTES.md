@@ -57,7 +57,8 @@ There are none.
 - An editor can overrule an agreed join until it's in the record. Turns that don't overlap are disputed.
 - Each line of a turn is a paragraph. Headings and bracketed events are numbered too. The time beside a paragraph is the start of the turn in which it began. If it begins in an editor's wording, that may be either turn of the join.
 - A turn has up to 20,000 characters, and can't be filed empty. A filed turn stays filed when it's changed, and one that's sent back has to be filed again.
-- A save or a filing has the text as it was at the press. One that's pressed during another is sent after it. The turn shows as not saved yet until they've all been answered, and then if anything was typed since.
+- A save or a filing has the text as it was at the press. One that's pressed during another is sent after it. If that one fails, it may fail too, and the first reason is the one shown. The turn shows as not saved yet until they've all been answered, and then if anything was typed since.
+- If the page is reloaded before a save is answered, and the save had arrived, any later typing is shown under the turn, to copy back in.
 - A turn that's handed to another reporter takes its text along. Only empty turns at the end of the rota can be removed, along with any settlement of their joins, and only a sitting with no turns can be discarded.
 - A sitting can be opened for any date, and the public sees it once it has a paragraph. Its title can be changed at any time.
 - A sitting can be closed once every turn is stitched. It can be reopened for more turns, which start a new paragraph. The first join then shows that break, and goes on showing it once it's stitched, unless a version that didn't record closes stitched it.

@@ -27,7 +27,7 @@ All are fixed, and each has a test.
 - On the page: two editors replacing at once, a reply lost for a minute, a replacement while someone types, approves or rewords, two editors on one member, a half-typed name in a correction, odd searches, and a member's page of 1,100 paragraphs.
 
 ### Bugs, worst first
-Neither is fixed yet.
+Both are fixed, and each has a test.
 
 1. **Two editors who mend the same name both succeed, and garble it.** The only turn is "Ms Berg: No. ¶ Mr Lind: I thank Ms Berg." Two editors each find the matches for replacing "Berg" with "van der Berg". One presses Replace, and five seconds later so does the other.
    - The second should be stopped and told that the text has changed, as they are for "Okafo" and "Okafor". NOTES.md says that nobody overwrites words that have changed since they saw them. It lets other typing through if the numbers stay the same, but here the matches themselves have been replaced.
@@ -37,12 +37,12 @@ Neither is fixed yet.
    - Lind's public page now has all three paragraphs as his speech.
 
 ### For the owner to decide
-Each of these follows the rules as they're written, and was seen.
+Each of these followed the rules as they were written, and was seen. The first two have since been changed, and the fourth is now a rule.
 
 - **Some slips in a label give the speech to the member before, with no warning.** After "Mr Lind: Yes.", each of "Ms van der Burg: No.", "Ms okafor: No." and "Ms Okafo:" on a line of its own is published as part of Lind's speech. None is listed as an unknown speaker.
 - **A replacement also changes names that are already right,** if the right spelling has the wrong one in it. Replacing "Berg" turns "van der Berg" into "van der van der Berg". The preview has only numbers, so the editor can't tell.
 - **A replacement misses a name that's typed with other spaces.** "Ms Okafo" isn't found or counted if it has two spaces, a tab or a no-break space, though the record then prints it with one ordinary space. A soft hyphen ends a word, so "Lind" is replaced in a "Lindqvist" that has one after the d.
-- **A replacement leaves approved turns alone, even where their words aren't public yet,** so the wrong name is still published. NOTES.md has this as an open question.
+- **A replacement leaves approved turns alone, even where their words aren't public yet,** so the wrong name is still published.
 - **A short turn that lies deep inside its neighbor is said not to overlap it.** Turn 1 has words 1 to 60, and turn 2 has 21 to 30. The desk says that words may be missing, and offers an empty overlap, which would print those ten twice.
 - **An event with brackets inside it counts as speech.** "[Ms Okafor [Isles] rose.]" goes on the page of the member who was speaking.
 - **A visitor can keep the server busy with a very long search.** On the page of a member with 26,000 speeches, one of 50,000 characters took 17 s, and one of 400,000 was cut off at 30 s. Saving a turn was no slower during eight of those.
@@ -57,7 +57,7 @@ Each of these follows the rules as they're written, and was seen.
 - Four reporters and two editing sessions at once through eight kills, which lost no word. A second server on the same data waits. One whose data is cut short starts with what's left, and logs that.
 
 ### Bugs, worst first
-Neither is fixed yet, and nor are the second review's.
+Each has a test. The second is fixed. For the first, the offer is unchanged, but the screen now warns and can move the overlap.
 
 1. **If a reporter missed a passage near the overlap's edge, taking their readings prints words twice and drops others.** Turn 1 is "Ms Okafor: The ferry was late on every day of last week. I want an answer." Turn 2 is "was late on every day of last week. That is a disgrace. The Minister was told in May, and has done nothing at all since. I want an answer. ¶ Mr Lind: She shall have one." Press "Take all from turn 1", settle, approve both and close.
    - The overlap runs to "I want an answer." in both turns, so the record should have that once. NOTES.md says that taking either turn's readings as offered prints an overlap once. This one is within README.md's limits, since 12 of its 29 words match, for seven points.
@@ -70,7 +70,7 @@ Neither is fixed yet, and nor are the second review's.
    - Other typing during a save is left out of the turn, though a notice quotes it. That was seen with a Backspace over saved text, a second Ctrl+S, an accent's dead key, and an outage of 35 s.
 
 ### For the owner to decide
-Each of these was seen.
+Each of these was seen. The screen now has a notice for the second.
 
 - **An event that only one reporter typed is set against a word outside the overlap.** Turn 1 ends "and I commend the Bill to the House. ¶ [Applause.]", and turn 2 is "and I commend the Bill to the House. ¶ Mr Lind: I rise to oppose it." The choice is "[Applause.]" or "Mr", so keeping the event publishes "[Applause.] Lind: I rise to oppose it." The preview does show that.
 - **Two divisions with the same names are offered as one,** as NOTES.md says. With 40 votes in each, "Take all" published 40 of the 80. The screen says only that the reporters heard the passage differently, and doesn't suggest shortening the overlap.

@@ -1,7 +1,9 @@
 // The form in which a turn is typed.
-import calls { Edit }
+import browser
+import calls { CallError, Edit }
 import drafts
 import editing { Draft }
+import form_state
 import widgets/shortcuts { Command, KeyCaps }
 import ../../share/entries { Transcript }
 import ../../share/words
@@ -12,32 +14,48 @@ const save_keys = "mod+s"
 pub view TurnEditor(turn: ShownTurn) {
   var draft = Draft.of(turn.text)
   var listener = shortcuts.Listener()
-  var failure: Text? = none
-  live is_saved = @draft.text() == turn.text and not write.running
+  var failure: CallError? = none
+  live is_sending = not Server.turns.write.pending.is_empty()
+  live is_saved = @draft.text() == turn.text and not @is_sending
   live commands = [Command { id: Step.save, label: "Save", keys: save_keys }]
 
   // A form holds back keys while its handler waits, or an action that's given `form` does. So this
   // only starts the save.
   fn submit(text: Edit<Transcript>, step: Step = :save) { write(text, step) }
 
-  // The page sends these in order, and each goes on from the text that the one before it saved.
+  // The page sends these in order, and each goes on from the text of the one before it. So once one
+  // has failed, those behind it are refused as if someone else had changed the turn, and only the
+  // first failure has the real reason.
   action write(text: Edit<Transcript>, step: Step) {
     overlap if running
 
-    @failure = none
     _ = await Server.turns.write(turn.day, turn.number, text, step) catch e {
-      @failure = e.message
+      if @failure is none { @failure = e }
+      if @failure?.code == "changed_elsewhere" and not @is_sending { await ask_what_to_keep() }
+
       return
     }
 
-    @failure = none  // A save that was ahead of this one may have failed.
+    @failure = none
+  }
+
+  // The form asks only at a press, which it then stops.
+  fn ask_what_to_keep() {
+    await next_draw()
+    if not form_state.is_dirty("turn-form") { return }
+    if document.get_element_by_id("turn-form")?.as<HTMLFormElement>() is some(own) {
+      await own.request_submit()
+    }
   }
 
   <form
     id="turn-form"
     edits={edit @draft}
     key={turn.number}
-    on.submit={submit(form)}
+    on.submit={
+      if not @is_sending { @failure = none }
+      submit(form)
+    }
     on.keydown={if @listener.press(event, @commands) is not none { form.submit() }}
   >
     <textarea
@@ -58,6 +76,6 @@ pub view TurnEditor(turn: ShownTurn) {
         <button class="primary" name="step" value="file">"File turn"</button>
       }
     </footer>
-    if @failure is some(message) { <p class="form-error" role="alert">{message}</p> }
+    if @failure is some(error) { <p class="form-error" role="alert">{error.message}</p> }
   </form>
 }
