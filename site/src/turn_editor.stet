@@ -1,5 +1,4 @@
 // The form in which a turn is typed.
-import browser
 import calls { CallError, Edit }
 import drafts
 import editing { Draft }
@@ -42,10 +41,7 @@ pub view TurnEditor(turn: ShownTurn) {
   // The form asks only at a press, which it then stops.
   fn ask_what_to_keep() {
     await next_draw()
-    if not form_state.is_dirty("turn-form") { return }
-    if document.get_element_by_id("turn-form")?.as<HTMLFormElement>() is some(own) {
-      await own.request_submit()
-    }
+    if form_state.is_dirty("turn-form") { Window.click_match("#turn-form [value=save]", 0) }
   }
 
   <form
