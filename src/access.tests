@@ -4,20 +4,22 @@ import server/scenarios { TestClient, anonymous }
 import server/two_worlds
 import ../share/spellings { Spellings }
 import ./account { signed_in }
-import ./desk {
-  approve_turn, day, from_half_past_two, listed_turns, released, team_with_turns, type_turn,
+import ./helpers {
+  agreeing_turns, approve_turn, cheering, day, enter_three_members, from_half_past_two,
+  listed_turns, released, ruling_on, speeches_of, team_that_approved, team_with_turns, type_turn,
+  versions_at,
 }
 import ./main { play }
 import ./members as member_pages
 import ./people { invited }
-import ./settling { ruling_on, versions_at }
-import ./sittings
-import ./record { agreeing_turns, team_that_approved }
 import ./respelling
 import ./review
-import ./roll { enter_three_members }
 import ./rota
+import ./sittings
 import ./turns
+import ./record
+import ./settling
+import ./desk
 
 // This finds each export by itself. It fails if a reporter can see or change what's another's, or
 // use what's only for editors.
@@ -70,7 +72,7 @@ test "the public can't tell what's held back of a turn that's stitched" with sce
   opening = each("", "Order.\n")  // With no paragraph released, the whole sitting is a secret.
   two_worlds.run(play, worlds => {
     team = team_with_turns(2)
-    resigning = "{opening}{"Hear! ".repeat(300)}I resign."
+    resigning = "{opening}{cheering}I resign."
     staying = "{opening}{"Shame! ".repeat(320)}\nNo.\nI stay."
     _ = worlds.secretly_either(
       owner: team.ann,
@@ -109,7 +111,7 @@ test "the public can't tell who speaks in text that's held back" with scenarios 
   two_worlds.run(play, worlds => {
     team = team_with_turns(2)
     ids = enter_three_members(team)
-    speaking = "Ms Okafor: Fares have doubled.\nMr Lind: {"Hear! ".repeat(300)}"
+    speaking = "Ms Okafor: Fares have doubled.\nMr Lind: {cheering}"
     silent = "Ms Okafor: Fares have doubled.\n{"Shame! ".repeat(300)}"
     _ = worlds.secretly_either(
       owner: team.ann,
@@ -118,7 +120,7 @@ test "the public can't tell who speaks in text that's held back" with scenarios 
       () => team.ann.post_call(Server.turns.write(day, 1, Edit.of("", silent), :file)),
     )
     approve_turn(team, 1)
-    expect member_pages.speeches_of(ids.okafor) == [[1]]
+    expect speeches_of(ids.okafor) == [[1]]
     _ = anonymous().post_call(Server.member_pages.get(ids.lind, "", 1))
   })
 }

@@ -2,11 +2,13 @@ import calls { Seen }
 import tasks
 import test_tabs { css }
 import server/scenarios { anonymous, kill, start, wait }
-import ./desk { Team, day, released }
+import ./helpers {
+  Team, change_member, day, enter_three_members, entry_of, ferry_debate, public_list, released,
+  speeches_of, team_that_approved, team_that_finished,
+}
 import ./main { play }
-import ./members { ferry_debate, public_list, speeches_of, team_that_finished }
-import ./record { team_that_approved }
-import ./roll { change_member, enter_three_members, entry_of }
+import ./record
+import ./roll
 
 with scenarios
 

@@ -1,78 +1,17 @@
-import calls { Edit, Seen }
 import test_tabs { css }
-import server/scenarios { TestClient, anonymous, wait }
+import server/scenarios { TestClient, wait }
 import ../share/membership { Label }
+import ./helpers {
+  agreeing_turns, approve_turn, change_member, day, enter_three_members, file_turns,
+  team_with_turns, type_turn,
+}
 import ./main { play }
-import ./people { invited }
-import ./record { agreeing_turns }
-import ./review
-import ./roll { change_member, enter_three_members }
-import ./rota { Timing }
-import ./sittings
-import ./turns { Step }
-
-pub const day = Date.of(2027, 3, 1) else never
-
-pub type Team {
-  pub editor: TestClient,
-  pub ann: TestClient,
-  pub bo: TestClient,
-  pub ann_id: Text,
-  pub bo_id: Text,
-}
-
-// Opens a sitting whose five-minute turns start at 14:30. Ann has the odd ones, and Bo the even.
-pub fn team_with_turns(count: Int) -> Team {
-  ((ann, ann_id), (bo, bo_id)) = (invited("ann"), invited("bo"))
-  (editor, _) = invited("ed", :editor)
-  editor.send(Server.sittings.open(day, "House of Assembly"))
-  editor.send(Server.rota.extend(day, 1, [ann_id, bo_id], from_half_past_two(count)))
-  Team { editor, ann, bo, ann_id, bo_id }
-}
-
-pub fn from_half_past_two(count: Int) -> Timing {
-  Timing { starts: time.TimeOfDay.of(14, 30, 0) else never, minutes: 5, count }
-}
-
-pub fn listed_turns(team: Team) -> List<ListedTurn> {
-  team.editor.send(Server.desk.board(day)).turns
-}
-
-// Has the turn's own reporter replace its text.
-pub fn type_turn(team: Team, number: Int, text: Str, step: Step = :file) {
-  reporter = if number % 2 == 1 { team.ann } else { team.bo }
-  saved = reporter.send(Server.turns.get(day, number)).text
-  _ = reporter.send(Server.turns.write(day, number, Edit.of(saved, text), step))
-}
-
-pub fn approve_turn(team: Team, number: Int) {
-  text = team.editor.send(Server.turns.get(day, number)).text
-  team.editor.send(Server.review.approve(day, number, Seen.of(text)))
-}
-
-// Closes the sitting and reopens it, with one more turn.
-pub fn reopen_for_a_turn(team: Team, number: Int) {
-  team.editor.send(Server.sittings.close(day))
-  team.editor.send(Server.sittings.reopen(day))
-  reporter_id = if number % 2 == 1 { team.ann_id } else { team.bo_id }
-  team.editor.send(Server.rota.extend(day, number, [reporter_id], from_half_past_two(1)))
-}
-
-// The paragraphs that the public can read.
-pub fn released() -> List<Text> {
-  shown = anonymous().send(Server.record.get(day)) catch e {
-    if e.kind is :not_found { return [] }
-    fail e
-  }
-
-  shown.paragraphs.map(paragraph => paragraph.text)
-}
 
 test "the board shows each turn and join, and counts what's left to do" with scenarios, test_tabs {
   set_time_limit(120s)  // The board's table needs Chromium.
   play(() => {
     team = team_with_turns(7)
-    for i, text in agreeing_turns { type_turn(team, i + 1, text) }
+    file_turns(team, agreeing_turns)
     for number in 4..=5 { type_turn(team, number, "Speech number {number}.") }
     type_turn(team, 6, "Half done", step: :save)
     for number in [1, 2, 5] { approve_turn(team, number) }

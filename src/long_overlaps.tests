@@ -1,72 +1,48 @@
 // Overlaps that go back further than the 300 words which the record holds back.
-import test_tabs { BrowserTab, css }
+import test_tabs { css }
 import server/scenarios { wait }
 import ../share/differences { Side }
 import ../share/words
-import ./desk {
-  Team, approve_turn, day, listed_turns, released, reopen_for_a_turn, team_with_turns, type_turn,
+import ./helpers {
+  approve_turn, day, listed_turns, open_join, overlap_sizes, record_once_settled, released,
+  reopen_for_a_turn, said, settle_join, team_that_filed, team_with_turns, type_turn,
 }
 import ./main { play }
-import ./settling { settle_join }
 import ./sittings
 
 with scenarios, test_tabs
-
-// The words from w`first` to w`last`, on one line.
-pub fn said(first: Int, last: Int) -> Text {
-  List.filled_by(last - first + 1, i => "w{first + i}").join(" ")
-}
-
-pub fn team_that_filed(earlier: Str, later: Str) -> Team {
-  team = team_with_turns(2)
-  type_turn(team, 1, earlier)
-  type_turn(team, 2, later)
-  team
-}
-
-pub fn open_join(team: Team) -> BrowserTab { team.editor.open_tab("/desk/{day}/joins/2") }
-
-pub fn overlap_sizes(tab: BrowserTab) -> List<Text> {
-  [1, 2].map(number => tab.value("Words of turn {number} in the overlap"))
-}
-
-// Settles the join as it's shown, approves both turns and closes the sitting. Returns the record.
-pub fn finish(team: Team, tab: BrowserTab) -> List<Text> {
-  tab.click("Settle join")
-  for number in 1..=2 { approve_turn(team, number) }
-  team.editor.send(Server.sittings.close(day))
-  released()
-}
 
 test "a long overlap with a slip isn't agreed on the formula that begins and ends it" {
   play(() => {
     formula = "Question put and agreed to."
     shared = "{formula} {said(201, 700)} {formula}"
-    team =
-      team_that_filed("{said(1, 200)} {shared}", "{shared.replace("w686", "X")} {said(701, 1_000)}")
+    team = team_that_filed([
+      "{said(1, 200)} {shared}",
+      "{shared.replace("w686", "X")} {said(701, 1_000)}",
+    ])
     tab = open_join(team)
     expect tab.is_visible("Disputed") and overlap_sizes(tab) == ["510", "510"]
     expect tab.texts(css(".reading")) == ["1w686", "1X"]
     tab.click("Take all from turn 1")
-    expect finish(team, tab) == ["{said(1, 200)} {shared} {said(701, 1_000)}"]
+    expect record_once_settled(team, tab) == ["{said(1, 200)} {shared} {said(701, 1_000)}"]
   })
 }
 
 test "a long overlap with a slip is shown whole, and printed once" {
   play(() => {
-    team = team_that_filed(said(1, 700), said(301, 1_200).replace("w690", "X"))
+    team = team_that_filed([said(1, 700), said(301, 1_200).replace("w690", "X")])
     tab = open_join(team)
     expect overlap_sizes(tab) == ["400", "400"]
     expect tab.texts(css(".passage"))[..2]
       == ["… {said(289, 689)} 1w690 {said(691, 700)}", "{said(301, 689)} 1X {said(691, 712)} …"]
     tab.click("Take all from turn 2")
-    expect finish(team, tab) == [said(1, 1_200).replace("w690", "X")]
+    expect record_once_settled(team, tab) == [said(1, 1_200).replace("w690", "X")]
   })
 }
 
 test "an overlap of thousands of words is found" {
   play(() => {
-    tab = open_join(team_that_filed(said(1, 3_000), said(501, 3_500).replace("w2900", "X")))
+    tab = open_join(team_that_filed([said(1, 3_000), said(501, 3_500).replace("w2900", "X")]))
     expect overlap_sizes(tab) == ["2500", "2500"]
     expect tab.texts(css(".reading")) == ["1w2900", "1X"]
   })
@@ -74,7 +50,7 @@ test "an overlap of thousands of words is found" {
 
 test "long turns that don't meet are said not to overlap" {
   play(() => {
-    tab = open_join(team_that_filed(said(1, 700), said(801, 1_500)))
+    tab = open_join(team_that_filed([said(1, 700), said(801, 1_500)]))
     expect tab.is_visible("These turns don't seem to overlap, so words may be missing.")
   })
 }
@@ -86,7 +62,7 @@ const out_of_reach = "Difference 1 keeps turn 1's reading. This join can reword 
 test "a difference before the last 300 words keeps the earlier turn's reading" {
   play(() => {
     later = said(201, 1_200).replace("w690", "Y")
-    team = team_that_filed(said(1, 700), later.replace("w400", "X"))
+    team = team_that_filed([said(1, 700), later.replace("w400", "X")])
     tab = open_join(team)
     expect overlap_sizes(tab) == ["500", "500"]
     expect tab.texts(css(".reading")) == ["1w400", "2w690", "1X", "2Y"]
@@ -94,24 +70,24 @@ test "a difference before the last 300 words keeps the earlier turn's reading" {
     expect tab.is_visible(out_of_reach)
       and tab.is_visible("Choose a reading above for 1 difference.")
     tab.click("Take all from turn 2")
-    expect finish(team, tab) == [said(1, 1_200).replace("w690", "Y")]
+    expect record_once_settled(team, tab) == [said(1, 1_200).replace("w690", "Y")]
   })
 }
 
 test "a difference in the first of the last 300 words can be chosen" {
   play(() => {
     whole = said(1, 1_200).replace("w401", "X").replace("w690", "Y")
-    team = team_that_filed(said(1, 700), whole.replace(said(1, 200), ""))
+    team = team_that_filed([said(1, 700), whole.replace(said(1, 200), "")])
     tab = open_join(team)
     expect not tab.has_text(css("main"), "a correction")
     for reading in ["Difference 1: X", "Difference 2: Y"] { tab.click(reading) }
-    expect finish(team, tab) == [whole]
+    expect record_once_settled(team, tab) == [whole]
   })
 }
 
 test "a join has to be settled even if it has nothing to choose" {
   play(() => {
-    team = team_that_filed(said(1, 700), said(201, 1_200).replace("w210", "X"))
+    team = team_that_filed([said(1, 700), said(201, 1_200).replace("w210", "X")])
     for number in 1..=2 { approve_turn(team, number) }
     expect listed_turns(team)[1].join is :disputed and listed_turns(team)[1].stage is :approved
 
@@ -193,10 +169,10 @@ test "a doubled paragraph break that can't be reworded doesn't stop a settlement
 test "the readings of two full turns can be taken, though together they're longer than a turn" {
   play(() => {
     middle = List.filled_by(999, n => n.zero_pad(19)).join(" ")
-    team = team_that_filed("Parliamentarians, {middle} so", "MPs {middle} notwithstanding,")
+    team = team_that_filed(["Parliamentarians, {middle} so", "MPs {middle} notwithstanding,"])
     tab = open_join(team)
     tab.click("Take all from turn 2")
-    expect finish(team, tab) == ["Parliamentarians, {middle} notwithstanding,"]
+    expect record_once_settled(team, tab) == ["Parliamentarians, {middle} notwithstanding,"]
   })
 }
 

@@ -1,58 +1,24 @@
-import calls { Edit, Seen }
+import calls { Seen }
 import random
 import test_tabs { css, open_tab }
 import server/scenarios { anonymous, becomes_true, kill, start }
 import ../share/membership { Label, Member }
-import ./desk {
-  Team, approve_turn, day, from_half_past_two, released, reopen_for_a_turn, team_with_turns,
-  type_turn,
+import ./helpers {
+  Team, approve_turn, change_member, day, enter_three_members, entry_of, ferry_debate, file_turns,
+  finish, next_day, open_sitting, public_list, released, reopen_for_a_turn, speeches_of,
+  team_that_filed, team_that_finished, team_with_turns, type_turn,
 }
 import ./main { play }
-import ./review
-import ./roll { change_member, enter_three_members, entry_of, next_day }
-import ./rota
 import ./sittings
 import ./turns
+import ./roll
 
 with scenarios
 
-pub const ferry_debate: [Str] = [
-  "# Ferries Bill\nThe Speaker: Order.\nMs Okafor: Fares have doubled.\n[Interruption.]\nThe islands have waited eleven years",
-  "The islands have waited eleven years for this.\nWho is to pay?\nMr Lind: The Treasury.\n# Adjournment\nQuestion put and agreed to.",
-]
-
-pub fn team_that_finished(texts: [Str]) -> Team {
-  team = team_with_turns(texts.size)
-  finish(team, day, texts)
-  team
-}
-
-// Files and approves the turns of a sitting that's open, and closes it.
-fn finish(team: Team, date: Date, texts: [Str]) {
-  for i, text in texts {
-    _ = team.editor.send(Server.turns.write(date, i + 1, Edit.of("", text), :file))
-    team.editor.send(Server.review.approve(date, i + 1, Seen.of(text)))
-  }
-
-  team.editor.send(Server.sittings.close(date))
-}
-
 fn finish_next_day(team: Team, texts: [Str]) {
-  team.editor.send(Server.sittings.open(next_day, "House of Assembly"))
-  team.editor.send(Server.rota.extend(next_day, 1, [team.ann_id], from_half_past_two(texts.size)))
-  finish(team, next_day, texts)
-}
-
-pub fn public_list() -> List<Text> {
-  anonymous()
-    .send(Server.members.list())
-    .map(it => "{it.name}, {it.seat else "-"}, {it.speech_count}")
-}
-
-// The numbers of each speech's paragraphs.
-pub fn speeches_of(id: Str, search: Str = "", page: Int = 1) -> List<List<Int>> {
-  shown = anonymous().send(Server.members.get(id, search, page))
-  shown.speeches.map(speech => speech.paragraphs.map(it => it.number))
+  open_sitting(team, next_day, texts.size)
+  file_turns(team, texts, next_day)
+  finish(team, next_day)
 }
 
 fn dates_and_headings(id: Str, search: Str = "") -> List<(Date, Text?)> {
@@ -67,10 +33,10 @@ const one_speech_each: List<Text> = [
 
 test "a speech runs across a join and an event, whenever the roll was made, and after a restart" {
   play(() => {
-    (team, is_roll_first) = (team_with_turns(2), each(true, false))
-    if not is_roll_first { finish(team, day, ferry_debate) }
+    (team, is_roll_first) = (team_that_filed(ferry_debate), each(true, false))
+    if not is_roll_first { finish(team) }
     ids = enter_three_members(team)
-    if is_roll_first { finish(team, day, ferry_debate) }
+    if is_roll_first { finish(team) }
     if each(true, false) {
       kill()
       start([])

@@ -2,8 +2,7 @@
 import test_tabs { BrowserTab, css }
 import server/scenarios
 import ../share/differences { Side }
-import ./desk { Team, day }
-import ./long_overlaps { finish, open_join, overlap_sizes, said, team_that_filed }
+import ./helpers { Team, day, open_join, overlap_sizes, record_once_settled, said, team_that_filed }
 import ./main { play }
 
 with scenarios, test_tabs
@@ -22,10 +21,10 @@ const demand = "I want an answer."
 const reply = "Mr Lind: She shall have one."
 
 fn team_that_missed_two_sentences() -> Team {
-  team_that_filed(
+  team_that_filed([
     "{ferry} {demand}",
     "was late on every day of last week. {disgrace} {demand}\n{reply}",
-  )
+  ])
 }
 
 test "one press takes an overlap on to the earlier turn's last words" {
@@ -41,16 +40,16 @@ test "one press takes an overlap on to the earlier turn's last words" {
 
     (turn, speech) = each((1, "{ferry} {demand}"), (2, "{ferry} {disgrace} {demand}"))
     tab.click("Take all from turn {turn}")
-    expect finish(team, tab) == [speech, reply]
+    expect record_once_settled(team, tab) == [speech, reply]
   })
 }
 
 test "one press takes an overlap back to the later turn's first words" {
   play(() => {
-    team = team_that_filed(
+    team = team_that_filed([
       "Mr Lind: I will not resign. The figures were checked twice by my officials in May, and once more in June. They are not wrong. The ferry was on time on most days",
       "I will not resign. The ferry was on time on most days last week.",
-    )
+    ])
     tab = open_join(team)
     expect notices(tab) == [
       "Turn 2's first words, “I will not”, are elsewhere in turn 1, and not where this overlap starts.",
@@ -58,19 +57,17 @@ test "one press takes an overlap back to the later turn's first words" {
     tab.click(move_start)
     expect overlap_sizes(tab) == ["31", "12"] and notices(tab) == []
     tab.click("Take all from turn 2")
-    expect finish(team, tab)
+    expect record_once_settled(team, tab)
       == ["Mr Lind: I will not resign. The ferry was on time on most days last week."]
   })
 }
 
 test "nothing is said of last words that are where the overlap ends, and elsewhere too" {
   play(() => {
-    tab = open_join(
-      team_that_filed(
-        "Ms Okafor: The scheme will cost fifteen million pounds a year",
-        "The scheme will cost fifty million pounds a year, and nobody here has ever had to find that many pounds a year before.",
-      )
-    )
+    tab = open_join(team_that_filed([
+      "Ms Okafor: The scheme will cost fifteen million pounds a year",
+      "The scheme will cost fifty million pounds a year, and nobody here has ever had to find that many pounds a year before.",
+    ]))
     expect overlap_sizes(tab) == ["9", "9"] and notices(tab) == []
   })
 }
@@ -79,15 +76,15 @@ test "a press at each end keeps both of two divisions with the same names" {
   play(() => {
     division = List.filled_by(60, i => "Mr Name{i + 1}: Aye.")
     votes = division.join("\n")
-    team = team_that_filed(
+    team = team_that_filed([
       "{said(1, 200)}\n{votes}\n{said(201, 240)}",
       "{said(211, 260)}\n{votes}\n{said(1_001, 1_200)}",
-    )
+    ])
     tab = open_join(team)
     expect notices(tab).size == 2
     for press in each([move_end, move_start], [move_start, move_end]) { tab.click(press) }
     expect overlap_sizes(tab) == ["30", "30"] and notices(tab) == []
-    expect finish(team, tab)
+    expect record_once_settled(team, tab)
       == [said(1, 200)] + division + [said(201, 260)] + division + [said(1_001, 1_200)]
   })
 }
@@ -125,13 +122,13 @@ test "whatever one reporter missed, following the screen prints each word once" 
   expected = if taken is :earlier { earlier } else { later }
 
   play(() => {
-    team = team_that_filed(earlier[..earlier.size - 20].join(""), later[20..].join(""))
+    team = team_that_filed([earlier[..earlier.size - 20].join(""), later[20..].join("")])
     tab = open_join(team)
     take_all = "Take all from turn {if taken is :earlier { 1 } else { 2 }}"
     for press in [move_start, move_end, take_all] {
       if tab.is_visible(press) { tab.click(press) }
     }
 
-    expect finish(team, tab).join("\n") == expected.join("").trim()
+    expect record_once_settled(team, tab).join("\n") == expected.join("").trim()
   })
 }

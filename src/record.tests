@@ -1,19 +1,15 @@
 import test_tabs { css, open_tab }
 import server/scenarios { anonymous, becomes_true, kill, start }
 import ../share/overlaps { Overlap }
-import ./desk { Team, approve_turn, day, released, team_with_turns, type_turn }
+import ./helpers {
+  agreeing_turns, approve_turn, cheering, day, released, settle_join, team_that_approved,
+  team_with_turns, type_turn, versions_at,
+}
 import ./main { play }
-import ./settling { Ruling, settle_join, versions_at }
+import ./settling { Ruling }
 import ./sittings
 
 with scenarios
-
-// Each of these agrees with the next on five or more words.
-pub const agreeing_turns: [Str] = [
-  "# Ferries\nThe Speaker: Order.\nMs Okafor: I beg to move that",
-  "I beg to move that fares be cut.\nMr Lind: Who is to pay for it?",
-  "Who is to pay for it?\nMs Okafor: The Treasury.\n[Laughter.]",
-]
 
 test "the record stops at a turn that's missing or not approved, and then catches up" {
   play(() => {
@@ -59,7 +55,7 @@ test "a word that's disputed early in a long overlap isn't released, and can be 
 test "numbers and times carry on after a restart" {
   play(() => {
     team = team_that_approved(2)
-    type_turn(team, 3, "{agreeing_turns[2]}\n{"Hear! ".repeat(300)}")
+    type_turn(team, 3, "{agreeing_turns[2]}\n{cheering}")
     kill()
     start([])
     approve_turn(team, 3)
@@ -85,14 +81,6 @@ test "a paragraph has its own turn's time after a settlement has taken out a bre
     expect paragraphs.map(it => (it.text, Int(it.spoken_at.minute)))
       == [("So a b c d e f g", 30), ("Order.", 35)]
   })
-}
-
-// Files all three turns, and approves the first `count` of them.
-pub fn team_that_approved(count: Int) -> Team {
-  team = team_with_turns(3)
-  for i, text in agreeing_turns { type_turn(team, i + 1, text) }
-  for number in 1..=count { approve_turn(team, number) }
-  team
 }
 
 test "a visitor finds the record once it has a paragraph, and watches it grow" with test_tabs {

@@ -4,17 +4,18 @@ import test_tabs { BrowserTab, becomes_true, css, role }
 import server/scenarios { anonymous, kill, start, wait }
 import ../share/stages { JoinStage, Stage }
 import ./account { signed_in }
-import ./desk {
-  Team, approve_turn, day, from_half_past_two, listed_turns, released, team_with_turns, type_turn,
+import ./helpers {
+  Team, approve_turn, day, enter_three_members, from_half_past_two, listed_turns, next_day,
+  public_list, released, settle_join, team_with_turns, type_turn,
 }
 import ./main { play }
-import ./members { public_list }
 import ./review
-import ./roll { enter_three_members, next_day }
 import ./rota
-import ./settling { settle_join }
 import ./sittings
 import ./turns
+import ./desk
+import ./roll
+import ./settling
 
 with scenarios
 

@@ -4,12 +4,14 @@ import test_tabs { css }
 import server/scenarios { wait }
 import ../share/membership { Label }
 import ./account { signed_in }
-import ./desk { approve_turn, day, listed_turns, released, team_with_turns, type_turn }
+import ./helpers {
+  agreeing_turns, approve_turn, change_member, day, enter_three_members, listed_turns, next_day,
+  released, team_that_approved, team_with_turns, type_turn,
+}
 import ./main { play }
-import ./record { agreeing_turns, team_that_approved }
-import ./roll { change_member, enter_three_members, next_day }
 import ./rota
 import ./turns
+import ./desk
 
 with scenarios
 

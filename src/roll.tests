@@ -1,42 +1,13 @@
 import tasks
 import test_tabs { css }
-import time { Date }
 import server/scenarios { anonymous }
 import ../share/membership { Label }
-import ./desk { Team, day, team_with_turns }
+import ./helpers {
+  Team, change_member, day, enter_three_members, entry_of, next_day, team_with_turns,
+}
 import ./main { play }
 
 with scenarios
-
-pub const next_day = Date.of(2027, 3, 2) else never
-
-pub data Ids { okafor: Text, lind: Text, reyes: Text }
-
-// The Speaker is Joy Reyes until 1 March, and Per Lind from 2 March.
-pub fn enter_three_members(team: Team) -> Ids {
-  members = [
-    Member {
-      name: "Per Lind",
-      seat: "Harbor",
-      labels: [Label { text: "Mr Lind" }, Label { text: "The Speaker", first: next_day }],
-    },
-    Member { name: "Ada Okafor", seat: "Isles", labels: [Label { text: "Ms Okafor" }] },
-    Member { name: "Joy Reyes", labels: [Label { text: "The Speaker", last: day }] },
-  ]
-  ids = members.map(member => team.editor.send(Server.roll.add(member)))
-  Ids { lind: ids[0], okafor: ids[1], reyes: ids[2] }
-}
-
-pub fn entry_of(team: Team, id: Str) -> Entry {
-  team.editor.send(Server.roll.list()).first_where(it => it.id == id) else panic("it's on the roll")
-}
-
-pub fn change_member(team: Team, id: Str, make_change: fn(edit Member)) {
-  was = entry_of(team, id).member
-  var now = copy was
-  make_change(edit now)
-  _ = team.editor.send(Server.roll.update(id, Edit.of(was, now)))
-}
 
 fn names_on_roll(team: Team) -> List<Text> {
   team.ann.send(Server.roll.list()).map(entry => entry.member.name)

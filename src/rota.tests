@@ -1,11 +1,10 @@
 import calls { Edit, Seen }
 import test_tabs { css }
 import server/scenarios
-import ./desk { day, from_half_past_two, listed_turns, team_with_turns, type_turn }
+import ./helpers { day, from_half_past_two, listed_turns, settle_join, team_with_turns, type_turn }
 import ./main { play }
 import ./people
 import ./review
-import ./settling { settle_join }
 
 with scenarios
 

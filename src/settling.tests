@@ -1,40 +1,23 @@
 import test_tabs { css }
 import server/scenarios { kill, start, wait }
-import ./desk {
-  Team, approve_turn, day, from_half_past_two, released, reopen_for_a_turn, team_with_turns,
-  type_turn,
+import ./helpers {
+  Team, approve_turn, change_member, cheering, day, enter_three_members, from_half_past_two,
+  released, reopen_for_a_turn, ruling_on, settle_join, speeches_of, team_with_turns, type_turn,
+  versions_at,
 }
 import ./main { play }
-import ./members { speeches_of }
-import ./roll { change_member, enter_three_members }
 import ./rota
 import ./sittings
+import ./roll
 
 with scenarios
 
-// The record holds this back, and so releases all that comes before it.
-const cheering = "Hear! ".repeat(300)
-
 // Turns 1 and 2 overlap by eight words, and differ on two of them.
-pub fn team_in_dispute() -> Team {
+fn team_in_dispute() -> Team {
   team = team_with_turns(3)
   type_turn(team, 1, "Order.\nMr Lind: So far the pier has cost us fifteen million pounds")
   type_turn(team, 2, "the peer has cost us fifty million pounds in all.\n{cheering}")
   team
-}
-
-pub fn versions_at(team: Team, number: Int) -> Seen<Versions> {
-  Seen.of(team.editor.send(Server.settling.get(day, number)).versions)
-}
-
-pub fn ruling_on(size: Size, wording: Str) -> Ruling {
-  Ruling { overlap: Overlap { ending: size, opening: size }, wording }
-}
-
-pub fn settle_join(team: Team, number: Int, size: Size, wording: Str) {
-  team.editor.send(
-    Server.settling.settle(day, number, versions_at(team, number), ruling_on(size, wording))
-  )
 }
 
 const right_wording = "the pier has cost us fifty million pounds"

@@ -4,13 +4,12 @@
 import calls { CallError, Edit, Seen }
 import random { Rng }
 import time
-import server/scenarios { TestClient, anonymous, kill, start }
+import server/scenarios { TestClient, kill, start }
 import ../share/overlaps { Overlap }
 import ../share/spellings { Spellings }
-import ./desk { Team, day, listed_turns, team_with_turns }
+import ./helpers { Team, day, from_half_past_two, listed_turns, public_paragraphs, team_with_turns }
 import ./main { play }
 import ./model { Model, ModelTurn, Person }
-import ./record
 import ./respelling
 import ./review
 import ./rota { Timing }
@@ -272,15 +271,6 @@ fn Day.compare(edit self) {
   }
 }
 
-fn public_paragraphs() -> List<record.Paragraph> {
-  shown = anonymous().send(Server.record.get(day)) catch e {
-    if e.kind is :not_found { return [] }
-    fail e
-  }
-
-  shown.paragraphs
-}
-
 // ## The debate
 
 // Most turns are so short that their two overlaps share words. A few are too long to be held whole.
@@ -342,6 +332,4 @@ fn Day.client(self, person: Person) -> TestClient {
   }
 }
 
-fn start_of(number: Int) -> time.TimeOfDay {
-  desk.from_half_past_two(1).starts.plus(5m * (number - 1))
-}
+fn start_of(number: Int) -> time.TimeOfDay { from_half_past_two(1).starts.plus(5m * (number - 1)) }

@@ -1,9 +1,10 @@
 import test_tabs { css, open_tab }
 import server/scenarios
 import ./account { signed_in }
-import ./desk { approve_turn, day, from_half_past_two, released, team_with_turns, type_turn }
+import ./helpers {
+  approve_turn, day, from_half_past_two, released, team_that_approved, team_with_turns, type_turn,
+}
 import ./main { play }
-import ./record { team_that_approved }
 import ./rota
 
 test "an editor opens one sitting a day, and the latest is listed first" with scenarios, test_tabs {

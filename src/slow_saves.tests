@@ -3,7 +3,7 @@ import calls { Edit }
 import random
 import test_tabs { BrowserTab, css }
 import server/scenarios { wait }
-import ./desk { Team, day, team_with_turns, type_turn }
+import ./helpers { Team, day, team_with_turns, type_turn }
 import ./main { play }
 import ./turns
 

@@ -1,8 +1,7 @@
 // These tests break each rule on purpose. The mutations never do, so nothing else would notice if
 // one were weakened.
 import ../share/overlaps
-
-const day = Date.of(2027, 3, 1) else never
+import ./helpers { cheering, day }
 
 fn turn(reporter_id: Str, status: Status, text: Transcript = "Order.") -> Turn {
   Turn { reporter_id, starts: TimeOfDay.from_ms_since_midnight(0), text, status }
@@ -173,8 +172,6 @@ fn stitch_as(edit db: State, released: [Str], held: Str) {
 
   db.unreleased.put(day, Unreleased { end: LooseEnd { held: words.split(held) } })
 }
-
-const cheering = "Hear! ".repeat(300)
 
 test "paragraphs break just where the stitched turns do" {
   before = state_with_turn("a b\nc\nd\ne {cheering}")

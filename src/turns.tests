@@ -1,6 +1,6 @@
 import test_tabs { css }
 import server/scenarios { anonymous, wait }
-import ./desk { day, listed_turns, team_with_turns, type_turn }
+import ./helpers { day, listed_turns, team_with_turns, type_turn }
 import ./main { play }
 
 with scenarios
