@@ -1,13 +1,12 @@
 import calls { Seen }
 import tasks
 import test_tabs { css }
-import server/scenarios { anonymous, kill, start, wait }
+import server/scenarios { kill, start, wait }
 import ./helpers {
-  Team, change_member, day, enter_three_members, entry_of, ferry_debate, public_list, released,
-  speeches_of, team_that_approved, team_that_finished,
+  Team, change_member, day, enter_three_members, entry_of, ferry_debate, public_list,
+  public_paragraphs, released, speeches_of, team_that_approved, team_that_finished,
 }
 import ./main { play }
-import ./record
 import ./roll
 
 with scenarios
@@ -45,8 +44,7 @@ fn credit(team: Team, number: Int, member_id: Str) {
 }
 
 fn names_under(number: Int) -> List<Text?> {
-  paragraphs = anonymous().send(Server.record.get(day)).paragraphs
-  paragraphs[number - 1].corrections.map(it => it.spoken_by)
+  public_paragraphs()[number - 1].corrections.map(it => it.spoken_by)
 }
 
 test "a correction that names a member begins their speech, and the latest such one wins" {

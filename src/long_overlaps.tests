@@ -4,7 +4,7 @@ import server/scenarios { wait }
 import ../share/differences { Side }
 import ../share/words
 import ./helpers {
-  approve_turn, day, listed_turns, open_join, overlap_sizes, record_once_settled, released,
+  approve_turn, day, finish, listed_turns, open_join, overlap_sizes, record_once_settled, released,
   reopen_for_a_turn, said, settle_join, team_that_filed, team_with_turns, type_turn,
 }
 import ./main { play }
@@ -99,9 +99,7 @@ test "a join has to be settled even if it has nothing to choose" {
     expect tab.has_text(css("body"), "Keep its reading up to there.")
 
     tab.click("Discard my wording")
-    tab.click("Settle join")
-    team.editor.send(Server.sittings.close(day))
-    expect released() == [said(1, 1_200)]
+    expect record_once_settled(team, tab) == [said(1, 1_200)]
   })
 }
 
@@ -119,10 +117,7 @@ test "no difference can be chosen in words that a close has released" {
       "This join can't reword turn 1, since the sitting was closed after it.",
     )
     tab.click("Take all from turn 2")
-    tab.click("Settle join")
-    approve_turn(team, 2)
-    team.editor.send(Server.sittings.close(day))
-    expect released() == ["So I declare that the Eyes", "have it."]
+    expect record_once_settled(team, tab) == ["So I declare that the Eyes", "have it."]
     tab.reload()
     expect tab.has_text(css(".alert"), "a correction is the way to put it right")
   })
@@ -130,9 +125,8 @@ test "no difference can be chosen in words that a close has released" {
 
 test "a choice is dropped once the join before has used its words" {
   play(() => {
-    team = team_with_turns(3)
-    for i, text in ["So a b c d e", "a b c d e f", "b c d x f g"] { type_turn(team, i + 1, text) }
-    tab = team.editor.open_tab("/desk/{day}/joins/3")
+    team = team_that_filed(["So a b c d e", "a b c d e f", "b c d x f g"])
+    tab = open_join(team, 3)
     tab.click("Difference 1: x")
     for number in 1..=3 { approve_turn(team, number) }
     wait(2s)
@@ -142,22 +136,18 @@ test "a choice is dropped once the join before has used its words" {
       css(".alert"),
       "only the last 1 word of turn 2, since the join before it has used the rest.",
     )
-    tab.click("Settle join")
-    team.editor.send(Server.sittings.close(day))
-    expect released() == ["So a b c d e f g"]
+    expect record_once_settled(team, tab) == ["So a b c d e f g"]
   })
 }
 
 // The first join's wording ends with a break, and so turn 2 has two in a row.
 test "a doubled paragraph break that can't be reworded doesn't stop a settlement" {
   play(() => {
-    team = team_with_turns(3)
-    type_turn(team, 1, "So a b c d e")
-    type_turn(team, 2, "a b x d e\n{said(1, 400)}")
-    type_turn(team, 3, "a b c d e\n{said(1, 500)}")
+    team =
+      team_that_filed(["So a b c d e", "a b x d e\n{said(1, 400)}", "a b c d e\n{said(1, 500)}"])
     settle_join(team, 2, 5, "a b c d e\n")
     for number in 1..=3 { approve_turn(team, number) }
-    tab = team.editor.open_tab("/desk/{day}/joins/3")
+    tab = open_join(team, 3)
     tab.click("Settle join")
     expect tab.is_visible("Settled")
     team.editor.send(Server.sittings.close(day))
@@ -217,8 +207,7 @@ test "taking either turn's readings prints an overlap once, and leaves what's pu
     tab.click("Take all from turn {if side is :earlier { 1 } else { 2 }}")
     tab.click("Settle join")
     expect tab.is_visible("Settled")
-    approve_turn(team, 2)
-    team.editor.send(Server.sittings.close(day))
+    finish(team)
     expect released().starts_with(public)
     expect words.split(released().join(" ")) == expected.filter(words.is_spoken)
   })

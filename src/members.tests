@@ -9,9 +9,9 @@ import ./helpers {
   team_that_filed, team_that_finished, team_with_turns, type_turn,
 }
 import ./main { play }
+import ./roll
 import ./sittings
 import ./turns
-import ./roll
 
 with scenarios
 
@@ -68,13 +68,9 @@ test "an office's speeches go to its holder on the day, and a search covers ever
 
 test "a member has only what's released, and with none of that can't be told from no member" {
   play(() => {
-    team = team_with_turns(2)
+    team = team_that_filed(ferry_debate)
     ids = enter_three_members(team)
-    for i, text in ferry_debate {
-      type_turn(team, i + 1, text)
-      approve_turn(team, i + 1)
-    }
-
+    for number in 1..=2 { approve_turn(team, number) }
     expect released().size == 4 and speeches_of(ids.okafor) == [[3]]
     expect speeches_of(ids.okafor, "islands") == [] and public_list() == one_speech_each[..2]
     replies = [ids.lind, "nobody"].map(id => anonymous().post_call(Server.members.get(id, "", 1)))
@@ -220,8 +216,7 @@ test "a speech goes on after a reopening, but not into the next day" {
     approve_turn(team, 1)
     reopen_for_a_turn(team, 2)
     type_turn(team, 2, "one more thing to say.\nIt is this.")
-    approve_turn(team, 2)
-    team.editor.send(Server.sittings.close(day))
+    finish(team)
     finish_next_day(team, ["And this."])
     expect speeches_of(lind) == [[1, 2]]
   })

@@ -1,9 +1,9 @@
 import test_tabs { css, open_tab }
-import server/scenarios { anonymous, becomes_true, kill, start }
+import server/scenarios { becomes_true, kill, start }
 import ../share/overlaps { Overlap }
 import ./helpers {
-  agreeing_turns, approve_turn, cheering, day, released, settle_join, team_that_approved,
-  team_with_turns, type_turn, versions_at,
+  agreeing_turns, approve_turn, cheering, day, finish, public_paragraphs, released, settle_join,
+  team_that_approved, team_that_filed, team_with_turns, type_turn, versions_at,
 }
 import ./main { play }
 import ./settling { Ruling }
@@ -59,26 +59,21 @@ test "numbers and times carry on after a restart" {
     kill()
     start([])
     approve_turn(team, 3)
-    paragraphs = anonymous().send(Server.record.get(day)).paragraphs
-    expect paragraphs.map(it => (it.number, Int(it.spoken_at.minute)))
+    expect public_paragraphs().map(it => (it.number, Int(it.spoken_at.minute)))
       == [(1, 30), (2, 30), (3, 30), (4, 35), (5, 40), (6, 40)]
   })
 }
 
 test "a paragraph has its own turn's time after a settlement has taken out a break" {
   play(() => {
-    team = team_with_turns(2)
-    type_turn(team, 1, "So a b c\nd e f")
-    type_turn(team, 2, "a b c d e f g\nOrder.")
+    team = team_that_filed(["So a b c\nd e f", "a b c d e f g\nOrder."])
     team.editor.send(Server.settling.settle(day, 2, versions_at(team, 2), Ruling {
       overlap: Overlap { ending: 7, opening: 6 },
       wording: "a b c d e f",
     }))
 
-    for number in 1..=2 { approve_turn(team, number) }
-    team.editor.send(Server.sittings.close(day))
-    paragraphs = anonymous().send(Server.record.get(day)).paragraphs
-    expect paragraphs.map(it => (it.text, Int(it.spoken_at.minute)))
+    finish(team)
+    expect public_paragraphs().map(it => (it.text, Int(it.spoken_at.minute)))
       == [("So a b c d e f g", 30), ("Order.", 35)]
   })
 }

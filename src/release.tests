@@ -1,6 +1,6 @@
 // A debate is cut into overlapping turns, and the record has to come back as that same debate.
 import ../share/differences { Side }
-import ../share/overlaps
+import ../share/overlaps { Overlap }
 
 type OverlapSize = Int where 12 <= it <= 300
 type OwnSize = Int where 0 <= it <= 150
@@ -39,7 +39,12 @@ test "the record is always the start of the debate, and ends as all of it" (
   }
 
   for number in 2..=stints.size {
-    if stints[number - 2].mishears { take_later_reading(edit db, number) }
+    if stints[number - 2].mishears {
+      (earlier, later) = sides_of(db, number)
+      overlap = overlaps.likeliest(earlier, later)
+      settle_as(edit db, number, overlap, later[..overlap.opening])
+    }
+
     expect said.starts_with(record_of(db))
   }
 
@@ -68,14 +73,6 @@ fn reported(debate: [Word], stints: [Stint]) -> State {
   }
 
   db
-}
-
-fn take_later_reading(edit db: State, number: Int) {
-  earlier = db.filed_words((sitting_day, number - 1)) else never
-  later = db.filed_words((sitting_day, number)) else never
-  excerpt = joins.excerpt_of(earlier, later, overlaps.likeliest(earlier, later)) else never
-  db.put_settlement((sitting_day, number), Settlement { excerpt, wording: excerpt.opening })
-  db.release(sitting_day)
 }
 
 // ## Short turns, and words that repeat
@@ -140,7 +137,8 @@ fn expect_debate_back(snatches: [Snatch], word_at: fn(Int) -> Text) {
   said: List<Text> = debate.join("").lines().map(line => Text(line.trim()))
   db.release(sitting_day)
   for i, wording in shared_words {
-    if not db.is_stitched((sitting_day, i + 2)) { settle_as(edit db, i + 2, wording) }
+    overlap = Overlap { ending: wording.size, opening: wording.size }
+    if not db.is_stitched((sitting_day, i + 2)) { settle_as(edit db, i + 2, overlap, wording) }
     expect db.is_stitched((sitting_day, i + 2)) and said.starts_with(record_of(db))
   }
 
@@ -151,10 +149,16 @@ fn expect_debate_back(snatches: [Snatch], word_at: fn(Int) -> Text) {
 // No two reporters make the same slip, since the desk couldn't notice that.
 fn mishear(edit word: Text, reporter: Int) { word = "slip{reporter}{word}" }
 
-fn settle_as(edit db: State, number: Int, wording: [Word]) {
+// ## What both kinds of debate need
+
+fn sides_of(db: State, number: Int) -> (List<Word>, List<Word>) {
   earlier = db.settled_words((sitting_day, number - 1)) else never
   later = db.filed_words((sitting_day, number)) else never
-  overlap = overlaps.Overlap { ending: wording.size, opening: wording.size }
+  (earlier, later)
+}
+
+fn settle_as(edit db: State, number: Int, overlap: Overlap, wording: [Word]) {
+  (earlier, later) = sides_of(db, number)
   excerpt = joins.excerpt_of(earlier, later, overlap) else never
   db.put_settlement((sitting_day, number), Settlement { excerpt, wording })
   db.release(sitting_day)

@@ -5,17 +5,14 @@ import server/scenarios { anonymous, kill, start, wait }
 import ../share/stages { JoinStage, Stage }
 import ./account { signed_in }
 import ./helpers {
-  Team, approve_turn, day, enter_three_members, from_half_past_two, listed_turns, next_day,
-  public_list, released, settle_join, team_with_turns, type_turn,
+  Team, approve_turn, day, enter_three_members, file_turns, finish, listed_turns, next_day,
+  open_sitting, public_list, released, settle_join, team_with_turns, type_turn,
 }
 import ./main { play }
 import ./review
-import ./rota
-import ./sittings
-import ./turns
-import ./desk
 import ./roll
 import ./settling
+import ./turns
 
 with scenarios
 
@@ -53,8 +50,7 @@ fn mend(team: Team, spellings: Spellings = okafo) -> Tally {
 }
 
 fn texts(team: Team, date: Date = day) -> List<Text> {
-  listed = team.editor.send(Server.desk.board(date)).turns
-  listed.map(turn => team.editor.send(Server.turns.get(date, turn.number)).text)
+  listed_turns(team, date).map(turn => team.editor.send(Server.turns.get(date, turn.number)).text)
 }
 
 fn stages_of(team: Team) -> List<Stage> { listed_turns(team).map(turn => turn.stage) }
@@ -73,8 +69,7 @@ test "a name is mended in every turn, and reaches the record and its member's pa
     expect found_by(team) == [] and mend(team) == Tally { matches: 0, turns: 0 }
 
     type_turn(team, 3, as_mended[2])
-    for number in 1..=3 { approve_turn(team, number) }
-    team.editor.send(Server.sittings.close(day))
+    finish(team)
     expect released() == [
       "Ms Okafor: Fares have doubled.",
       "Mr Lind: I thank Ms Okafor for giving way so soon.",
@@ -112,12 +107,8 @@ test "a turn keeps its reporter and its note, and another sitting and the roll a
   play(() => {
     team = team_that_misheard()
     team.editor.send(Server.review.send_back(day, 1, Seen.of(as_heard[0]), "Check Okafo."))
-    team.editor.send(Server.sittings.open(next_day, "House of Assembly"))
-    team.editor.send(Server.rota.extend(next_day, 1, [team.ann_id], from_half_past_two(3)))
-    for i, text in as_heard {
-      _ = team.ann.send(Server.turns.write(next_day, i + 1, Edit.of("", text), :file))
-    }
-
+    open_sitting(team, next_day, 3)
+    file_turns(team, as_heard, next_day)
     team.editor.send(Server.roll.paste("Obi Okafo; Hills; Mr Okafo"))
     members = team.editor.send(Server.roll.list())
     expect mend(team) == Tally { matches: 4, turns: 3 }

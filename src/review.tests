@@ -4,6 +4,7 @@ import test_tabs { css }
 import server/scenarios { wait }
 import ../share/membership { Label }
 import ./account { signed_in }
+import ./desk
 import ./helpers {
   agreeing_turns, approve_turn, change_member, day, enter_three_members, listed_turns, next_day,
   released, team_that_approved, team_with_turns, type_turn,
@@ -11,7 +12,6 @@ import ./helpers {
 import ./main { play }
 import ./rota
 import ./turns
-import ./desk
 
 with scenarios
 

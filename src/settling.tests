@@ -1,14 +1,14 @@
 import test_tabs { css }
 import server/scenarios { kill, start, wait }
 import ./helpers {
-  Team, approve_turn, change_member, cheering, day, enter_three_members, from_half_past_two,
-  released, reopen_for_a_turn, ruling_on, settle_join, speeches_of, team_with_turns, type_turn,
-  versions_at,
+  Team, approve_turn, change_member, cheering, day, enter_three_members, finish, from_half_past_two,
+  open_join, record_once_settled, released, reopen_for_a_turn, ruling_on, settle_join, speeches_of,
+  team_that_filed, team_with_turns, type_turn, versions_at,
 }
 import ./main { play }
+import ./roll
 import ./rota
 import ./sittings
-import ./roll
 
 with scenarios
 
@@ -75,9 +75,7 @@ test "only an editor settles, and only an overlap that two filed turns have" {
 
 test "a settlement can't reach back to words that may be public" {
   play(() => {
-    team = team_with_turns(2)
-    type_turn(team, 1, "Order.\n{"aye ".repeat(300)}")
-    type_turn(team, 2, "no ".repeat(302))
+    team = team_that_filed(["Order.\n{"aye ".repeat(300)}", "no ".repeat(302)])
     expect settle_join(team, 2, 301, "maybe") fails e
       and e.message.contains("only the last 300 words of turn 1")
     settle_join(team, 2, 300, "maybe")
@@ -95,10 +93,7 @@ test "a settlement can't add more than a turn's length" {
 
 test "two joins can't both replace the same words of a short turn" {
   play(() => {
-    team = team_with_turns(3)
-    type_turn(team, 1, "So a b c d e")
-    type_turn(team, 2, "a b c d e f")
-    type_turn(team, 3, "c d x f g\n{cheering}")
+    team = team_that_filed(["So a b c d e", "a b c d e f", "c d x f g\n{cheering}"])
     settle_join(team, 3, 4, "c d x f")
     for number in 1..=3 { approve_turn(team, number) }
     expect team.editor.send(Server.settling.get(day, 3)).dispute == :out_of_reach
@@ -109,8 +104,7 @@ test "two joins can't both replace the same words of a short turn" {
 
 // Turn 2 is so short that both of its overlaps have its `x`, which is settled as `e`.
 fn team_with_a_shared_word(last_turn: Str) -> Team {
-  team = team_with_turns(3)
-  for i, text in ["a b c d e f g h", "c d x f g h i", last_turn] { type_turn(team, i + 1, text) }
+  team = team_that_filed(["a b c d e f g h", "c d x f g h i", last_turn])
   settle_join(team, 2, 6, "c d e f g h")
   for number in 1..=3 { approve_turn(team, number) }
   team
@@ -142,11 +136,7 @@ test "a join is agreed on a word that the join before it has put right" {
 
 test "a settlement is disputed again if the join before it then rewords its overlap" {
   play(() => {
-    team = team_with_turns(3)
-    for i, text in ["a b c d e f g h", "c d x f g h i", "d x f g h y j"] {
-      type_turn(team, i + 1, text)
-    }
-
+    team = team_that_filed(["a b c d e f g h", "c d x f g h i", "d x f g h y j"])
     late = Server.settling.settle(day, 3, versions_at(team, 3), ruling_on(6, "d x f g h i"))
     is_in_time = each(true, false)
     if is_in_time { team.editor.send(late) }
@@ -162,7 +152,7 @@ test "a settlement is disputed again if the join before it then rewords its over
 
 test "an editor sees the earlier turn as the join before it was settled" with test_tabs {
   play(() => {
-    tab = team_with_a_shared_word("d x f g h i j").editor.open_tab("/desk/{day}/joins/3")
+    tab = open_join(team_with_a_shared_word("d x f g h i j"), 3)
     expect tab.texts(css(".reading")) == ["1e", "1x"]
     expect tab.texts(css(".version .muted")) == ["bo, as reworded at the join before", "ann"]
     tab.click("Take all from turn 2")
@@ -176,7 +166,7 @@ test "an editor sees both versions, and takes a reading from each" with test_tab
   play(() => {
     team = team_in_dispute()
     for number in 1..=2 { approve_turn(team, number) }
-    tab = team.editor.open_tab("/desk/{day}/joins/2")
+    tab = open_join(team)
     expect tab.texts(css(".earlier .passage"))
       == ["… Order. ¶ Mr Lind: So far the 1pier has cost us 2fifteen million pounds"]
     expect tab.texts(css(".later .reading")) == ["1peer", "2fifty"]
@@ -199,11 +189,9 @@ test "an editor sees both versions, and takes a reading from each" with test_tab
 test "where turns don't overlap, an editor breaks, runs on, or supplies what's missing"
     with test_tabs {
   play(() => {
-    team = team_with_turns(2)
-    type_turn(team, 1, "The Ayes")
-    type_turn(team, 2, "have it.\n{cheering}")
+    team = team_that_filed(["The Ayes", "have it.\n{cheering}"])
     for number in 1..=2 { approve_turn(team, number) }
-    tab = team.editor.open_tab("/desk/{day}/joins/2")
+    tab = open_join(team)
     expected = each("The Ayes|have it.", "The Ayes have it.", "The Ayes clearly have it.")
     if expected == "The Ayes have it." { tab.click("Turn 2 starts a new paragraph") }
     if expected.contains("clearly") {
@@ -218,10 +206,8 @@ test "where turns don't overlap, an editor breaks, runs on, or supplies what's m
 
 test "an editor overrules an agreed overlap that was really said twice" with test_tabs {
   play(() => {
-    team = team_with_turns(2)
-    type_turn(team, 1, "No. We will not pay it.")
-    type_turn(team, 2, "We will not pay it. Never.\n{cheering}")
-    tab = team.editor.open_tab("/desk/{day}/joins/2")
+    team = team_that_filed(["No. We will not pay it.", "We will not pay it. Never.\n{cheering}"])
+    tab = open_join(team)
     expect tab.is_visible("Agreed")
       and tab.has_text(css(".preview"), "No. We will not pay it. Never.")
     tab.click("Settle it differently")
@@ -239,22 +225,17 @@ fn roll_call(first: Int, last: Int) -> List<Text> {
 
 test "a roll call keeps every vote, though its lines all look alike" with test_tabs {
   play(() => {
-    team = team_with_turns(2)
-    type_turn(team, 1, roll_call(1, 60).join("\n"))
-    type_turn(team, 2, roll_call(56, 120).join("\n"))
-    tab = team.editor.open_tab("/desk/{day}/joins/2")
+    team = team_that_filed([roll_call(1, 60).join("\n"), roll_call(56, 120).join("\n")])
+    tab = open_join(team)
     expect tab.count(css(".reading")) == 0
     expect tab.is_visible("Words are repeated here, so the turns line up in more than one way.")
-    tab.click("Settle join")
-    for number in 1..=2 { approve_turn(team, number) }
-    team.editor.send(Server.sittings.close(day))
-    expect released() == roll_call(1, 120)
+    expect record_once_settled(team, tab) == roll_call(1, 120)
   })
 }
 
 test "an overlap's size that's out of range is taken as the nearest that isn't" with test_tabs {
   play(() => {
-    tab = team_in_dispute().editor.open_tab("/desk/{day}/joins/2")
+    tab = open_join(team_in_dispute())
     (typed, taken) = each(("-1", "0"), ("99", "14"))
     tab.type("Words of turn 1 in the overlap", typed)
     tab.press("tab")
@@ -266,7 +247,7 @@ test "an editor's choices are dropped when a reporter changes the words, and a r
     with test_tabs {
   play(() => {
     team = team_in_dispute()
-    tab = team.editor.open_tab("/desk/{day}/joins/2")
+    tab = open_join(team)
     tab.click("Take all from turn 2")
     expect tab.has_text(css(".preview"), "So far the peer has cost us fifty million pounds in all.")
     type_turn(team, 2, "has cost us sixty million pounds in all.")
@@ -281,11 +262,9 @@ test "an editor's choices are dropped when a reporter changes the words, and a r
 test "an open join shows another editor's new overlap, though the wording is the same"
     with test_tabs {
   play(() => {
-    team = team_with_turns(2)
-    type_turn(team, 1, "So we go on and on")
-    type_turn(team, 2, "on and on for ever.")
+    team = team_that_filed(["So we go on and on", "on and on for ever."])
     settle_join(team, 2, 0, "")
-    tab = team.editor.open_tab("/desk/{day}/joins/2")
+    tab = open_join(team)
     expect tab.texts(css(".preview")) == ["… So we go on and on on and on for ever. …"]
 
     ruling = Ruling { overlap: Overlap { ending: 0, opening: 3 }, wording: "" }
@@ -304,12 +283,11 @@ test "the first join after a close shows the paragraph break that the record wil
     reopen_for_a_turn(team, 2)
     type_turn(team, 2, each("have it.", "I declare that the Ayes have it."))
 
-    tab = team.editor.open_tab("/desk/{day}/joins/2")
+    tab = open_join(team)
     expect tab.texts(css(".preview")) == ["… So I declare that the Ayes ¶ have it. …"]
     expect not tab.is_visible("Turn 2 starts a new paragraph")
     if tab.is_visible("Settle join") { tab.click("Settle join") }
-    approve_turn(team, 2)
-    team.editor.send(Server.sittings.close(day))
+    finish(team)
     expect released() == ["So I declare that the Ayes", "have it."]
   })
 }
@@ -322,7 +300,7 @@ test "the first join after a close still shows its break once it's stitched" wit
     reopen_for_a_turn(team, 2)
     type_turn(team, 2, "I declare that the Ayes have it.")
 
-    tab = team.editor.open_tab("/desk/{day}/joins/2")
+    tab = open_join(team)
     for step in ["filed", "approved", "closed", "restarted"] {
       if step == "approved" { approve_turn(team, 2) }
       if step == "closed" { team.editor.send(Server.sittings.close(day)) }
@@ -364,7 +342,7 @@ test "whatever is settled while a join is open, its preview is what the record g
     team.editor.send(Server.rota.extend(day, 2, [team.bo_id], from_half_past_two(1)))
     type_turn(team, 2, "c d x f\ng h")
     settle_join(team, 2, 0, "")
-    tab = team.editor.open_tab("/desk/{day}/joins/2")
+    tab = open_join(team)
     for decision in [first] + others.first_items(3) {
       seen = versions_at(team, 2)
       wording = words.to_text(match decision.source {
@@ -383,8 +361,7 @@ test "whatever is settled while a join is open, its preview is what the record g
     }
 
     preview = tab.texts(css(".preview")).join("").replace("…", "")
-    approve_turn(team, 2)
-    team.editor.send(Server.sittings.close(day))
+    finish(team)
     wait(2s)
     expect tab.texts(css(".preview")).join("").replace("…", "") == preview
     expect released()
@@ -405,25 +382,24 @@ test "a turn's screen shows each of its joins, and leads to it" with test_tabs {
 }
 
 fn team_that_misheard_a_name() -> Team {
-  team = team_with_turns(2)
-  type_turn(team, 1, "Ms Okafor: It will be met from the budget.\nMr Lind: Who is to pay")
-  type_turn(team, 2, "be met from the budget.\nMr Lund: Who is to pay for it?")
-  team
+  team_that_filed([
+    "Ms Okafor: It will be met from the budget.\nMr Lind: Who is to pay",
+    "be met from the budget.\nMr Lund: Who is to pay for it?",
+  ])
 }
 
 test "a join's screen lists the unknown speakers in the wording that's chosen" with test_tabs {
   play(() => {
     team = team_that_misheard_a_name()
     lind = enter_three_members(team).lind
-    tab = team.editor.open_tab("/desk/{day}/joins/2")
+    tab = open_join(team)
     tab.click("Take all from turn 2")
     expect tab.texts(css(".unknown-speakers b")) == ["Mr Lund"]
     tab.click("Take all from turn 1")
     expect tab.count(css(".unknown-speakers")) == 0
 
     tab.click("Settle join")
-    for number in 1..=2 { approve_turn(team, number) }
-    team.editor.send(Server.sittings.close(day))
+    finish(team)
     expect speeches_of(lind) == [[2]] and released()[1] == "Mr Lind: Who is to pay for it?"
   })
 }
@@ -431,7 +407,7 @@ test "a join's screen lists the unknown speakers in the wording that's chosen" w
 test "an unknown speaker doesn't stop a settlement, and needs a roll to be listed" with test_tabs {
   play(() => {
     team = team_that_misheard_a_name()
-    tab = team.editor.open_tab("/desk/{day}/joins/2")
+    tab = open_join(team)
     tab.click("Take all from turn 2")
     expect tab.count(css(".unknown-speakers")) == 0
 
@@ -450,7 +426,7 @@ test "a join's screen lists a slip in a label, and a label that has left the rol
   play(() => {
     team = team_that_misheard_a_name()
     okafor = enter_three_members(team).okafor
-    tab = team.editor.open_tab("/desk/{day}/joins/2")
+    tab = open_join(team)
     tab.click("Reword by hand")
     tab.type("Wording of the overlap", "be met.\nMs Okafor:No.\nmr lint:Who is to pay")
     expect tab.texts(css(".unknown-speakers b")) == ["mr lint"]
