@@ -8,6 +8,7 @@ import ./helpers {
 }
 import ./main { play }
 import ./roll
+import ./turns
 
 with scenarios
 
@@ -76,6 +77,19 @@ test "a correction outranks a label, and can credit text that's outside any spee
     for number in [2, 7, 9, 9] { credit(team, number, ids.lind) }
     expect speeches_of(ids.lind) == [[2], [7], [9]]
     expect public_list() == ["Ada Okafor, Isles, 1", "Per Lind, Harbor, 3"]
+  })
+}
+
+test "a colon after a sentence's first word ends a speech, and a correction gives the rest back" {
+  play(() => {
+    team = team_that_finished([
+      "Ms Okafor: I have three points.\nFirst: fares have doubled.\nThey must fall.",
+    ])
+    okafor = enter_three_members(team).okafor
+    expect team.ann.send(Server.turns.get(day, 1)).unknown_speakers == ["First"]
+    expect speeches_of(okafor) == [[1]]
+    credit(team, 2, okafor)
+    expect speeches_of(okafor) == [[1], [2, 3]]
   })
 }
 

@@ -1,11 +1,14 @@
+import calls { Seen }
 import test_tabs { css }
 import server/scenarios { TestClient, wait }
 import ../share/membership { Label }
 import ./helpers {
   agreeing_turns, approve_turn, change_member, day, enter_three_members, file_turns,
-  team_with_turns, type_turn,
+  team_that_filed, team_with_turns, type_turn,
 }
 import ./main { play }
+import ./roll
+import ./turns
 
 test "the board shows each turn and join, and counts what's left to do" with scenarios, test_tabs {
   set_time_limit(120s)  // The board's table needs Chromium.
@@ -79,5 +82,19 @@ test "the board marks a turn with an unknown speaker, for those who may read it"
       == ["Filed", "Unknown speaker", "Filed"]
     change_member(team, okafor, it => it.labels.push(Label { text: "Ms Okafo" }))
     expect marks_for(team.bo) == [false, false]
+  })
+}
+
+test "a past label is an unknown speaker only while someone is on the roll" with scenarios {
+  play(() => {
+    team = team_that_filed(["Mr Lind: Yes.\nMs van der Berg: No."])
+    team.editor.send(Server.roll.paste("Eva van der Berg; ; Ms van der Berg"))
+    team.editor.send(Server.roll.remove(Seen.of(team.editor.send(Server.roll.list())[0])))
+    turn = Server.turns.get(day, 1)
+    expect team.ann.send(turn).unknown_speakers == [] and marks_for(team.editor) == [false]
+
+    team.editor.send(Server.roll.paste("Per Lind; ; Mr Lind"))
+    expect team.ann.send(turn).unknown_speakers == ["Ms van der Berg"]
+    expect marks_for(team.editor) == [true]
   })
 }

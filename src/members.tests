@@ -145,6 +145,36 @@ test "a paragraph that's further than one slip from any label goes on the speech
   })
 }
 
+const under_secretary = "The Parliamentary Under-Secretary of State for Transport and the Islands and Coastal Communities (Ms Okafor)"
+
+test "a speaker in capitals may be too long for a label, or have a colon, but a label comes first" {
+  play(() => {
+    (start, is_known) =
+      each((under_secretary, false), ("Dr Roy:Ms Reyes", false), ("Ms Okafor:Ms Reyes", true))
+    team = team_that_finished(["Mr Lind: Yes.\n{start}: No."])
+    ids = enter_three_members(team)
+    expect speeches_of(ids.lind) == [[1]]
+    expect any_speeches_of(ids.okafor) == if is_known { [[2]] } else { [] }
+    expect team.ann.send(Server.turns.get(day, 1)).unknown_speakers
+      == if is_known { [] } else { [start] }
+  })
+}
+
+test "the record sets each of those speakers in bold" with test_tabs {
+  play(() => {
+    lines: List<Text> = [
+      "{under_secretary}: No.",
+      "Dr Roy:Ms Reyes: No.",
+      "Ms Okafor:Ms Reyes: No.",
+    ]
+    _ = enter_three_members(team_that_finished([lines.join("\n")]))
+    tab = open_tab("/record/{day}")
+    expect tab.texts(css(".words strong"))
+      == ["{under_secretary}:", "Dr Roy:Ms Reyes:", "Ms Okafor:"]
+    expect tab.texts(css(".words")) == lines
+  })
+}
+
 test "a label that leaves the roll still marks a speaker, and can be given again" {
   play(() => {
     team = team_that_finished(["Mr Lind: Yes.\nMs van der Berg: No.\nNever."])

@@ -103,6 +103,49 @@ test "the notice doesn't stop a settlement, or undo a wording, and is only for w
   })
 }
 
+test "moving an edge drops the readings that were chosen" {
+  play(() => {
+    tab = open_join(team_that_missed_two_sentences())
+    tab.click("Take all from turn 1")
+    expect not tab.is_disabled("Settle join")
+    tab.click(move_end)
+    expect tab.is_disabled("Settle join")
+      and tab.is_visible("Choose a reading above for 1 difference.")
+  })
+}
+
+test "cancelling a new settlement takes its notices away, and puts the agreed overlap back" {
+  play(() => {
+    tab = open_join(team_that_filed(["No. We will not pay it.", "We will not pay it. Never."]))
+    tab.click("Settle it differently")
+    for number in 1..=2 { tab.type("Words of turn {number} in the overlap", "0") }
+    tab.press("tab")
+    expect tab.texts(css(".stray-edge button")) == [move_start, move_end]
+
+    tab.click("Cancel")
+    expect notices(tab) == [] and tab.is_visible("Agreed")
+    expect tab.texts(css(".preview")) == ["… No. We will not pay it. Never. …"]
+    tab.click("Settle it differently")
+    expect overlap_sizes(tab) == ["5", "5"]
+  })
+}
+
+test "a short turn that lies deep inside the one before can be printed once" {
+  play(() => {
+    team = team_that_filed([said(1, 60), said(21, 30)])
+    tab = open_join(team)
+    expect tab.is_visible("These turns don't seem to overlap, so words may be missing.")
+    expect tab.texts(css(".stray-edge button")) == [move_start]
+    tab.click(move_start)
+    expect overlap_sizes(tab) == ["40", "0"]
+
+    tab.type("Words of turn 2 in the overlap", "10")
+    tab.press("tab")
+    tab.click("Take all from turn 1")
+    expect record_once_settled(team, tab) == [said(1, 60)]
+  })
+}
+
 type Heard = Int where 3 <= it <= 40
 type Missed = Int where 1 <= it <= 60
 

@@ -12,6 +12,7 @@ import ./main { play }
 import ./review
 import ./roll
 import ./settling
+import ./sittings
 import ./turns
 
 with scenarios
@@ -135,6 +136,20 @@ test "a draft is mended by whole words, from left to right" {
     expect mend(team, Spellings { wrong: "Berg", right: "van der Berg" }).matches == 2
     expect mend(team, Spellings { wrong: "no no", right: "aye" }).matches == 1
     expect texts(team) == ["van der Berg and van der Berg\naye no"]
+  })
+}
+
+test "a day with no sitting is refused, but a sitting with no turns just has no matches" {
+  play(() => {
+    admin = signed_in("admin")
+    looking = Server.respelling.preview(day, okafo)
+    confirming = Server.respelling.replace(day, okafo, Seen.of([]))
+    expect admin.send(looking) fails e and e.message == "There's no sitting on that day."
+    expect admin.send(confirming) fails e and e.message == "There's no sitting on that day."
+
+    admin.send(Server.sittings.open(day, "House of Assembly"))
+    expect admin.send(looking) == Preview { turns: [], wordings: [] }
+    expect admin.send(confirming) == Tally { matches: 0, turns: 0 }
   })
 }
 

@@ -3,7 +3,7 @@ import calls { Edit }
 import random
 import test_tabs { BrowserTab, css }
 import server/scenarios { wait }
-import ./helpers { Team, day, team_with_turns, type_turn }
+import ./helpers { Team, day, team_that_filed, team_with_turns, type_turn }
 import ./main { play }
 import ./turns
 
@@ -116,6 +116,41 @@ test "a save that follows one that failed doesn't blame someone else's change" {
     expect messages(tab) == ["The server can't be reached. Please try again."] and is_unsaved(tab)
     tab.press("ctrl+s")
     expect messages(tab) == [] and saved_text(team) == "{begun} not agree"
+  })
+}
+
+const not_empty = "A filed turn can't be empty. If nothing was said, note that in [brackets]."
+
+test "the reason for a refused save stays until the next press" {
+  play(() => {
+    team = team_that_filed(["Order."])
+    tab = team.ann.open_tab("/desk/{day}/turns/1")
+    tab.type("Transcript", "")
+    tab.press("ctrl+s")
+    expect messages(tab) == [not_empty] and saved_text(team) == "Order."
+    expect tab.texts(css(".tally")) == ["0 words, not saved yet"]
+    tab.type("Transcript", "Aye.")
+    expect messages(tab) == [not_empty]
+
+    if each(false, true) { tab.set_network(:late_reply(1s)) }
+    tab.press("ctrl+s")
+    expect messages(tab) == []
+    wait(2s)
+    expect messages(tab) == [] and tab.texts(css(".tally")) == ["1 word"]
+    expect saved_text(team) == "Aye." and tab.is_visible("Filed")
+  })
+}
+
+test "the reason for a refused save goes if the save behind it succeeds" {
+  play(() => {
+    team = team_with_turns(1)
+    tab = team.ann.open_tab("/desk/{day}/turns/1")
+    tab.set_network(:late_reply(1s))
+    tab.click("File turn")
+    tab.type("Transcript", "Aye.")
+    tab.press("ctrl+s")
+    wait(5s)
+    expect messages(tab) == [] and saved_text(team) == "Aye." and tab.is_visible("Awaited")
   })
 }
 
