@@ -1,45 +1,54 @@
-// Finds the speakers whose words would be nobody's, while there's still time to mend a slip.
+// Finds the speakers whose words would be nobody's, while there's still time to put a slip right.
 import time { Date }
 import ./house_style
 import ./membership { Member }
 import ./slips
 import ./words { Word }
 
-// Gives each of them once, in order. Each line of `text` is a paragraph. A label `is_held` if a
-// member has it on the sitting's day, and `marks_speaker` if it's like one that anyone has or had.
-pub fn unknown_in(
-  text: Str,
-  is_held: fn(Str) -> Bool,
-  marks_speaker: fn(Str) -> Bool,
-) -> List<Text> {
+// The server answers these from its indexes, and a page from a `ListedRoll`.
+pub trait Roll {
+  has_members(self) -> Bool
+
+  // Whether a member has exactly this label on this day.
+  is_held(self, label: Str, day: Date) -> Bool
+
+  // Whether this is a label that anyone has or had, or is like one.
+  marks_speaker(self, typed: Str) -> Bool
+}
+
+// Gives each of them once, in order. Each line of `text` is a paragraph.
+pub fn unknown_in<R: Roll>(text: Str, roll: R, day: Date) -> List<Text> {
+  // Nobody is unknown while the roll is empty, even if it has past labels.
+  if not roll.has_members() { return [] }
+
   var unknown = Set<Text>()
   for line in text.split('\n') {
-    // Most lines are passed over here, since splitting them all would slow a full board.
-    (typed, some(_)) = line.cut(':') else continue
-    if is_held(typed) { continue }
-
+    if is_plainly_fine(line, roll, day) { continue }
     paragraph = words.to_text(words.split(line))
-    if house_style.label_of(paragraph) is some(label) and is_held(label) { continue }
-    has_label = house_style.begins_with_speaker(paragraph, marks_speaker)
-    if house_style.style(paragraph, has_label: has_label) is :speech(speaker, _) {
-      unknown.add(speaker)
-    }
+    speaker = house_style.speaker_of(paragraph, typed => roll.marks_speaker(typed)) else continue
+    if not roll.is_held(speaker, day) { unknown.add(speaker) }
   }
 
   unknown.into_list()
 }
 
-// The same for a page, which has the roll as a list. Nobody is unknown while that's empty.
-pub fn unknown_to(roll: [Member], past_labels: [Text], text: Str, day: Date) -> List<Text> {
-  if roll.is_empty() { return [] }
-  unknown_in(
-    text,
-    is_held: label => roll.any(member => member.has(label, day)),
-    marks_speaker: typed => {
-      roll.any(member => member.has_label_like(typed))
-        or past_labels.any(label => slips.is_like(typed, label))
-    },
-  )
+// This changes no answer. Most lines have no colon, or begin with a member's label, and tidying
+// the spaces of all of those would slow a full board.
+fn is_plainly_fine<R: Roll>(line: Str, roll: R, day: Date) -> Bool {
+  (typed, some(_)) = line.cut(':') else return true
+  roll.is_held(typed, day)
+}
+
+pub data ListedRoll { members: List<Member>, past_labels: List<Text> = [] }
+
+pub ListedRoll is Roll {
+  fn has_members(self) -> Bool { not @members.is_empty() }
+  fn is_held(self, label: Str, day: Date) -> Bool { @members.any(member => member.has(label, day)) }
+
+  fn marks_speaker(self, typed: Str) -> Bool {
+    @members.any(member => member.has_label_like(typed))
+      or @past_labels.any(label => slips.is_like(typed, label))
+  }
 }
 
 // The paragraphs whose first word is in a join's wording. The last may run on into what's `after`.

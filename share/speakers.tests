@@ -1,5 +1,14 @@
+// This forgives no slips, so that only capitals make a speaker of anything but these two labels.
+data StrictRoll {}
+
+StrictRoll is Roll {
+  fn has_members(self) -> Bool { true }
+  fn is_held(self, label: Str, _day: Date) -> Bool { label == "Ms Okafor" }
+  fn marks_speaker(self, typed: Str) -> Bool { typed == "Ms Okafor" or typed == "Ms van der Berg" }
+}
+
 fn unknown(text: Str) -> List<Text> {
-  unknown_in(text, is_held: it => it == "Ms Okafor", marks_speaker: it => it == "Ms van der Berg")
+  unknown_in(text, StrictRoll {}, Date.of(2027, 3, 1) else never)
 }
 
 test unknown {
@@ -26,9 +35,10 @@ test begun {
 
 test "a page knows a label only on its dates, and doubts nobody while the roll is empty" {
   (first, second) = (Date.of(2027, 3, 1) else never, Date.of(2027, 3, 2) else never)
-  roll = [Member { name: "Eva", labels: [membership.Label { text: "the clerk", last: first }] }]
+  eva = Member { name: "Eva", labels: [membership.Label { text: "the clerk", last: first }] }
+  roll = ListedRoll { members: [eva] }
   text = "the clerk: Ayes 3.\nMr Lund: No."
-  expect unknown_to(roll, [], text, first) == ["Mr Lund"]
-  expect unknown_to(roll, [], text, second) == ["the clerk", "Mr Lund"]
-  expect unknown_to([], ["the clerk"], text, first) == []
+  expect unknown_in(text, roll, first) == ["Mr Lund"]
+  expect unknown_in(text, roll, second) == ["the clerk", "Mr Lund"]
+  expect unknown_in(text, ListedRoll { members: [], past_labels: ["the clerk"] }, first) == []
 }

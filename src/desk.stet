@@ -3,6 +3,7 @@ import fields
 import time { Date, TimeOfDay }
 import server/backend { User }
 import ../share/entries { Title }
+import ../share/speakers
 import ../share/stages { JoinStage, Stage }
 import ../share/words
 import ./account
@@ -53,7 +54,7 @@ export query board(user: User, db: State, day: Date) -> Board {
     stage: stage_of(db, (day, number), turn),
     join: stages.of_join(db.join(user, (day, number))),
     word_count: words.count(turn.text),
-    has_unknown_speaker: not db.unknown_speakers(turn.text, day).is_empty(),
+    has_unknown_speaker: not speakers.unknown_in(turn.text, db, day).is_empty(),
     may_read: state.turn_refusal(user, turn, :read) is none,
   })
 

@@ -115,28 +115,28 @@ spec fn State.lacks(self, id: Str, label: Label) -> Bool {
   }
 }
 
-pub fn State.has_label(self, paragraph: Str) -> Bool {
-  house_style.begins_with_speaker(paragraph, typed => @marks_speaker(typed))
-}
-
 fn State.is_label(self, text: Str) -> Bool {
   @roll.count_by(it => it.label, text) > 0 or @past_labels.has(text)
 }
 
-// Whether this is a label that anyone has or had, or is like one.
-fn State.marks_speaker(self, typed: Str) -> Bool {
-  if @is_label(typed) { return true }
-  for half in slips.halves_to_seek(typed) {
-    for row in @roll.all_with_key(it => it.half, half) {
-      if row.value().has_label_like(typed) { return true }
+pub State is speakers.Roll {
+  fn has_members(self) -> Bool { @roll.size() > 0 }
+  fn is_held(self, label: Str, day: Date) -> Bool { @holder(label, day) is not none }
+
+  fn marks_speaker(self, typed: Str) -> Bool {
+    if @is_label(typed) { return true }
+    for half in slips.halves_to_seek(typed) {
+      for row in @roll.all_with_key(it => it.half, half) {
+        if row.value().has_label_like(typed) { return true }
+      }
+
+      for row in @past_labels.all_with_key(it => it.half, half) {
+        if slips.is_like(typed, row.key()) { return true }
+      }
     }
 
-    for row in @past_labels.all_with_key(it => it.half, half) {
-      if slips.is_like(typed, row.key()) { return true }
-    }
+    false
   }
-
-  false
 }
 
 // The id of the member who has this label on this day.
@@ -146,14 +146,4 @@ pub fn State.holder(self, label: Str, day: Date) -> Text? {
   }
 
   none
-}
-
-// Nobody is unknown while the roll is empty.
-pub fn State.unknown_speakers(self, text: Str, day: Date) -> List<Text> {
-  if @roll.size() == 0 { return [] }
-  speakers.unknown_in(
-    text,
-    is_held: label => @holder(label, day) is not none,
-    marks_speaker: typed => @marks_speaker(typed),
-  )
 }

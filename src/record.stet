@@ -1,6 +1,8 @@
 // What the public reads. Nothing here takes a `User`, so nothing here can get at unreleased text.
 import calls
+import json { Json }
 import time { Date, TimeOfDay }
+import ../share/house_style
 import ./speeches
 import ./state { Place, State }
 
@@ -28,10 +30,13 @@ pub data Paragraph {
   key number: Int,
   text: Text,
   spoken_at: TimeOfDay,
-  has_label: Bool,   // What's before its first colon is a speaker.
-  member_id: Text?,  // Whose speech it begins, if any member's.
+  speaker_could_be_label: Bool,  // It has a speaker, which is what `house_style.label_of` gives.
+  member_id: Text?,              // Whose speech it begins, if any member's.
   corrections: List<Correction> = [],
 }
+
+// A tab that was opened before a deploy would be refused if this were sent by another name.
+pub Paragraph is Json { speaker_could_be_label as "has_label" }
 
 pub data Record { title: Text, is_closed: Bool, paragraphs: List<Paragraph> }
 
@@ -47,13 +52,15 @@ export query get(db: State, day: Date) -> Record by anyone {
 
 pub fn paragraph_at(db: State, place: Place) -> Paragraph {
   saved = db.paragraphs.get(place) else panic("it has been released")
+  styled = speeches.style(db, saved.text)
   corrections = db.corrections.all_with_key(it => it.paragraph, place).values()
   Paragraph {
     number: place.1,
     text: saved.text,
     spoken_at: saved.spoken_at,
-    has_label: db.has_label(saved.text),
-    member_id: if speeches.part_at(db, place) is some(:opening(id)) { id } else { none },
+    speaker_could_be_label: styled is :speech(speaker, _)
+      and house_style.label_of(saved.text) == speaker,
+    member_id: if speeches.part_of(db, place, styled) is :opening(id) { id } else { none },
     corrections: corrections.map(it => Correction {
       note: it.note,
       published: it.published,

@@ -1,16 +1,24 @@
 // Whose words the released paragraphs are. None of this is saved, so it follows the roll as that
 // changes. The indexes find a member's speeches without reading anyone else's.
 import time { Date }
-import ../share/house_style
+import ../share/house_style { Styled }
 import ../share/membership { Member }
 import ./state { Place, State }
 
 // What a paragraph is to the speeches around it. One that's opened by no member is nobody's.
 pub type Part = heading | event | opening(member_id: Text?) | continuation
 
-pub fn part_at(db: State, place: Place) -> Part? {
+pub fn style(db: State, paragraph: Str) -> Styled {
+  house_style.style(paragraph, typed => db.marks_speaker(typed))
+}
+
+fn part_at(db: State, place: Place) -> Part? {
   text = (try db.paragraphs.get(place)).text
-  match house_style.style(text, has_label: db.has_label(text)) {
+  part_of(db, place, style(db, text))
+}
+
+pub fn part_of(db: State, place: Place, styled: Styled) -> Part {
+  match styled {
     :heading(_) => :heading
     :event(_) => :event
     _ if credited(db, place) is some(id) => :opening(id)
@@ -144,6 +152,6 @@ pub proof fn speeches_never_share_a_paragraph(db: State, day: Date, one: Int, ot
 pub fn heading_over(db: State, place: Place) -> Text? {
   headings = db.paragraphs.all_with_key(it => it.headings, place.0).before(place)
   latest = headings.reversed().limit(1).values()
-  :heading(title) = house_style.style((try latest.first()).text) else panic("it's a heading")
+  title = house_style.title_of((try latest.first()).text) else panic("it's a heading")
   title
 }

@@ -188,6 +188,7 @@ test "the desk and a join's screen list just the speakers whose words would be n
   expected = Set.of(nobodys.map(it => Text(lines[it.numbers[0] - 1].text.cut(':').0))).into_list()
 
   text = lines.map(line => line.text).join("\n")
-  expect db.unknown_speakers(text, march(2)) == expected
-  expect speakers.unknown_to(db.roll.all().values(), [], text, march(2)) == expected
+  expect speakers.unknown_in(text, db, march(2)) == expected
+  listed = speakers.ListedRoll { members: db.roll.all().values() }
+  expect speakers.unknown_in(text, listed, march(2)) == expected
 }

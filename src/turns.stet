@@ -3,6 +3,7 @@ import calls { Edit }
 import time { Date, TimeOfDay }
 import server/backend { User }
 import ../share/entries { Transcript }
+import ../share/speakers
 import ../share/stages { JoinStage, Stage }
 import ../share/words
 import ./account
@@ -42,7 +43,7 @@ export query get(user: User, db: State, day: Date, number: Int) -> ShownTurn {
     is_last: number == db.turn_count(day),
     text: turn.text,
     note: turn.note,
-    unknown_speakers: db.unknown_speakers(turn.text, day),
+    unknown_speakers: speakers.unknown_in(turn.text, db, day),
     may_write,
     may_file: may_write and turn.status is :draft,
     may_review: state.turn_refusal(user, turn, :review) is none,

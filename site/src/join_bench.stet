@@ -4,22 +4,14 @@ import ../../share/differences { Side }
 import ../../share/edges
 import ../../share/joins
 import ../../share/loose_ends
-import ../../share/membership { Member }
 import ../../share/overlaps { Overlap }
-import ../../share/speakers
+import ../../share/speakers { ListedRoll }
 import ../../share/words { Word }
 import ../../src/settling { Ruling, ShownJoin }
 import ./join_passages { Preview, Version }
 import ./unknown_speakers { UnknownSpeakers }
 
-pub view JoinBench(
-  join: ShownJoin,
-  day: Date,
-  number: Int,
-  roll: List<Member>,
-  past_labels: List<Text>,
-  on.settle: Ruling,
-) {
+pub view JoinBench(join: ShownJoin, day: Date, number: Int, roll: ListedRoll, on.settle: Ruling) {
   var overlap = join.overlap
   var choices = Map<Int, Side>()
   var by_hand: Text? = none
@@ -70,7 +62,7 @@ pub view JoinBench(
   fn unknown_in_wording() -> List<Text> {
     (some(around), some(chosen)) = (@excerpt, @wording) else return []
     begun = speakers.begun_in(around.before, chosen, @later[around.opening.size..])
-    speakers.unknown_to(roll, past_labels, begun, day)
+    speakers.unknown_in(begun, roll, day)
   }
 
   fn start_over(resized: Overlap) { (@overlap, @choices, @by_hand) = (resized, Map(), none) }

@@ -2,6 +2,7 @@
 import calls
 import time { Date }
 import ../../share/joins { Dispute }
+import ../../share/speakers { ListedRoll }
 import ../../share/stages { JoinStage }
 import ../../src/roll
 import ../../src/settling
@@ -12,6 +13,11 @@ view JoinScreen(day: Date, number: Int) at "/desk/{day}/joins/{number}" in DeskL
   live join = await Server.settling.get(day, number)
   live entries = await Server.roll.list()
   live past_labels = await Server.roll.past_labels()
+  live listed_roll = ListedRoll {
+    members: @entries.map(it => it.member),
+    past_labels: @past_labels,
+  }
+
   live versions = @join.versions
   live decision = calls.deciding_on(@versions)
 
@@ -37,8 +43,7 @@ view JoinScreen(day: Date, number: Int) at "/desk/{day}/joins/{number}" in DeskL
     join={@join}
     day={day}
     number={number}
-    roll={@entries.map(entry => entry.member)}
-    past_labels={@past_labels}
+    roll={@listed_roll}
     on.settle={await Server.settling.settle(day, number, @decision.seen, value)}
   />
 }

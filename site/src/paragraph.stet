@@ -55,7 +55,8 @@ view Number(day: Date, number: Int) {
 
 view Words(paragraph: Paragraph, sought: Text) {
   <div class="words">
-    match house_style.style(paragraph.text, has_label: paragraph.has_label) {
+    // The public isn't sent the roll, so the server has answered for it.
+    match house_style.style(paragraph.text, marks_speaker: _ => paragraph.speaker_could_be_label) {
       :heading(text) => <h2><Marked text={text} sought={sought}/></h2>
       :event(text) => <p><em><Marked text={text} sought={sought}/></em></p>
       :continuation(text) => <p><Marked text={text} sought={sought}/></p>

@@ -62,7 +62,7 @@ view RecordScreen(day: Date, edit search: Text = "") at "/record/{day}" in Publi
 view Contents(day: Date, paragraphs: List<Paragraph>) {
   <nav class="contents" aria-label="Contents">
     for paragraph in paragraphs {
-      if house_style.style(paragraph.text) is :heading(title) {
+      if house_style.title_of(paragraph.text) is some(title) {
         <a href="/record/{day}#p{paragraph.number}">
           <span>{title}</span><small>"¶{paragraph.number}"</small>
         </a>
