@@ -29,8 +29,8 @@ export mutation add(_: Staff, edit db: State, edit tx: Tx, member: Member) -> Te
 export mutation paste(_: Staff, edit db: State, edit tx: Tx, lines: Text) {
   if unicode.trim(lines).is_empty() { fail calls.invalid("Paste a line for each member.") }
   for index, line in lines.split('\n').list() {
-    invariant if (old db).has_labels_apart() { db.has_labels_apart() }
-    invariant db.keeps_labels_of(old db)
+    invariant if (old db).has_no_clashes() { db.has_no_clashes() }
+    invariant db.remembers_members_changed_since(old db)
     invariant every id: Text {
       if db.roll.row(id) is none { (old db).roll.row(id) is none }
     }
@@ -72,10 +72,10 @@ fn saved_member(db: State, id: Str) -> Member {
 }
 
 fn enter(edit db: State, id: Str, member: Member) {
-  claim if (old db).has_labels_apart() { db.has_labels_apart() }
+  claim if (old db).has_no_clashes() { db.has_no_clashes() }
   claim db.roll.differs_only_at(old db.roll, id) and (fails or db.roll.row(id) == member)
   claim if fails { identical(db, old db) }
-  claim db.keeps_labels_of(old db)
+  claim db.remembers_members_changed_since(old db)
 
   if db.clash(id, member) is some((label, holder)) {
     fail calls.invalid("{holder} already has the label “{label}” on some of those dates.")

@@ -97,7 +97,7 @@ pub proof fn members_never_share_a_speech(
   other_id: Text,
   other: Member,
 ) {
-  require db.has_labels_apart() and id != other_id
+  require db.has_no_clashes() and id != other_id
   require db.roll.row(id) == member and db.roll.row(other_id) == other
 
   claim every place in openings(db, id, member, credited_places(db)) {

@@ -1,6 +1,8 @@
 // What the server saves. rules.stet says how it may change, and access.stet who may see it.
 part access
+part clashes
 part labels
+part past_labels
 part proofs/stitches
 part release
 part replay
