@@ -1,7 +1,7 @@
 // Checks the two edges of an overlap. The earlier turn's last words should be where it ends in the
 // later turn, and the later turn's first words where it starts in the earlier.
 import ./joins
-import ./overlaps
+import ./overlaps { Overlap }
 import ./words { Word }
 
 const sought_words = 3
@@ -10,9 +10,26 @@ const sought_words = 3
 // of the overlap.
 pub data Stray { sought: List<Word>, size: Size }
 
+pub type Edge = start | end
+
+pub fn Edge.stray(self, earlier: [Word], later: [Word], overlap: Overlap) -> Stray? {
+  match self {
+    :start => stray_start(earlier, later, overlap.ending)
+    :end => stray_end(earlier, later, overlap.opening)
+  }
+}
+
+// The overlap with this edge where the stray words are.
+pub fn Edge.moved(self, overlap: Overlap, stray: Stray) -> Overlap {
+  match self {
+    :start => Overlap { ..overlap, ending: stray.size }
+    :end => Overlap { ..overlap, opening: stray.size }
+  }
+}
+
 // `opening` is how many words of `later` the overlap has. Returns none if the earlier turn's last
 // words are where it ends, or are nowhere in `later`.
-pub fn stray_end(earlier: [Word], later: [Word], opening: Size) -> Stray? {
+fn stray_end(earlier: [Word], later: [Word], opening: Size) -> Stray? {
   sought = spelled(earlier).last_items(sought_words)
   if sought.size < sought_words { return none }
   marks_after = earlier[sought[sought_words - 1].at + 1..]
@@ -36,7 +53,7 @@ pub fn stray_end(earlier: [Word], later: [Word], opening: Size) -> Stray? {
 }
 
 // The same backwards, where `ending` is how many words of `earlier` the overlap has.
-pub fn stray_start(earlier: [Word], later: [Word], ending: Size) -> Stray? {
+fn stray_start(earlier: [Word], later: [Word], ending: Size) -> Stray? {
   stray = try stray_end(later.reversed(), earlier.reversed(), ending)
   Stray { sought: stray.sought.reversed(), size: stray.size }
 }

@@ -13,9 +13,10 @@ pub view Version(
   reporter: Text,
   context: List<Word>,
   stretches: List<Stretch>,
-  edit choices: Map<Int, Side>,
+  readings: Map<Int, Side>,
   turn_size: Size,
   is_open: Bool,
+  on.choose: List<Int>,  // The numbers of the differences in which this side is taken.
   on.resize: Size,
 ) {
   live numbers = stretches.filter_map(stretch => stretch.difference)
@@ -28,7 +29,7 @@ pub view Version(
       </h2>
       <span class="muted">{reporter}</span>
       if is_open and not @numbers.is_empty() {
-        <button class="small end" on.click={@choices = Map.of(@numbers, it => (it, side))}>
+        <button class="small end" on.click={on.choose(@numbers)}>
           "Take all from turn {turn}"
         </button>
       }
@@ -40,10 +41,10 @@ pub view Version(
           <Reading
             number={number}
             passage={stretch.reading(side)}
-            is_chosen={stretch.chosen_side(@choices).map(chosen => chosen == side)}
+            is_chosen={stretch.chosen_side(readings).map(chosen => chosen == side)}
             is_fixed={stretch.is_fixed}
             disabled={not is_open or stretch.is_fixed}
-            on.click={@choices[number] = side}
+            on.click={on.choose([number])}
           />
         } else {
           {printed(stretch.earlier)}
@@ -89,7 +90,7 @@ pub view Preview(
   excerpt: Excerpt,
   wording: List<Word>?,
   stretches: List<Stretch>,
-  choices: Map<Int, Side>,
+  readings: Map<Int, Side>,
 ) {
   <p class="passage preview">
     <span class="context">"… {printed(excerpt.before)} "</span>
@@ -97,7 +98,7 @@ pub view Preview(
       "{printed(whole)} "
     } else {
       for i, stretch in stretches key i {
-        if stretch.chosen(choices) is some(chosen) {
+        if stretch.chosen(readings) is some(chosen) {
           {printed(chosen)}
         } else {
           <span class="blank">"{stretch.difference else 0}"</span>
