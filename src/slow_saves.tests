@@ -216,6 +216,19 @@ test "an editor can't approve a turn while its text may differ from what's saved
   })
 }
 
+test "an approval waits for a question about what to keep, though the field has what's saved" {
+  play(() => {
+    team = team_that_filed(["Oder."])
+    tab = team.editor.open_tab("/desk/{day}/turns/1")
+    tab.type("Transcript", "Orders.")
+    type_turn(team, 1, "Order.")
+    wait(2s)
+    tab.press("ctrl+s")
+    tab.type("Transcript", "Order.")
+    expect tab.is_visible("Keep mine") and not is_unsaved(tab) and tab.is_disabled("Approve turn")
+  })
+}
+
 // ## Any keys, on any network
 
 const keys: [Str] = [

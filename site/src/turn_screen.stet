@@ -1,5 +1,4 @@
 // One turn, to type or to read.
-import form_state
 import locale
 import time { Date }
 import ../../src/account
@@ -14,8 +13,7 @@ import ./unknown_speakers { UnknownSpeakers }
 view TurnScreen(day: Date, number: Int) at "/desk/{day}/turns/{number}" in DeskLayout {
   live me = await Server.account.profile()
   live turn = await Server.turns.get(day, number)
-  live has_unsaved_changes =
-    form_state.is_dirty("turn-form") or not Server.turns.write.pending.is_empty()
+  live has_unsaved_changes = turn_editor.has_unsaved_changes()
 
   <title>"Turn {number}"</title>
   <BackToSitting day={day}/>
