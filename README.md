@@ -99,7 +99,7 @@ Those last two don't cover how long an answer takes, other screens, or the reply
 - That taking a label off the roll leaves everyone else's speeches as they were.
 - That a member with no released speech is hidden, which speakers are listed as unknown, and that one bad line refuses a whole paste. The question about unknown speakers is the page's, and the server approves without it.
 - That with 650 members and 100 sittings of 1,000 paragraphs, the server sends the list and a member's page within a second (test/full_roll.mjs).
-- That a spelling's matches in 200 turns of 20,000 characters are counted within two seconds, and all replaced (test/full_respelling.mjs).
+- That a spelling's matches in 200 turns of 20,000 characters are counted within two seconds, and all replaced (test/full_replacement.mjs).
 - That a full board opens within a second, and a long join within two (test/long_day.mjs).
 - That no other route gives away unreleased text, a draft, a send-back note or an email address, and that a sitting with no paragraphs is hidden (src/access.tests).
 - That the same keys give the same text however slow a turn's saves are, and that the screen says when it isn't saved. Drawn keys on a slow, lossy or dead network are compared with a turn that's never saved (src/slow_saves.tests).

@@ -3,7 +3,7 @@
 // for the processor to do many at once. alignment.tests has the plain way.
 
 // Words that are spelled alike have the same number.
-pub type Spelling = u16
+pub type WordNumber = u16
 
 // What a pair of words earns if they match.
 pub type Points = u8 where it <= 100
@@ -16,7 +16,7 @@ pub data Alignment { ending: Size = 0, opening: Size = 0, score: Int = 0 }
 
 // `points` has an item for each word of `later`. A tie goes to the longer, so that a misheard first
 // or last word is shown beside the word that it's for.
-pub fn best(earlier: [Spelling], later: [Spelling], points: [Points]) -> Alignment {
+pub fn best(earlier: [WordNumber], later: [WordNumber], points: [Points]) -> Alignment {
   require points.size == later.size
 
   claim result.ending <= earlier.size and result.opening <= later.size
@@ -42,7 +42,12 @@ pub fn best(earlier: [Spelling], later: [Spelling], points: [Points]) -> Alignme
 // `down` those in the last column.
 data Steps { across: List<u8>, down: List<u8> }
 
-fn fill_grid(rows: [Spelling], columns: [Spelling], points: [Points], skip_refund: u8) -> Steps {
+fn fill_grid(
+  rows: [WordNumber],
+  columns: [WordNumber],
+  points: [Points],
+  skip_refund: u8,
+) -> Steps {
   require points.size == columns.size
 
   claim result.across.size == columns.size and result.down.size == rows.size
@@ -68,8 +73,8 @@ fn fill_grid(rows: [Spelling], columns: [Spelling], points: [Points], skip_refun
 // Each cell is given the steps that lead from its top left neighbor, and leaves those that lead to
 // it.
 simd fn fill_diagonal(
-  rows: [Spelling],
-  columns: [Spelling],
+  rows: [WordNumber],
+  columns: [WordNumber],
   points: [Points],
   edit across: [u8],
   edit down: [u8],
@@ -102,8 +107,8 @@ fn peak(steps: [u8], first_score: Int) -> (Size, Int) {
 // No alignment that scores `score` or more covers more words of either list than this, if a match
 // earns at most `points`. That's because each word that it doesn't match is a slip.
 pub fn longest_to_score(
-  earlier: [Spelling],
-  later: [Spelling],
+  earlier: [WordNumber],
+  later: [WordNumber],
   points: Points,
   score: Int,
 ) -> Size {
@@ -124,7 +129,7 @@ const whole_block: u64 = (1 << block_size) - 1
 
 // The most words that both lists have in the same order. This is Allison and Dix's method, with a
 // bit for each word in a block of `later`.
-fn words_in_common(earlier: [Spelling], later: [Spelling]) -> Int {
+fn words_in_common(earlier: [WordNumber], later: [WordNumber]) -> Int {
   highest = max(earlier.max() else 0, later.max() else 0)
   var places = List.filled(Int(highest) + 1, u64(0)), carries = List.filled(earlier.size, u64(0))
   var count = 0

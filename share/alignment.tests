@@ -1,7 +1,7 @@
 import random
 
 // Tries each start in turn, with a whole table of scores for each.
-fn plain_best(earlier: [Spelling], later: [Spelling], points: [Points]) -> Alignment {
+fn plain_best(earlier: [WordNumber], later: [WordNumber], points: [Points]) -> Alignment {
   var found = List<Alignment>()
   for start in 0..=earlier.size {
     var row = List.filled_by(later.size + 1, n => -n)
@@ -25,8 +25,8 @@ fn plain_best(earlier: [Spelling], later: [Spelling], points: [Points]) -> Align
 
 test "the best alignment is the one that the plain way finds" (a: List<u8>, b: List<(u8, Bool)>) {
   vocabulary = each(2, 5, 30)
-  earlier = a.map(n => Spelling(Int(n) % vocabulary))
-  later = b.map(it => Spelling(Int(it.0) % vocabulary))
+  earlier = a.map(n => WordNumber(Int(n) % vocabulary))
+  later = b.map(it => WordNumber(Int(it.0) % vocabulary))
   points = b.map(it => Points(if it.1 { 2 } else { 0 }))
   expect best(earlier, later, points) == plain_best(earlier, later, points)
 }
@@ -36,8 +36,8 @@ type Length = Int where 0 <= it <= 200
 test "the words in common are as many as the plain way finds" (sizes: (Length, Length), seed: u32) {
   var rng = random.new(seed)
   vocabulary = each(1, 3, 50)
-  earlier = List.filled_by(sizes.0, _ => Spelling(rng.below(vocabulary)))
-  later = List.filled_by(sizes.1, _ => Spelling(rng.below(vocabulary)))
+  earlier = List.filled_by(sizes.0, _ => WordNumber(rng.below(vocabulary)))
+  later = List.filled_by(sizes.1, _ => WordNumber(rng.below(vocabulary)))
 
   var row = List.filled(later.size + 1, 0)
   for word in earlier {

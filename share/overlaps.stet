@@ -3,7 +3,7 @@
 import fnv
 import unicode
 import ./alignment
-import ./alignment { Alignment, Points, slip_penalty, Spelling }
+import ./alignment { Alignment, Points, slip_penalty, WordNumber }
 import ./words { Word }
 
 // The last `ending` words of the earlier turn and the first `opening` words of the later one.
@@ -27,7 +27,7 @@ pub fn likeliest(earlier: [Word], later: [Word]) -> Overlap {
     if earlier.ends_with(later[..size]) { size <= min(result.ending, result.opening) }
   }
 
-  (ours, theirs) = spellings(earlier, later)
+  (ours, theirs) = word_numbers(earlier, later)
   var near = closest(ours, theirs, repeat_points: match_points)
 
   // Any two stretches of a roll call line up on "Mr" and "Aye", with a slip for each name, and the
@@ -44,13 +44,13 @@ pub fn likeliest(earlier: [Word], later: [Word]) -> Overlap {
 // Whether turns that match exactly on `size` words line up as well on more, with repeated words
 // counted in full. A board asks this of each join, so it looks no further than it has to.
 pub fn may_be_longer(earlier: [Word], later: [Word], size: Size) -> Bool {
-  (ours, theirs) = spellings(earlier, later)
+  (ours, theirs) = word_numbers(earlier, later)
   furthest = alignment.longest_to_score(ours, theirs, match_points, score: size * match_points)
   is_longer_within(ours, theirs, size, window: min(furthest, sample_words))
     or (furthest > sample_words and is_longer_within(ours, theirs, size, window: furthest))
 }
 
-fn is_longer_within(earlier: [Spelling], later: [Spelling], size: Size, window: Size) -> Bool {
+fn is_longer_within(earlier: [WordNumber], later: [WordNumber], size: Size, window: Size) -> Bool {
   if window <= size { return false }
   near = closest(earlier.last_items(window), later.first_items(window), repeat_points: match_points)
   max(near.ending, near.opening) > size
@@ -75,10 +75,10 @@ pub fn longest_exact(earlier: [Word], later: [Word]) -> Size {
 fn fingerprint(word: Word) -> u64 { fnv.hash_64(word) }
 
 // `repeat_points` is what a match earns if the later turn has had that word before.
-fn closest(earlier: [Spelling], later: [Spelling], repeat_points: Points) -> Alignment {
+fn closest(earlier: [WordNumber], later: [WordNumber], repeat_points: Points) -> Alignment {
   claim result.ending <= earlier.size and result.opening <= later.size
 
-  var seen = Set<Spelling>()
+  var seen = Set<WordNumber>()
   points = later.map(word => Points(if seen.add(word) { match_points } else { repeat_points }))
   near = alignment.best(earlier, later, points)
   if near.score < least_words * match_points { Alignment {} } else { near }
@@ -91,23 +91,23 @@ fn has_several_slips(near: Alignment) -> Bool {
 
 // Whether the start of a long overlap lines up with each word counted only once. The whole of it
 // might not, since the longer it goes on, the fewer of its words are new.
-fn starts_alike(ending: [Spelling], later: [Spelling]) -> Bool {
+fn starts_alike(ending: [WordNumber], later: [WordNumber]) -> Bool {
   ending.size > sample_words
     and closest(ending[..sample_words], later, repeat_points: 0).ending == sample_words
 }
 
-// Numbers the later turn's spellings from 1, and gives 0 to any that only the earlier turn has. A
-// turn of 20,000 characters can't use up the numbers.
-fn spellings(earlier: [Word], later: [Word]) -> (List<Spelling>, List<Spelling>) {
+// Numbers the later turn's different words from 1, and gives 0 to any that only the earlier turn
+// has. A turn of 20,000 characters can't use up the numbers.
+fn word_numbers(earlier: [Word], later: [Word]) -> (List<WordNumber>, List<WordNumber>) {
   claim result.0.size == earlier.size and result.1.size == later.size
 
-  var numbers = Map<Text, Spelling>()
-  theirs = later.map(word => numbers.get_or_insert(spelling(word), Spelling(numbers.size + 1)))
-  (earlier.map(word => numbers.get(spelling(word)) else 0), theirs)
+  var numbers = Map<Text, WordNumber>()
+  theirs = later.map(word => numbers.get_or_insert(as_compared(word), WordNumber(numbers.size + 1)))
+  (earlier.map(word => numbers.get(as_compared(word)) else 0), theirs)
 }
 
 // A word that's all punctuation stays as it is.
-fn spelling(word: Word) -> Text {
+fn as_compared(word: Word) -> Text {
   letters = letters_of(word)
   if letters.is_empty() { word } else { letters }
 }

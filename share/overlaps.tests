@@ -74,7 +74,7 @@ test "the quick search for a longer overlap answers as a search of both whole tu
 
   formula = words.split("Question put and agreed to.")
   (earlier, later) = (before + formula + passage + formula, formula + heard + formula + after)
-  (ours, theirs) = spellings(earlier, later)
+  (ours, theirs) = word_numbers(earlier, later)
   whole = closest(ours, theirs, repeat_points: match_points)
   expect may_be_longer(earlier, later, 5) == (max(whole.ending, whole.opening) > 5)
 }

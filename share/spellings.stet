@@ -1,4 +1,4 @@
-// Finds a misspelled name in a turn's text.
+// Finds a misspelled name in a turn's text, and replaces it.
 import unicode
 
 pub type Spelling = Text
@@ -14,17 +14,24 @@ fn is_short_line(text: Str) -> Bool {
 }
 
 // `text` may be too long for a turn.
-pub data Mended { text: Text, matches: Size }
+pub data Replaced { text: Text, matches: Size }
 
-pub fn Spellings.mend(self, text: Str) -> Mended {
+pub fn Spellings.replace_in(self, text: Str) -> Replaced {
+  spec wrong = unicode.trim(@wrong)
+  spec right = unicode.trim(@right)
+
   // The two texts are the same pieces, with one spelling or the other in each gap that's counted.
-  spec pieces = around_matches(text, unicode.trim(@wrong), unicode.trim(@right))
-  claim text == pieces.join(unicode.trim(@wrong))
-  claim result.text == pieces.join(unicode.trim(@right)) and result.matches == pieces.size - 1
+  spec pieces = around_matches(text, wrong, right)
+  claim text == pieces.join(wrong)
+  claim result.text == pieces.join(right) and result.matches == pieces.size - 1
   claim if result.matches == 0 { result.text == text }
 
-  kept = around_matches(text, unicode.trim(@wrong), unicode.trim(@right))
-  Mended { text: kept.join(unicode.trim(@right)), matches: kept.size - 1 }
+  replace_matches(text, unicode.trim(@wrong), unicode.trim(@right))
+}
+
+fn replace_matches(text: Str, wrong: Str, right: Str) -> Replaced {
+  kept = around_matches(text, wrong, right)
+  Replaced { text: kept.join(right), matches: kept.size - 1 }
 }
 
 // The text before the first match, between each two, and after the last.

@@ -1,33 +1,33 @@
-fn mended(text: Str, wrong: Str, right: Str) -> (Text, Int) {
-  result = Spellings { wrong, right }.mend(text)
+fn replaced(text: Str, wrong: Str, right: Str) -> (Text, Int) {
+  result = Spellings { wrong, right }.replace_in(text)
   (result.text, result.matches)
 }
 
 test "only whole words match, with the same capitals and accents" {
-  expect mended("Lind, Lind's, (Lind) Berg-Lind, Lindqvist, lind, Lindé, Lind2", "Lind", "Lund")
+  expect replaced("Lind, Lind's, (Lind) Berg-Lind, Lindqvist, lind, Lindé, Lind2", "Lind", "Lund")
     == ("Lund, Lund's, (Lund) Berg-Lund, Lindqvist, lind, Lindé, Lind2", 4)
-  expect mended("éLind 2Lind Lindя Lind٣ 林Lind", "Lind", "Lund").1 == 0
-  expect mended("“Lind”—Lind_\u{a0}Lind", "Lind", "Lund") == ("“Lund”—Lund_\u{a0}Lund", 3)
-  expect mended("", "Lind", "Lund") == ("", 0)
+  expect replaced("éLind 2Lind Lindя Lind٣ 林Lind", "Lind", "Lund").1 == 0
+  expect replaced("“Lind”—Lind_\u{a0}Lind", "Lind", "Lund") == ("“Lund”—Lund_\u{a0}Lund", 3)
+  expect replaced("", "Lind", "Lund") == ("", 0)
 }
 
 test "an accent that's typed by itself is part of its letter" {
-  expect mended("Linde\u{301} e\u{301}Linde Linde", "Linde", "Lund")
+  expect replaced("Linde\u{301} e\u{301}Linde Linde", "Linde", "Lund")
     == ("Linde\u{301} e\u{301}Linde Lund", 1)
-  expect mended("राम रामा", "राम", "श्याम") == ("श्याम रामा", 1)
-  expect mended("❤\u{fe0f}Lind", "Lind", "Lund") == ("❤\u{fe0f}Lund", 1)
+  expect replaced("राम रामा", "राम", "श्याम") == ("श्याम रामा", 1)
+  expect replaced("❤\u{fe0f}Lind", "Lind", "Lund") == ("❤\u{fe0f}Lund", 1)
 }
 
 test "matches go from left to right, and what's put in isn't searched again" {
-  expect mended("Berg and Berg\nno no no", "Berg", "van der Berg")
+  expect replaced("Berg and Berg\nno no no", "Berg", "van der Berg")
     == ("van der Berg and van der Berg\nno no no", 2)
-  expect mended("no no no", "no no", "aye") == ("aye no", 1)
-  expect mended("Arno no no", "no no", "aye") == ("Arno aye", 1)
-  expect mended("(a)(a)", "(a)", "b") == ("bb", 2)
+  expect replaced("no no no", "no no", "aye") == ("aye no", 1)
+  expect replaced("Arno no no", "no no", "aye") == ("Arno aye", 1)
+  expect replaced("(a)(a)", "(a)", "b") == ("bb", 2)
 }
 
 test "spaces are dropped from a spelling's ends, and from nowhere else" {
-  expect mended(" Ms  Okafo\r\n\nMs Okafo\tMs\nOkafo ", "\u{a0}Ms Okafo ", " Ms  Okafor\n")
+  expect replaced(" Ms  Okafo\r\n\nMs Okafo\tMs\nOkafo ", "\u{a0}Ms Okafo ", " Ms  Okafor\n")
     == (" Ms  Okafo\r\n\nMs  Okafor\tMs\nOkafo ", 1)
 }
 
@@ -62,7 +62,7 @@ fn has_whole(text: [Sign], name: [Sign], at: Int) -> Bool {
     and text.get(at + name.size)?.is_in_words != true
 }
 
-fn plainly_mended(text: [Sign], wrong: [Sign], right: [Sign]) -> (Text, Int) {
+fn plainly_replaced(text: [Sign], wrong: [Sign], right: [Sign]) -> (Text, Int) {
   var out = "", count = 0, at = 0
   while at < text.size {
     is_right_already = List.filled_by(at + 1, from => from).any(from => {
@@ -82,12 +82,12 @@ fn plainly_mended(text: [Sign], wrong: [Sign], right: [Sign]) -> (Text, Int) {
   (out, count)
 }
 
-test "mending agrees with a plain reading of the rules" (start: List<Sign>, end: List<Sign>) {
+test "replacing agrees with a plain reading of the rules" (start: List<Sign>, end: List<Sign>) {
   wrong: List<Sign> = each([:a], [:accented], [:dash], [:a, :space, :a], [:dash, :a, :dash])
   right: List<Sign> =
     each([:digit], wrong + [:space] + wrong, [:digit, :space] + wrong, wrong + [:dash, :digit])
   for text in [start + end, start + right + end] {
-    expect mended(written(text), written(wrong), written(right))
-      == plainly_mended(text, wrong, right)
+    expect replaced(written(text), written(wrong), written(right))
+      == plainly_replaced(text, wrong, right)
   }
 }

@@ -26,7 +26,7 @@
 .turns tr > :first-child { text-align: start }
 .turns th:first-child button { flex-direction: row }
 .turns.matches { max-height: 35vh }
-dialog.respelling { width: 36rem }
+dialog.replacement { width: 36rem }
 .back { display: inline-flex; align-items: center; gap: 0.375rem; width: fit-content; text-decoration: none }
 .back + header { margin-top: -0.75rem }
 h1 .badge { vertical-align: middle; font-family: var(--font-sans); letter-spacing: normal }

@@ -51,7 +51,7 @@ pub fn Model.may_review(self, person: Person, number: Int) -> Bool {
 }
 
 // Replaces a whole word, and says how often each turn that's changed had it.
-pub fn Model.respell(edit self, wrong: Str, right: Str) -> List<Int> {
+pub fn Model.replace_word(edit self, wrong: Str, right: Str) -> List<Int> {
   var counts = List<Int>()
   for edit turn in @turns {
     if turn.stage is :approved or not turn.words.has(wrong) { continue }

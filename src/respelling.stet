@@ -1,4 +1,5 @@
-// Replacing a misspelled name throughout a sitting.
+// Replacing a misspelled name throughout a sitting. This file's name is in its calls' addresses,
+// which open tabs and scripts rely on. Everywhere else the word is "replace".
 import calls { Seen }
 import fields
 import time { Date }
@@ -24,7 +25,7 @@ export query preview(staff: Staff, db: State, day: Date, spellings: Spellings) -
   turns = found_in(plan(db, user, day, spellings))
   wordings = List.filled_by(db.turn_count(day), i => i + 1).filter(number => {
     db.settlement(user, (day, number)) is some(settlement)
-      and spellings.mend(words.to_text(settlement.wording)).matches > 0
+      and spellings.replace_in(words.to_text(settlement.wording)).matches > 0
       and db.join(user, (day, number)) is some(:settled(_))
   })
 
@@ -41,7 +42,7 @@ export mutation replace(
 ) -> Tally {
   claim if fails { identical(db, old db) } else { db.differs_only_in_turns(old db) }
 
-  // The day's turns have their text mended, unless they're approved, and nothing else changes.
+  // The day's turns have the spelling replaced, unless they're approved, and nothing else changes.
   spec last = (old db).turn_count(day)
   claim if succeeds {
     every place: Place {
@@ -49,7 +50,7 @@ export mutation replace(
           and is_in_rota(place, day, last)
           and was.status != :approved {
         db.turn_at(place) is some(now)
-          and now.text == spellings.mend(was.text).text
+          and now.text == spellings.replace_in(was.text).text
           and now == Turn { ..was, text: now.text }
       } else {
         db.turn_at(place) == (old db).turn_at(place)
@@ -57,33 +58,33 @@ export mutation replace(
     }
   }
 
-  // They're told the real total, since `plan` claims that each step has its turn's matches.
+  // They're told the real total, since `plan` claims each turn's matches.
   claim if succeeds {
-    planned = plan(old db, User.of_staff(staff), day, spellings)
-    seen.value == found_in(planned)
+    as_planned = plan(old db, User.of_staff(staff), day, spellings)
+    seen.value == found_in(as_planned)
       and result.matches
-        == planned.sum(it => if it.found.is_approved { 0 } else { it.found.matches })
-      and result.turns == planned.count(it => it.found.matches > 0 and not it.found.is_approved)
+        == as_planned.sum(it => if it.found.is_approved { 0 } else { it.found.matches })
+      and result.turns == as_planned.count(it => it.found.matches > 0 and not it.found.is_approved)
   }
 
-  steps = plan(db, User.of_staff(staff), day, spellings)
-  seen.check_unchanged(found_in(steps))
-  for i, step in steps {
+  turns = plan(db, User.of_staff(staff), day, spellings)
+  seen.check_unchanged(found_in(turns))
+  for i, planned in turns {
     invariant db.keeps_approved_turns(old db) and db.differs_only_in_turns(old db)
     invariant every place: Place {
       db.turn_at(place)
         == if is_in_rota(place, day, i) {
-          some(steps[place.1 - 1].turn)
+          some(turns[place.1 - 1].turn)
         } else {
           (old db).turn_at(place)
         }
     }
 
-    if step.found.is_approved or step.found.matches == 0 { continue }
-    db.put_turn((day, i + 1), step.turn)
+    if planned.found.is_approved or planned.found.matches == 0 { continue }
+    db.put_turn((day, i + 1), planned.turn)
   }
 
-  counts = steps.map(step => if step.found.is_approved { 0 } else { step.found.matches })
+  counts = turns.map(planned => if planned.found.is_approved { 0 } else { planned.found.matches })
   Tally { matches: counts.sum(), turns: counts.count(matches => matches > 0) }
 }
 
@@ -92,20 +93,20 @@ spec fn is_in_rota(place: Place, day: Date, last: Int) -> Bool {
 }
 
 // A turn as the replacement will leave it.
-data Step { found: Found, turn: Turn }
+data PlannedTurn { found: Found, turn: Turn }
 
-fn plan(db: State, user: User, day: Date, spellings: Spellings) -> List<Step> {
+fn plan(db: State, user: User, day: Date, spellings: Spellings) -> List<PlannedTurn> {
   claim if succeeds { result.size == db.turn_count(day) }
   claim if succeeds {
-    every i, step in result {
+    every i, planned in result {
       db.turn_at((day, i + 1)) is some(was)
-        and step.found.number == i + 1
-        and step.found.matches == spellings.mend(was.text).matches
-        and step.found.is_approved == (was.status is :approved)
-        and step.turn == Turn { ..was, text: step.turn.text }
-        and (if step.found.matches == 0 { step.turn == was })
-        and step.turn.text
-          == if was.status is :approved { was.text } else { spellings.mend(was.text).text }
+        and planned.found.number == i + 1
+        and planned.found.matches == spellings.replace_in(was.text).matches
+        and planned.found.is_approved == (was.status is :approved)
+        and planned.turn == Turn { ..was, text: planned.turn.text }
+        and (if planned.found.matches == 0 { planned.turn == was })
+        and planned.turn.text
+          == if was.status is :approved { was.text } else { spellings.replace_in(was.text).text }
     }
   }
 
@@ -115,18 +116,19 @@ fn plan(db: State, user: User, day: Date, spellings: Spellings) -> List<Step> {
     fail calls.forbidden("Only an editor can replace a spelling.")
   }
 
+  // This refuses a day with no sitting, whose empty rota would otherwise just have no matches.
   _ = db.sitting(day)
   db.rota(user, day).map(((number, turn)) => {
-    mended = spellings.mend(turn.text)
-    found = Found { number, matches: mended.matches, is_approved: turn.status is :approved }
-    if found.is_approved { return Step { found, turn } }
-    text = Transcript.of(mended.text) else fail too_long(number)
-    Step { found, turn: Turn { ..turn, text } }
+    replaced = spellings.replace_in(turn.text)
+    found = Found { number, matches: replaced.matches, is_approved: turn.status is :approved }
+    if found.is_approved { return PlannedTurn { found, turn } }
+    text = Transcript.of(replaced.text) else fail too_long(number)
+    PlannedTurn { found, turn: Turn { ..turn, text } }
   })
 }
 
-fn found_in(steps: [Step]) -> List<Found> {
-  steps.map(step => step.found).filter(found => found.matches > 0)
+fn found_in(turns: [PlannedTurn]) -> List<Found> {
+  turns.map(planned => planned.found).filter(found => found.matches > 0)
 }
 
 fn too_long(number: Int) -> calls.CallError {

@@ -25,7 +25,7 @@ const as_heard: List<Text> = [
   "soon.\nMs Okafor: Not at all.\nMr Lind: Is that Ms Okafo's last word?",
 ]
 
-const as_mended: List<Text> = [
+const as_replaced: List<Text> = [
   "Ms Okafor: Fares have doubled.\nMr Lind: I thank Ms Okafor for giving way",
   "I thank Ms Okafor for giving way so soon.\nMs Okafor: Not at all.",
   "soon.\nMs Okafor: Not at all.\nMr Lind: Is that Ms Okafor's last word?",
@@ -46,7 +46,7 @@ fn found_by(team: Team, spellings: Spellings = okafo) -> List<Found> {
   team.editor.send(Server.respelling.preview(day, spellings)).turns
 }
 
-fn mend(team: Team, spellings: Spellings = okafo) -> Tally {
+fn replace_name(team: Team, spellings: Spellings = okafo) -> Tally {
   team.editor.send(Server.respelling.replace(day, spellings, Seen.of(found_by(team, spellings))))
 }
 
@@ -57,19 +57,20 @@ fn texts(team: Team, date: Date = day) -> List<Text> {
 fn stages_of(team: Team) -> List<Stage> { listed_turns(team).map(turn => turn.stage) }
 fn join_before(team: Team, number: Int) -> JoinStage { listed_turns(team)[number - 1].join }
 
-test "a name is mended in every turn, and reaches the record and its member's page" {
+test "a name is replaced in every turn, and reaches the record and its member's page" {
   spellings = Spellings { wrong: each("Okafo", " Okafo "), right: "Okafor" }
   play(() => {
     team = team_that_misheard()
     expect found_by(team, spellings).map(it => (it.number, it.matches)) == [(1, 2), (2, 1), (3, 1)]
     expect texts(team) == as_heard and listed_turns(team)[0].has_unknown_speaker
 
-    expect mend(team, spellings) == Tally { matches: 4, turns: 3 } and texts(team) == as_mended
+    expect replace_name(team, spellings) == Tally { matches: 4, turns: 3 }
+      and texts(team) == as_replaced
     expect stages_of(team) == [:filed, :filed, :awaited] and join_before(team, 2) is :agreed
     expect not listed_turns(team)[0].has_unknown_speaker
-    expect found_by(team) == [] and mend(team) == Tally { matches: 0, turns: 0 }
+    expect found_by(team) == [] and replace_name(team) == Tally { matches: 0, turns: 0 }
 
-    type_turn(team, 3, as_mended[2])
+    type_turn(team, 3, as_replaced[2])
     finish(team)
     expect released() == [
       "Ms Okafor: Fares have doubled.",
@@ -81,26 +82,26 @@ test "a name is mended in every turn, and reaches the record and its member's pa
   })
 }
 
-test "an admin can mend too, but not a reporter or a visitor" {
+test "an admin can replace a name too, but not a reporter or a visitor" {
   play(() => {
     team = team_that_misheard()
     looking = Server.respelling.preview(day, okafo)
-    mending = Server.respelling.replace(day, okafo, Seen.of(found_by(team)))
+    confirming = Server.respelling.replace(day, okafo, Seen.of(found_by(team)))
     expect team.ann.send(looking) fails e and e.kind is :forbidden
-    expect team.ann.send(mending) fails e and e.kind is :forbidden
+    expect team.ann.send(confirming) fails e and e.kind is :forbidden
     expect anonymous().send(looking) fails e and e.kind is :signed_out
-    expect anonymous().send(mending) fails e and e.kind is :signed_out
+    expect anonymous().send(confirming) fails e and e.kind is :signed_out
     expect texts(team) == as_heard
-    expect signed_in("admin").send(mending) == Tally { matches: 4, turns: 3 }
+    expect signed_in("admin").send(confirming) == Tally { matches: 4, turns: 3 }
   })
 }
 
 test "a join that was disputed over the name is then agreed" {
   play(() => {
     team = team_that_misheard()
-    type_turn(team, 2, as_mended[1])
+    type_turn(team, 2, as_replaced[1])
     expect join_before(team, 2) is :disputed
-    expect mend(team) == Tally { matches: 3, turns: 2 } and join_before(team, 2) is :agreed
+    expect replace_name(team) == Tally { matches: 3, turns: 2 } and join_before(team, 2) is :agreed
   })
 }
 
@@ -112,7 +113,7 @@ test "a turn keeps its reporter and its note, and another sitting and the roll a
     file_turns(team, as_heard, next_day)
     team.editor.send(Server.roll.paste("Obi Okafo; Hills; Mr Okafo"))
     members = team.editor.send(Server.roll.list())
-    expect mend(team) == Tally { matches: 4, turns: 3 }
+    expect replace_name(team) == Tally { matches: 4, turns: 3 }
     if each(false, true) {
       kill()
       start([])
@@ -120,21 +121,22 @@ test "a turn keeps its reporter and its note, and another sitting and the roll a
 
     turn = team.ann.send(Server.turns.get(day, 1))
     expect (turn.reporter, turn.stage, turn.note) == ("ann", :sent_back, some("Check Okafo."))
-    expect texts(team) == as_mended and texts(team, date: next_day) == as_heard
+    expect texts(team) == as_replaced and texts(team, date: next_day) == as_heard
     expect team.editor.send(Server.roll.list()) == members
   })
 }
 
-test "a draft is mended by whole words, from left to right" {
+test "a name in a draft is replaced by whole words, from left to right" {
   play(() => {
     team = team_with_turns(1)
     type_turn(team, 1, "Lind, Lind's, (Lind) Berg-Lind, Lindqvist, lind, Lindé, Lind2", step: :save)
-    expect mend(team, Spellings { wrong: "Lind", right: "Lund" }) == Tally { matches: 4, turns: 1 }
+    expect replace_name(team, Spellings { wrong: "Lind", right: "Lund" })
+      == Tally { matches: 4, turns: 1 }
     expect texts(team) == ["Lund, Lund's, (Lund) Berg-Lund, Lindqvist, lind, Lindé, Lind2"]
 
     type_turn(team, 1, "Berg and Berg\nno no no", step: :save)
-    expect mend(team, Spellings { wrong: "Berg", right: "van der Berg" }).matches == 2
-    expect mend(team, Spellings { wrong: "no no", right: "aye" }).matches == 1
+    expect replace_name(team, Spellings { wrong: "Berg", right: "van der Berg" }).matches == 2
+    expect replace_name(team, Spellings { wrong: "no no", right: "aye" }).matches == 1
     expect texts(team) == ["van der Berg and van der Berg\naye no"]
   })
 }
@@ -159,19 +161,20 @@ fn long_turn(characters: Int) -> Text { "Okafo {"é".repeat(characters - 6)}" }
 test "the first turn that would grow too long refuses the whole replacement" {
   play(() => {
     team = team_that_misheard()
-    mending = Server.respelling.replace(day, okafo, Seen.of(found_by(team)))
+    confirming = Server.respelling.replace(day, okafo, Seen.of(found_by(team)))
     type_turn(team, 3, long_turn(20_000), step: :save)
     refusal = "Turn 3 would have over 20,000 characters, so nothing can be replaced."
     expect found_by(team) fails e and e.message == refusal
-    expect team.editor.send(mending) fails e and e.message == refusal
+    expect team.editor.send(confirming) fails e and e.message == refusal
     expect texts(team) == [as_heard[0], as_heard[1], long_turn(20_000)]
 
     type_turn(team, 2, long_turn(20_000))
-    expect team.editor.send(mending) fails e and e.message.starts_with("Turn 2 ")
+    expect team.editor.send(confirming) fails e and e.message.starts_with("Turn 2 ")
 
     type_turn(team, 2, as_heard[1])
     type_turn(team, 3, long_turn(19_999), step: :save)
-    expect mend(team) == Tally { matches: 4, turns: 3 } and texts(team)[2].char_count() == 20_000
+    expect replace_name(team) == Tally { matches: 4, turns: 3 }
+      and texts(team)[2].char_count() == 20_000
   })
 }
 
@@ -204,21 +207,21 @@ test "an approved turn is left alone, however long, and isn't counted as replace
     for number in [1, 3] { approve_turn(team, number) }
     expect found_by(team).map(it => (it.matches, it.is_approved))
       == [(2, true), (1, false), (1, true)]
-    expect mend(team) == Tally { matches: 1, turns: 1 }
-    expect texts(team) == [as_heard[0], as_mended[1], long_turn(20_000)]
+    expect replace_name(team) == Tally { matches: 1, turns: 1 }
+    expect texts(team) == [as_heard[0], as_replaced[1], long_turn(20_000)]
     expect stages_of(team) == [:stitched, :filed, :approved] and join_before(team, 2) is :disputed
   })
 }
 
-test "a settlement lapses if the name is mended in or near its overlap, and otherwise stands" {
+test "a settlement lapses if the name is replaced in or near its overlap, and otherwise stands" {
   play(() => {
     team = team_that_misheard()
     settle_join(team, 2, 7, "I do thank Ms Okafo for giving way")
     expect team.editor.send(Server.respelling.preview(day, okafo)).wordings == [2]
-    expect mend(team, Spellings { wrong: "last", right: "final" }).matches == 1
+    expect replace_name(team, Spellings { wrong: "last", right: "final" }).matches == 1
     expect join_before(team, 2) is :settled
 
-    expect mend(team) == Tally { matches: 4, turns: 3 }
+    expect replace_name(team) == Tally { matches: 4, turns: 3 }
     expect team.editor.send(Server.settling.get(day, 2)).dispute == :outdated
     expect team.editor.send(Server.respelling.preview(day, okafo)).wordings == []
   })
@@ -227,14 +230,14 @@ test "a settlement lapses if the name is mended in or near its overlap, and othe
 test "a replacement is refused if its numbers have changed, but keeps any other typing" {
   play(() => {
     team = team_that_misheard()
-    mending = Server.respelling.replace(day, okafo, Seen.of(found_by(team)))
+    confirming = Server.respelling.replace(day, okafo, Seen.of(found_by(team)))
     type_turn(team, 3, "Okafo, Okafo", step: :save)
-    expect team.editor.send(mending) fails e and e.code == "changed_elsewhere"
+    expect team.editor.send(confirming) fails e and e.code == "changed_elsewhere"
     expect texts(team) == [as_heard[0], as_heard[1], "Okafo, Okafo"]
 
     type_turn(team, 3, "Okafo, at last", step: :save)
-    expect team.editor.send(mending) == Tally { matches: 4, turns: 3 }
-    expect texts(team) == [as_mended[0], as_mended[1], "Okafor, at last"]
+    expect team.editor.send(confirming) == Tally { matches: 4, turns: 3 }
+    expect texts(team) == [as_replaced[0], as_replaced[1], "Okafor, at last"]
   })
 }
 
@@ -247,7 +250,7 @@ test "a name that's already right is left alone, so a second editor is stopped" 
     team = team_with_turns(1)
     type_turn(team, 1, half_right, step: :save)
     second = Server.respelling.replace(day, berg, Seen.of(found_by(team, berg)))
-    expect mend(team, berg) == Tally { matches: 1, turns: 1 } and texts(team) == [all_right]
+    expect replace_name(team, berg) == Tally { matches: 1, turns: 1 } and texts(team) == [all_right]
     expect signed_in("admin").send(second) fails e and e.code == "changed_elsewhere"
     expect texts(team) == [all_right] and found_by(team, berg) == []
 
@@ -256,36 +259,36 @@ test "a name that's already right is left alone, so a second editor is stopped" 
   })
 }
 
-test "nobody approves or overwrites a turn that was mended after they read it" {
+test "nobody approves or overwrites a turn that a replacement changed after they read it" {
   play(() => {
     team = team_that_misheard()
-    _ = mend(team)
+    _ = replace_name(team)
     expect team.editor.send(Server.review.approve(day, 1, Seen.of(as_heard[0]))) fails e
       and e.code == "changed_elsewhere"
     expect team.ann.send(Server.turns.write(day, 3, Edit.of(as_heard[2], "Okafo"), :save)) fails e
       and e.code == "changed_elsewhere"
-    expect texts(team) == as_mended and stages_of(team) == [:filed, :filed, :awaited]
+    expect texts(team) == as_replaced and stages_of(team) == [:filed, :filed, :awaited]
   })
 }
 
-test "if two editors mend while a third approves, just one of them succeeds" {
+test "if two editors replace a name while a third approves, just one of them succeeds" {
   play(() => {
     team = team_that_misheard()
-    mending = Server.respelling.replace(day, okafo, Seen.of(found_by(team)))
+    confirming = Server.respelling.replace(day, okafo, Seen.of(found_by(team)))
     approving = Server.review.approve(day, 1, Seen.of(as_heard[0]))
     simulate(only: [], () => {
       is_done = tasks.map([1, 2, 3], n => {
         reply = if n == 3 {
           team.editor.post_call(approving)
         } else {
-          team.editor.post_call(mending)
+          team.editor.post_call(confirming)
         }
 
         reply.status() < 300
       })
 
       expect is_done.count(it => it) == 1
-      expect texts(team) == if is_done[2] { as_heard } else { as_mended }
+      expect texts(team) == if is_done[2] { as_heard } else { as_replaced }
     })
   })
 }
@@ -317,7 +320,7 @@ test "an editor sees each turn's matches, cancels, confirms, and then finds none
     tab.set_network(each(:ok, :lost_reply(1)))
     tab.click("Replace")
     expect becomes_true(10s, () => tab.is_visible("Replaced 4 matches in 3 turns."))
-    expect texts(team) == as_mended and tab.count(css("dialog")) == 0
+    expect texts(team) == as_replaced and tab.count(css("dialog")) == 0
     expect tab.texts(css("tbody tr > :nth-child(4)")) == ["Filed", "Filed", "Awaited"]
 
     look_for(tab, "Okafo", "Okafor")
@@ -336,7 +339,7 @@ test "a second editor whose confirmation arrives later is told that the text has
     look_for(tab, berg.wrong, berg.right)
     tab.set_network(:late_request(1s))
     tab.click("Replace")
-    _ = mend(team, berg)
+    _ = replace_name(team, berg)
     wait(2s)
     expect tab.has_text(css("body"), "has changed since")
       and texts(team) == ["Ms van der Berg: No."]

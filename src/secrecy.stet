@@ -114,6 +114,9 @@ pub fn board_keeps_secrets(db: State, secrets: Secrets, user: User, day: Date) -
   proof_only(identical(first, second))
 }
 
+// A preview counts matches in drafts, so guessing at spellings would spell one out. Editors may
+// read drafts anyway, and today all staff are editors. This is for the day that `staff_role` in
+// rules.stet is lowered to let in someone who isn't.
 pub fn preview_keeps_secrets(
   db: State,
   secrets: Secrets,

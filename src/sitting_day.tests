@@ -52,7 +52,7 @@ test "those days are busy enough to reach each kind of step" with scenarios {
     "hand over", "hand over refused", "settle", "settle refused", "extend", "extend refused",
     "shorten", "shorten refused", "close", "close refused", "reopen", "restart", "agreed",
     "settled", "differs", "no_overlap", "too_short", "outdated", "out_of_reach", "reworded",
-    "respell", "respell refused", "respelled around an approved turn",
+    "replace", "replace refused", "replaced around an approved turn",
   ]
 
   play(() => {
@@ -78,7 +78,7 @@ fn Day.take_step(edit self) {
     3 => @hand_over(person, number)
     4 => @approve(person, number)
     5 => @settle(person, number)
-    6 => @respell(person, number)
+    6 => @replace_name(person, number)
     else => if not turn.is_filed() {
       @write(turn.reporter, number)
     } else if @model.join(number, is_doubted: true) is :disputed {
@@ -218,17 +218,17 @@ fn Day.settle(edit self, person: Person, number: Int) {
 }
 
 // The word is near a turn's start, so the turn before may have it too.
-fn Day.respell(edit self, person: Person, number: Int) {
+fn Day.replace_name(edit self, person: Person, number: Int) {
   spoken = @model.turn(number).words.filter(word => word != "\n")
   wrong = @rng.choice(spoken.first_items(10)) else return
   spellings = Spellings { wrong, right: "{wrong}y" }
   found = @team.editor.send(Server.respelling.preview(day, spellings)).turns
   (client, call) = (@client(person), Server.respelling.replace(day, spellings, Seen.of(found)))
   var told = respelling.Tally { matches: 0, turns: 0 }
-  if @attempt("respell", person is :editor, () => { told = client.send(call) }) {
-    counts = @model.respell(wrong, spellings.right)
+  if @attempt("replace", person is :editor, () => { told = client.send(call) }) {
+    counts = @model.replace_word(wrong, spellings.right)
     expect (told.matches, told.turns) == (counts.sum(), counts.size)
-    if 0 < counts.size < found.size { @seen.add("respelled around an approved turn") }
+    if 0 < counts.size < found.size { @seen.add("replaced around an approved turn") }
   }
 
   for it in found {

@@ -6,7 +6,7 @@ import ../../src/desk
 import ../../src/sittings
 import ./layout { DeskLayout }
 import ./progress { Figures, HoldUp, Seam }
-import ./respelling_form { RespellButton }
+import ./replacement_form { ReplaceButton }
 import ./rota_forms { AddTurns, RemoveUnused }
 import ./sitting_buttons { DiscardButton, RetitleButton }
 import ./turn_table { TurnTable }
@@ -23,7 +23,7 @@ view BoardScreen(day: Date) at "/desk/{day}" in DeskLayout {
       <a class="button ghost" href="/record/{day}">"Read the record"</a>
     }
     if @me.is_editor {
-      if not @board.turns.is_empty() { <RespellButton day={day}/> }
+      if not @board.turns.is_empty() { <ReplaceButton day={day}/> }
       <RetitleButton day={day} title={@board.title}/>
       if @board.is_closed {
         <button on.click={await Server.sittings.reopen(day)}>"Reopen"</button>

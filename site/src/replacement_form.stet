@@ -8,19 +8,19 @@ import ../../share/spellings { Spellings }
 import ../../src/respelling { Found, Preview, Tally }
 import ./layout { Field }
 
-pub view RespellButton(day: Date) {
+pub view ReplaceButton(day: Date) {
   var is_open = false
 
   <button class="ghost" on.click={@is_open = true}>"Replace a name"</button>
-  if @is_open { <RespellDialog day={day} on.close={@is_open = false}/> }
+  if @is_open { <ReplaceDialog day={day} on.close={@is_open = false}/> }
 }
 
-view RespellDialog(day: Date, on.close) {
+view ReplaceDialog(day: Date, on.close) {
   var asked: Spellings? = none
 
   fn ask(spellings: Spellings) { @asked = spellings }
 
-  <dialog.Dialog aria-label="Replacing a name" class="respelling" on.close={on.close()}>
+  <dialog.Dialog aria-label="Replacing a name" class="replacement" on.close={on.close()}>
     <h2>"Replace a name throughout this sitting"</h2>
     // Typing takes the matches away, so what's confirmed is always what the fields say.
     <form on.submit={ask(form)} on.input={@asked = none}>

@@ -5,7 +5,7 @@ import { call, callWithin, fileTurn, openSitting, withServer } from "./server.mj
 
 const count = 200;
 
-async function checkReplacement(day, text, spellings, matchesEach, mended) {
+async function checkReplacement(day, text, spellings, matchesEach, replaced) {
   await openSitting(day, count);
   for (let number = 1; number <= count; number++) await fileTurn(day, number, text);
 
@@ -14,7 +14,7 @@ async function checkReplacement(day, text, spellings, matchesEach, mended) {
   const told = await call("respelling/replace", { day, spellings, seen: turns });
   assert.deepEqual(told, { matches: count * matchesEach, turns: count });
   for (const number of [1, count]) {
-    assert.equal((await call("turns/get", { day, number })).text, mended);
+    assert.equal((await call("turns/get", { day, number })).text, replaced);
   }
 }
 
