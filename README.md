@@ -1,123 +1,109 @@
 # The Official Record
 
-A transcript desk for a parliament, written in Stet. Reporters each type a numbered turn of debate, overlapping their neighbors. The desk matches the end of each turn with the start of the next, and shows the two side by side where they differ. An editor settles those joins and approves the turns, and can replace a misheard name in all the turns that aren't yet approved. The public reads one record that grows through the day, with paragraph numbers to cite. Editors keep a roll of members, so the desk warns of an unknown speaker, and each member has a public page of their speeches. NOTES.md has the rules, and REVIEWS.md what a review tried and found.
+This is a transcript desk for a parliament. Reporters each type a *turn* of a few minutes' debate, and overlap their neighbors on purpose. The desk matches the end of each turn with the start of the next, which makes a *join*, and shows the two side by side where they differ. An editor settles those joins and approves the turns. The public reads one record that grows through the day, with paragraph numbers to cite.
+
+Editors can also replace a misheard name throughout a sitting, publish corrections, and keep a roll of members, each of whom gets a public page of their speeches. SPEC.md is the brief, and NOTES.md has the rules.
 
 ## Trying it
 
+You need Stet, and Node 22.15 or later. This starts the server, with an admin to sign in as:
+
     ADMIN_EMAIL=you@example.com ADMIN_PASSWORD=a-long-password stet run --watch
 
-That needs Node 22.15 or later. The server also starts with no settings, but then nobody can sign in.
+1. Sign in at http://127.0.0.1:8081/desk. Press "Open a sitting", give it a title and press "Open".
+2. On the sitting's board, press "Add turns". Choose Admin as the reporter, start at 14:30 and add two.
+3. Open turn 1 and type this. Then press "File turn" and "Approve turn", and confirm.
 
-1. Sign in at http://127.0.0.1:8081/desk, and invite reporters under People. Their mail is printed. You can take turns yourself too.
-2. Open a sitting, and add some turns.
-3. Type and file two turns that share a sentence. Change a word of it in one, to see a dispute.
-4. Settle the join and approve both turns. Until then, "Replace a name" on the board mends a spelling in both at once. The record's last 300 words or so wait for the next turn, or until you close the sitting.
-5. Under Roll, add a member whose label is one of your speakers, such as "Ms Okafor". Their speeches are then at http://127.0.0.1:8081/members.
+       The Speaker: Order.
+       Ms Okafor: The new pier has cost us fifteen million pounds
 
-Editors can invite reporters and disable them. Admins give roles, and can demote or disable each other.
+4. Go back to the board, and do the same for turn 2.
 
-## Limits on finding an overlap
+       pier has cost us fifty million pounds in all.
+       Mr Lind: It was worth it.
 
-Both turns are searched whole, so there's no limit on an overlap's length. But the overlap that's offered is a guess. These limits remain, and the editor can always set the overlap's size by hand.
+5. The turns differ on one word. On the board, press "Settle the join", choose "fifty" and press "Settle join".
+6. The record holds back its last 300 words or so for the next join. To release them, press "Close the sitting" on the board, and confirm.
 
-- **The versions have to be alike enough.** A word that matches earns two points, ignoring capitals and punctuation, and one that's misheard, missed or added costs one. An overlap needs six points, so over a third of its words have to match. If it has more than one slip, it also has to earn those with each different word counted once, over its whole length or its first 300 words. So a chant with many slips may be missed.
-- **A passage that was said twice looks like an overlap,** if one turn has it near its end and the next near its start. Where that lines up better than the real overlap, the join is disputed and the longer one is offered.
-- **If one reporter missed a passage near an overlap's edge, the offer may stop short.** The screen then says that a turn's first or last three words are elsewhere in the other turn, and one press moves the edge there. It says nothing if one of the three was misheard or missed, or if the same three are also at the wrong edge. Settling that as offered repeats some words and drops others. Three common words can also bring the notice by chance.
-- **A join's screen marks the fewest differences that it can,** up to 500 changed words. Beyond that, some may be marked as one longer difference.
-- **Time grows with the square of a turn's length.** In a development build, a board of 200 agreed turns of 2,700 words opens in about 0.4 s, and a join of 10,000-word turns in one or two seconds. Text with fewer than about 30 different words can't be ruled out quickly, and such a board takes 4 to 10 s there, or under a second in a release.
+Anyone can now choose that day at http://127.0.0.1:8081, and read:
 
-## Limits on finding a speaker
+    1  The Speaker: Order.
+    2  Ms Okafor: The new pier has cost us fifty million pounds in all.
+    3  Mr Lind: It was worth it.
 
-A label on the roll is recognized in any capitals, and with one character added, dropped or changed. **Worse slips can go unnoticed,** such as two wrong letters, two that are swapped, or a semicolon for the colon. Unless what's left looks like a name in capitals with a colon and a space, those words go into the speech before, with no warning. A correction can then name who spoke.
+To go further, add a member with the label "Ms Okafor" under Roll, and find her speech at /members. Invite reporters under People. Their mail is printed until you set up a relay.
 
-## What's proved, and what's tested
+## What's proved, and what's only tested
 
-A turn is *stitched* when it's joined on to the day's text. That text is *released* to the public a paragraph at a time, and its end is *held* for the next join.
+`stet prove --thorough` runs the proofs, and `stet test --thorough --scripts` runs the tests, some of which need Chromium. A turn is *stitched* once it has been joined on to the day's text.
 
-The proofs trust the store, and say nothing of a call that crashes or never ends. Splitting text into words (share/words.stet) is only tested, and so is all that the page shows. No proof says that an editor chose well, or that two reporters who agree heard right.
+The proofs trust Stet's store, and say nothing of a call that crashes or never ends. They can't say that an editor chose well, or that two reporters who agree heard right.
 
-**Proved of every call that changes anything** (src/rules.stet):
-- A reporter can change only their own turns, and can't approve, send back, add, remove or hand over any.
-- An approved turn never changes.
-- Only an editor or an admin changes a sitting, settles a join, adds to the record, publishes a correction or changes the roll.
-- A turn is stitched only if it's approved, the turn before it is stitched, and their join is agreed or settled.
-- A released paragraph keeps its number and its words. Corrections, and the joins that are in the record, never change either. Changing the roll, or who's credited, alters none of these.
-- No label is two members' on one date.
-- A label that leaves the roll is kept among those that mark a speaker, for good.
-- A correction that names a member has their name of that moment, and isn't on a heading or an event. That member can't then be removed.
+### The brief's promises
 
-**Proved of a whole day's text** (src/whole_day.stet):
-- An agreed overlap is five or more words that end the text so far and begin the next turn. They appear once, and the rest of that turn follows them.
-- An editor's wording replaces the two passages that were marked as the overlap, and nothing else.
-- No later join changes either, or anything before it, however short the turns are.
+- **Words in an agreed overlap appear exactly once, and no words outside it are dropped.** This is proved of a whole day's text (src/whole_day.stet). So is that an editor's wording replaces just the overlap that they marked, and that no later join changes it. Joins that an earlier version stitched aren't covered. The saved paragraphs are proved to match that text for each stitch or close, and not for the day as a whole (src/release.stet).
+- **The record never runs past a missing or disputed turn.** It's proved that a turn is stitched only if it's approved, the turn before it is stitched, and their join is agreed or settled (src/rules.stet). Every save checks that the record has the stitched turns' words and no others (src/replay.stet).
+- **Reporters can change only their own turns, and only until they're approved.** This is proved of every call, and so is that nobody changes an approved turn (src/rules.stet).
+- **Paragraph numbers stay fixed.** It's proved of every call that a released paragraph keeps its number and its words. Every save checks that the numbers have no gaps.
 
-These don't cover joins that an earlier version of the app stitched. The saved paragraphs are proved to match this text one stitch or close at a time, and not for the day as a whole. Every save checks that too.
+### Also proved
 
-**Proved of one join, stitch or close** (share/overlaps.stet, share/joins.stet, share/loose_ends.stet and src/release.stet):
+- Only an editor or an admin runs a sitting, settles a join, publishes a correction or changes the roll. A published correction never changes.
+- Saving, approving, sending back and settling succeed only on the words that the caller says they saw.
 - A join isn't agreed if its turns also overlap exactly in a second way, on three or more words.
-- If one turn ends with exactly the three or more words that the next begins with, the search for their overlap finds them all. That the editor is offered what it found is only tested.
-- Stitching releases or holds each word of the joined text, once and in order. It holds just the turn's last 300 words, and the paragraph that they begin in. It may hold fewer of a short turn, since words in its first overlap are final.
-- The released paragraphs break just where the joined text does, whatever later turns add. They get the day's next numbers. A close releases the rest in the same way.
+- The server's answers for the public's record and members' pages don't depend on unreleased text. Its answers for a reporter's turn, join and board don't depend on the words of anyone else's draft or send-back note. How long an answer takes isn't covered (src/secrecy.stet).
+- No change gives a label to two members on one date, forgets a label that leaves the roll, or removes a member whom a correction names.
+- A speech is found for a member only if it begins with their label of that day, or is credited to them. No speech is found for two members, and no two speeches share a paragraph (src/speeches.stet). Recognizing a speaker, working out whom the corrections credit, and building the pages from those speeches are only tested.
+- Replacing a name changes only the wrong spelling, never inside a name that's already right, and only in that sitting's unapproved turns. The server reports the number that it really replaced, and a refusal changes nothing (src/respelling.stet). Telling where a whole word stands, and the preview's numbers, are only tested.
 
-**Proved of finding speeches** (src/speeches.stet):
-- A speech is found for a member only if its first paragraph is credited to them, or is credited to nobody and has their label of that day.
-- No speech is found for two members.
-- A speech has each paragraph up to the next speech, heading or the day's end, apart from events. So two speeches never share a paragraph.
+### Only tested
 
-Three things are only tested: whom a paragraph's corrections credit, telling a speaker, a heading or an event from other text, and that the list, members' pages and the record's links follow these rules. If a speaker isn't recognized, their words go into the speech before.
+- All that the page shows is only tested. That includes a join's preview and notices, and typing during a slow save or an outage.
+- So are splitting text into words, offering the right overlap where turns differ, and listing unknown speakers.
+- That valid calls are accepted, and that the public is sent all that can be released, is tested against a plain model while people work at random (src/sitting_day.tests).
+- Tests cover races, lost replies and crashes, and look for secrets in the routes that the proofs leave out.
+- The scripts in test/ time the built server. It has a second to send a board of 200 long turns, or a member's page when 100 long sittings are saved. It has two for a join of 10,000-word turns, or to count a name's matches in a full sitting.
 
-**Proved of replacing a spelling** (share/spellings.stet and src/respelling.stet):
-- Only the wrong spelling is changed, and only into the right one. Every other character stays as it was.
-- Nothing is replaced that lies wholly inside the right spelling, where that already stands as whole words.
-- The matches that are found are replaced from left to right. One is passed over only if it overlaps one that was replaced.
-- That's done to each of the sitting's turns that isn't approved. Nothing else about a turn changes, and nor does any other turn, a settlement, the record or the roll.
-- The numbers of matches and turns in the server's reply are those that it really replaced.
-- A replacement that's refused changes nothing.
+## Limits
 
-Telling where a spelling stands as whole words is only tested. So are the numbers in the preview, which turn is named as too long, and that cancelling changes nothing.
+**An overlap that's offered is only a guess.** Settling a wrong one repeats or drops words, so the editor should check it, and can set its size by hand.
+- The two versions have to share at least three words, and over a third of their words have to match. A chant with many slips may be missed.
+- A passage that was really said twice, such as two divisions with the same names, is offered as one overlap.
+- If one reporter missed a passage near the overlap's edge, the offer may stop short. A short turn that lies deep inside its neighbor is said not to overlap it. The screen offers to move the edge, unless one of the turn's first or last three words was misheard, or the same three are at the wrong edge too. That notice can also come by chance.
+- An event that only one reporter typed, at the overlap's edge, may be set against a word outside it.
+- Turns in a script with no spaces, such as Chinese, aren't matched.
+- Beyond 500 changed words, several differences may be shown as one.
 
-**Proved of the calls that exist today:**
-- Approving, sending back, settling and saving a turn succeed only if the words are still those that the caller says they saw. That isn't so of replacing a spelling. It goes ahead if each turn's number of matches is the same and none of those turns has since been approved, which is only tested.
-- The public's lists, record and members' pages, and their refusals, depend only on sittings, released paragraphs, corrections, the roll and its past labels. So no draft, unreleased turn, settlement or held-back word changes them (src/secrecy.stet).
-- When a reporter opens a turn, a join or a board, the answer doesn't depend on the words of anyone else's draft or send-back note.
+**A disputed word is published if it's over 300 words from its turn's end,** as soon as that turn is stitched. The editor isn't warned.
 
-Those last two don't cover how long an answer takes, other screens, or the reply to a change.
+**Speakers are recognized by their look, or by the roll.**
+- A label with more than one wrong character, or a semicolon for its colon, can go unnoticed. Its words then join the speech before, until a correction names who spoke.
+- A paragraph such as "First: fares have doubled." is taken for an unknown speaker's, which ends the member's speech.
+- An event with brackets inside it counts as speech.
+- A correction that names a member by mistake can be overruled only by naming another member.
 
-**Checked on every save,** which is refused otherwise (src/rules.stet and src/replay.stet):
-- The record has the stitched turns' words and paragraph breaks, and no others, apart from a break where a sitting was closed.
-- Each turn is joined on words that the saved record really ends with, and its own end is held back until the next join or the close.
-- Paragraphs and turns are numbered with no gaps, and a closed sitting's record is complete.
-- A join is marked as following a close just if it does, and stays so.
-- Only an editor or an admin sets someone else's name.
+**Some things are missed.**
+- Replacing a name misses one that's typed with other spaces, such as a tab. It takes a soft hyphen for the end of a word.
+- A search doesn't look in corrections.
+- "Add turns" may suggest the wrong pace just after midnight.
+- Early versions didn't record closes, or labels that left the roll. Their joins don't show a close's break, and those labels are forgotten.
 
-**Only tested:**
-- That a valid call is accepted, that the record goes as far as it can, that the public is sent the saved paragraphs, and the times beside them. The server is compared with a plain model while people type, replace spellings, send back, hand over, settle, close and reopen at random (src/sitting_day.tests).
-- That turns which should agree do, and that the right overlap is proposed where they differ. Generated debates, with short turns, slips and repeated words, have to come back whole, and so does a twelve-hour sitting on the built server. Generated roll calls have to line up by their names, and overlaps of up to 1,560 words with slips have to be disputed and found whole. The quick search is compared with a plain one.
-- That a join's screen says when a turn's first or last words are elsewhere, and moves the overlap to them. Drawn passages that one reporter missed have to come out as the chosen reporter heard them (src/missed_passages.tests).
-- That taking either turn's readings prints a long overlap once, and which differences offer no choice. The server refuses any wording that reaches too far back, whatever the page offers.
-- That a member gets all of their speeches, in order and under the right headings, that a search keeps the right ones, and that the record links each to its member. Drawn days, slips in labels, rolls and corrections are compared with a plain reading (src/speeches.tests).
-- That taking a label off the roll leaves everyone else's speeches as they were.
-- That a member with no released speech is hidden, which speakers are listed as unknown, and that one bad line refuses a whole paste. The question about unknown speakers is the page's, and the server approves without it.
-- That with 650 members and 100 sittings of 1,000 paragraphs, the server sends the list and a member's page within a second (test/full_roll.mjs).
-- That a spelling's matches in 200 turns of 20,000 characters are counted within two seconds, and all replaced (test/full_replacement.mjs).
-- That a full board opens within a second, and a long join within two (test/long_day.mjs).
-- That no other route gives away unreleased text, a draft, a send-back note or an email address, and that a sitting with no paragraphs is hidden (src/access.tests).
-- That the same keys give the same text however slow a turn's saves are, and that the screen says when it isn't saved. Drawn keys on a slow, lossy or dead network are compared with a turn that's never saved (src/slow_saves.tests).
-- Screens that are out of date, races, lost replies, crashes and restarts.
-- That a join's preview is what the record gets.
-
-`stet prove --thorough` and `stet test --thorough --scripts` run it all. Some tests need Chromium.
+**Large inputs are slow.**
+- Matching grows with the square of a turn's length. A full board of text with very few different words takes up to 10 s in a development build, and under a second in a release.
+- A record of 9,000 paragraphs takes about 5 s to open.
+- A visitor can keep the server busy for up to 30 s with a very long search on a member's page.
+- Every sitting is kept in the server's memory.
 
 ## Finding your way
-- share/ has the work on text, which both sides use. Read words, alignment, overlaps, joins, edges and loose_ends, in that order. Then membership, slips, house_style and speakers say who is speaking, and spellings finds a misspelled name.
-- src/ is the server. state.stet has the data, and its parts are rules, replay, access, release, labels and whole_day. speeches.stet works out whose words are whose, secrecy.stet has only proofs, and most other files export what the page calls.
-- share/proofs/ and src/proofs/ have the steps of the longer proofs.
+
+- share/ has the work on text, which both sides use. For joins, read words, alignment, overlaps, joins, edges and loose_ends, in that order. house_style says who speaks in a paragraph.
+- src/ is the server. state.stet has the data, rules.stet says how it may change, and most other files export what the page calls.
 - site/ is the page, which starts in site/src/app.stet.
 
-The page uses Stet's look, data table and its pagination, MultiSelect, SearchableSelect, dialogs, toasts, shortcuts and icons. It leaves out extra/diff_view, which shows one text as a revision of another, since here both versions have equal standing and each difference has to be a button. It leaves out extra/panes, since the two versions should be equally wide, and scroll together. A member's page of over 1,000 paragraphs draws only those in view. Every sitting is kept in the server's memory.
+The page uses Stet's look and its ready-made parts, apart from two. extra/diff_view shows one text as a revision of another, but here both versions have equal standing, and each difference has to be a button. extra/panes doesn't fit, since the two versions should be equally wide and scroll together.
 
 ## Putting it online
-Stet's pages are experimental, and `stet doc KNOWN.pages` lists their known bugs.
+Stet's pages are experimental.
 
 After changing a saved type, run `stet accept`. For a hosting service, run `stet release --verify --target x86_64-linux-gnu` and then `stet deploy docker`, which adds a Dockerfile and out/backup. Ship everything in out/, and give it these settings. `stet doc DEPLOY BACKUPS` has the rest.
 - HOST=0.0.0.0 serves other machines, and PORT is 8080 by default. HOSTS lists the names that people call it by, separated by commas, such as notes.example.com or a router's nas.lan or nas.fritz.box. The server refuses any other, apart from an address or a local name such as localhost.
