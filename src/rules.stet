@@ -195,10 +195,7 @@ pub spec fn State.settles_nothing(self, was: State) -> Bool {
 fn check_sittings(before: State, after: State, edit tx: saved_state.Tx) {
   tx.guard_rule("a closed sitting's record is complete", closes_when_done(before, after))
   tx.guard_rule("a join keeps the break that a close made", marks_reopenings(before, after))
-  tx.guard_rule(
-    "paragraphs are numbered from 1 with no gaps",
-    numbers_paragraphs_in_order(before, after),
-  )
+  tx.guard_rule("paragraphs are numbered from 1 with no gaps", skips_no_number(before, after))
   tx.guard_rule("turns are numbered from 1 with no gaps", keeps_rota_whole(before, after))
 }
 
@@ -222,7 +219,7 @@ fn marks_reopenings(before: State, after: State) -> Bool {
     })
 }
 
-fn numbers_paragraphs_in_order(before: State, after: State) -> Bool {
+fn skips_no_number(before: State, after: State) -> Bool {
   after.paragraphs.all_changes(before.paragraphs, ((day, number), _, _) => {
     number == 1 or after.paragraphs.has((day, number - 1))
   })
